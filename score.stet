@@ -1,0 +1,47 @@
+// The data that a score editor passes in: a part's notes, and the pans that they're played on.
+
+// A time or a length of time, in milliseconds.
+pub type Millis = u32
+
+// A MIDI note number. Middle C is 60.
+pub type Pitch = u8 where it <= 127
+
+pub const octave = 12
+
+pub type Hand = left | right
+
+// How a note is played. `pan` is an index into the player's pans, and `spot` into that pan's spots.
+pub data Stroke { hand: Hand, pan: Size, spot: Size }
+
+// One note of a part. Notes with the same start are struck at once.
+pub data Note {
+  start: Millis,
+  duration: Millis,
+  pitch: Pitch,
+
+  // Fitting fills this in, and ignores what was there.
+  stroke: Stroke? = none,
+}
+
+// The middle of one note's area on a pan, seen from above. It's measured in millimeters from where
+// the player stands, with x to their right and y ahead of them.
+pub data Spot { pitch: Pitch, x: i16, y: i16 }
+
+// One drum. A pitch may have several spots, on one pan or on several.
+pub data Pan { spots: List<Spot> }
+
+// Why a part can't be fitted. `note` is an index into the part's notes.
+pub type Unfit =
+  // After the key change, the pans don't have this note in any octave.
+  | not_on_pans(note: Size)
+  // This note starts together with two others, and the player has two hands.
+  | too_many_at_once(note: Size)
+
+Unfit is Shown {
+  fn text(self) -> Text {
+    match self {
+      :not_on_pans(note) => "note {note} isn't on these pans in any octave"
+      :too_many_at_once(note) => "note {note} starts together with two others"
+    }
+  }
+}
