@@ -1,0 +1,66 @@
+// Lists every way to play a chord on a player's pans. The search only ever chooses among these, so
+// the rules that mustn't break are all kept here.
+
+import ./chords { Chord }
+import ./score { Hand, Millis, Note, Pan, Spot, Stroke, Unfit, octave }
+
+// A spot, with where to find it among the player's pans.
+pub data Place { pan: Size, index: Size, spot: Spot }
+
+// One way to play one note. `octaves` is how far it has moved, on top of the key change.
+pub data Strike { note: Size, start: Millis, octaves: Int, hand: Hand, place: Place }
+
+// One way to play a chord. `low` and `high` are named for the notes as they were written, and for
+// a single note they're the same.
+pub data Grip { low: Strike, high: Strike }
+
+pub fn Strike.pitch(self) -> Int { @place.spot.pitch }
+
+pub fn Strike.stroke(self) -> Stroke { Stroke { hand: @hand, pan: @place.pan, spot: @place.index } }
+
+pub fn Grip.is_single(self) -> Bool { @low.note == @high.note }
+
+pub fn places_on(pans: [Pan]) -> List<Place> {
+  var places = List<Place>()
+  for pan, drum in pans {
+    for index, spot in drum.spots { places.push(Place { pan, index, spot }) }
+  }
+
+  places
+}
+
+pub fn grips_for(chord: Chord, notes: [Note], key_change: i8, places: [Place]) -> List<Grip>
+    fails Unfit {
+  lows = strikes_for(chord.low, notes, key_change, places)
+  if chord.is_single() {
+    return lows.map(strike => Grip { low: strike, high: strike })
+  }
+
+  highs = strikes_for(chord.high, notes, key_change, places)
+  var grips = List<Grip>()
+  for low in lows {
+    for high in highs {
+      if low.hand != high.hand { grips.push(Grip { low, high }) }
+    }
+  }
+
+  grips
+}
+
+// Returns a strike with each hand, for each place that has the note in some octave.
+fn strikes_for(note: Size, notes: [Note], key_change: i8, places: [Place]) -> List<Strike>
+    fails Unfit {
+  start = notes[note].start
+  wanted = Int(notes[note].pitch) + Int(key_change)
+  var strikes = List<Strike>()
+  for place in places {
+    shift = Int(place.spot.pitch) - wanted
+    if shift % octave != 0 { continue }
+    octaves = shift / octave
+    strikes.push(Strike { note, start, octaves, hand: :left, place })
+    strikes.push(Strike { note, start, octaves, hand: :right, place })
+  }
+
+  if strikes.is_empty() { fail Unfit.not_on_pans(note) }
+  strikes
+}

@@ -1,0 +1,87 @@
+import ./helpers {
+  Offset, SmallNote, SmallSpot, note, pitches_of, row, small_pan, small_part, tune,
+}
+
+fn fitted(part: [Note], key_change: i8, pans: [Pan]) -> List<Int> {
+  var notes = copy part
+  fit_part(edit notes, key_change, pans)
+  pitches_of(notes)
+}
+
+expect fitted([], 5, []).is_empty()
+
+test "a part that fits only changes key" {
+  expect fitted(tune([62, 66, 69]), 3, [row(60, 88)]) == [65, 69, 72]
+  expect fitted(tune([62, 66, 69]), -2, [row(60, 88)]) == [60, 64, 67]
+}
+
+test "a note that falls off the pans moves by as few octaves as it can" {
+  expect fitted(tune([60]), -1, [row(60, 88)]) == [71]
+  expect fitted(tune([88]), 1, [row(60, 88)]) == [77]
+}
+
+test "a key change may go past the ends of MIDI's range" {
+  expect fitted(tune([127]), 127, [row(0, 127)]) == [122]
+  expect fitted(tune([0]), -128, [row(0, 127)]) == [4]
+}
+
+test "a stroke names the pan and the spot" {
+  var notes = tune([75])
+  fit_part(edit notes, 0, [row(60, 71), row(72, 83)])
+  expect notes[0].stroke is some(stroke) and stroke.pan == 1 and stroke.spot == 3
+}
+
+test "two notes at once get a hand each, even on one spot" {
+  var notes = [note(0, 60), note(0, 72)]
+  fit_part(edit notes, 0, [row(60, 71)])
+  expect pitches_of(notes) == [60, 60]
+  expect notes[0].stroke?.hand != notes[1].stroke?.hand
+}
+
+test "a part stays unchanged if its last note can't be played" {
+  var notes = tune([60, 62, 66])
+  expect fit_part(edit notes, 1, [row(60, 65)]) fails :not_on_pans(2)
+  expect notes == tune([60, 62, 66])
+}
+
+test "a part stays unchanged if it needs three hands" {
+  part = [note(0, 60), note(500, 60), note(500, 64), note(500, 67)]
+  var notes = copy part
+  expect fit_part(edit notes, 2, [row(60, 88)]) fails :too_many_at_once(3)
+  expect notes == part
+}
+
+// Fits a part, and tests the outcome against the first five rules in NOTES.md.
+fn expect_rules(part: [Note], key_change: i8, pans: [Pan]) {
+  spots = pans.flat_map(pan => pan.spots)
+  can_be_fitted = part.all(each => {
+    wanted = Int(each.pitch) + Int(key_change)
+    is_on_pans = spots.any(spot => Int(spot.pitch) % 12 == wanted.floor_mod(12))
+    is_on_pans and part.count(other => other.start == each.start) <= 2
+  })
+
+  var notes = copy part
+  fit_part(edit notes, key_change, pans) catch _ {
+    expect not can_be_fitted and notes == part
+    return
+  }
+
+  expect can_be_fitted and notes.size == part.size
+  for i, each in notes {
+    expect each.start == part[i].start and each.duration == part[i].duration
+    expect (Int(each.pitch) - Int(part[i].pitch) - Int(key_change)) % 12 == 0
+    expect each.stroke is some(stroke) and pans[stroke.pan].spots[stroke.spot].pitch == each.pitch
+    for other in notes[..i] {
+      expect other.start != each.start or other.stroke?.hand != each.stroke?.hand
+    }
+  }
+}
+
+test "the rules hold for any input" (part: List<Note>, key_change: i8, pans: List<Pan>) {
+  expect_rules(part, key_change, pans)
+  expect_rules(part, key_change, pans + [row(60, 71)])
+}
+
+test "the rules hold for crowded parts" (part: List<SmallNote>, by: Offset, pan: List<SmallSpot>) {
+  expect_rules(small_part(part), i8(4 * by), [small_pan(pan)])
+}
