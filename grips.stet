@@ -20,6 +20,11 @@ pub fn Strike.stroke(self) -> Stroke { Stroke { hand: @hand, pan: @place.pan, sp
 
 pub fn Grip.is_single(self) -> Bool { @low.note == @high.note }
 
+// Adds up a measure over the grip's one or two strikes.
+pub fn Grip.sum(self, measure: fn(Strike) -> Int) -> Int {
+  if @is_single() { measure(@low) } else { measure(@low) + measure(@high) }
+}
+
 pub fn places_on(pans: [Pan]) -> List<Place> {
   var places = List<Place>()
   for pan, drum in pans {

@@ -1,26 +1,38 @@
 // Fits a steelband part to a player's pans after a change of key.
 
 import ./chords { chords_of }
-import ./grips { Grip, Strike, grips_for, places_on }
-import ./score { Note, Pan, Unfit }
+import ./grips { Strike, grips_for, places_on }
+import ./score { Millis, Note, Pan, Unfit }
+import ./search { Step, choose }
 
 // Moves a part by `key_change` semitones, and then by whole octaves so that it fits `pans`. It
 // rewrites each note's pitch and fills in its stroke. If it fails, the notes are unchanged.
 //
-// The notes may be in any order.
-export fn fit_part(edit notes: [Note], key_change: i8, pans: [Pan]) fails Unfit {
-  places = places_on(pans)
-  choices = chords_of(notes).map(chord => grips_for(chord, notes, key_change, places))
+// A new phrase begins at each time in `phrase_starts`. Those and the notes may be in any order.
+export fn fit_part(edit notes: [Note], phrase_starts: [Millis], key_change: i8, pans: [Pan])
+    fails Unfit {
+  steps = steps_of(notes, phrase_starts, key_change, pans)
 
   // Nothing can fail from here on.
-  for grips in choices {
-    grip = grips.min_by(octaves_moved) else panic("every chord has a grip")
+  for at, index in choose(steps) {
+    grip = steps[at].grips[index]
     write(edit notes, grip.low)
     write(edit notes, grip.high)
   }
 }
 
-fn octaves_moved(grip: Grip) -> Int { grip.low.octaves.abs() + grip.high.octaves.abs() }
+fn steps_of(notes: [Note], phrase_starts: [Millis], key_change: i8, pans: [Pan]) -> List<Step>
+    fails Unfit {
+  places = places_on(pans)
+  marks = phrase_starts.sorted()
+  var steps = List<Step>()
+  for chord in chords_of(notes) {
+    phrase = marks.partition_point(mark => mark <= chord.start)
+    steps.push(Step { phrase, grips: grips_for(chord, notes, key_change, places) })
+  }
+
+  steps
+}
 
 fn write(edit notes: [Note], strike: Strike) {
   notes[strike.note].pitch = strike.place.spot.pitch

@@ -2,9 +2,9 @@ import ./helpers {
   Offset, SmallNote, SmallSpot, note, pitches_of, row, small_pan, small_part, tune,
 }
 
-fn fitted(part: [Note], key_change: i8, pans: [Pan]) -> List<Int> {
+fn fitted(part: [Note], key_change: i8, pans: [Pan], phrase_starts: [u32] = []) -> List<Int> {
   var notes = copy part
-  fit_part(edit notes, key_change, pans)
+  fit_part(edit notes, phrase_starts, key_change, pans)
   pitches_of(notes)
 }
 
@@ -25,29 +25,51 @@ test "a key change may go past the ends of MIDI's range" {
   expect fitted(tune([0]), -128, [row(0, 127)]) == [4]
 }
 
+test "a phrase moves whole when one of its notes falls off" {
+  expect fitted(tune([79, 84, 88, 84]), 2, [row(60, 88)]) == [69, 74, 78, 74]
+}
+
+test "only the phrase that falls off moves" {
+  part = tune([79, 84, 88, 84, 79, 76])
+  expect fitted(part, 2, [row(60, 88)], [0, 3000]) == [69, 74, 78, 86, 81, 78]
+}
+
+test "phrase marks may be unsorted, repeated, between notes or past the end" {
+  part = tune([79, 84, 88, 84, 79, 76])
+  expect fitted(part, 2, [row(60, 88)], [99_000, 2500, 1, 2500]) == [81, 74, 78, 86, 81, 78]
+}
+
+test "a phrase that's too wide breaks at its leap, and still rises there" {
+  expect fitted(tune([60, 62, 64, 79, 81, 83]), 0, [row(60, 80)]) == [60, 62, 64, 67, 69, 71]
+}
+
+test "both notes of a chord move together" {
+  expect fitted([note(0, 84), note(0, 88)], 2, [row(60, 88)]) == [74, 78]
+}
+
 test "a stroke names the pan and the spot" {
   var notes = tune([75])
-  fit_part(edit notes, 0, [row(60, 71), row(72, 83)])
+  fit_part(edit notes, [], 0, [row(60, 71), row(72, 83)])
   expect notes[0].stroke is some(stroke) and stroke.pan == 1 and stroke.spot == 3
 }
 
 test "two notes at once get a hand each, even on one spot" {
   var notes = [note(0, 60), note(0, 72)]
-  fit_part(edit notes, 0, [row(60, 71)])
+  fit_part(edit notes, [], 0, [row(60, 71)])
   expect pitches_of(notes) == [60, 60]
   expect notes[0].stroke?.hand != notes[1].stroke?.hand
 }
 
 test "a part stays unchanged if its last note can't be played" {
   var notes = tune([60, 62, 66])
-  expect fit_part(edit notes, 1, [row(60, 65)]) fails :not_on_pans(2)
+  expect fit_part(edit notes, [], 1, [row(60, 65)]) fails :not_on_pans(2)
   expect notes == tune([60, 62, 66])
 }
 
 test "a part stays unchanged if it needs three hands" {
   part = [note(0, 60), note(500, 60), note(500, 64), note(500, 67)]
   var notes = copy part
-  expect fit_part(edit notes, 2, [row(60, 88)]) fails :too_many_at_once(3)
+  expect fit_part(edit notes, [], 2, [row(60, 88)]) fails :too_many_at_once(3)
   expect notes == part
 }
 
@@ -61,7 +83,7 @@ fn expect_rules(part: [Note], key_change: i8, pans: [Pan]) {
   })
 
   var notes = copy part
-  fit_part(edit notes, key_change, pans) catch _ {
+  fit_part(edit notes, [], key_change, pans) catch _ {
     expect not can_be_fitted and notes == part
     return
   }
