@@ -30,6 +30,24 @@ pub data Spot { pitch: Pitch, x: i16, y: i16 }
 // One drum. A pitch may have several spots, on one pan or on several.
 pub data Pan { spots: List<Spot> }
 
+// In millimeters a second.
+pub type Speed = u16 where it >= 1
+
+// What a player finds comfortable. These guide the fit, but never make it fail.
+pub data Player {
+  // How fast a hand travels between spots, in millimeters a second.
+  hand_speed: Speed = 3000,
+
+  // The milliseconds that a hand needs between two strikes, on top of its travel.
+  strike_time: u16 = 90,
+
+  // How far apart the hands can be, in millimeters.
+  max_span: u16 = 1600,
+
+  // How far the left hand can be to the right of the right hand, in millimeters.
+  max_crossing: u16 = 250,
+}
+
 // Why a part can't be fitted. `note` is an index into the part's notes.
 pub type Unfit =
   // After the key change, the pans don't have this note in any octave.

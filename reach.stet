@@ -1,0 +1,98 @@
+// Follows a player's hands from chord to chord, and says what's awkward for them.
+
+import ./grips { Grip, Place, Strike }
+import ./score { Hand, Millis, Player }
+
+// Where and when a hand struck.
+pub data Touch { time: Millis, x: i16, y: i16 }
+
+// Each hand's last strike. It's none if the hand is free to be anywhere.
+pub data Hands { left: Touch? = none, right: Touch? = none }
+
+pub fn Hands.last(self, hand: Hand) -> Touch? {
+  if hand is :left { @left } else { @right }
+}
+
+pub fn Hands.after(self, grip: Grip) -> Hands { @after_strike(grip.low).after_strike(grip.high) }
+
+fn Hands.after_strike(self, strike: Strike) -> Hands {
+  match strike.hand {
+    :left => Hands { ..self, left: touch_of(strike) }
+    :right => Hands { ..self, right: touch_of(strike) }
+  }
+}
+
+// Frees a hand whose last strike was at or before `time`.
+pub fn Hands.forgetting(self, time: Int) -> Hands {
+  Hands { left: if_later(@left, time), right: if_later(@right, time) }
+}
+
+fn if_later(touch: Touch?, time: Int) -> Touch? {
+  if touch is some(last) and last.time > time { last } else { none }
+}
+
+// Says whether the hand can't get to this strike in time.
+pub fn Hands.is_late_for(self, strike: Strike, player: Player) -> Bool {
+  last = @last(strike.hand) else return false
+  next = touch_of(strike)
+  time_needed(distance(last, next), player) > time_between(last, next)
+}
+
+// Returns how many milliseconds the hand is short of having twice the time that it needs. That
+// makes fast reaches cost more the longer they are, and slow ones cost nothing.
+pub fn Hands.haste_for(self, strike: Strike, player: Player) -> Int {
+  last = @last(strike.hand) else return 0
+  next = touch_of(strike)
+  max(0, 2 * time_needed(distance(last, next), player) - time_between(last, next))
+}
+
+pub fn Hands.are_crossed(self, player: Player) -> Bool {
+  left = @left else return false
+  right = @right else return false
+  Int(left.x) - Int(right.x) > player.max_crossing + room_to_move(left, right, player)
+}
+
+pub fn Hands.are_stretched(self, player: Player) -> Bool {
+  left = @left else return false
+  right = @right else return false
+  distance(left, right) > player.max_span + room_to_move(left, right, player)
+}
+
+// Returns how far the strike is on the other hand's side of the player, in millimeters.
+pub fn reach_across(strike: Strike) -> Int {
+  x = Int(strike.place.spot.x)
+  max(0, if strike.hand is :left { x } else { -x })
+}
+
+// Returns a rest so long that it no longer matters which of `places` a hand struck last: nothing
+// that follows is late, hasty, crossed or stretched because of it.
+pub fn full_rest(places: [Place], player: Player) -> Int {
+  width = extent(places.map(place => Int(place.spot.x)))
+  depth = extent(places.map(place => Int(place.spot.y)))
+  2 * time_needed(length(width, depth), player)
+}
+
+fn extent(values: [Int]) -> Int {
+  low = values.min() else return 0
+  high = values.max() else return 0
+  high - low
+}
+
+fn touch_of(strike: Strike) -> Touch {
+  Touch { time: strike.start, x: strike.place.spot.x, y: strike.place.spot.y }
+}
+
+fn time_needed(millimeters: Int, player: Player) -> Int {
+  player.strike_time + (1000 * millimeters).ceil_div(player.hand_speed)
+}
+
+// Returns how far the hand that struck first can have followed or made way for the other.
+fn room_to_move(a: Touch, b: Touch, player: Player) -> Int {
+  time_between(a, b) * player.hand_speed / 1000
+}
+
+fn time_between(a: Touch, b: Touch) -> Int { (Int(a.time) - Int(b.time)).abs() }
+
+fn distance(a: Touch, b: Touch) -> Int { length(Int(a.x) - Int(b.x), Int(a.y) - Int(b.y)) }
+
+fn length(x: Int, y: Int) -> Int { (x * x + y * y).isqrt() }
