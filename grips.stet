@@ -20,6 +20,8 @@ pub fn Strike.stroke(self) -> Stroke { Stroke { hand: @hand, pan: @place.pan, sp
 
 pub fn Grip.is_single(self) -> Bool { @low.note == @high.note }
 
+pub fn Grip.voicing(self) -> (Int, Int) { (@low.octaves, @high.octaves) }
+
 // Adds up a measure over the grip's one or two strikes.
 pub fn Grip.sum(self, measure: fn(Strike) -> Int) -> Int {
   if @is_single() { measure(@low) } else { measure(@low) + measure(@high) }

@@ -17,6 +17,11 @@ pub fn row(low: Int, high: Int) -> Pan {
   Pan { spots }
 }
 
+// Returns a pan with each pitch at its own distance to the player's right.
+pub fn pan_of(spots: [(Int, Int)]) -> Pan {
+  Pan { spots: spots.map(((pitch, x)) => Spot { pitch: u8(pitch), x: i16(x), y: 400 }) }
+}
+
 // Generated values of these types are close together, so that chords and repeats are common.
 pub type Tick = Int where 0 <= it <= 9
 pub type Degree = Int where 0 <= it <= 2

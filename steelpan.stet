@@ -1,29 +1,35 @@
 // Fits a steelband part to a player's pans after a change of key.
 
 import ./chords { chords_of }
-import ./grips { Strike, grips_for, places_on }
-import ./score { Millis, Note, Pan, Unfit }
+import ./grips { Place, Strike, grips_for, places_on }
+import ./reach { full_rest }
+import ./score { Millis, Note, Pan, Player, Unfit }
 import ./search { Step, choose }
 
 // Moves a part by `key_change` semitones, and then by whole octaves so that it fits `pans`. It
 // rewrites each note's pitch and fills in its stroke. If it fails, the notes are unchanged.
 //
 // A new phrase begins at each time in `phrase_starts`. Those and the notes may be in any order.
-export fn fit_part(edit notes: [Note], phrase_starts: [Millis], key_change: i8, pans: [Pan])
-    fails Unfit {
-  steps = steps_of(notes, phrase_starts, key_change, pans)
+export fn fit_part(
+  edit notes: [Note],
+  phrase_starts: [Millis],
+  key_change: i8,
+  pans: [Pan],
+  player: Player = Player {},
+) fails Unfit {
+  places = places_on(pans)
+  steps = steps_of(notes, phrase_starts, key_change, places)
 
   // Nothing can fail from here on.
-  for at, index in choose(steps) {
+  for at, index in choose(steps, player, full_rest(places, player)) {
     grip = steps[at].grips[index]
     write(edit notes, grip.low)
     write(edit notes, grip.high)
   }
 }
 
-fn steps_of(notes: [Note], phrase_starts: [Millis], key_change: i8, pans: [Pan]) -> List<Step>
+fn steps_of(notes: [Note], phrase_starts: [Millis], key_change: i8, places: [Place]) -> List<Step>
     fails Unfit {
-  places = places_on(pans)
   marks = phrase_starts.sorted()
   var steps = List<Step>()
   for chord in chords_of(notes) {

@@ -1,5 +1,5 @@
 import ./helpers {
-  Offset, SmallNote, SmallSpot, note, pitches_of, row, small_pan, small_part, tune,
+  Offset, SmallNote, SmallSpot, note, pan_of, pitches_of, row, small_pan, small_part, tune,
 }
 
 fn fitted(part: [Note], key_change: i8, pans: [Pan], phrase_starts: [u32] = []) -> List<Int> {
@@ -47,6 +47,53 @@ test "both notes of a chord move together" {
   expect fitted([note(0, 84), note(0, 88)], 2, [row(60, 88)]) == [74, 78]
 }
 
+// Returns the hands that play a part, as in "LRL".
+fn sticking(part: [Note], pans: [Pan]) -> Text {
+  var notes = copy part
+  fit_part(edit notes, [], 0, pans)
+  notes.map(each => if each.stroke?.hand == :left { "L" } else { "R" }).join("")
+}
+
+test "slow notes go to the hand on their side" {
+  expect sticking(tune([60, 60, 62, 62, 60]), [pan_of([(60, -300), (62, 300)])]) == "LLRRL"
+}
+
+test "a fast run alternates hands" {
+  pans = [pan_of([(60, -50), (62, -40), (64, -30), (65, 20)])]
+  expect sticking(tune([60, 62, 64, 65], 80), pans) == "LRLR"
+}
+
+test "a hand strikes twice where alternating would throw it across the pans" {
+  pans = [pan_of([(60, -600), (62, -550), (64, 550), (65, 600)])]
+  expect sticking(tune([60, 62, 64, 65, 60, 62], 125), pans) == "LLRRLL"
+}
+
+test "a chord's hands go by where its notes are, and not by their pitch" {
+  expect sticking([note(0, 60), note(0, 64)], [pan_of([(60, 300), (64, -300)])]) == "RL"
+}
+
+test "a phrase moves an octave to avoid a reach, but only if the reach is too fast" {
+  pans = [pan_of([(60, -700), (62, 0), (64, 700), (72, -50), (74, 0), (76, 50)])]
+  expect fitted(tune([60, 62, 64, 60, 62, 64], 110), 0, pans) == [72, 74, 76, 72, 74, 76]
+  expect fitted(tune([60, 62, 64, 60, 62, 64], 500), 0, pans) == [60, 62, 64, 60, 62, 64]
+}
+
+test "a phrase isn't broken to avoid a reach" {
+  pans = [pan_of([(60, -700), (62, 0), (64, 700), (76, 50)])]
+  expect fitted(tune([60, 62, 64, 60, 62, 64], 110), 0, pans) == [60, 62, 64, 60, 62, 64]
+}
+
+test "of two spots for one pitch, a fast passage uses the near one" {
+  var notes = tune([60, 62, 64], 100)
+  fit_part(edit notes, [], 0, [pan_of([(64, 900)]), pan_of([(60, -20), (62, 0), (64, -40)])])
+  expect notes[2].stroke?.pan == 1
+}
+
+test "chords are fitted to pans that have each pitch many times over" {
+  part = [note(0, 60), note(0, 64), note(30, 62), note(30, 65), note(60, 60), note(60, 67)]
+  expect fitted(part, 0, List.filled(10, row(36, 95))) == [60, 64, 62, 65, 60, 67]
+}
+
 test "a stroke names the pan and the spot" {
   var notes = tune([75])
   fit_part(edit notes, [], 0, [row(60, 71), row(72, 83)])
@@ -74,7 +121,7 @@ test "a part stays unchanged if it needs three hands" {
 }
 
 // Fits a part, and tests the outcome against the first five rules in NOTES.md.
-fn expect_rules(part: [Note], key_change: i8, pans: [Pan]) {
+fn expect_rules(part: [Note], marks: [Millis], key_change: i8, pans: [Pan], player: Player) {
   spots = pans.flat_map(pan => pan.spots)
   can_be_fitted = part.all(each => {
     wanted = Int(each.pitch) + Int(key_change)
@@ -83,7 +130,7 @@ fn expect_rules(part: [Note], key_change: i8, pans: [Pan]) {
   })
 
   var notes = copy part
-  fit_part(edit notes, [], key_change, pans) catch _ {
+  fit_part(edit notes, marks, key_change, pans, player) catch _ {
     expect not can_be_fitted and notes == part
     return
   }
@@ -99,11 +146,17 @@ fn expect_rules(part: [Note], key_change: i8, pans: [Pan]) {
   }
 }
 
-test "the rules hold for any input" (part: List<Note>, key_change: i8, pans: List<Pan>) {
-  expect_rules(part, key_change, pans)
-  expect_rules(part, key_change, pans + [row(60, 71)])
+test "the rules hold for any input" (
+  part: List<Note>,
+  marks: List<Millis>,
+  key_change: i8,
+  pans: List<Pan>,
+  player: Player,
+) {
+  expect_rules(part, marks, key_change, pans, player)
+  expect_rules(part, marks, key_change, pans + [row(60, 71)], player)
 }
 
 test "the rules hold for crowded parts" (part: List<SmallNote>, by: Offset, pan: List<SmallSpot>) {
-  expect_rules(small_part(part), i8(4 * by), [small_pan(pan)])
+  expect_rules(small_part(part), [], i8(4 * by), [small_pan(pan)], Player {})
 }
