@@ -10,8 +10,9 @@ pub data Cost {
   // The harm to the shapes of phrases.
   shape: Int = 0,
 
-  // How many times a hand is late, or the hands are crossed or stretched.
-  awkward: Int = 0,
+  // The milliseconds by which hands are late, or late in uncrossing or closing a stretch. This
+  // isn't a count, since that would trade a few slightly rushed reaches for one that's impossible.
+  strain: Int = 0,
 
   // The octaves that notes have moved, in total.
   octaves: Int = 0,
@@ -27,11 +28,11 @@ Cost is Ordered
 
 // Adds all that it costs to play `grip` from `hands`, apart from shape.
 pub fn Cost.plus_playing(self, grip: Grip, hands: Hands, player: Player) -> Cost {
-  late = grip.sum(strike => Int(hands.is_late_for(strike, player)))
+  late = grip.sum(strike => hands.lateness_for(strike, player))
   after = hands.after(grip)
   Cost {
     shape: @shape,
-    awkward: @awkward + late + Int(after.are_crossed(player)) + Int(after.are_stretched(player)),
+    strain: @strain + late + after.crossing(player) + after.stretch(player),
     octaves: @octaves + grip.sum(strike => strike.octaves.abs()),
     haste: @haste + grip.sum(strike => hands.haste_for(strike, player)),
     across: @across + grip.sum(reach_across),

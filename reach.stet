@@ -31,11 +31,11 @@ fn if_later(touch: Touch?, time: Int) -> Touch? {
   if touch is some(last) and last.time > time { last } else { none }
 }
 
-// Says whether the hand can't get to this strike in time.
-pub fn Hands.is_late_for(self, strike: Strike, player: Player) -> Bool {
-  last = @last(strike.hand) else return false
+// Returns how many milliseconds late the hand would be for this strike.
+pub fn Hands.lateness_for(self, strike: Strike, player: Player) -> Int {
+  last = @last(strike.hand) else return 0
   next = touch_of(strike)
-  time_needed(distance(last, next), player) > time_between(last, next)
+  max(0, time_needed(distance(last, next), player) - time_between(last, next))
 }
 
 // Returns how many milliseconds the hand is short of having twice the time that it needs. That
@@ -46,16 +46,20 @@ pub fn Hands.haste_for(self, strike: Strike, player: Player) -> Int {
   max(0, 2 * time_needed(distance(last, next), player) - time_between(last, next))
 }
 
-pub fn Hands.are_crossed(self, player: Player) -> Bool {
-  left = @left else return false
-  right = @right else return false
-  Int(left.x) - Int(right.x) > player.max_crossing + room_to_move(left, right, player)
+// Returns how many milliseconds more the hands would need, not to be crossed too far.
+pub fn Hands.crossing(self, player: Player) -> Int {
+  left = @left else return 0
+  right = @right else return 0
+  excess = Int(left.x) - Int(right.x) - player.max_crossing
+  max(0, travel_time(excess, player) - time_between(left, right))
 }
 
-pub fn Hands.are_stretched(self, player: Player) -> Bool {
-  left = @left else return false
-  right = @right else return false
-  distance(left, right) > player.max_span + room_to_move(left, right, player)
+// Returns how many milliseconds more the hands would need, not to be too far apart.
+pub fn Hands.stretch(self, player: Player) -> Int {
+  left = @left else return 0
+  right = @right else return 0
+  excess = distance(left, right) - player.max_span
+  max(0, travel_time(excess, player) - time_between(left, right))
 }
 
 // Returns how far the strike is on the other hand's side of the player, in millimeters.
@@ -83,12 +87,11 @@ fn touch_of(strike: Strike) -> Touch {
 }
 
 fn time_needed(millimeters: Int, player: Player) -> Int {
-  player.strike_time + (1000 * millimeters).ceil_div(player.hand_speed)
+  player.strike_time + travel_time(millimeters, player)
 }
 
-// Returns how far the hand that struck first can have followed or made way for the other.
-fn room_to_move(a: Touch, b: Touch, player: Player) -> Int {
-  time_between(a, b) * player.hand_speed / 1000
+fn travel_time(millimeters: Int, player: Player) -> Int {
+  (1000 * millimeters).ceil_div(player.hand_speed)
 }
 
 fn time_between(a: Touch, b: Touch) -> Int { (Int(a.time) - Int(b.time)).abs() }

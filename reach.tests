@@ -11,9 +11,9 @@ fn both(left: Strike, right: Strike) -> Hands { Hands {}.after_strike(left).afte
 
 test "a hand needs its strike time plus its travel time" {
   hands = Hands {}.after_strike(strike(:left, 0, 0, 0))
-  expect not hands.is_late_for(strike(:left, 350, 300, 400), player)
-  expect hands.is_late_for(strike(:left, 349, 300, 400), player)
-  expect not hands.is_late_for(strike(:right, 1, 300, 400), player)
+  expect hands.lateness_for(strike(:left, 350, 300, 400), player) == 0
+  expect hands.lateness_for(strike(:left, 349, 300, 400), player) == 1
+  expect hands.lateness_for(strike(:right, 1, 300, 400), player) == 0
 }
 
 test "a reach is hasty until the hand has twice the time that it needs" {
@@ -24,24 +24,24 @@ test "a reach is hasty until the hand has twice the time that it needs" {
 }
 
 test "hands may cross a little, and further if the first has had time to make way" {
-  expect not both(strike(:left, 0, 100, 0), strike(:right, 0, -100, 0)).are_crossed(player)
-  expect both(strike(:left, 0, 101, 0), strike(:right, 0, -100, 0)).are_crossed(player)
-  expect not both(strike(:left, 50, 200, 0), strike(:right, 0, -100, 0)).are_crossed(player)
-  expect both(strike(:left, 49, 200, 0), strike(:right, 0, -100, 0)).are_crossed(player)
+  expect both(strike(:left, 0, 100, 0), strike(:right, 0, -100, 0)).crossing(player) == 0
+  expect both(strike(:left, 0, 101, 0), strike(:right, 0, -100, 0)).crossing(player) == 1
+  expect both(strike(:left, 50, 200, 0), strike(:right, 0, -100, 0)).crossing(player) == 0
+  expect both(strike(:left, 49, 200, 0), strike(:right, 0, -100, 0)).crossing(player) == 1
 }
 
 test "hands may be a span apart, and further if the first has had time to follow" {
-  expect not both(strike(:left, 0, 0, 0), strike(:right, 0, 600, 800)).are_stretched(player)
-  expect both(strike(:left, 0, 0, 0), strike(:right, 0, 1001, 0)).are_stretched(player)
-  expect not both(strike(:left, 0, 0, 0), strike(:right, 50, 1100, 0)).are_stretched(player)
+  expect both(strike(:left, 0, 0, 0), strike(:right, 0, 600, 800)).stretch(player) == 0
+  expect both(strike(:left, 0, 0, 0), strike(:right, 0, 1001, 0)).stretch(player) == 1
+  expect both(strike(:left, 0, 0, 0), strike(:right, 50, 1100, 0)).stretch(player) == 0
 }
 
 test "after a full rest, a hand's last strike doesn't matter" (a: Spot, b: Spot, anyone: Player) {
   rest = full_rest([a, b].map(spot => Place { pan: 0, index: 0, spot }), anyone)
   hands = Hands {}.after_strike(strike(:left, 0, a.x, a.y))
   again = strike(:left, u32(rest), b.x, b.y)
-  expect not hands.is_late_for(again, anyone) and hands.haste_for(again, anyone) == 0
+  expect hands.lateness_for(again, anyone) == 0 and hands.haste_for(again, anyone) == 0
 
   joined = hands.after_strike(Strike { ..again, hand: :right })
-  expect not joined.are_crossed(anyone) and not joined.are_stretched(anyone)
+  expect joined.crossing(anyone) == 0 and joined.stretch(anyone) == 0
 }

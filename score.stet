@@ -48,6 +48,20 @@ pub data Player {
   max_crossing: u16 = 250,
 }
 
+// What's awkward about a passage.
+pub type Trouble =
+  // Notes of one phrase or chord moved by different octaves, so an interval has changed.
+  | changed_shape
+  // A hand has too little time to get from one strike to its next.
+  | fast_reach
+  // The left hand is too far to the right of the right hand.
+  | crossed_hands
+  // The hands are too far apart.
+  | wide_stretch
+
+// The notes that start from `first` to `last`, including both.
+pub data Passage { trouble: Trouble, first: Millis, last: Millis }
+
 // Why a part can't be fitted. `note` is an index into the part's notes.
 pub type Unfit =
   // After the key change, the pans don't have this note in any octave.

@@ -24,9 +24,9 @@ data Link { grip: Size, parent: Size }
 // A way to play the part up to some step.
 data Path { link: Link, hands: Hands, cost: Cost }
 
-// Returns the index of the grip to use at each step. A hand that has rested for `full_rest`
+// Returns the grip to use at each step. A hand that has rested for `full_rest`
 // milliseconds is free to be anywhere.
-pub fn choose(steps: [Step], player: Player, full_rest: Int) -> List<Size> {
+pub fn choose(steps: [Step], player: Player, full_rest: Int) -> List<Grip> {
   var paths: List<Path> = [
     Path { link: Link { grip: 0, parent: 0 }, hands: Hands {}, cost: Cost {} },
   ]
@@ -37,7 +37,8 @@ pub fn choose(steps: [Step], player: Player, full_rest: Int) -> List<Size> {
   }
 
   best = paths.find_min_by(path => path.cost) else panic("every chord has a grip")
-  follow_back(trail, best)
+  indexes = follow_back(trail, best)
+  List.filled_by(steps.size, at => steps[at].grips[indexes[at]])
 }
 
 // Extends `paths` by each grip of step `at`, and returns those that are worth keeping.

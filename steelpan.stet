@@ -2,12 +2,14 @@
 
 import ./chords { chords_of }
 import ./grips { Place, Strike, grips_for, places_on }
+import ./passages { awkward_passages }
 import ./reach { full_rest }
-import ./score { Millis, Note, Pan, Player, Unfit }
+import ./score { Millis, Note, Pan, Passage, Player, Unfit }
 import ./search { Step, choose }
 
 // Moves a part by `key_change` semitones, and then by whole octaves so that it fits `pans`. It
-// rewrites each note's pitch and fills in its stroke. If it fails, the notes are unchanged.
+// rewrites each note's pitch and fills in its stroke, and returns the passages that remain
+// awkward, in order of time. If it fails, the notes are unchanged.
 //
 // A new phrase begins at each time in `phrase_starts`. Those and the notes may be in any order.
 export fn fit_part(
@@ -16,16 +18,18 @@ export fn fit_part(
   key_change: i8,
   pans: [Pan],
   player: Player = Player {},
-) fails Unfit {
+) -> List<Passage> fails Unfit {
   places = places_on(pans)
   steps = steps_of(notes, phrase_starts, key_change, places)
 
   // Nothing can fail from here on.
-  for at, index in choose(steps, player, full_rest(places, player)) {
-    grip = steps[at].grips[index]
+  chosen = choose(steps, player, full_rest(places, player))
+  for grip in chosen {
     write(edit notes, grip.low)
     write(edit notes, grip.high)
   }
+
+  awkward_passages(steps, chosen, player)
 }
 
 fn steps_of(notes: [Note], phrase_starts: [Millis], key_change: i8, places: [Place]) -> List<Step>

@@ -4,7 +4,7 @@ import ./helpers {
 
 fn fitted(part: [Note], key_change: i8, pans: [Pan], phrase_starts: [u32] = []) -> List<Int> {
   var notes = copy part
-  fit_part(edit notes, phrase_starts, key_change, pans)
+  _ = fit_part(edit notes, phrase_starts, key_change, pans)
   pitches_of(notes)
 }
 
@@ -50,7 +50,7 @@ test "both notes of a chord move together" {
 // Returns the hands that play a part, as in "LRL".
 fn sticking(part: [Note], pans: [Pan]) -> Text {
   var notes = copy part
-  fit_part(edit notes, [], 0, pans)
+  _ = fit_part(edit notes, [], 0, pans)
   notes.map(each => if each.stroke?.hand == :left { "L" } else { "R" }).join("")
 }
 
@@ -61,6 +61,10 @@ test "slow notes go to the hand on their side" {
 test "a fast run alternates hands" {
   pans = [pan_of([(60, -50), (62, -40), (64, -30), (65, 20)])]
   expect sticking(tune([60, 62, 64, 65], 80), pans) == "LRLR"
+}
+
+test "a run that's too fast still alternates, since a double stroke would be later yet" {
+  expect sticking(tune([60, 60, 60, 60], 40), [pan_of([(60, 0)])]) is "LRLR" | "RLRL"
 }
 
 test "a hand strikes twice where alternating would throw it across the pans" {
@@ -85,7 +89,7 @@ test "a phrase isn't broken to avoid a reach" {
 
 test "of two spots for one pitch, a fast passage uses the near one" {
   var notes = tune([60, 62, 64], 100)
-  fit_part(edit notes, [], 0, [pan_of([(64, 900)]), pan_of([(60, -20), (62, 0), (64, -40)])])
+  _ = fit_part(edit notes, [], 0, [pan_of([(64, 900)]), pan_of([(60, -20), (62, 0), (64, -40)])])
   expect notes[2].stroke?.pan == 1
 }
 
@@ -96,13 +100,13 @@ test "chords are fitted to pans that have each pitch many times over" {
 
 test "a stroke names the pan and the spot" {
   var notes = tune([75])
-  fit_part(edit notes, [], 0, [row(60, 71), row(72, 83)])
+  _ = fit_part(edit notes, [], 0, [row(60, 71), row(72, 83)])
   expect notes[0].stroke is some(stroke) and stroke.pan == 1 and stroke.spot == 3
 }
 
 test "two notes at once get a hand each, even on one spot" {
   var notes = [note(0, 60), note(0, 72)]
-  fit_part(edit notes, [], 0, [row(60, 71)])
+  _ = fit_part(edit notes, [], 0, [row(60, 71)])
   expect pitches_of(notes) == [60, 60]
   expect notes[0].stroke?.hand != notes[1].stroke?.hand
 }
@@ -130,7 +134,7 @@ fn expect_rules(part: [Note], marks: [Millis], key_change: i8, pans: [Pan], play
   })
 
   var notes = copy part
-  fit_part(edit notes, marks, key_change, pans, player) catch _ {
+  _ = fit_part(edit notes, marks, key_change, pans, player) catch _ {
     expect not can_be_fitted and notes == part
     return
   }

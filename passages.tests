@@ -1,0 +1,60 @@
+import ./helpers { note, pan_of, row, tune }
+import ./score { Millis, Note, Pan, Spot }
+import ./steelpan { fit_part }
+
+fn passages_in(part: [Note], pan: Pan, phrase_starts: [Millis] = []) -> List<Passage> {
+  var notes = copy part
+  fit_part(edit notes, phrase_starts, 0, [pan])
+}
+
+fn passage(trouble: Trouble, first: Millis, last: Millis) -> Passage {
+  Passage { trouble, first, last }
+}
+
+test "a comfortable part has no passages, even if it moved" {
+  expect passages_in(tune([48, 52, 55, 52], 125), row(60, 88)).is_empty()
+}
+
+test "a break is listed inside a phrase, and not between two" {
+  part = tune([60, 62, 79, 81])
+  expect passages_in(part, row(60, 80)) == [passage(:changed_shape, 1000, 2000)]
+  expect passages_in(part, row(60, 80), [2000]).is_empty()
+}
+
+test "a chord that had to be inverted is listed" {
+  expect passages_in([note(7, 67), note(7, 72)], row(60, 71)) == [passage(:changed_shape, 7, 7)]
+}
+
+test "each burst that's too fast is one passage" {
+  part = [0, 40, 80, 120, 1000, 2000, 2040, 2080].map(start => note(u32(start), 60))
+  expect passages_in(part, row(60, 71))
+    == [passage(:fast_reach, 0, 120), passage(:fast_reach, 2000, 2080)]
+}
+
+test "a chord that's too wide is listed" {
+  pan = pan_of([(60, -900), (64, 900)])
+  expect passages_in([note(5, 60), note(5, 64)], pan) == [passage(:wide_stretch, 5, 5)]
+}
+
+test "hands that cross to avoid two late reaches are listed" {
+  corners = [(60, -200, 0), (62, 200, 1200), (64, 200, 0), (65, -200, 1200)]
+  pan = Pan {
+    spots: corners.map(((pitch, x, y)) => Spot { pitch: u8(pitch), x: i16(x), y: i16(y) }),
+  }
+
+  part = [note(0, 60), note(0, 62), note(300, 64), note(300, 65)]
+  expect passages_in(part, pan) is [only] and only.trouble == :crossed_hands
+}
+
+test "passages are joined only if they have the same trouble and share a note" {
+  found = [
+    passage(:fast_reach, 20, 30),
+    passage(:wide_stretch, 10, 25),
+    passage(:fast_reach, 0, 40),
+    passage(:fast_reach, 40, 50),
+    passage(:fast_reach, 51, 60),
+  ]
+
+  expect joined(found)
+    == [passage(:fast_reach, 0, 50), passage(:wide_stretch, 10, 25), passage(:fast_reach, 51, 60)]
+}
