@@ -1,0 +1,206 @@
+// Compares fit_part with a slow, plain model, which judges a finished part note by note. The model
+// calls none of the library's code.
+
+import ./helpers { Degree, Offset, Register, SmallNote, SmallSpot, Tick, small_pan, small_part }
+import ./score { Hand, Millis, Note, Pan, Passage, Player, Spot, Stroke, Trouble }
+import ./steelpan { fit_part }
+
+// A note as it was written, in the new key, and as it's played.
+data Played { start: Int, written: Int, hand: Hand, spot: Spot }
+
+// Something that's awkward between two times, and how much.
+data Fault { trouble: Trouble, first: Int, last: Int, amount: Int }
+
+const player = Player { hand_speed: 3000, strike_time: 90, max_span: 900, max_crossing: 250 }
+
+fn Played.shift(self) -> Int { Int(@spot.pitch) - @written }
+
+// At 3,000 mm a second, a hand goes 3 mm each millisecond.
+fn travel(millimeters: Int) -> Int { (max(millimeters, 0) + 2) / 3 }
+
+fn apart(a: Played, b: Played) -> Int {
+  ((Int(a.spot.x) - Int(b.spot.x)).pow(2) + (Int(a.spot.y) - Int(b.spot.y)).pow(2)).isqrt()
+}
+
+// Returns the last note that `hand` plays at or before `time`.
+fn latest(part: [Played], hand: Hand, time: Int) -> Played? {
+  part.filter(each => each.hand == hand and each.start <= time).max_by(each => each.start)
+}
+
+// Returns the notes that start at `time`, from the lowest written to the highest.
+fn chord_at(part: [Played], time: Int) -> List<Played> {
+  part.filter(each => each.start == time).sorted_by(each => each.written)
+}
+
+fn interval_fault(from: Played, to: Played) -> Fault {
+  written = to.written - from.written
+  played = Int(to.spot.pitch) - Int(from.spot.pitch)
+  turns = written.sign() != played.sign()
+  amount = if played == written {
+    0
+  } else {
+    played.abs() + if turns { 24 } else { 12 }
+  }
+
+  Fault { trouble: :changed_shape, first: from.start, last: to.start, amount }
+}
+
+fn faults_in(part: [Played], marks: [Millis]) -> List<Fault> {
+  var faults = List<Fault>()
+  for each in part {
+    if latest(part, each.hand, each.start - 1) is some(last) {
+      amount = 90 + travel(apart(last, each)) - (each.start - last.start)
+      faults.push(Fault { trouble: :fast_reach, first: last.start, last: each.start, amount })
+    }
+  }
+
+  times = Set.of(part.map(each => each.start)).keys().sorted()
+  for i, time in times {
+    chord = chord_at(part, time)
+    faults.push(interval_fault(chord[0], chord[chord.size - 1]))
+    if i > 0 and not marks.any(mark => times[i - 1] < mark <= time) {
+      before = chord_at(part, times[i - 1])
+      faults.push(interval_fault(before[before.size - 1], chord[chord.size - 1]))
+      if before.size + chord.size > 2 { faults.push(interval_fault(before[0], chord[0])) }
+    }
+
+    left = latest(part, :left, time) else continue
+    right = latest(part, :right, time) else continue
+    first = min(left.start, right.start)
+    crossing = travel(Int(left.spot.x) - Int(right.spot.x) - 250) - (time - first)
+    stretch = travel(apart(left, right) - 900) - (time - first)
+    faults.push(Fault { trouble: :crossed_hands, first, last: time, amount: crossing })
+    faults.push(Fault { trouble: :wide_stretch, first, last: time, amount: stretch })
+  }
+
+  faults.filter(fault => fault.amount > 0)
+}
+
+// Returns what a fit should keep low, from the most important to the least.
+fn rating(part: [Played], marks: [Millis]) -> List<Int> {
+  faults = faults_in(part, marks)
+  shape = faults.filter(fault => fault.trouble == :changed_shape).sum(fault => fault.amount)
+  strain = faults.filter(fault => fault.trouble != :changed_shape).sum(fault => fault.amount)
+  haste = part.sum(each => {
+    last = latest(part, each.hand, each.start - 1) else return 0
+    max(0, 2 * (90 + travel(apart(last, each))) - (each.start - last.start))
+  })
+
+  across = part.sum(each => max(0, Int(each.spot.x) * if each.hand == :left { 1 } else { -1 }))
+  [shape, strain, part.sum(each => each.shift().abs()), haste, across]
+}
+
+// Returns every legal way to play a part.
+fn every_fit(part: [Note], key_change: Int, pan: Pan) -> List<List<Played>> {
+  var fits: List<List<Played>> = [[]]
+  for note in part {
+    start = Int(note.start)
+    written = Int(note.pitch) + key_change
+    var longer = List<List<Played>>()
+    for fit in fits {
+      for spot in pan.spots.filter(each => Int(each.pitch) % 12 == written % 12) {
+        for hand in Hand.all {
+          if fit.any(other => other.start == start and other.hand == hand) { continue }
+          longer.push(fit + [Played { start, written, hand, spot }])
+        }
+      }
+    }
+
+    fits = longer
+  }
+
+  fits
+}
+
+fn library_fit(
+  part: [Note],
+  marks: [Millis],
+  key_change: Int,
+  pan: Pan,
+) -> (List<Played>, List<Passage>) {
+  var notes = copy part
+  passages = fit_part(edit notes, marks, i8(key_change), [pan], player)
+  played = List.filled_by(part.size, i => {
+    Stroke { hand, spot, .. } = notes[i].stroke else panic("a fitted note has a stroke")
+    written = Int(part[i].pitch) + key_change
+    Played { start: part[i].start, written, hand, spot: pan.spots[spot] }
+  })
+
+  (played, passages)
+}
+
+// These make inputs that can always be fitted. Refusals are tested in steelpan.tests.
+data Position { register: Register, x: Offset, y: Offset }
+
+fn pan_with_every_degree(positions: [Position]) -> Pan {
+  small_pan(List.filled_by(positions.size, i => {
+    SmallSpot {
+      degree: i % 3,
+      register: positions[i].register,
+      x: positions[i].x,
+      y: positions[i].y,
+    }
+  }))
+}
+
+fn part_for_two_hands(notes: [SmallNote]) -> List<Note> {
+  var part = List<Note>()
+  for note in small_part(notes) {
+    if part.count(other => other.start == note.start) < 2 { part.push(note) }
+  }
+
+  part
+}
+
+fn marks_at(ticks: [Tick]) -> List<Millis> { ticks.map(tick => u32(70 * tick)) }
+
+test "no legal fit of a short part is better" (
+  notes: [SmallNote; 5],
+  mark: Tick,
+  by: Degree,
+  positions: [Position; 6],
+) {
+  part = part_for_two_hands(notes)
+  marks = marks_at([mark])
+  pan = pan_with_every_degree(positions)
+  (played, _) = library_fit(part, marks, 4 * by, pan)
+  expect every_fit(part, 4 * by, pan).map(fit => rating(fit, marks)).min() == rating(played, marks)
+}
+
+test "the passages cover every fault, and nothing else" (
+  notes: List<SmallNote>,
+  ticks: [Tick; 2],
+  positions: [Position; 6],
+) {
+  marks = marks_at(ticks)
+  (played, passages) =
+    library_fit(part_for_two_hands(notes), marks, 0, pan_with_every_degree(positions))
+  faults = faults_in(played, marks)
+  expect passages.map(each => each.first).is_sorted()
+  for trouble in Trouble.all {
+    // This tries each tick, and the times between them.
+    for time in 0..700 by 35 {
+      is_faulty = faults.any(each => each.trouble == trouble and each.first <= time <= each.last)
+      listed = passages.count(each => each.trouble == trouble and each.first <= time <= each.last)
+      expect listed == Int(is_faulty)
+    }
+  }
+}
+
+test "a phrase that fits whole in some octave moves whole" (
+  notes: List<SmallNote>,
+  mark: Tick,
+  by: Degree,
+  positions: [Position; 24],
+) {
+  pan = pan_with_every_degree(positions)
+  (played, _) = library_fit(part_for_two_hands(notes), marks_at([mark]), 4 * by, pan)
+  for is_first in [true, false] {
+    phrase = played.filter(each => (each.start < 70 * mark) == is_first)
+    fits_whole = [-36, -24, -12, 0, 12, 24, 36].any(shift => {
+      phrase.all(each => pan.spots.any(spot => spot.pitch == each.written + shift))
+    })
+
+    expect phrase.all(each => each.shift() == phrase[0].shift()) == fits_whole
+  }
+}
