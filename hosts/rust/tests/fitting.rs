@@ -1,0 +1,90 @@
+use editor::{calypso, double_seconds, notes, six_bass, tenor, PHRASE_STARTS};
+use std::{collections::HashSet, time::Instant};
+use stet_steelpan::{fit_part, stet, Hand, Note, Pan, Passage, Player, Trouble, Unfit};
+
+/// Fits a copy of `written`, and checks what must hold of every fitted part.
+fn fit(written: &[Note], marks: &[u32], key_change: i8, pans: &[Pan]) -> (Vec<Note>, Vec<Passage>) {
+    let mut fitted = written.to_vec();
+    let passages =
+        fit_part(&mut fitted, marks, key_change, pans, &Player::with_defaults()).unwrap();
+    let mut strikes = HashSet::new();
+    for (old, new) in written.iter().zip(&fitted) {
+        let stroke = new.stroke.as_ref().unwrap();
+        assert_eq!((new.start, new.duration), (old.start, old.duration));
+        assert_eq!((i32::from(new.pitch) - i32::from(old.pitch) - i32::from(key_change)) % 12, 0);
+        assert_eq!(pans[stroke.pan].spots[stroke.spot].pitch, new.pitch);
+        assert!(strikes.insert((new.start, stroke.hand == Hand::Left)));
+    }
+    (fitted, passages)
+}
+
+#[test]
+fn the_whole_band_fits_in_every_key() {
+    for key_change in i8::MIN..=i8::MAX {
+        for part in calypso() {
+            fit(&part.notes, &PHRASE_STARTS, key_change, &part.pans);
+        }
+    }
+}
+
+#[test]
+fn only_the_phrase_that_falls_off_the_tenor_moves() {
+    let written = notes(&[(0, 84), (2, 88), (4, 86), (16, 79), (18, 76)]);
+    let (fitted, passages) = fit(&written, &PHRASE_STARTS, 2, &tenor());
+    assert_eq!(fitted.iter().map(|note| note.pitch).collect::<Vec<_>>(), [74, 78, 76, 81, 78]);
+    assert_eq!(passages, []);
+}
+
+#[test]
+fn a_bass_line_that_must_break_is_listed() {
+    let (_, passages) = fit(&notes(&[(0, 36), (8, 38), (16, 55)]), &[], 0, &six_bass());
+    assert_eq!(passages, [Passage { trouble: Trouble::ChangedShape, first: 1000, last: 2000 }]);
+}
+
+#[test]
+fn a_part_that_cant_be_fitted_stays_unchanged() {
+    let left_pan = &double_seconds()[..1];
+    let cases = [
+        (notes(&[(0, 60), (1, 62), (2, 65)]), Unfit::NotOnPans { note: 2 }),
+        (notes(&[(0, 60), (1, 60), (1, 64), (1, 68)]), Unfit::TooManyAtOnce { note: 3 }),
+    ];
+    for (written, why) in cases {
+        let mut part = written.clone();
+        let result = fit_part(&mut part, &[], 2, left_pan, &Player::with_defaults());
+        assert!(matches!(result, Err(stet::Error::Failed(unfit)) if unfit == why));
+        assert_eq!(part, written);
+    }
+}
+
+#[test]
+fn a_number_out_of_range_is_rejected_and_changes_nothing() {
+    let usual = Player::with_defaults();
+    let frozen = Player { hand_speed: 0, ..Player::with_defaults() };
+    for (written, player) in [(notes(&[(0, 60), (1, 128)]), usual), (notes(&[(0, 60)]), frozen)] {
+        let mut part = written.clone();
+        let result = fit_part(&mut part, &[], 2, &tenor(), &player);
+        assert!(matches!(result, Err(stet::Error::Call(_))));
+        assert_eq!(part, written);
+    }
+}
+
+/// A ten-minute Panorama piece has about 5,000 notes in a part, so these are far longer. To see the
+/// times, pass `--release -- --nocapture`.
+#[test]
+fn long_parts_are_fitted() {
+    let shapes = [("runs", 110, 1), ("chords", 110, 2), ("flurries", 1, 1)];
+    for (name, pans) in [("tenor", tenor()), ("seconds", double_seconds()), ("bass", six_bass())] {
+        for (shape, gap, at_once) in shapes {
+            let written: Vec<Note> = (0..100_000u32)
+                .map(|i| {
+                    let scattered = (i.wrapping_mul(2_654_435_761) >> 16) % 14;
+                    Note::with_defaults(i / at_once * gap, gap, 60 + scattered as u8)
+                })
+                .collect();
+            let marks: Vec<u32> = written.iter().step_by(32).map(|note| note.start).collect();
+            let started = Instant::now();
+            fit(&written, &marks, 5, &pans);
+            println!("100,000 notes of {shape} on {name}: {:.2?}", started.elapsed());
+        }
+    }
+}
