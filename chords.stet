@@ -1,5 +1,6 @@
 // Groups a part's notes by when they're struck.
 
+import ./rules { is_third }
 import ./score { Millis, Note, Unfit }
 
 // The one or two notes that start at one time, as indexes into the part. For a single note, `low`
@@ -8,12 +9,37 @@ pub data Chord { start: Millis, low: Size, high: Size }
 
 pub fn Chord.is_single(self) -> Bool { @low == @high }
 
+// Says whether the chord's notes are exactly those of `notes` that start at its time.
+pub spec fn Chord.is_of(self, notes: [Note]) -> Bool {
+  @low < notes.size
+    and @high < notes.size
+    and every i in 0..notes.size { (notes[i].start == @start) == (i == @low or i == @high) }
+}
+
 // Returns the part's chords in order of time. The notes may be in any order.
 pub fn chords_of(notes: [Note]) -> List<Chord> fails Unfit {
+  claim if fails { fails :too_many_at_once(third) and is_third(notes, third) }
+  claim if succeeds {
+    every chord in result { chord.is_of(notes) }
+  }
+
+  claim if succeeds {
+    every note in notes {
+      any chord in result { chord.start == note.start }
+    }
+  }
+
   var by_start = Map<Millis, Chord>()
   for index, note in notes {
+    invariant every start, chord in by_start {
+      chord.start == start and chord.is_of(notes[..index])
+    }
+
+    invariant every i in 0..index { by_start.has(notes[i].start) }
+
     var chord = Chord { start: note.start, low: index, high: index }
     if by_start.get(note.start) is some(earlier) {
+      prove notes[earlier.low].start == note.start and notes[earlier.high].start == note.start
       if not earlier.is_single() { fail Unfit.too_many_at_once(index) }
       other = earlier.low
       if notes[other].pitch <= note.pitch { chord.low = other } else { chord.high = other }

@@ -2,6 +2,7 @@
 // the rules that mustn't break are all kept here.
 
 import ./chords { Chord }
+import ./rules { is_transposed }
 import ./score { Hand, Millis, Note, Pan, Spot, Stroke, Unfit, octave }
 
 // A spot, with where to find it among the player's pans.
@@ -27,7 +28,39 @@ pub fn Grip.sum(self, measure: fn(Strike) -> Int) -> Int {
   if @is_single() { measure(@low) } else { measure(@low) + measure(@high) }
 }
 
+pub spec fn Place.is_on(self, pans: [Pan]) -> Bool {
+  @pan < pans.size and @index < pans[@pan].spots.size and pans[@pan].spots[@index] == @spot
+}
+
+pub spec fn Strike.is_legal(self, notes: [Note], key_change: Int, places: [Place]) -> Bool {
+  @note < notes.size
+    and @start == notes[@note].start
+    and places.has(@place)
+    and is_transposed(notes[@note].pitch, key_change, @place.spot.pitch)
+}
+
+// Says whether the grip plays all of one chord, with a hand for each note.
+pub spec fn Grip.is_legal(self, notes: [Note], key_change: Int, places: [Place]) -> Bool {
+  @low.is_legal(notes, key_change, places)
+    and @high.is_legal(notes, key_change, places)
+    and Chord { start: @low.start, low: @low.note, high: @high.note }.is_of(notes)
+    and (@low.note == @high.note or @low.hand != @high.hand)
+}
+
+pub spec fn has_no_place(notes: [Note], note: Int, key_change: Int, places: [Place]) -> Bool {
+  0 <= note < notes.size and every place in places {
+    not is_transposed(notes[note].pitch, key_change, place.spot.pitch)
+  }
+}
+
 pub fn places_on(pans: [Pan]) -> List<Place> {
+  claim every place in result { place.is_on(pans) }
+  claim every drum in pans {
+    every spot in drum.spots {
+      any place in result { place.spot == spot }
+    }
+  }
+
   var places = List<Place>()
   for pan, drum in pans {
     for index, spot in drum.spots { places.push(Place { pan, index, spot }) }
@@ -38,6 +71,17 @@ pub fn places_on(pans: [Pan]) -> List<Place> {
 
 pub fn grips_for(chord: Chord, notes: [Note], key_change: i8, places: [Place]) -> List<Grip>
     fails Unfit {
+  proved require chord.is_of(notes)
+  claim if fails {
+    fails :not_on_pans(note) and has_no_place(notes, note, key_change, places)
+  }
+
+  claim if succeeds {
+    every grip in result {
+      grip.low.start == chord.start and grip.is_legal(notes, key_change, places)
+    }
+  }
+
   lows = strikes_for(chord.low, notes, key_change, places)
   if chord.is_single() {
     return lows.map(strike => Grip { low: strike, high: strike })
@@ -57,6 +101,17 @@ pub fn grips_for(chord: Chord, notes: [Note], key_change: i8, places: [Place]) -
 // Returns a strike with each hand, for each place that has the note in some octave.
 fn strikes_for(note: Size, notes: [Note], key_change: i8, places: [Place]) -> List<Strike>
     fails Unfit {
+  require note < notes.size
+  claim if fails {
+    fails :not_on_pans(named) and named == note and has_no_place(notes, note, key_change, places)
+  }
+
+  claim if succeeds {
+    every strike in result {
+      strike.note == note and strike.is_legal(notes, key_change, places)
+    }
+  }
+
   start = notes[note].start
   wanted = Int(notes[note].pitch) + Int(key_change)
   var strikes = List<Strike>()

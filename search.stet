@@ -24,9 +24,11 @@ data Link { grip: Size, parent: Size }
 // A way to play the part up to some step.
 data Path { link: Link, hands: Hands, cost: Cost }
 
-// Returns the grip to use at each step. A hand that has rested for `full_rest`
-// milliseconds is free to be anywhere.
+// Returns the grip to use at each step. A hand that has rested for `full_rest` milliseconds is free
+// to be anywhere.
 pub fn choose(steps: [Step], player: Player, full_rest: Int) -> List<Grip> {
+  claim result.size == steps.size and every at in 0..steps.size { steps[at].grips.has(result[at]) }
+
   var paths: List<Path> = [
     Path { link: Link { grip: 0, parent: 0 }, hands: Hands {}, cost: Cost {} },
   ]

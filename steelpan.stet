@@ -1,9 +1,10 @@
 // Fits a steelband part to a player's pans after a change of key.
 
 import ./chords { chords_of }
-import ./grips { Place, Strike, grips_for, places_on }
+import ./grips { Place, Strike, grips_for, has_no_place, places_on }
 import ./passages { awkward_passages }
 import ./reach { full_rest }
+import ./rules { clash, is_missing, is_played_on, is_third, is_transposed, keeps_timing }
 import ./score { Millis, Note, Pan, Passage, Player, Unfit }
 import ./search { Step, choose }
 
@@ -19,12 +20,44 @@ export fn fit_part(
   pans: [Pan],
   player: Player = Player {},
 ) -> List<Passage> fails Unfit {
+  spec written = old notes
+
+  claim notes.size == written.size
+    and every i in 0..notes.size { keeps_timing(written[i], notes[i]) }
+  claim if succeeds {
+    every i in 0..notes.size { is_transposed(written[i].pitch, key_change, notes[i].pitch) }
+  }
+
+  claim if succeeds {
+    every note in notes { is_played_on(note, pans) }
+  }
+
+  claim if succeeds {
+    every i in 0..notes.size {
+      every j in 0..i { not clash(notes[i], notes[j]) }
+    }
+  }
+
+  // A refusal changes nothing, and names a note that no fit could play.
+  claim if fails { notes == written }
+  claim if fails :not_on_pans(note) {
+    note < written.size and is_missing(written[note], key_change, pans)
+  }
+
+  claim if fails :too_many_at_once(note) { is_third(written, note) }
+
   places = places_on(pans)
   steps = steps_of(notes, phrase_starts, key_change, places)
 
   // Nothing can fail from here on.
   chosen = choose(steps, player, full_rest(places, player))
-  for grip in chosen {
+  for at, grip in chosen {
+    invariant notes.size == written.size
+      and every i in 0..notes.size { keeps_timing(written[i], notes[i]) }
+    invariant every done in chosen[..at] {
+      is_settled(notes, done.low.start, written, key_change, pans)
+    }
+
     write(edit notes, grip.low)
     write(edit notes, grip.high)
   }
@@ -32,8 +65,41 @@ export fn fit_part(
   awkward_passages(steps, chosen, player)
 }
 
+// Says whether the notes that start at one time keep the rules.
+spec fn is_settled(
+  notes: [Note],
+  start: Int,
+  written: [Note],
+  key_change: Int,
+  pans: [Pan],
+) -> Bool {
+  notes.size == written.size and every i in 0..notes.size {
+    if written[i].start == start {
+      is_transposed(written[i].pitch, key_change, notes[i].pitch)
+        and is_played_on(notes[i], pans)
+        and every j in 0..i { not clash(notes[i], notes[j]) }
+    }
+  }
+}
+
 fn steps_of(notes: [Note], phrase_starts: [Millis], key_change: i8, places: [Place]) -> List<Step>
     fails Unfit {
+  claim if fails :not_on_pans(note) { has_no_place(notes, note, key_change, places) }
+  claim if fails :too_many_at_once(note) { is_third(notes, note) }
+  claim if succeeds {
+    every step in result {
+      every grip in step.grips { grip.is_legal(notes, key_change, places) }
+    }
+  }
+
+  claim if succeeds {
+    every note in notes {
+      any step in result {
+        every grip in step.grips { grip.low.start == note.start }
+      }
+    }
+  }
+
   marks = phrase_starts.sorted()
   var steps = List<Step>()
   for chord in chords_of(notes) {
