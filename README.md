@@ -1,3 +1,63 @@
 # steelpan
 
-Fits a steelband part to a player's pans after a change of key. It's a library for a Rust score editor.
+Fits a steelband part to a player's pans after a change of key. It's a library for a Rust score editor, which passes a part's notes, its phrase marks and where each note lies on the pans. `fit_part` moves the notes by octaves in the caller's slice, gives each a hand and a spot, and returns the passages that remain awkward.
+
+## Using it
+Build the crate, and then try the caller in hosts/rust/, which moves a calypso up three semitones for a tenor, double seconds and a six-bass:
+
+    stet release --lib rust steelpan.stet -o dist/rust
+    cargo run --manifest-path hosts/rust/Cargo.toml -- 3
+
+In your own program, add `stet_steelpan = { path = "dist/rust" }` to the dependencies, and call `fit_part` once for each part:
+
+```rust
+use stet_steelpan::{fit_part, stet, Note, Pan, Player, Spot};
+
+fn main() -> Result<(), Box<dyn std::error::Error>> {
+    // Pitches are MIDI numbers. A spot is x mm to the player's right, and y mm ahead.
+    let spots = [(62, -200, 400), (66, 0, 600), (69, 200, 400), (74, 0, 400)];
+    let pans = [Pan { spots: spots.map(|(pitch, x, y)| Spot { pitch, x, y }).to_vec() }];
+
+    // A note has a start and a duration in milliseconds, and a pitch.
+    let mut notes = [(0, 72), (250, 76), (500, 79)].map(|(at, pitch)| Note::with_defaults(at, 250, pitch));
+    let phrase_starts = [0];
+
+    match fit_part(&mut notes, &phrase_starts, 2, &pans, &Player::with_defaults()) {
+        Ok(passages) => println!("{} awkward passages", passages.len()),
+        Err(stet::Error::Failed(why)) => println!("left unchanged: {why}"),
+        Err(bad_call) => return Err(bad_call.into()),
+    }
+
+    // The whole phrase has dropped an octave, although its first note would have fitted.
+    assert_eq!(notes.each_ref().map(|note| note.pitch), [62, 66, 69]);
+    println!("{:?}", notes[0].stroke); // Some(Stroke { hand: Left, pan: 0, spot: 0 })
+    Ok(())
+}
+```
+
+score.stet describes each type, as does the crate's `cargo doc`.
+
+## How it chooses
+It wants these things, in this order, and never gives up an earlier one for a later one:
+1. **Phrases keep their shape.** One that's too wide for the pans is broken where that does least harm, which is usually at a leap.
+2. **Reaches can be made in time,** without crossing or stretching the hands too far. A `Player` sets those limits.
+3. **Notes stay near the octave that the key change put them in.**
+4. **Fast reaches are short.**
+5. **Each hand stays on its own side.**
+
+What remains of the first two is listed, as `ChangedShape`, `FastReach`, `CrossedHands` or `WideStretch`, with the start times of the passage's first and last notes.
+
+On the caller's three instruments, a note takes up to about 15 µs and 2 KB during the call, so a part of 5,000 notes takes under a tenth of a second.
+
+## What's proved
+These hold for every call of `fit_part` that returns, whether it fits the part or refuses it:
+- Every note keeps its start, its duration and its place in the slice.
+- In a fitted part, each pitch has moved by the key change plus whole octaves, and each note has a hand and names a spot on the player's pans that has its pitch.
+- In a fitted part, no hand strikes two notes that have the same start.
+- A refused part is unchanged. It's refused only for a note that the pans lack in every octave, or one that starts together with two others, and the refusal names such a note.
+
+## What's only tested
+- **That the fit is the best one.** Short parts are compared with every legal fit, and a phrase that can move whole is tested to do so. The search keeps a limited number of alternatives, so in a long flurry it could miss the best hands or octave. That limit never breaks a phrase.
+- **That the list of passages is exact,** against a plain model.
+- **That a call never panics.** Indexes and sums are checked as it runs, and a panic would come back as an error.
+- **The crossing to Rust,** and the caller. A pitch over 127 or a hand speed of 0 is rejected there, with the notes unchanged.
