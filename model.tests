@@ -11,12 +11,16 @@ data Played { start: Int, written: Int, hand: Hand, spot: Spot }
 // Something that's awkward between two times, and how much.
 data Fault { trouble: Trouble, first: Int, last: Int, amount: Int }
 
-const player = Player { hand_speed: 3000, strike_time: 90, max_span: 900, max_crossing: 250 }
-
 fn Played.shift(self) -> Int { Int(@spot.pitch) - @written }
 
-// At 3,000 mm a second, a hand goes 3 mm each millisecond.
-fn travel(millimeters: Int) -> Int { (max(millimeters, 0) + 2) / 3 }
+// Returns the milliseconds that a hand takes to go so far, rounded up.
+fn travel(millimeters: Int, player: Player) -> Int {
+  (1000 * max(millimeters, 0) + player.hand_speed - 1) / player.hand_speed
+}
+
+fn needed(from: Played, to: Played, player: Player) -> Int {
+  player.strike_time + travel(apart(from, to), player)
+}
 
 fn apart(a: Played, b: Played) -> Int {
   ((Int(a.spot.x) - Int(b.spot.x)).pow(2) + (Int(a.spot.y) - Int(b.spot.y)).pow(2)).isqrt()
@@ -45,11 +49,11 @@ fn interval_fault(from: Played, to: Played) -> Fault {
   Fault { trouble: :changed_shape, first: from.start, last: to.start, amount }
 }
 
-fn faults_in(part: [Played], marks: [Millis]) -> List<Fault> {
+fn faults_in(part: [Played], marks: [Millis], player: Player) -> List<Fault> {
   var faults = List<Fault>()
   for each in part {
     if latest(part, each.hand, each.start - 1) is some(last) {
-      amount = 90 + travel(apart(last, each)) - (each.start - last.start)
+      amount = needed(last, each, player) - (each.start - last.start)
       faults.push(Fault { trouble: :fast_reach, first: last.start, last: each.start, amount })
     }
   }
@@ -67,8 +71,9 @@ fn faults_in(part: [Played], marks: [Millis]) -> List<Fault> {
     left = latest(part, :left, time) else continue
     right = latest(part, :right, time) else continue
     first = min(left.start, right.start)
-    crossing = travel(Int(left.spot.x) - Int(right.spot.x) - 250) - (time - first)
-    stretch = travel(apart(left, right) - 900) - (time - first)
+    crossing =
+      travel(Int(left.spot.x) - Int(right.spot.x) - player.max_crossing, player) - (time - first)
+    stretch = travel(apart(left, right) - player.max_span, player) - (time - first)
     faults.push(Fault { trouble: :crossed_hands, first, last: time, amount: crossing })
     faults.push(Fault { trouble: :wide_stretch, first, last: time, amount: stretch })
   }
@@ -77,13 +82,13 @@ fn faults_in(part: [Played], marks: [Millis]) -> List<Fault> {
 }
 
 // Returns what a fit should keep low, from the most important to the least.
-fn rating(part: [Played], marks: [Millis]) -> List<Int> {
-  faults = faults_in(part, marks)
+fn rating(part: [Played], marks: [Millis], player: Player) -> List<Int> {
+  faults = faults_in(part, marks, player)
   shape = faults.filter(fault => fault.trouble == :changed_shape).sum(fault => fault.amount)
   strain = faults.filter(fault => fault.trouble != :changed_shape).sum(fault => fault.amount)
   haste = part.sum(each => {
     last = latest(part, each.hand, each.start - 1) else return 0
-    max(0, 2 * (90 + travel(apart(last, each))) - (each.start - last.start))
+    max(0, 2 * needed(last, each, player) - (each.start - last.start))
   })
 
   across = part.sum(each => max(0, Int(each.spot.x) * if each.hand == :left { 1 } else { -1 }))
@@ -117,6 +122,7 @@ fn library_fit(
   marks: [Millis],
   key_change: Int,
   pan: Pan,
+  player: Player,
 ) -> (List<Played>, List<Passage>) {
   var notes = copy part
   passages = fit_part(edit notes, marks, i8(key_change), [pan], player)
@@ -154,28 +160,50 @@ fn part_for_two_hands(notes: [SmallNote]) -> List<Note> {
 
 fn marks_at(ticks: [Tick]) -> List<Millis> { ticks.map(tick => u32(70 * tick)) }
 
+const short_armed = Player { max_span: 900 }
+
+// A generated Player tends to find everything awkward, or nothing. These limits are all in the
+// range where they decide a fit.
+data Knack { speed: Offset, strike: Offset, span: Offset, crossing: Offset }
+
+fn Knack.player(self) -> Player {
+  Player {
+    hand_speed: u16(2500 + 450 * @speed),
+    strike_time: u16(100 + 25 * @strike),
+    max_span: u16(700 + 150 * @span),
+    max_crossing: u16(160 + 40 * @crossing),
+  }
+}
+
 test "no legal fit of a short part is better" (
   notes: [SmallNote; 5],
   mark: Tick,
   by: Degree,
   positions: [Position; 6],
+  knack: Knack,
+  anyone: Player,
 ) {
+  player = each(short_armed, knack.player(), anyone)
   part = part_for_two_hands(notes)
   marks = marks_at([mark])
   pan = pan_with_every_degree(positions)
-  (played, _) = library_fit(part, marks, 4 * by, pan)
-  expect every_fit(part, 4 * by, pan).map(fit => rating(fit, marks)).min() == rating(played, marks)
+  (played, _) = library_fit(part, marks, 4 * by, pan, player)
+  expect every_fit(part, 4 * by, pan).map(fit => rating(fit, marks, player)).min()
+    == rating(played, marks, player)
 }
 
 test "the passages cover every fault, and nothing else" (
   notes: List<SmallNote>,
   ticks: [Tick; 2],
   positions: [Position; 6],
+  knack: Knack,
+  anyone: Player,
 ) {
+  player = each(short_armed, knack.player(), anyone)
   marks = marks_at(ticks)
   (played, passages) =
-    library_fit(part_for_two_hands(notes), marks, 0, pan_with_every_degree(positions))
-  faults = faults_in(played, marks)
+    library_fit(part_for_two_hands(notes), marks, 0, pan_with_every_degree(positions), player)
+  faults = faults_in(played, marks, player)
   expect passages.map(each => each.first).is_sorted()
   for trouble in Trouble.all {
     // This tries each tick, and the times between them.
@@ -192,9 +220,12 @@ test "a phrase that fits whole in some octave moves whole" (
   mark: Tick,
   by: Degree,
   positions: [Position; 24],
+  knack: Knack,
+  anyone: Player,
 ) {
+  player = each(short_armed, knack.player(), anyone)
   pan = pan_with_every_degree(positions)
-  (played, _) = library_fit(part_for_two_hands(notes), marks_at([mark]), 4 * by, pan)
+  (played, _) = library_fit(part_for_two_hands(notes), marks_at([mark]), 4 * by, pan, player)
   for is_first in [true, false] {
     phrase = played.filter(each => (each.start < 70 * mark) == is_first)
     fits_whole = [-36, -24, -12, 0, 12, 24, 36].any(shift => {

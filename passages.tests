@@ -2,9 +2,14 @@ import ./helpers { note, pan_of, row, tune }
 import ./score { Millis, Note, Pan, Spot }
 import ./steelpan { fit_part }
 
-fn passages_in(part: [Note], pan: Pan, phrase_starts: [Millis] = []) -> List<Passage> {
+fn passages_in(
+  part: [Note],
+  pan: Pan,
+  phrase_starts: [Millis] = [],
+  player: Player = Player {},
+) -> List<Passage> {
   var notes = copy part
-  fit_part(edit notes, phrase_starts, 0, [pan])
+  fit_part(edit notes, phrase_starts, 0, [pan], player)
 }
 
 fn passage(trouble: Trouble, first: Millis, last: Millis) -> Passage {
@@ -36,6 +41,24 @@ test "a chord that's too wide is listed" {
   expect passages_in([note(5, 60), note(5, 64)], pan) == [passage(:wide_stretch, 5, 5)]
 }
 
+test "the player's own span decides what's too wide" {
+  chord = [note(5, 60), note(5, 64)]
+  pan = pan_of([(60, -300), (64, 300)])
+  expect passages_in(chord, pan, player: Player { max_span: 600 }).is_empty()
+  expect passages_in(chord, pan, player: Player { max_span: 599 }) == [passage(:wide_stretch, 5, 5)]
+}
+
+test "the player's own speed and strike time decide what's too fast" {
+  // The right hand has 200 ms to go 300 mm.
+  part = [note(0, 60), note(0, 64), note(200, 60), note(200, 67)]
+  pan = pan_of([(60, -100), (64, 100), (67, 400)])
+  late = [passage(:fast_reach, 0, 200)]
+  expect passages_in(part, pan, player: Player { hand_speed: 2728 }).is_empty()
+  expect passages_in(part, pan, player: Player { hand_speed: 2727 }) == late
+  expect passages_in(part, pan, player: Player { strike_time: 100 }).is_empty()
+  expect passages_in(part, pan, player: Player { strike_time: 101 }) == late
+}
+
 test "hands that cross to avoid two late reaches are listed" {
   corners = [(60, -200, 0), (62, 200, 1200), (64, 200, 0), (65, -200, 1200)]
   pan = Pan {
@@ -44,6 +67,10 @@ test "hands that cross to avoid two late reaches are listed" {
 
   part = [note(0, 60), note(0, 62), note(300, 64), note(300, 65)]
   expect passages_in(part, pan) is [only] and only.trouble == :crossed_hands
+
+  // They cross by 400 mm, which some players don't mind.
+  expect passages_in(part, pan, player: Player { max_crossing: 400 }).is_empty()
+  expect passages_in(part, pan, player: Player { max_crossing: 399 }) == passages_in(part, pan)
 }
 
 test "passages are joined only if they have the same trouble and share a note" {

@@ -42,6 +42,20 @@ fn a_bass_line_that_must_break_is_listed() {
 }
 
 #[test]
+fn the_callers_player_decides_what_is_awkward() {
+    let troubles = |player: Player| -> Vec<Trouble> {
+        let mut part = notes(&[(0, 60), (0, 66), (4, 63), (4, 69)]);
+        let passages = fit_part(&mut part, &[], 0, &tenor(), &player).unwrap();
+        passages.into_iter().map(|passage| passage.trouble).collect()
+    };
+    let usual = Player::with_defaults;
+    assert_eq!(troubles(usual()), []);
+    assert_eq!(troubles(Player { hand_speed: 100, ..usual() }), [Trouble::FastReach]);
+    assert_eq!(troubles(Player { strike_time: 500, ..usual() }), [Trouble::FastReach]);
+    assert_eq!(troubles(Player { max_span: 100, ..usual() }), [Trouble::WideStretch; 2]);
+}
+
+#[test]
 fn a_part_that_cant_be_fitted_stays_unchanged() {
     let left_pan = &double_seconds()[..1];
     let cases = [
