@@ -2,6 +2,7 @@
 // calls none of the library's code.
 
 import ./helpers { Degree, Offset, Register, SmallNote, SmallSpot, Tick, small_pan, small_part }
+import ./jobs { Job, random_job }
 import ./score { Hand, Millis, Note, Pan, Passage, Player, Spot, Stroke, Trouble }
 import ./steelpan { fit_part }
 
@@ -95,15 +96,16 @@ fn rating(part: [Played], marks: [Millis], player: Player) -> List<Int> {
   [shape, strain, part.sum(each => each.shift().abs()), haste, across]
 }
 
-// Returns every legal way to play a part.
-fn every_fit(part: [Note], key_change: Int, pan: Pan) -> List<List<Played>> {
+// Returns every legal way to play `notes`, which are some or all of the job's.
+fn every_fit(notes: [Note], job: Job) -> List<List<Played>> {
+  spots = job.pans.flat_map(pan => pan.spots)
   var fits: List<List<Played>> = [[]]
-  for note in part {
+  for note in notes {
     start = Int(note.start)
-    written = Int(note.pitch) + key_change
+    written = Int(note.pitch) + job.key_change
     var longer = List<List<Played>>()
     for fit in fits {
-      for spot in pan.spots.filter(each => Int(each.pitch) % 12 == written % 12) {
+      for spot in spots.filter(each => Int(each.pitch) % 12 == written.floor_mod(12)) {
         for hand in Hand.all {
           if fit.any(other => other.start == start and other.hand == hand) { continue }
           longer.push(fit + [Played { start, written, hand, spot }])
@@ -117,22 +119,54 @@ fn every_fit(part: [Note], key_change: Int, pan: Pan) -> List<List<Played>> {
   fits
 }
 
-fn library_fit(
-  part: [Note],
-  marks: [Millis],
-  key_change: Int,
-  pan: Pan,
-  player: Player,
-) -> (List<Played>, List<Passage>) {
-  var notes = copy part
-  passages = fit_part(edit notes, marks, i8(key_change), [pan], player)
-  played = List.filled_by(part.size, i => {
-    Stroke { hand, spot, .. } = notes[i].stroke else panic("a fitted note has a stroke")
-    written = Int(part[i].pitch) + key_change
-    Played { start: part[i].start, written, hand, spot: pan.spots[spot] }
+fn library_fit(job: Job) -> (List<Played>, List<Passage>) {
+  var notes = copy job.part
+  passages = fit_part(edit notes, job.marks, job.key_change, job.pans, job.player)
+  played = List.filled_by(notes.size, i => {
+    Stroke { hand, pan, spot } = notes[i].stroke else panic("a fitted note has a stroke")
+    written = Int(job.part[i].pitch) + job.key_change
+    Played { start: job.part[i].start, written, hand, spot: job.pans[pan].spots[spot] }
   })
 
   (played, passages)
+}
+
+// Expects a time to be in one passage if it has a fault with that trouble, and otherwise in none.
+fn expect_exact_passages(job: Job) {
+  (played, passages) = library_fit(job)
+  faults = faults_in(played, job.marks, job.player)
+  starts = Set.of(job.part.map(note => note.start))
+  expect passages.map(each => each.first).is_sorted()
+  for each in passages {
+    expect each.first <= each.last and starts.has(each.first) and starts.has(each.last)
+  }
+
+  for trouble in Trouble.all {
+    for start in starts {
+      // This tries the chord, and then the gap after it.
+      for end in [Int(start), Int(start) + 1] {
+        is_faulty =
+          faults.any(each => each.trouble == trouble and each.first <= start and end <= each.last)
+        listed = passages.count(
+          each => each.trouble == trouble and each.first <= start and end <= each.last
+        )
+        expect listed == Int(is_faulty)
+      }
+    }
+  }
+}
+
+fn expect_whole_phrases(job: Job) {
+  (played, _) = library_fit(job)
+  pitches = job.pans.flat_map(pan => pan.spots).map(spot => Int(spot.pitch))
+  for _, phrase in played.group_by(each => job.marks.count(mark => mark <= each.start)) {
+    fits_whole = pitches.any(first => {
+      shift = first - phrase[0].written
+      shift % 12 == 0 and phrase.all(each => pitches.has(each.written + shift))
+    })
+
+    expect phrase.all(each => each.shift() == phrase[0].shift()) == fits_whole
+  }
 }
 
 // These make inputs that can always be fitted. Refusals are tested in steelpan.tests.
@@ -158,7 +192,21 @@ fn part_for_two_hands(notes: [SmallNote]) -> List<Note> {
   part
 }
 
-fn marks_at(ticks: [Tick]) -> List<Millis> { ticks.map(tick => u32(70 * tick)) }
+fn small_job(
+  notes: [SmallNote],
+  ticks: [Tick],
+  by: Degree,
+  positions: [Position],
+  player: Player,
+) -> Job {
+  Job {
+    part: part_for_two_hands(notes),
+    marks: ticks.map(tick => u32(70 * tick)),
+    key_change: i8(4 * by),
+    pans: [pan_with_every_degree(positions)],
+    player,
+  }
+}
 
 const short_armed = Player { max_span: 900 }
 
@@ -184,12 +232,10 @@ test "no legal fit of a short part is better" (
   anyone: Player,
 ) {
   player = each(short_armed, knack.player(), anyone)
-  part = part_for_two_hands(notes)
-  marks = marks_at([mark])
-  pan = pan_with_every_degree(positions)
-  (played, _) = library_fit(part, marks, 4 * by, pan, player)
-  expect every_fit(part, 4 * by, pan).map(fit => rating(fit, marks, player)).min()
-    == rating(played, marks, player)
+  job = small_job(notes, [mark], by, positions, player)
+  (played, _) = library_fit(job)
+  best = every_fit(job.part, job).map(fit => rating(fit, job.marks, player)).min()
+  expect rating(played, job.marks, player) == best
 }
 
 test "the passages cover every fault, and nothing else" (
@@ -200,19 +246,11 @@ test "the passages cover every fault, and nothing else" (
   anyone: Player,
 ) {
   player = each(short_armed, knack.player(), anyone)
-  marks = marks_at(ticks)
-  (played, passages) =
-    library_fit(part_for_two_hands(notes), marks, 0, pan_with_every_degree(positions), player)
-  faults = faults_in(played, marks, player)
-  expect passages.map(each => each.first).is_sorted()
-  for trouble in Trouble.all {
-    // This tries each tick, and the times between them.
-    for time in 0..700 by 35 {
-      is_faulty = faults.any(each => each.trouble == trouble and each.first <= time <= each.last)
-      listed = passages.count(each => each.trouble == trouble and each.first <= time <= each.last)
-      expect listed == Int(is_faulty)
-    }
-  }
+  expect_exact_passages(small_job(notes, ticks, 0, positions, player))
+}
+
+test "the passages of a long part cover every fault, and nothing else" (seed: u64) {
+  expect_exact_passages(random_job(seed, 80, each(3, 150, 600, 100_000)))
 }
 
 test "a phrase that fits whole in some octave moves whole" (
@@ -224,14 +262,15 @@ test "a phrase that fits whole in some octave moves whole" (
   anyone: Player,
 ) {
   player = each(short_armed, knack.player(), anyone)
-  pan = pan_with_every_degree(positions)
-  (played, _) = library_fit(part_for_two_hands(notes), marks_at([mark]), 4 * by, pan, player)
-  for is_first in [true, false] {
-    phrase = played.filter(each => (each.start < 70 * mark) == is_first)
-    fits_whole = [-36, -24, -12, 0, 12, 24, 36].any(shift => {
-      phrase.all(each => pan.spots.any(spot => spot.pitch == each.written + shift))
-    })
+  expect_whole_phrases(small_job(notes, [mark], by, positions, player))
+}
 
-    expect phrase.all(each => each.shift() == phrase[0].shift()) == fits_whole
-  }
+test "each phrase of a long part moves whole if it can" (seed: u64) {
+  expect_whole_phrases(random_job(seed, 80, each(3, 150, 600, 100_000)))
+}
+
+test "long parts have every kind of trouble, so that the tests above see them all" {
+  passages =
+    List.filled_by(10, seed => random_job(u64(seed), 80, 150)).flat_map(job => library_fit(job).1)
+  for trouble in Trouble.all { expect passages.count(each => each.trouble == trouble) >= 10 }
 }

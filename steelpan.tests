@@ -1,6 +1,7 @@
 import ./helpers {
   Offset, SmallNote, SmallSpot, note, pan_of, pitches_of, row, small_pan, small_part, tune,
 }
+import ./jobs { random_job }
 
 fn fitted(part: [Note], key_change: i8, pans: [Pan], phrase_starts: [u32] = []) -> List<Int> {
   var notes = copy part
@@ -163,4 +164,10 @@ test "the rules hold for any input" (
 
 test "the rules hold for crowded parts" (part: List<SmallNote>, by: Offset, pan: List<SmallSpot>) {
   expect_rules(small_part(part), [], i8(4 * by), [small_pan(pan)], Player {})
+}
+
+test "the rules hold for long parts, even if the player loses a pan" (seed: u64) {
+  job = random_job(seed, 80, each(3, 150, 100_000))
+  expect_rules(job.part, job.marks, job.key_change, job.pans, job.player)
+  expect_rules(job.part, job.marks, job.key_change, job.pans[1..], job.player)
 }

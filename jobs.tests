@@ -1,0 +1,89 @@
+// Makes whole calls of fit_part at random: long parts in any key, on several pans, for any player.
+
+import random { Rng }
+
+import ./score { Millis, Note, Pan, Player, Spot }
+
+// The arguments of one call.
+pub data Job {
+  part: List<Note>,
+  marks: List<Millis>,
+  key_change: i8,
+  pans: List<Pan>,
+  player: Player,
+}
+
+// Returns a job that can be fitted. Its chords are from 1 to `longest_gap` milliseconds apart.
+pub fn random_job(seed: u64, chords: Size, longest_gap: Int) -> Job {
+  var rng = random.new(seed)
+  part = random_part(edit rng, chords, longest_gap)
+  Job {
+    part,
+    marks: random_marks(edit rng, part),
+    key_change: i8(if rng.chance(0.2) { rng.between(-128, 127) } else { rng.between(-6, 6) }),
+    pans: random_pans(edit rng),
+    player: Player {
+      hand_speed: u16(rng.between(500, 6000)),
+      strike_time: u16(rng.between(0, 200)),
+      max_span: u16(rng.between(200, 1800)),
+      max_crossing: u16(rng.between(0, 200)),
+    },
+  }
+}
+
+// The tune wanders by steps and leaps, and may lie at either end of the time that a part can have.
+fn random_part(edit rng: Rng, chords: Size, longest_gap: Int) -> List<Note> {
+  is_late = rng.chance(0.3)
+  var part = List<Note>(), time = 0, pitch = rng.between(0, 127)
+  for _ in 0..chords {
+    start = u32(if is_late { u32.max_value() - time } else { time })
+    duration = u32(rng.below(1000))
+    part.push(Note { start, duration, pitch: u8(pitch) })
+    if rng.chance(0.25) {
+      part.push(Note { start, duration, pitch: u8(min(pitch + rng.between(0, 12), 127)) })
+    }
+
+    time += rng.between(1, longest_gap)
+    leap = if rng.chance(0.15) { 14 } else { 4 }
+    pitch = (pitch + rng.between(-leap, leap)).clamp(0, 127)
+  }
+
+  rng.shuffle(edit part)
+  part
+}
+
+// Each mark is on a note, or a millisecond to either side.
+fn random_marks(edit rng: Rng, part: [Note]) -> List<Millis> {
+  var marks = List<Millis>()
+  for note in part {
+    if rng.chance(0.12) and u32.of(Int(note.start) + rng.between(-1, 1)) is some(mark) {
+      marks.push(mark)
+    }
+  }
+
+  marks
+}
+
+// The lowest octave is complete. Above it some pitches are missing, and some have two spots.
+fn random_pans(edit rng: Rng) -> List<Pan> {
+  var pans = List.filled(rng.between(1, 4), Pan { spots: [] })
+  lowest = rng.between(30, 70)
+  reach = rng.between(200, 900)
+
+  // Hands only cross if that saves them a longer trip forward or back.
+  depth = rng.between(400, 2000)
+  for above in 0..rng.between(12, 30) {
+    copies = if above >= 12 and rng.chance(0.2) { rng.between(0, 2) } else { 1 }
+    for _ in 0..copies {
+      spot = Spot {
+        pitch: u8(lowest + above),
+        x: i16(rng.between(-reach, reach)),
+        y: i16(rng.below(depth)),
+      }
+
+      pans[rng.below(pans.size)].spots.push(spot)
+    }
+  }
+
+  pans
+}
