@@ -119,6 +119,31 @@ fn every_fit(notes: [Note], job: Job) -> List<List<Played>> {
   fits
 }
 
+// Returns the best rating of a part that's too long to try every fit of. Only each hand's last
+// note bears on what follows, so this keeps the best rating for each such ending, with no limit.
+fn best_rating(job: Job) -> List<Int>? {
+  var best = Map<List<Played>, List<Int>>()
+  best[List<Played>()] = rating([], job.marks, job.player)
+  for _, chord in job.part.sorted_by(note => note.start).group_by(note => note.start) {
+    ways = every_fit(chord, job)
+    var next = Map<List<Played>, List<Int>>()
+    for ending, so_far in best {
+      counted = rating(ending, job.marks, job.player)
+      for way in ways {
+        both = rating(ending + way, job.marks, job.player)
+        total = List.filled_by(both.size, i => so_far[i] + both[i] - counted[i])
+        waiting = ending.filter(last => not way.any(each => each.hand == last.hand))
+        edit least = next.get_or_insert(waiting + way, total)
+        if total < least { least = total }
+      }
+    }
+
+    best = next
+  }
+
+  best.values().min()
+}
+
 fn library_fit(job: Job) -> (List<Played>, List<Passage>) {
   var notes = copy job.part
   passages = fit_part(edit notes, job.marks, job.key_change, job.pans, job.player)
@@ -236,6 +261,15 @@ test "no legal fit of a short part is better" (
   (played, _) = library_fit(job)
   best = every_fit(job.part, job).map(fit => rating(fit, job.marks, player)).min()
   expect rating(played, job.marks, player) == best
+  expect best_rating(job) == best
+}
+
+// These have more ways to leave the hands than the search keeps. That could cost it the best fit of
+// some other part, as README.md says, so the seeds are fixed.
+test "no legal fit of these long flurries is better" {
+  job = random_job(u64(each(0..100)), 80, each(10, 40, 80, 300))
+  (played, _) = library_fit(job)
+  expect rating(played, job.marks, job.player) == best_rating(job)
 }
 
 test "the passages cover every fault, and nothing else" (

@@ -94,6 +94,14 @@ test "of two spots for one pitch, a fast passage uses the near one" {
   expect notes[2].stroke?.pan == 1
 }
 
+test "the nearest of a hundred spots is found, wherever it comes in the list" {
+  near = each(0, 31, 32, 99)
+  pan = pan_of(List.filled_by(100, i => (64, if i == near { 10 } else { 500 + i })))
+  var notes = tune([60, 62, 64], 100)
+  _ = fit_part(edit notes, [], 0, [pan, pan_of([(60, -20), (62, 0)])])
+  expect notes[2].stroke?.spot == near
+}
+
 test "chords are fitted to pans that have each pitch many times over" {
   part = [note(0, 60), note(0, 64), note(30, 62), note(30, 65), note(60, 60), note(60, 67)]
   expect fitted(part, 0, List.filled(10, row(36, 95))) == [60, 64, 62, 65, 60, 67]
