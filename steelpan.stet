@@ -46,11 +46,15 @@ export fn fit_part(
 
   claim if fails :too_many_at_once(note) { is_third(written, note) }
 
+  // Running out of memory changes nothing either, since the notes are written last.
+  claim before write(_, _) { awkward_passages returned _ }
+
   places = places_on(pans)
   steps = steps_of(notes, phrase_starts, key_change, places)
-
-  // Nothing can fail from here on.
   chosen = choose(steps, player, full_rest(places, player))
+  passages = awkward_passages(steps, chosen, player)
+
+  // Nothing fails or allocates from here on.
   for at, grip in chosen {
     invariant notes.size == written.size
       and every i in 0..notes.size { keeps_timing(written[i], notes[i]) }
@@ -62,7 +66,7 @@ export fn fit_part(
     write(edit notes, grip.high)
   }
 
-  awkward_passages(steps, chosen, player)
+  passages
 }
 
 // Says whether the notes that start at one time keep the rules.
@@ -111,6 +115,8 @@ fn steps_of(notes: [Note], phrase_starts: [Millis], key_change: i8, places: [Pla
 }
 
 fn write(edit notes: [Note], strike: Strike) {
+  claim never allocates
+
   notes[strike.note].pitch = strike.place.spot.pitch
   notes[strike.note].stroke = strike.stroke()
 }

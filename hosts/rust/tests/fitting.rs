@@ -102,3 +102,23 @@ fn long_parts_are_fitted() {
         }
     }
 }
+
+/// No proof covers running out of memory, so this stops the call at one point after another.
+#[test]
+fn running_out_of_memory_changes_nothing() {
+    let written: Vec<Note> =
+        (0..200).map(|i| Note::with_defaults(60 * i, 60, (40 + i * 7 % 30) as u8)).collect();
+    let (pans, player) = (six_bass(), Player::with_defaults());
+    let enough = (0..10_000_000).step_by(512).find(|&bytes| {
+        let mut part = written.clone();
+        let limits = stet::Limits::new().memory(bytes);
+        let result = limits.run(|| fit_part(&mut part, &[], 1, &pans, &player));
+        if let Err(stet::Error::Call(stopped)) = result {
+            assert_eq!((stopped.kind, &part), (stet::ErrorKind::TooLarge, &written));
+            return false;
+        }
+        assert_eq!((part, result.unwrap()), fit(&written, &[], 1, &pans));
+        true
+    });
+    assert!(enough.unwrap() > 50_000, "too few calls were stopped");
+}
