@@ -7,6 +7,9 @@ import ./score { Millis, Note, Unfit }
 // and `high` are the same.
 pub data Chord { start: Millis, low: Size, high: Size }
 
+// Each chord has its own start, so there can't be more of them than there are times.
+pub const most_chords = 1 << 32
+
 pub fn Chord.is_single(self) -> Bool { @low == @high }
 
 // Says whether the chord's notes are exactly those of `notes` that start at its time.
@@ -19,6 +22,7 @@ pub spec fn Chord.is_of(self, notes: [Note]) -> Bool {
 // Returns the part's chords in order of time. The notes may be in any order.
 pub fn chords_of(notes: [Note]) -> List<Chord> fails Unfit {
   claim if fails { fails :too_many_at_once(third) and is_third(notes, third) }
+  claim if succeeds { result.size <= most_chords }
   claim if succeeds {
     every chord in result { chord.is_of(notes) }
   }

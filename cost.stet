@@ -1,5 +1,6 @@
 // Says what makes one fit better than another.
 
+import ./chords { most_chords }
 import ./grips { Grip }
 import ./reach { Hands, reach_across }
 import ./score { Player }
@@ -26,8 +27,30 @@ pub data Cost {
 
 Cost is Ordered
 
+// No chord adds this much to any field. The slowest hand takes 93,000,000 ms to cross the widest
+// pans, and a chord counts that at most four times.
+pub const most_per_chord = 400_000_000
+
+// Says whether this could be the cost of so many chords. It's why a cost never overflows.
+pub spec fn Cost.is_within(self, chords: Int) -> Bool {
+  most = chords * most_per_chord
+  0 <= @shape <= most
+    and 0 <= @strain <= most
+    and 0 <= @octaves <= most
+    and 0 <= @haste <= most
+    and 0 <= @across <= most
+}
+
 // Adds all that it costs to play `grip` from `hands`, apart from shape.
 pub fn Cost.plus_playing(self, grip: Grip, hands: Hands, player: Player) -> Cost {
+  proved require @is_within(most_chords)
+  claim never panics
+  claim result.shape == @shape
+  claim 0 <= result.strain - @strain <= most_per_chord
+  claim 0 <= result.octaves - @octaves <= most_per_chord
+  claim 0 <= result.haste - @haste <= most_per_chord
+  claim 0 <= result.across - @across <= most_per_chord
+
   late = grip.sum(strike => hands.lateness_for(strike, player))
   after = hands.after(grip)
   Cost {

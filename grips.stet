@@ -8,8 +8,11 @@ import ./score { Hand, Millis, Note, Pan, Spot, Stroke, Unfit, octave }
 // A spot, with where to find it among the player's pans.
 pub data Place { pan: Size, index: Size, spot: Spot }
 
+// A pitch and a key change can put a note up to 255 semitones from a spot.
+pub type Octaves = Int where -21 <= it <= 21
+
 // One way to play one note. `octaves` is how far it has moved, on top of the key change.
-pub data Strike { note: Size, start: Millis, octaves: Int, hand: Hand, place: Place }
+pub data Strike { note: Size, start: Millis, octaves: Octaves, hand: Hand, place: Place }
 
 // One way to play a chord. `low` and `high` are named for the notes as they were written, and for
 // a single note they're the same.
@@ -76,6 +79,7 @@ pub fn grips_for(chord: Chord, notes: [Note], key_change: i8, places: [Place]) -
     fails :not_on_pans(note) and has_no_place(notes, note, key_change, places)
   }
 
+  claim if succeeds { result.size > 0 }
   claim if succeeds {
     every grip in result {
       grip.low.start == chord.start and grip.is_legal(notes, key_change, places)
@@ -88,6 +92,22 @@ pub fn grips_for(chord: Chord, notes: [Note], key_change: i8, places: [Place]) -
   }
 
   highs = strikes_for(chord.high, notes, key_change, places)
+  grips = pairs_of(lows, highs)
+  prove grips.has(Grip { low: lows[0], high: highs[0] })
+    or grips.has(Grip { low: lows[0], high: highs[1] })
+  grips
+}
+
+// Pairs each low strike with each high one of the other hand.
+fn pairs_of(lows: [Strike], highs: [Strike]) -> List<Grip> {
+  claim every grip in result {
+    lows.has(grip.low) and highs.has(grip.high) and grip.low.hand != grip.high.hand
+  }
+
+  claim every low in lows {
+    every high in highs { low.hand == high.hand or result.has(Grip { low, high }) }
+  }
+
   var grips = List<Grip>()
   for low in lows {
     for high in highs {
@@ -106,6 +126,7 @@ fn strikes_for(note: Size, notes: [Note], key_change: i8, places: [Place]) -> Li
     fails :not_on_pans(named) and named == note and has_no_place(notes, note, key_change, places)
   }
 
+  claim if succeeds { result.size >= 2 and result[0].hand != result[1].hand }
   claim if succeeds {
     every strike in result {
       strike.note == note and strike.is_legal(notes, key_change, places)

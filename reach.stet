@@ -96,6 +96,10 @@ fn travel_time(millimeters: Int, player: Player) -> Int {
 
 fn time_between(a: Touch, b: Touch) -> Int { (Int(a.time) - Int(b.time)).abs() }
 
-fn distance(a: Touch, b: Touch) -> Int { length(Int(a.x) - Int(b.x), Int(a.y) - Int(b.y)) }
+fn distance(a: Touch, b: Touch) -> Int {
+  claim 0 <= result <= 92_680  // That's between opposite corners of an i16's range.
+
+  length(Int(a.x) - Int(b.x), Int(a.y) - Int(b.y))
+}
 
 fn length(x: Int, y: Int) -> Int { (x * x + y * y).isqrt() }

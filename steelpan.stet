@@ -6,7 +6,7 @@ import ./passages { awkward_passages }
 import ./reach { full_rest }
 import ./rules { clash, is_missing, is_played_on, is_third, is_transposed, keeps_timing }
 import ./score { Millis, Note, Pan, Passage, Player, Unfit }
-import ./search { Step, choose }
+import ./search { Step, choose, is_searchable }
 
 // Moves a part by `key_change` semitones, and then by whole octaves so that it fits `pans`. It
 // rewrites each note's pitch and fills in its stroke, and returns the passages that remain
@@ -21,6 +21,9 @@ export fn fit_part(
   player: Player = Player {},
 ) -> List<Passage> fails Unfit {
   spec written = old notes
+
+  claim never panics
+  claim terminates
 
   claim notes.size == written.size
     and every i in 0..notes.size { keeps_timing(written[i], notes[i]) }
@@ -90,6 +93,7 @@ fn steps_of(notes: [Note], phrase_starts: [Millis], key_change: i8, places: [Pla
     fails Unfit {
   claim if fails :not_on_pans(note) { has_no_place(notes, note, key_change, places) }
   claim if fails :too_many_at_once(note) { is_third(notes, note) }
+  claim if succeeds { is_searchable(result) }
   claim if succeeds {
     every step in result {
       every grip in step.grips { grip.is_legal(notes, key_change, places) }
@@ -115,6 +119,8 @@ fn steps_of(notes: [Note], phrase_starts: [Millis], key_change: i8, places: [Pla
 }
 
 fn write(edit notes: [Note], strike: Strike) {
+  proved require strike.note < notes.size
+  claim never panics
   claim never allocates
 
   notes[strike.note].pitch = strike.place.spot.pitch
