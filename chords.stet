@@ -28,6 +28,12 @@ pub fn chords_of(notes: [Note]) -> List<Chord> fails Unfit {
   }
 
   claim if succeeds {
+    every at in 0..result.size {
+      every before in 0..at { result[before].start < result[at].start }
+    }
+  }
+
+  claim if succeeds {
     every note in notes {
       any chord in result { chord.start == note.start }
     }

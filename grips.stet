@@ -39,7 +39,16 @@ pub spec fn Strike.is_legal(self, notes: [Note], key_change: Int, places: [Place
   @note < notes.size
     and @start == notes[@note].start
     and places.has(@place)
-    and is_transposed(notes[@note].pitch, key_change, @place.spot.pitch)
+    and @place.spot.pitch == notes[@note].pitch + key_change + 12 * @octaves
+}
+
+// Says whether the grip's strikes are of notes that start at its time.
+pub spec fn Grip.is_at(self, notes: [Note]) -> Bool {
+  @low.note < notes.size
+    and @high.note < notes.size
+    and notes[@low.note].start == @low.start
+    and notes[@high.note].start == @low.start
+    and (not @is_single() or @low == @high)
 }
 
 // Says whether the grip plays all of one chord, with a hand for each note.
@@ -47,7 +56,7 @@ pub spec fn Grip.is_legal(self, notes: [Note], key_change: Int, places: [Place])
   @low.is_legal(notes, key_change, places)
     and @high.is_legal(notes, key_change, places)
     and Chord { start: @low.start, low: @low.note, high: @high.note }.is_of(notes)
-    and (@low.note == @high.note or @low.hand != @high.hand)
+    and if @is_single() { @low == @high } else { @low.hand != @high.hand }
 }
 
 pub spec fn has_no_place(notes: [Note], note: Int, key_change: Int, places: [Place]) -> Bool {
@@ -56,13 +65,39 @@ pub spec fn has_no_place(notes: [Note], note: Int, key_change: Int, places: [Pla
   }
 }
 
-pub fn places_on(pans: [Pan]) -> List<Place> {
-  claim every place in result { place.is_on(pans) }
-  claim every drum in pans {
+// Says whether the places are all of the pans' spots, and no others.
+pub spec fn are_places_on(places: [Place], pans: [Pan]) -> Bool {
+  every place in places { place.is_on(pans) } and every drum in pans {
     every spot in drum.spots {
-      any place in result { place.spot == spot }
+      any place in places { place.spot == spot }
     }
   }
+}
+
+// Says whether the notes at `start` would each have a place, if they moved by `semitones`.
+pub spec fn chord_fits(start: Int, notes: [Note], semitones: Int, places: [Place]) -> Bool {
+  every note in notes {
+    note.start != start or any place in places { place.spot.pitch == note.pitch + semitones }
+  }
+}
+
+// Says whether there's a grip for each octave that the notes at `start` can move by together.
+pub spec fn has_each_octave(
+  grips: [Grip],
+  start: Int,
+  notes: [Note],
+  key_change: Int,
+  places: [Place],
+) -> Bool {
+  every octaves: Octaves {
+    if chord_fits(start, notes, key_change + 12 * octaves, places) {
+      any grip in grips { grip.low.octaves == octaves and grip.high.octaves == octaves }
+    }
+  }
+}
+
+pub fn places_on(pans: [Pan]) -> List<Place> {
+  claim are_places_on(result, pans)
 
   var places = List<Place>()
   for pan, drum in pans {
@@ -80,6 +115,10 @@ pub fn grips_for(chord: Chord, notes: [Note], key_change: i8, places: [Place]) -
   }
 
   claim if succeeds { result.size > 0 }
+  claim if succeeds {
+    has_each_octave(result, chord.start, notes, key_change, places)
+  }
+
   claim if succeeds {
     every grip in result {
       grip.low.start == chord.start and grip.is_legal(notes, key_change, places)
@@ -130,6 +169,15 @@ fn strikes_for(note: Size, notes: [Note], key_change: i8, places: [Place]) -> Li
   claim if succeeds {
     every strike in result {
       strike.note == note and strike.is_legal(notes, key_change, places)
+    }
+  }
+
+  claim if succeeds {
+    every place in places {
+      if is_transposed(notes[note].pitch, key_change, place.spot.pitch) {
+        any strike in result { strike.place == place and strike.hand == :left }
+          and any strike in result { strike.place == place and strike.hand == :right }
+      }
     }
   }
 

@@ -1,7 +1,7 @@
 // The terms that fit_part's claims are written in. They come from the spec's words, and use none of
 // the code that they judge.
 
-import ./score { Note, Pan }
+import ./score { Millis, Note, Pan }
 
 pub spec fn keeps_timing(written: Note, fitted: Note) -> Bool {
   fitted.start == written.start and fitted.duration == written.duration
@@ -38,5 +38,43 @@ pub spec fn is_third(notes: [Note], note: Int) -> Bool {
     any b in 0..a {
       notes[a].start == notes[note].start and notes[b].start == notes[note].start
     }
+  }
+}
+
+// Says whether no phrase begins after one of these times and by the other.
+pub spec fn in_one_phrase(a: Int, b: Int, phrase_starts: [Millis]) -> Bool {
+  every mark in phrase_starts { (mark <= a) == (mark <= b) }
+}
+
+pub spec fn has_pitch(pans: [Pan], pitch: Int) -> Bool {
+  any pan in pans {
+    any spot in pan.spots { spot.pitch == pitch }
+  }
+}
+
+// Says whether the phrase that `time` is in would all be on the pans, if it moved by `semitones`.
+pub spec fn phrase_fits(
+  notes: [Note],
+  phrase_starts: [Millis],
+  time: Int,
+  semitones: Int,
+  pans: [Pan],
+) -> Bool {
+  every note in notes {
+    if in_one_phrase(time, note.start, phrase_starts) { has_pitch(pans, note.pitch + semitones) }
+  }
+}
+
+// Says whether two of the notes are in one phrase, which fits whole in some octave.
+pub spec fn can_move_together(
+  a: Note,
+  b: Note,
+  notes: [Note],
+  phrase_starts: [Millis],
+  key_change: Int,
+  pans: [Pan],
+) -> Bool {
+  in_one_phrase(a.start, b.start, phrase_starts) and any octaves: Int {
+    phrase_fits(notes, phrase_starts, a.start, key_change + 12 * octaves, pans)
   }
 }

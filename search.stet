@@ -4,11 +4,13 @@
 // depends only on the last voicing, and on where and when each hand last struck. So of the paths
 // that agree on those, only the cheapest is kept.
 
+part proofs/search
+
 import ./chords { most_chords }
 import ./cost { Cost, most_per_chord }
-import ./grips { Grip }
+import ./grips { Grip, Octaves }
 import ./reach { Hands }
-import ./score { Player }
+import ./score { Millis, Player }
 import ./shape { harm_between, harm_within }
 
 // In a flurry of notes, a waiting hand could have last struck any of them. Keeping only this many
@@ -16,8 +18,8 @@ import ./shape { harm_between, harm_within }
 // them, and shape doesn't depend on the hands, so this never costs a phrase its shape.
 const paths_per_voicing = 32
 
-// One chord of the part: which phrase it's in, and the ways to play it.
-pub data Step { phrase: Size, grips: List<Grip> }
+// One chord of the part: when it starts, which phrase it's in, and the ways to play it.
+pub data Step { start: Millis, phrase: Size, grips: List<Grip> }
 
 // The end of a path: its last grip, and which of the previous step's paths led there.
 data Link { grip: Size, parent: Size }
@@ -25,26 +27,40 @@ data Link { grip: Size, parent: Size }
 // A way to play the part up to some step.
 data Path { link: Link, hands: Hands, cost: Cost }
 
+// Says whether every step can be played, and each phrase's steps are together.
 pub spec fn is_searchable(steps: [Step]) -> Bool {
-  steps.size <= most_chords and every step in steps { step.grips.size > 0 }
+  steps.size <= most_chords
+    and every step in steps {
+      step.grips.size > 0
+        and every grip in step.grips { not grip.is_single() or grip.low == grip.high }
+    }
+    and every at in 0..steps.size {
+      every before in 0..at { steps[before].phrase <= steps[at].phrase }
+    }
 }
 
-// Says whether the path could be one through the first `count` steps.
-spec fn Path.is_through(self, steps: [Step], count: Int) -> Bool {
-  0 <= count <= steps.size
-    and @cost.is_within(count)
-    and (count == 0 or @link.grip < steps[count - 1].grips.size)
+// Says whether all of a phrase can be played if it moves by so many octaves.
+pub spec fn fits_whole(steps: [Step], phrase: Int, octaves: Int) -> Bool {
+  every step in steps {
+    step.phrase != phrase
+      or any grip in step.grips { grip.low.octaves == octaves and grip.high.octaves == octaves }
+  }
 }
 
-// Says whether the path is one of `paths`, followed by a grip for step `at`.
-spec fn Path.extends(self, paths: [Path], steps: [Step], at: Int) -> Bool {
-  @is_through(steps, at + 1) and @link.parent < paths.size
+pub spec fn move_alike(a: Grip, b: Grip) -> Bool {
+  a.low.octaves == a.high.octaves and a.voicing() == b.voicing()
 }
 
-// Says whether each link's parent is in the row before it.
-spec fn is_linked(trail: [List<Link>]) -> Bool {
-  every at in 1..trail.size {
-    every link in trail[at] { link.parent < trail[at - 1].size }
+pub spec fn keeps_phrases_whole(chosen: [Grip], steps: [Step]) -> Bool {
+  chosen.size == steps.size and every octaves: Octaves {
+    every last in 0..steps.size {
+      every first in 0..last + 1 {
+        if steps[first].phrase == steps[last].phrase
+            and fits_whole(steps, steps[last].phrase, octaves) {
+          move_alike(chosen[first], chosen[last])
+        }
+      }
+    }
   }
 }
 
@@ -54,28 +70,51 @@ pub fn choose(steps: [Step], player: Player, full_rest: Int) -> List<Grip> {
   proved require is_searchable(steps) and 0 <= full_rest
   claim never panics
   claim result.size == steps.size and every at in 0..steps.size { steps[at].grips.has(result[at]) }
+  claim keeps_phrases_whole(result, steps)
 
   var paths: List<Path> = [
     Path { link: Link { grip: 0, parent: 0 }, hands: Hands {}, cost: Cost {} },
   ]
   var trail = List<List<Link>>()
+  spec var rows: List<List<Path>> = [paths]
   for at in 0..steps.size {
+    invariant rows.size == at + 1 and rows[at] == paths
+    invariant every row in rows { row.size <= Size.max_items() }
+    invariant every done in 0..at { is_next_row(rows[done + 1], rows[done], steps, done) }
     invariant paths.size > 0 and every path in paths { path.is_through(steps, at) }
     invariant trail.size == at
       and is_linked(trail)
       and (at == 0 or trail[at - 1].size == paths.size)
     invariant every done in 0..at {
-      every link in trail[done] { link.grip < steps[done].grips.size }
+      trail[done].size == rows[done + 1].size
+        and every i in 0..trail[done].size { trail[done][i] == rows[done + 1][i].link }
     }
 
     paths = advance(paths, steps, at, player, full_rest)
     trail.push(paths.map(path => path.link))
+    spec rows = rows + [paths]
   }
 
   best = paths.find_min_by(path => path.cost) else panic("every chord has a grip")
+  route = follow_back(trail, best)
+  prove is_search_of(rows, steps)
+  prove paths[best].harms_no_more_than(paths)
+  prove is_best_route(route, rows)
+
   var chosen = List<Grip>()
   chosen.reserve(steps.size)
-  for at, index in follow_back(trail, best) { chosen.push(steps[at].grips[index]) }
+  for at, path in route {
+    invariant chosen.size == at and every done in 0..at {
+      steps[done].grips.has(chosen[done])
+        and rows[done + 1][route[done]].ends_in(chosen[done].voicing(), steps, done)
+    }
+
+    prove is_next_row(rows[at + 1], rows[at], steps, at)
+    prove rows[at + 1][path].extends(rows[at], steps, at)
+    chosen.push(steps[at].grips[trail[at][path].grip])
+  }
+
+  proof phrases_are_whole(steps, rows, route, chosen)
   chosen
 }
 
@@ -84,12 +123,19 @@ fn advance(paths: [Path], steps: [Step], at: Size, player: Player, full_rest: In
   proved require is_searchable(steps) and at < steps.size and 0 <= full_rest
   proved require paths.size > 0 and every path in paths { path.is_through(steps, at) }
   claim never panics
-  claim result.size > 0 and every path in result { path.extends(paths, steps, at) }
+  claim result.size > 0 and is_next_row(result, paths, steps, at)
 
   var next = List<Path>(), kept = List<Path>()
-  for _, voicing in by_voicing(steps[at].grips) {
+  voicings = by_voicing(steps[at].grips)
+  for _, voicing in voicings {
+    invariant every path in next { path.extends(paths, steps, at) }
+    invariant every grip in steps[at].grips {
+      _rest.has(grip.voicing()) or any path in next { path.ends_in(grip.voicing(), steps, at) }
+    }
+
     keep_best(edit kept, voicing, paths, steps, at, player, full_rest)
     next.extend(kept)
+    prove next[next.size - 1].ends_in(steps[at].grips[voicing[0]].voicing(), steps, at)
   }
 
   next
@@ -108,8 +154,14 @@ fn keep_best(
   proved require is_searchable(steps) and at < steps.size and 0 <= full_rest
   proved require paths.size > 0 and every path in paths { path.is_through(steps, at) }
   proved require voicing.size > 0 and every index in voicing { index < steps[at].grips.size }
+  proved require every index in voicing {
+    steps[at].grips[index].voicing() == steps[at].grips[voicing[0]].voicing()
+  }
+
   claim never panics
-  claim kept.size > 0 and every path in kept { path.extends(paths, steps, at) }
+  claim kept.size > 0 and every path in kept {
+    path.extends(paths, steps, at) and voicing.has(path.link.grip)
+  }
 
   // Shape counts before all else, so only the paths that harm it least can be the best.
   grips = steps[at].grips
@@ -118,12 +170,18 @@ fn keep_best(
 
   kept.clear()
   for parent, path in paths {
-    invariant every each in kept { each.extends(paths, steps, at) }
+    invariant every each in kept {
+      each.extends(paths, steps, at) and voicing.has(each.link.grip)
+    }
+
     invariant kept.size > 0 or every done in 0..parent { shapes[done] > shape }
 
     if shapes[parent] > shape { continue }
     for tried, index in voicing {
-      invariant every each in kept { each.extends(paths, steps, at) }
+      invariant every each in kept {
+        each.extends(paths, steps, at) and voicing.has(each.link.grip)
+      }
+
       invariant tried == 0 or kept.size > 0
 
       grip = grips[index]
@@ -149,9 +207,10 @@ fn by_voicing(grips: [Grip]) -> Map<(Int, Int), List<Size>> {
 
 // Returns the harm to shape of playing `grip` at step `at`, after `path`.
 fn harm_of(grip: Grip, path: Path, steps: [Step], at: Size) -> Int {
-  proved require at < steps.size and path.is_through(steps, at)
+  proved require is_searchable(steps) and at < steps.size and path.is_through(steps, at)
   claim never panics
   claim 0 <= result <= most_per_chord
+  claim (result == 0) == path.flows_into(grip.voicing(), steps, at)
 
   if at == 0 or steps[at - 1].phrase != steps[at].phrase { return harm_within(grip) }
   harm_within(grip) + harm_between(steps[at - 1].grips[path.link.grip], grip)
@@ -171,20 +230,22 @@ fn offer(edit kept: List<Path>, path: Path) {
   kept.truncate(paths_per_voicing)
 }
 
+// Returns where one path is in each row of the trail, given where it is in the last.
 fn follow_back(trail: [List<Link>], last: Size) -> List<Size> {
   proved require is_linked(trail) and (trail.size == 0 or last < trail[trail.size - 1].size)
   claim never panics
-  claim result.size == trail.size and every at in 0..trail.size {
-    any link in trail[at] { link.grip == result[at] }
+  claim result.size == trail.size and every at in 0..trail.size { result[at] < trail[at].size }
+  claim every at in 1..trail.size { result[at - 1] == trail[at][result[at]].parent }
+  claim trail.size == 0 or result[trail.size - 1] == last
+
+  var route = List.filled(trail.size, last)
+  for at in reverse 1..trail.size {
+    invariant route.size == trail.size and (trail.size == 0 or route[trail.size - 1] == last)
+    invariant every done in max(at - 1, 0)..trail.size { route[done] < trail[done].size }
+    invariant every done in at..trail.size { route[done - 1] == trail[done][route[done]].parent }
+
+    route[at - 1] = trail[at][route[at]].parent
   }
 
-  var chosen = List<Size>.filled(trail.size, 0), path = last
-  for at, links in reverse trail {
-    invariant at == 0 or path < trail[at - 1].size
-
-    chosen[at] = links[path].grip
-    path = links[path].parent
-  }
-
-  chosen
+  route
 }

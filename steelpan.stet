@@ -1,12 +1,20 @@
 // Fits a steelband part to a player's pans after a change of key.
 
+part proofs/steelpan
+
 import ./chords { chords_of }
-import ./grips { Place, Strike, grips_for, has_no_place, places_on }
+import ./grips {
+  Grip, Octaves, Place, Strike, are_places_on, chord_fits, grips_for, has_each_octave, has_no_place,
+  places_on,
+}
 import ./passages { awkward_passages }
 import ./reach { full_rest }
-import ./rules { clash, is_missing, is_played_on, is_third, is_transposed, keeps_timing }
+import ./rules {
+  can_move_together, clash, has_pitch, in_one_phrase, is_missing, is_played_on, is_third,
+  is_transposed, keeps_timing, phrase_fits,
+}
 import ./score { Millis, Note, Pan, Passage, Player, Unfit }
-import ./search { Step, choose, is_searchable }
+import ./search { Step, choose, fits_whole, is_searchable, keeps_phrases_whole, move_alike }
 
 // Moves a part by `key_change` semitones, and then by whole octaves so that it fits `pans`. It
 // rewrites each note's pitch and fills in its stroke, and returns the passages that remain
@@ -41,6 +49,17 @@ export fn fit_part(
     }
   }
 
+  // A phrase that fits whole in some octave moves whole.
+  claim if succeeds {
+    every i in 0..notes.size {
+      every j in 0..notes.size {
+        if can_move_together(written[i], written[j], written, phrase_starts, key_change, pans) {
+          notes[i].pitch - written[i].pitch == notes[j].pitch - written[j].pitch
+        }
+      }
+    }
+  }
+
   // A refusal changes nothing, and names a note that no fit could play.
   claim if fails { notes == written }
   claim if fails :not_on_pans(note) {
@@ -56,37 +75,13 @@ export fn fit_part(
   steps = steps_of(notes, phrase_starts, key_change, places)
   chosen = choose(steps, player, full_rest(places, player))
   passages = awkward_passages(steps, chosen, player)
+  write_all(edit notes, chosen)
 
-  // Nothing fails or allocates from here on.
-  for at, grip in chosen {
-    invariant notes.size == written.size
-      and every i in 0..notes.size { keeps_timing(written[i], notes[i]) }
-    invariant every done in chosen[..at] {
-      is_settled(notes, done.low.start, written, key_change, pans)
-    }
-
-    write(edit notes, grip.low)
-    write(edit notes, grip.high)
-  }
-
+  spec fit = Fit { written, marks: phrase_starts, key_change, pans, places, steps, chosen, notes }
+  prove fit.is_sound()
+  proof notes_are_legal(fit)
+  proof phrases_move_whole(fit)
   passages
-}
-
-// Says whether the notes that start at one time keep the rules.
-spec fn is_settled(
-  notes: [Note],
-  start: Int,
-  written: [Note],
-  key_change: Int,
-  pans: [Pan],
-) -> Bool {
-  notes.size == written.size and every i in 0..notes.size {
-    if written[i].start == start {
-      is_transposed(written[i].pitch, key_change, notes[i].pitch)
-        and is_played_on(notes[i], pans)
-        and every j in 0..i { not clash(notes[i], notes[j]) }
-    }
-  }
 }
 
 fn steps_of(notes: [Note], phrase_starts: [Millis], key_change: i8, places: [Place]) -> List<Step>
@@ -94,35 +89,68 @@ fn steps_of(notes: [Note], phrase_starts: [Millis], key_change: i8, places: [Pla
   claim if fails :not_on_pans(note) { has_no_place(notes, note, key_change, places) }
   claim if fails :too_many_at_once(note) { is_third(notes, note) }
   claim if succeeds { is_searchable(result) }
+  claim if succeeds { follows_score(result, notes, phrase_starts) }
   claim if succeeds {
-    every step in result {
-      every grip in step.grips { grip.is_legal(notes, key_change, places) }
-    }
-  }
-
-  claim if succeeds {
-    every note in notes {
-      any step in result {
-        every grip in step.grips { grip.low.start == note.start }
-      }
-    }
+    every step in result { is_step_of(step, notes, key_change, places) }
   }
 
   marks = phrase_starts.sorted()
+  chords = chords_of(notes)
   var steps = List<Step>()
-  for chord in chords_of(notes) {
+  for at, chord in chords {
+    invariant steps.size == at and every done in 0..at { steps[done].start == chords[done].start }
+    invariant every step in steps {
+      step.grips.size > 0 and is_step_of(step, notes, key_change, places)
+    }
+
+    invariant every step in steps { is_phrase_at(step.phrase, step.start, marks) }
+
     phrase = marks.partition_point(mark => mark <= chord.start)
-    steps.push(Step { phrase, grips: grips_for(chord, notes, key_change, places) })
+    steps.push(Step {
+      start: chord.start,
+      phrase,
+      grips: grips_for(chord, notes, key_change, places),
+    })
+  }
+
+  prove every b in 0..steps.size {
+    every a in 0..b {
+      steps[a].phrase <= steps[b].phrase
+        and (steps[a].phrase == steps[b].phrase)
+          == in_one_phrase(steps[a].start, steps[b].start, phrase_starts)
+    }
+  } by {
+    phrases_follow_marks(steps[a], steps[b], phrase_starts, marks)
   }
 
   steps
 }
 
-fn write(edit notes: [Note], strike: Strike) {
-  proved require strike.note < notes.size
+fn write_all(edit notes: [Note], chosen: [Grip]) {
+  proved require every grip in chosen { grip.is_at(notes) }
+  proved require every b in 0..chosen.size {
+    every a in 0..b { chosen[a].low.start < chosen[b].low.start }
+  }
+
   claim never panics
   claim never allocates
+  claim notes.size == (old notes).size
+    and every i in 0..notes.size { keeps_timing((old notes)[i], notes[i]) }
+  claim every grip in chosen { is_written(grip.low, notes) and is_written(grip.high, notes) }
 
+  for at, grip in chosen {
+    invariant notes.size == (old notes).size
+      and every i in 0..notes.size { keeps_timing((old notes)[i], notes[i]) }
+    invariant every done in 0..at {
+      is_written(chosen[done].low, notes) and is_written(chosen[done].high, notes)
+    }
+
+    write(edit notes, grip.low)
+    write(edit notes, grip.high)
+  }
+}
+
+fn write(edit notes: [Note], strike: Strike) {
   notes[strike.note].pitch = strike.place.spot.pitch
   notes[strike.note].stroke = strike.stroke()
 }

@@ -1,0 +1,174 @@
+// Why the search stays in range, and why it moves a phrase whole if it can.
+//
+// `rows[at]` has the paths that were kept before step `at`, and `route[at]` is where the chosen
+// path is in the row after it.
+
+part of search
+
+// Says whether the path could be one through the first `count` steps.
+spec fn Path.is_through(self, steps: [Step], count: Int) -> Bool {
+  0 <= count <= steps.size
+    and @cost.is_within(count)
+    and (count == 0 or @link.grip < steps[count - 1].grips.size)
+}
+
+// Says whether the path plays step `at`, which is its last, in this voicing.
+spec fn Path.ends_in(self, voicing: (Int, Int), steps: [Step], at: Int) -> Bool {
+  0 <= at < steps.size
+    and @link.grip < steps[at].grips.size
+    and steps[at].grips[@link.grip].voicing() == voicing
+}
+
+spec fn starts_phrase(steps: [Step], at: Int) -> Bool {
+  not (0 < at < steps.size and steps[at - 1].phrase == steps[at].phrase)
+}
+
+// Says whether the path can go on to play step `at` in this voicing, with no interval changed.
+spec fn Path.flows_into(self, voicing: (Int, Int), steps: [Step], at: Int) -> Bool {
+  voicing.0 == voicing.1 and (starts_phrase(steps, at) or @ends_in(voicing, steps, at - 1))
+}
+
+spec fn Path.harms_no_more_than(self, paths: [Path]) -> Bool {
+  every other in paths { @cost.shape <= other.cost.shape }
+}
+
+// Says whether the path is one of `paths` followed by a grip for step `at`, and whether that one
+// was rightly chosen for its shape.
+spec fn Path.extends(self, paths: [Path], steps: [Step], at: Int) -> Bool {
+  if at < 0 or not @is_through(steps, at + 1) or @link.parent >= paths.size { return false }
+  parent = paths[@link.parent]
+  voicing = steps[at].grips[@link.grip].voicing()
+  parent.cost.shape <= @cost.shape
+    and (parent.cost.shape < @cost.shape or parent.flows_into(voicing, steps, at))
+    and (not starts_phrase(steps, at) or parent.harms_no_more_than(paths))
+    and every other in paths {
+      not other.flows_into(voicing, steps, at) or @cost.shape <= other.cost.shape
+    }
+}
+
+// Says whether `next` extends `paths` by step `at`, and has a path to each of its voicings.
+spec fn is_next_row(next: [Path], paths: [Path], steps: [Step], at: Int) -> Bool {
+  0 <= at < steps.size
+    and every path in next { path.extends(paths, steps, at) }
+    and every grip in steps[at].grips {
+      any path in next { path.ends_in(grip.voicing(), steps, at) }
+    }
+}
+
+spec fn is_search_of(rows: [List<Path>], steps: [Step]) -> Bool {
+  rows.size == steps.size + 1
+    and every at in 0..steps.size { is_next_row(rows[at + 1], rows[at], steps, at) }
+}
+
+// Says whether each link's parent is in the row before it.
+spec fn is_linked(trail: [List<Link>]) -> Bool {
+  every at in 1..trail.size {
+    every link in trail[at] { link.parent < trail[at - 1].size }
+  }
+}
+
+// Says whether `route` follows the parents back from a last path that harms shape least.
+spec fn is_best_route(route: [Size], rows: [List<Path>]) -> Bool {
+  rows.size == route.size + 1
+    and every at in 0..route.size { route[at] < rows[at + 1].size }
+    and every at in 1..route.size { route[at - 1] == rows[at + 1][route[at]].link.parent }
+    and (route.size == 0
+      or rows[route.size][route[route.size - 1]].harms_no_more_than(rows[route.size]))
+}
+
+spec fn is_played_by(chosen: [Grip], route: [Size], rows: [List<Path>], steps: [Step]) -> Bool {
+  is_best_route(route, rows) and chosen.size == route.size and every at in 0..chosen.size {
+    rows[at + 1][route[at]].ends_in(chosen[at].voicing(), steps, at)
+  }
+}
+
+// Going forward through a phrase that fits, the path that stays in its octave takes no new harm.
+proof fn whole_path_is_kept(steps: [Step], rows: [List<Path>], octaves: Octaves, at: Size) {
+  require is_search_of(rows, steps), at < steps.size, fits_whole(steps, steps[at].phrase, octaves)
+  claim any path in rows[at + 1] {
+    path.ends_in((octaves, octaves), steps, at) and path.harms_no_more_than(rows[at])
+  }
+
+  decreases at
+
+  prove is_next_row(rows[at + 1], rows[at], steps, at)
+  prove any path in rows[at + 1] { path.ends_in((octaves, octaves), steps, at) }
+
+  if not starts_phrase(steps, at) {
+    whole_path_is_kept(steps, rows, octaves, at - 1)
+    prove is_next_row(rows[at], rows[at - 1], steps, at - 1)
+    prove any path in rows[at] {
+      path.flows_into((octaves, octaves), steps, at) and path.harms_no_more_than(rows[at])
+    }
+  }
+}
+
+// Going back from the phrase's end, the chosen path is never worse than that one.
+proof fn route_takes_no_harm(
+  steps: [Step],
+  rows: [List<Path>],
+  route: [Size],
+  octaves: Octaves,
+  at: Size,
+) {
+  require is_search_of(rows, steps), is_best_route(route, rows)
+  require at < steps.size, fits_whole(steps, steps[at].phrase, octaves)
+  claim rows[at + 1][route[at]].harms_no_more_than(rows[at])
+  decreases steps.size - at
+
+  if at + 1 < steps.size {
+    prove is_next_row(rows[at + 2], rows[at + 1], steps, at + 1)
+    prove rows[at + 2][route[at + 1]].extends(rows[at + 1], steps, at + 1)
+    if not starts_phrase(steps, at + 1) { route_takes_no_harm(steps, rows, route, octaves, at + 1) }
+  }
+
+  prove rows[at + 1][route[at]].harms_no_more_than(rows[at + 1])
+  whole_path_is_kept(steps, rows, octaves, at)
+}
+
+// So it plays all of the phrase, from step `first` to step `last`, in one octave.
+proof fn route_is_whole(
+  steps: [Step],
+  rows: [List<Path>],
+  route: [Size],
+  chosen: [Grip],
+  octaves: Octaves,
+  first: Size,
+  last: Size,
+) {
+  require is_searchable(steps), is_search_of(rows, steps)
+  require is_played_by(chosen, route, rows, steps)
+  require first <= last < steps.size, steps[first].phrase == steps[last].phrase
+  require fits_whole(steps, steps[last].phrase, octaves)
+  claim move_alike(chosen[first], chosen[last])
+  decreases last
+
+  route_takes_no_harm(steps, rows, route, octaves, last)
+  path = rows[last + 1][route[last]]
+  prove is_next_row(rows[last + 1], rows[last], steps, last)
+  prove path.extends(rows[last], steps, last)
+  prove rows[last][path.link.parent].flows_into(chosen[last].voicing(), steps, last)
+  if first < last {
+    prove steps[last - 1].phrase == steps[last].phrase
+    route_is_whole(steps, rows, route, chosen, octaves, first, last - 1)
+    prove rows[last][route[last - 1]].ends_in(chosen[last - 1].voicing(), steps, last - 1)
+  }
+}
+
+proof fn phrases_are_whole(steps: [Step], rows: [List<Path>], route: [Size], chosen: [Grip]) {
+  require is_searchable(steps), is_search_of(rows, steps), is_played_by(chosen, route, rows, steps)
+  claim keeps_phrases_whole(chosen, steps)
+
+  prove every octaves: Octaves {
+    every last in 0..steps.size {
+      every first in 0..last + 1 {
+        if steps[first].phrase == steps[last].phrase
+            and fits_whole(steps, steps[last].phrase, octaves) {
+          move_alike(chosen[first], chosen[last])
+        }
+      }
+    }
+  } by {
+    route_is_whole(steps, rows, route, chosen, octaves, first, last)
+  }
+}

@@ -1,0 +1,152 @@
+// Carries what's proved of the chosen grips over to the notes that the caller gets back.
+
+part of steelpan
+
+// Says whether the step has legal grips for the notes at its start, and leaves out no octave that
+// they could all move by.
+spec fn is_step_of(step: Step, notes: [Note], key_change: Int, places: [Place]) -> Bool {
+  every grip in step.grips {
+    grip.low.start == step.start and grip.is_legal(notes, key_change, places)
+  } and has_each_octave(step.grips, step.start, notes, key_change, places)
+}
+
+// Says whether there's one step for each chord, in order of time, and in the caller's phrases.
+spec fn follows_score(steps: [Step], notes: [Note], marks: [Millis]) -> Bool {
+  every note in notes {
+    any step in steps { step.start == note.start }
+  }
+    and every b in 0..steps.size {
+      every a in 0..b {
+        steps[a].start < steps[b].start
+          and (steps[a].phrase == steps[b].phrase)
+            == in_one_phrase(steps[a].start, steps[b].start, marks)
+      }
+    }
+}
+
+// Says whether the marks before index `phrase` are just those that have been reached by `time`.
+spec fn is_phrase_at(phrase: Int, time: Int, sorted_marks: [Millis]) -> Bool {
+  0 <= phrase <= sorted_marks.size
+    and every i in 0..sorted_marks.size { (i < phrase) == (sorted_marks[i] <= time) }
+}
+
+proof fn phrases_follow_marks(a: Step, b: Step, marks: [Millis], sorted_marks: [Millis]) {
+  require is_permutation(marks, sorted_marks), a.start < b.start
+  require is_phrase_at(a.phrase, a.start, sorted_marks),
+    is_phrase_at(b.phrase, b.start, sorted_marks)
+  claim a.phrase <= b.phrase
+  claim (a.phrase == b.phrase) == in_one_phrase(a.start, b.start, marks)
+
+  if b.phrase < sorted_marks.size { prove a.start < sorted_marks[b.phrase] }
+  if a.phrase < b.phrase {
+    prove a.start < sorted_marks[a.phrase] <= b.start
+    prove marks.has(sorted_marks[a.phrase])
+  }
+}
+
+spec fn is_written(strike: Strike, notes: [Note]) -> Bool {
+  strike.note < notes.size
+    and notes[strike.note].pitch == strike.place.spot.pitch
+    and notes[strike.note].stroke == strike.stroke()
+}
+
+// What one call of fit_part was given, what it worked out, and the notes that it left.
+spec data Fit {
+  written: List<Note>,
+  marks: List<Millis>,
+  key_change: i8,
+  pans: List<Pan>,
+  places: List<Place>,
+  steps: List<Step>,
+  chosen: List<Grip>,
+  notes: List<Note>,
+}
+
+// Says whether the notes are what comes of playing `chosen[at]` at each `steps[at]`.
+spec fn Fit.is_sound(self) -> Bool {
+  are_places_on(@places, @pans)
+    and follows_score(@steps, @written, @marks)
+    and @notes.size == @written.size
+    and every i in 0..@notes.size { keeps_timing(@written[i], @notes[i]) }
+    and @chosen.size == @steps.size
+    and every at, grip in @chosen {
+      grip.low.start == @steps[at].start
+        and grip.is_legal(@written, @key_change, @places)
+        and is_written(grip.low, @notes)
+        and is_written(grip.high, @notes)
+    }
+}
+
+// Returns the index of the step that has the note's start.
+spec fn Fit.step_of(self, note: Note) -> Int {
+  @steps.find_where(step => step.start == note.start) else 0
+}
+
+proof fn note_is_played(fit: Fit, i: Size) {
+  require fit.is_sound(), i < fit.notes.size
+
+  spec at = fit.step_of(fit.notes[i])
+  claim 0 <= at < fit.steps.size and fit.steps[at].start == fit.notes[i].start
+  claim fit.chosen[at].low.note == i or fit.chosen[at].high.note == i
+}
+
+proof fn notes_are_legal(fit: Fit) {
+  require fit.is_sound()
+  claim every i, note in fit.notes {
+    is_transposed(fit.written[i].pitch, fit.key_change, note.pitch)
+      and is_played_on(note, fit.pans)
+      and every j in 0..i { not clash(note, fit.notes[j]) }
+  } by {
+    note_is_played(fit, i)
+  }
+}
+
+proof fn phrases_move_whole(fit: Fit) {
+  require fit.is_sound(), keeps_phrases_whole(fit.chosen, fit.steps)
+  require every step in fit.steps { is_step_of(step, fit.written, fit.key_change, fit.places) }
+  claim every i, a in fit.written {
+    every j, b in fit.written {
+      if can_move_together(a, b, fit.written, fit.marks, fit.key_change, fit.pans) {
+        fit.notes[i].pitch - a.pitch == fit.notes[j].pitch - b.pitch
+      }
+    }
+  } by {
+    note_is_played(fit, i)
+    note_is_played(fit, j)
+    first = min(fit.step_of(fit.notes[i]), fit.step_of(fit.notes[j]))
+    last = max(fit.step_of(fit.notes[i]), fit.step_of(fit.notes[j]))
+    prove fit.steps[first].phrase == fit.steps[last].phrase
+    prove every octaves: Int {
+      if phrase_fits(fit.written, fit.marks, a.start, fit.key_change + 12 * octaves, fit.pans) {
+        move_alike(fit.chosen[first], fit.chosen[last])
+      }
+    } by {
+      prove has_pitch(fit.pans, a.pitch + fit.key_change + 12 * octaves)
+      prove -21 <= octaves <= 21
+      steps_fit_whole(fit, fit.step_of(fit.notes[i]), octaves)
+    }
+
+    prove move_alike(fit.chosen[first], fit.chosen[last])
+  }
+}
+
+proof fn steps_fit_whole(fit: Fit, at: Int, octaves: Octaves) {
+  require fit.is_sound(), 0 <= at < fit.steps.size
+  require every step in fit.steps { is_step_of(step, fit.written, fit.key_change, fit.places) }
+  require phrase_fits(
+    fit.written,
+    fit.marks,
+    fit.steps[at].start,
+    fit.key_change + 12 * octaves,
+    fit.pans,
+  )
+  claim fits_whole(fit.steps, fit.steps[at].phrase, octaves)
+
+  prove every step in fit.steps {
+    if step.phrase == fit.steps[at].phrase {
+      chord_fits(step.start, fit.written, fit.key_change + 12 * octaves, fit.places)
+    }
+  } by {
+    prove in_one_phrase(fit.steps[at].start, step.start, fit.marks)
+  }
+}
