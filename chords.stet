@@ -12,10 +12,11 @@ pub const most_chords = 1 << 32
 
 pub fn Chord.is_single(self) -> Bool { @low == @high }
 
-// Says whether the chord's notes are exactly those of `notes` that start at its time.
+// Says whether the chord's notes are exactly those of `notes` that start at its time, in order.
 pub spec fn Chord.is_of(self, notes: [Note]) -> Bool {
   @low < notes.size
     and @high < notes.size
+    and (notes[@low].pitch, @low) <= (notes[@high].pitch, @high)
     and every i in 0..notes.size { (notes[i].start == @start) == (i == @low or i == @high) }
 }
 

@@ -1,17 +1,84 @@
 // Lists the places where a fitted part is still awkward.
 
-import ./grips { Grip }
+import ./awkward { is_listed }
+import ./grips { Grip, Strike }
 import ./reach { Hands }
 import ./score { Passage, Player, Trouble }
 import ./search { Step }
 import ./shape { harm_between, harm_within }
 
+// Returns where the hands are after the first `count` grips.
+pub spec fn hands_after(chosen: [Grip], count: Int) -> Hands {
+  if 0 < count <= chosen.size {
+    hands_after(chosen, count - 1).after(chosen[count - 1])
+  } else {
+    Hands {}
+  }
+}
+
+// Says whether `place` is an awkward one that ends at step `at`.
+pub spec fn is_found_at(
+  at: Int,
+  place: Passage,
+  steps: [Step],
+  chosen: [Grip],
+  player: Player,
+) -> Bool {
+  if not (0 <= at < chosen.size
+      and chosen.size == steps.size
+      and place.last == chosen[at].low.start) {
+    return false
+  }
+
+  if place.trouble != :changed_shape {
+    return is_bad_reach(place, hands_after(chosen, at), chosen[at], player)
+  }
+
+  (place.first == place.last and harm_within(chosen[at]) > 0)
+    or (at > 0
+      and place.first == chosen[at - 1].low.start
+      and steps[at - 1].phrase == steps[at].phrase
+      and harm_between(chosen[at - 1], chosen[at]) > 0)
+}
+
+spec fn is_bad_reach(place: Passage, hands: Hands, grip: Grip, player: Player) -> Bool {
+  after = hands.after(grip)
+  spans_hands = after.left is some(left)
+    and after.right is some(right)
+    and place.first == min(left.time, right.time)
+  place.last == grip.low.start and match place.trouble {
+    :changed_shape => false
+    :fast_reach => is_late_from(place.first, hands, grip.low, player)
+      or is_late_from(place.first, hands, grip.high, player)
+    :crossed_hands => spans_hands and after.crossing(player) > 0
+    :wide_stretch => spans_hands and after.stretch(player) > 0
+  }
+}
+
+spec fn is_late_from(time: Int, hands: Hands, strike: Strike, player: Player) -> Bool {
+  hands.last(strike.hand) is some(from)
+    and from.time == time
+    and hands.lateness_for(strike, player) > 0
+}
+
 // Returns the awkward passages in order of time, when `chosen[i]` is played at `steps[i]`.
 pub fn awkward_passages(steps: [Step], chosen: [Grip], player: Player) -> List<Passage> {
   require chosen.size == steps.size
+  claim every at in 0..chosen.size {
+    every place: Passage {
+      if is_found_at(at, place, steps, chosen, player) { is_listed(place, result) }
+    }
+  }
 
   var found = List<Passage>(), hands = Hands {}
   for at, grip in chosen {
+    invariant hands == hands_after(chosen, at)
+    invariant every done in 0..at {
+      every place: Passage {
+        if is_found_at(done, place, steps, chosen, player) { found.has(place) }
+      }
+    }
+
     now = grip.low.start
     if harm_within(grip) > 0 {
       found.push(Passage { trouble: :changed_shape, first: now, last: now })
@@ -31,6 +98,10 @@ pub fn awkward_passages(steps: [Step], chosen: [Grip], player: Player) -> List<P
 }
 
 fn add_reaches(edit found: List<Passage>, hands: Hands, grip: Grip, player: Player) {
+  claim every place: Passage {
+    found.has(place) == ((old found).has(place) or is_bad_reach(place, hands, grip, player))
+  }
+
   last = grip.low.start
   for strike in [grip.low, grip.high] {
     if hands.last(strike.hand) is some(from) and hands.lateness_for(strike, player) > 0 {
@@ -48,18 +119,45 @@ fn add_reaches(edit found: List<Passage>, hands: Hands, grip: Grip, player: Play
 
 // Joins the passages that have the same trouble and share a note.
 fn joined(found: [Passage]) -> List<Passage> {
+  claim every place in found { is_listed(place, result) }
+
   var passages = List<Passage>()
-  for trouble in Trouble.all {
-    for next in found.filter(each => each.trouble == trouble).sorted_by(each => each.first) {
-      if edit passages.last() is some(open)
-          and open.trouble == trouble
-          and next.first <= open.last {
-        open.last = max(open.last, next.last)
-      } else {
-        passages.push(next)
+  for at, trouble in Trouble.all {
+    invariant every place in found { Int(place.trouble) >= at or is_listed(place, passages) }
+    invariant if passages.last() is some(open) { Int(open.trouble) < at }
+
+    places = found.filter(each => each.trouble == trouble).sorted_by(each => each.first)
+    for done, next in places {
+      invariant every place in found { Int(place.trouble) >= at or is_listed(place, passages) }
+      invariant every place in places[..done] { is_listed(place, passages) }
+      invariant if passages.last() is some(open) {
+        Int(open.trouble) < at
+          or (done > 0 and open.trouble == trouble and open.first <= places[done - 1].first)
       }
+
+      join(edit passages, next)
     }
   }
 
   passages.sorted_by(each => each.first)
+}
+
+// Adds `next` to the last passage, or else begins a new one.
+fn join(edit passages: List<Passage>, next: Passage) {
+  proved require if passages.last() is some(open) {
+    open.trouble != next.trouble or open.first <= next.first
+  }
+
+  claim passages.last() is some(open) and open.trouble == next.trouble and open.first <= next.first
+  claim every place: Passage {
+    if place == next or is_listed(place, old passages) { is_listed(place, passages) }
+  }
+
+  if edit passages.last() is some(open)
+      and open.trouble == next.trouble
+      and next.first <= open.last {
+    open.last = max(open.last, next.last)
+  } else {
+    passages.push(next)
+  }
 }

@@ -1,19 +1,23 @@
 // Fits a steelband part to a player's pans after a change of key.
 
-part proofs/steelpan
+part proofs/awkward, proofs/steelpan
 
+import ./awkward {
+  Performance, excess_of, is_bottom, is_latest_of_its_hand, is_listed, is_too_far, is_top, is_under,
+  millimeters, spot_of,
+}
 import ./chords { chords_of }
 import ./grips {
   Grip, Octaves, Place, Strike, are_places_on, chord_fits, grips_for, has_each_octave, has_no_place,
   places_on,
 }
-import ./passages { awkward_passages }
-import ./reach { full_rest }
+import ./passages { awkward_passages, hands_after, is_found_at }
+import ./reach { Hands, Touch, full_rest }
 import ./rules {
   can_move_together, clash, has_pitch, in_one_phrase, is_missing, is_played_on, is_third,
   is_transposed, keeps_timing, phrase_fits,
 }
-import ./score { Millis, Note, Pan, Passage, Player, Unfit }
+import ./score { Millis, Note, Pan, Passage, Player, Spot, Trouble, Unfit }
 import ./search { Step, choose, fits_whole, is_searchable, keeps_phrases_whole, move_alike }
 
 // Moves a part by `key_change` semitones, and then by whole octaves so that it fits `pans`. It
@@ -60,6 +64,11 @@ export fn fit_part(
     }
   }
 
+  // Every awkward place that remains is listed.
+  claim if succeeds {
+    Performance { written, notes, phrase_starts, pans, player }.is_covered_by(result)
+  }
+
   // A refusal changes nothing, and names a note that no fit could play.
   claim if fails { notes == written }
   claim if fails :not_on_pans(note) {
@@ -81,6 +90,7 @@ export fn fit_part(
   prove fit.is_sound()
   proof notes_are_legal(fit)
   proof phrases_move_whole(fit)
+  proof awkward_places_are_listed(fit, player, passages)
   passages
 }
 

@@ -1,0 +1,123 @@
+// Says what's awkward in a fitted part, for fit_part's claims. Like rules.stet, it looks only at
+// what the caller can see, and uses none of the code that it judges.
+
+import ./rules { in_one_phrase }
+import ./score { Millis, Note, Pan, Passage, Player, Spot, Trouble }
+
+// A part as it was written, and as it's now played. Notes are named by their indexes.
+pub spec data Performance {
+  written: List<Note>,
+  notes: List<Note>,
+  phrase_starts: List<Millis>,
+  pans: List<Pan>,
+  player: Player,
+}
+
+// Says whether every awkward place lies within a passage that has its trouble.
+pub spec fn Performance.is_covered_by(self, passages: [Passage]) -> Bool {
+  every trouble: Trouble {
+    every a, first in @notes {
+      every b, last in @notes {
+        if @is_awkward(trouble, a, b) {
+          is_listed(Passage { trouble, first: first.start, last: last.start }, passages)
+        }
+      }
+    }
+  }
+}
+
+// Says whether there's this trouble between note `a` and note `b`, which starts no earlier.
+pub spec fn Performance.is_awkward(self, trouble: Trouble, a: Int, b: Int) -> Bool {
+  if not (0 <= a < @notes.size and 0 <= b < @notes.size and @written.size == @notes.size) {
+    return false
+  }
+
+  if trouble == :changed_shape {
+    return @notes[a].pitch - @written[a].pitch != @notes[b].pitch - @written[b].pitch
+      and is_interval(a, b, @written, @phrase_starts)
+  }
+
+  from = spot_of(@notes[a], @pans) else return false
+  to = spot_of(@notes[b], @pans) else return false
+  time = @notes[b].start - @notes[a].start
+  hand = @notes[a].stroke?.hand
+  if trouble == :fast_reach {
+    return @notes[b].stroke?.hand == hand
+      and is_latest_of_its_hand(@notes[a], @notes[b].start - 1, @notes)
+      and is_too_far(millimeters(from, to), time - @player.strike_time, @player)
+  }
+
+  excess = if hand == :left {
+    excess_of(trouble, from, to, @player)
+  } else {
+    excess_of(trouble, to, from, @player)
+  }
+
+  @notes[b].stroke?.hand != hand
+    and is_latest_of_its_hand(@notes[a], @notes[b].start, @notes)
+    and is_too_far(excess, time, @player)
+}
+
+// Says whether one of the passages has this place's trouble, and covers all of it.
+pub spec fn is_listed(place: Passage, passages: [Passage]) -> Bool {
+  any passage in passages {
+    passage.trouble == place.trouble and passage.first <= place.first and place.last <= passage.last
+  }
+}
+
+// Says whether two notes are one chord, or are neighbors in a phrase's top line or its bottom line.
+pub spec fn is_interval(a: Int, b: Int, notes: [Note], phrase_starts: [Millis]) -> Bool {
+  from = notes.get(a)?.start else return false
+  to = notes.get(b)?.start else return false
+  if from >= to { return from == to }
+  in_one_phrase(from, to, phrase_starts)
+    and every note in notes { not from < note.start < to }
+    and ((is_top(a, notes) and is_top(b, notes)) or (is_bottom(a, notes) and is_bottom(b, notes)))
+}
+
+pub spec fn is_top(note: Int, notes: [Note]) -> Bool {
+  every other in 0..notes.size { not is_under(note, other, notes) }
+}
+
+pub spec fn is_bottom(note: Int, notes: [Note]) -> Bool {
+  every other in 0..notes.size { not is_under(other, note, notes) }
+}
+
+// Says whether `a` is below `b` in one chord. In a unison, the earlier in the list is below.
+pub spec fn is_under(a: Int, b: Int, notes: [Note]) -> Bool {
+  0 <= a < notes.size
+    and 0 <= b < notes.size
+    and notes[a].start == notes[b].start
+    and (notes[a].pitch, a) < (notes[b].pitch, b)
+}
+
+// Says whether the note is the last that its hand has struck by `time`.
+pub spec fn is_latest_of_its_hand(note: Note, time: Int, notes: [Note]) -> Bool {
+  note.start <= time and every other in notes {
+    not (note.start < other.start <= time and other.stroke?.hand == note.stroke?.hand)
+  }
+}
+
+pub spec fn spot_of(note: Note, pans: [Pan]) -> Spot? {
+  stroke = try note.stroke
+  pan = try pans.get(stroke.pan)
+  pan.spots.get(stroke.spot)
+}
+
+// Returns how much further the hands are crossed, or else apart, than the player likes.
+pub spec fn excess_of(trouble: Trouble, left: Spot, right: Spot, player: Player) -> Int {
+  if trouble == :crossed_hands { return Int(left.x) - Int(right.x) - player.max_crossing }
+  millimeters(left, right) - player.max_span
+}
+
+// Returns the straight distance between two spots, rounded down.
+pub spec fn millimeters(a: Spot, b: Spot) -> Int {
+  across = Int(a.x) - Int(b.x)
+  ahead = Int(a.y) - Int(b.y)
+  (across * across + ahead * ahead).isqrt()
+}
+
+// Says whether the player's hand can't go so far in that time.
+pub spec fn is_too_far(distance: Int, milliseconds: Int, player: Player) -> Bool {
+  1000 * distance > milliseconds * player.hand_speed
+}

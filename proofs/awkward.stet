@@ -1,0 +1,198 @@
+// Why the places that passages.stet finds among the grips are the awkward ones among the notes.
+
+part of steelpan
+
+spec fn Fit.played_by(self, player: Player) -> Performance {
+  Performance { written: @written, notes: @notes, phrase_starts: @marks, pans: @pans, player }
+}
+
+// Says whether the first `count` steps are just those that have started by `time`.
+spec fn Fit.has_reached(self, count: Int, time: Int) -> Bool {
+  0 <= count <= @steps.size and every at, step in @steps { (at < count) == (step.start <= time) }
+}
+
+// Says whether the note's hand is where and when it struck that note.
+spec fn rests_on(hands: Hands, note: Note, pans: [Pan]) -> Bool {
+  stroke = note.stroke else return false
+  spot = spot_of(note, pans) else return false
+  hands.last(stroke.hand) == touch(note.start, spot)
+}
+
+spec fn touch(time: Millis, spot: Spot) -> Touch { Touch { time, x: spot.x, y: spot.y } }
+
+proof fn lateness_is_measured(
+  hands: Hands,
+  time: Millis,
+  from: Spot,
+  strike: Strike,
+  player: Player,
+) {
+  require hands.last(strike.hand) == touch(time, from), time <= strike.start
+  claim (hands.lateness_for(strike, player) > 0) == is_too_far(
+    millimeters(from, strike.place.spot),
+    Int(strike.start) - time - player.strike_time,
+    player,
+  )
+}
+
+proof fn stance_is_measured(
+  hands: Hands,
+  left_time: Millis,
+  left: Spot,
+  right_time: Millis,
+  right: Spot,
+  player: Player,
+) {
+  require hands.left == touch(left_time, left), hands.right == touch(right_time, right)
+
+  spec time = (Int(left_time) - right_time).abs()
+  claim (hands.crossing(player) > 0)
+    == is_too_far(excess_of(:crossed_hands, left, right, player), time, player)
+  claim (hands.stretch(player) > 0)
+    == is_too_far(excess_of(:wide_stretch, left, right, player), time, player)
+}
+
+proof fn hand_rests_on_its_latest(fit: Fit, i: Size, count: Int, time: Int) {
+  require fit.is_sound(), i < fit.notes.size, fit.has_reached(count, time)
+  require is_latest_of_its_hand(fit.notes[i], time, fit.notes)
+  claim rests_on(hands_after(fit.chosen, count), fit.notes[i], fit.pans)
+  decreases count
+
+  note_is_played(fit, i)
+  prove fit.step_of(fit.notes[i]) < count
+  grip = fit.chosen[count - 1]
+  prove hands_after(fit.chosen, count) == hands_after(fit.chosen, count - 1).after(grip)
+  if fit.step_of(fit.notes[i]) < count - 1 {
+    hand_rests_on_its_latest(fit, i, count - 1, grip.low.start - 1)
+    prove fit.notes[grip.low.note].stroke?.hand != fit.notes[i].stroke?.hand
+    prove fit.notes[grip.high.note].stroke?.hand != fit.notes[i].stroke?.hand
+  }
+}
+
+// Note `a` is the last that the strike's hand played before step `at`.
+proof fn reach_is_judged(fit: Fit, player: Player, a: Size, at: Int, strike: Strike) {
+  require fit.is_sound(), a < fit.notes.size, 0 <= at < fit.chosen.size
+  require strike == fit.chosen[at].low or strike == fit.chosen[at].high
+  require fit.notes[a].stroke?.hand == strike.hand,
+    is_latest_of_its_hand(fit.notes[a], strike.start - 1, fit.notes)
+
+  spec hands = hands_after(fit.chosen, at)
+  claim hands.last(strike.hand)?.time == fit.notes[a].start
+  claim (hands.lateness_for(strike, player) > 0)
+    == fit.played_by(player).is_awkward(:fast_reach, a, strike.note)
+
+  hand_rests_on_its_latest(fit, a, at, strike.start - 1)
+  prove spot_of(fit.notes[strike.note], fit.pans) == strike.place.spot
+  if spot_of(fit.notes[a], fit.pans) is some(from) {
+    lateness_is_measured(hands, fit.notes[a].start, from, strike, player)
+  }
+}
+
+// Note `b` is in step `at`, and note `a` is the last that the other hand has played by then.
+proof fn stance_is_judged(fit: Fit, player: Player, a: Size, b: Size, at: Int) {
+  require fit.is_sound(), a < fit.notes.size, b < fit.notes.size, 0 <= at < fit.steps.size
+  require fit.notes[b].start == fit.steps[at].start,
+    fit.notes[a].stroke?.hand != fit.notes[b].stroke?.hand
+  require is_latest_of_its_hand(fit.notes[a], fit.notes[b].start, fit.notes)
+
+  spec hands = hands_after(fit.chosen, at).after(fit.chosen[at])
+  claim hands.left is some(left)
+    and hands.right is some(right)
+    and min(left.time, right.time) == fit.notes[a].start
+  claim (hands.crossing(player) > 0) == fit.played_by(player).is_awkward(:crossed_hands, a, b)
+  claim (hands.stretch(player) > 0) == fit.played_by(player).is_awkward(:wide_stretch, a, b)
+
+  (first, last) = (fit.notes[a], fit.notes[b])
+  hand_rests_on_its_latest(fit, a, at + 1, last.start)
+  hand_rests_on_its_latest(fit, b, at + 1, last.start)
+  prove hands == hands_after(fit.chosen, at + 1)
+  if spot_of(first, fit.pans) is some(from) and spot_of(last, fit.pans) is some(to) {
+    if first.stroke?.hand == :left {
+      stance_is_measured(hands, first.start, from, last.start, to, player)
+    } else {
+      stance_is_measured(hands, last.start, to, first.start, from, player)
+    }
+  }
+}
+
+proof fn changed_shape_is_found(fit: Fit, player: Player, a: Size, b: Size) {
+  require fit.is_sound(), fit.played_by(player).is_awkward(:changed_shape, a, b)
+  claim fit.finds(:changed_shape, a, b, player)
+
+  note_is_played(fit, a)
+  note_is_played(fit, b)
+  at = fit.step_of(fit.notes[b])
+  grip = fit.chosen[at]
+  if fit.notes[a].start == fit.notes[b].start {
+    prove grip.low.octaves != grip.high.octaves
+  } else {
+    prove at > 0
+    before = fit.chosen[at - 1]
+    prove fit.written[before.low.note].start <= fit.written[a].start
+    prove fit.step_of(fit.notes[a]) == at - 1
+    prove fit.steps[at - 1].phrase == fit.steps[at].phrase
+    lines_of(fit, at - 1)
+    lines_of(fit, at)
+    prove (a == before.high.note and b == grip.high.note)
+      or (a == before.low.note and b == grip.low.note)
+    prove before.voicing() != grip.voicing()
+  }
+}
+
+proof fn lines_of(fit: Fit, at: Int) {
+  require fit.is_sound(), 0 <= at < fit.steps.size
+  claim every i, note in fit.written {
+    if note.start == fit.steps[at].start {
+      is_top(i, fit.written) == (i == fit.chosen[at].high.note)
+        and is_bottom(i, fit.written) == (i == fit.chosen[at].low.note)
+    }
+  }
+
+  grip = fit.chosen[at]
+  prove grip.is_single() or is_under(grip.low.note, grip.high.note, fit.written)
+}
+
+spec fn Fit.finds(self, trouble: Trouble, a: Size, b: Size, player: Player) -> Bool {
+  if a >= @notes.size or b >= @notes.size { return false }
+  place = Passage { trouble, first: @notes[a].start, last: @notes[b].start }
+  is_found_at(@step_of(@notes[b]), place, @steps, @chosen, player)
+}
+
+proof fn awkward_place_is_found(fit: Fit, player: Player, trouble: Trouble, a: Size, b: Size) {
+  require fit.is_sound(), fit.played_by(player).is_awkward(trouble, a, b)
+  claim fit.finds(trouble, a, b, player)
+
+  note_is_played(fit, b)
+  at = fit.step_of(fit.notes[b])
+  grip = fit.chosen[at]
+  match trouble {
+    :changed_shape => changed_shape_is_found(fit, player, a, b)
+    :fast_reach =>
+      reach_is_judged(fit, player, a, at, if grip.low.note == b { grip.low } else { grip.high })
+    :crossed_hands | :wide_stretch => stance_is_judged(fit, player, a, b, at)
+  }
+}
+
+proof fn awkward_places_are_listed(fit: Fit, player: Player, passages: [Passage]) {
+  require fit.is_sound()
+  require every at in 0..fit.chosen.size {
+    every place: Passage {
+      if is_found_at(at, place, fit.steps, fit.chosen, player) { is_listed(place, passages) }
+    }
+  }
+
+  claim fit.played_by(player).is_covered_by(passages)
+
+  prove every trouble: Trouble {
+    every a, first in fit.notes {
+      every b, last in fit.notes {
+        if fit.played_by(player).is_awkward(trouble, a, b) {
+          is_listed(Passage { trouble, first: first.start, last: last.start }, passages)
+        }
+      }
+    }
+  } by {
+    awkward_place_is_found(fit, player, trouble, a, b)
+    prove fit.finds(trouble, a, b, player)
+  }
+}
