@@ -26,6 +26,15 @@ pub spec fn Performance.is_covered_by(self, passages: [Passage]) -> Bool {
   }
 }
 
+// Says whether `time` is within an awkward place that has this trouble.
+pub spec fn Performance.is_awkward_at(self, trouble: Trouble, time: Int) -> Bool {
+  any a, first in @notes {
+    any b, last in @notes {
+      @is_awkward(trouble, a, b) and first.start <= time <= last.start
+    }
+  }
+}
+
 // Says whether there's this trouble between note `a` and note `b`, which starts no earlier.
 pub spec fn Performance.is_awkward(self, trouble: Trouble, a: Int, b: Int) -> Bool {
   if not (0 <= a < @notes.size and 0 <= b < @notes.size and @written.size == @notes.size) {

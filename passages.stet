@@ -3,7 +3,7 @@
 import ./awkward { is_listed }
 import ./grips { Grip, Strike }
 import ./reach { Hands }
-import ./score { Passage, Player, Trouble }
+import ./score { Millis, Passage, Player, Trouble }
 import ./search { Step }
 import ./shape { harm_between, harm_within }
 
@@ -55,10 +55,23 @@ spec fn is_bad_reach(place: Passage, hands: Hands, grip: Grip, player: Player) -
   }
 }
 
-spec fn is_late_from(time: Int, hands: Hands, strike: Strike, player: Player) -> Bool {
+pub spec fn is_late_from(time: Int, hands: Hands, strike: Strike, player: Player) -> Bool {
   hands.last(strike.hand) is some(from)
     and from.time == time
     and hands.lateness_for(strike, player) > 0
+}
+
+spec fn has_moment(passage: Passage, trouble: Trouble, time: Int) -> Bool {
+  passage.trouble == trouble and passage.first <= time <= passage.last
+}
+
+// Says whether each moment of the passage is in one of the places.
+spec fn is_made_of(passage: Passage, places: [Passage]) -> Bool {
+  every time: Millis {
+    if passage.first <= time <= passage.last {
+      any place in places { has_moment(place, passage.trouble, time) }
+    }
+  }
 }
 
 // Returns the awkward passages in order of time, when `chosen[i]` is played at `steps[i]`.
@@ -70,6 +83,19 @@ pub fn awkward_passages(steps: [Step], chosen: [Grip], player: Player) -> List<P
     }
   }
 
+  claim every passage in result {
+    every time: Millis {
+      if passage.first <= time <= passage.last {
+        any at in 0..chosen.size {
+          any place: Passage {
+            is_found_at(at, place, steps, chosen, player)
+              and has_moment(place, passage.trouble, time)
+          }
+        }
+      }
+    }
+  }
+
   var found = List<Passage>(), hands = Hands {}
   for at, grip in chosen {
     invariant hands == hands_after(chosen, at)
@@ -77,6 +103,10 @@ pub fn awkward_passages(steps: [Step], chosen: [Grip], player: Player) -> List<P
       every place: Passage {
         if is_found_at(done, place, steps, chosen, player) { found.has(place) }
       }
+    }
+
+    invariant every place in found {
+      any done in 0..at { is_found_at(done, place, steps, chosen, player) }
     }
 
     now = grip.low.start
@@ -120,11 +150,14 @@ fn add_reaches(edit found: List<Passage>, hands: Hands, grip: Grip, player: Play
 // Joins the passages that have the same trouble and share a note.
 fn joined(found: [Passage]) -> List<Passage> {
   claim every place in found { is_listed(place, result) }
+  claim every passage in result { is_made_of(passage, found) }
 
   var passages = List<Passage>()
   for at, trouble in Trouble.all {
     invariant every place in found { Int(place.trouble) >= at or is_listed(place, passages) }
     invariant if passages.last() is some(open) { Int(open.trouble) < at }
+
+    invariant every passage in passages { is_made_of(passage, found) }
 
     places = found.filter(each => each.trouble == trouble).sorted_by(each => each.first)
     for done, next in places {
@@ -135,6 +168,9 @@ fn joined(found: [Passage]) -> List<Passage> {
           or (done > 0 and open.trouble == trouble and open.first <= places[done - 1].first)
       }
 
+      invariant every passage in passages { is_made_of(passage, found) }
+
+      prove found.has(next)
       join(edit passages, next)
     }
   }
@@ -152,6 +188,8 @@ fn join(edit passages: List<Passage>, next: Passage) {
   claim every place: Passage {
     if place == next or is_listed(place, old passages) { is_listed(place, passages) }
   }
+
+  claim every passage in passages { is_made_of(passage, old passages + [next]) }
 
   if edit passages.last() is some(open)
       and open.trouble == next.trouble

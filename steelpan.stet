@@ -11,13 +11,13 @@ import ./grips {
   Grip, Octaves, Place, Strike, are_places_on, chord_fits, grips_for, has_each_octave, has_no_place,
   places_on,
 }
-import ./passages { awkward_passages, hands_after, is_found_at }
+import ./passages { awkward_passages, hands_after, is_found_at, is_late_from }
 import ./reach { Hands, Touch, full_rest }
 import ./rules {
   can_move_together, clash, has_pitch, in_one_phrase, is_missing, is_played_on, is_third,
   is_transposed, keeps_timing, phrase_fits,
 }
-import ./score { Millis, Note, Pan, Passage, Player, Spot, Trouble, Unfit }
+import ./score { Hand, Millis, Note, Pan, Passage, Player, Spot, Trouble, Unfit }
 import ./search { Step, choose, fits_whole, is_searchable, keeps_phrases_whole, move_alike }
 
 // Moves a part by `key_change` semitones, and then by whole octaves so that it fits `pans`. It
@@ -64,9 +64,21 @@ export fn fit_part(
     }
   }
 
-  // Every awkward place that remains is listed.
+  // Every awkward place that remains is listed, and nothing else is.
   claim if succeeds {
     Performance { written, notes, phrase_starts, pans, player }.is_covered_by(result)
+  }
+
+  claim if succeeds {
+    every passage in result {
+      every time: Millis {
+        if passage.first <= time <= passage.last {
+          Performance { written, notes, phrase_starts, pans, player }.is_awkward_at(
+            passage.trouble, time,
+          )
+        }
+      }
+    }
   }
 
   // A refusal changes nothing, and names a note that no fit could play.
@@ -91,6 +103,7 @@ export fn fit_part(
   proof notes_are_legal(fit)
   proof phrases_move_whole(fit)
   proof awkward_places_are_listed(fit, player, passages)
+  proof found_places_are_awkward(fit, player)
   passages
 }
 

@@ -196,3 +196,120 @@ proof fn awkward_places_are_listed(fit: Fit, player: Player, passages: [Passage]
     prove fit.finds(trouble, a, b, player)
   }
 }
+
+// Returns the index of the last note that `hand` has struck by `time`.
+spec fn Fit.latest_of(self, hand: Hand, time: Int) -> Int {
+  @notes.find_where(note => note.stroke?.hand == hand and is_latest_of_its_hand(note, time, @notes))
+    else 0
+}
+
+proof fn placed_hand_has_a_latest(fit: Fit, hand: Hand, count: Int, time: Int) {
+  require fit.is_sound(), fit.has_reached(count, time)
+  require hands_after(fit.chosen, count).last(hand) is not none
+  claim any note in fit.notes {
+    note.stroke?.hand == hand and is_latest_of_its_hand(note, time, fit.notes)
+  }
+
+  decreases count
+
+  prove count > 0
+
+  grip = fit.chosen[count - 1]
+  prove hands_after(fit.chosen, count) == hands_after(fit.chosen, count - 1).after(grip)
+  prove every i, note in fit.notes {
+    if grip.low.start <= note.start <= time { i == grip.low.note or i == grip.high.note }
+  } by {
+    note_is_played(fit, i)
+  }
+
+  prove is_latest_of_its_hand(fit.notes[grip.low.note], time, fit.notes)
+  prove is_latest_of_its_hand(fit.notes[grip.high.note], time, fit.notes)
+  if grip.low.hand != hand and grip.high.hand != hand {
+    placed_hand_has_a_latest(fit, hand, count - 1, grip.low.start - 1)
+  }
+}
+
+spec fn Fit.is_awkward_place(self, place: Passage, player: Player) -> Bool {
+  any a, first in @notes {
+    any b, last in @notes {
+      @played_by(player).is_awkward(place.trouble, a, b)
+        and first.start == place.first
+        and last.start == place.last
+    }
+  }
+}
+
+proof fn found_shape_is_awkward(fit: Fit, player: Player, at: Int, place: Passage) {
+  require fit.is_sound(),
+    is_found_at(at, place, fit.steps, fit.chosen, player),
+    place.trouble == :changed_shape
+  claim fit.is_awkward_place(place, player)
+
+  played = fit.played_by(player)
+  grip = fit.chosen[at]
+  if place.first == place.last {
+    prove played.is_awkward(:changed_shape, grip.low.note, grip.high.note)
+  } else {
+    before = fit.chosen[at - 1]
+    lines_of(fit, at - 1)
+    lines_of(fit, at)
+    prove every note in fit.written { not before.low.start < note.start < grip.low.start }
+    prove in_one_phrase(before.low.start, grip.low.start, fit.marks)
+    if before.high.octaves != grip.high.octaves {
+      prove played.is_awkward(:changed_shape, before.high.note, grip.high.note)
+    } else {
+      prove played.is_awkward(:changed_shape, before.low.note, grip.low.note)
+    }
+  }
+}
+
+proof fn found_reach_is_awkward(fit: Fit, player: Player, at: Int, place: Passage) {
+  require fit.is_sound(),
+    is_found_at(at, place, fit.steps, fit.chosen, player),
+    place.trouble == :fast_reach
+  claim fit.is_awkward_place(place, player)
+
+  grip = fit.chosen[at]
+  strike = if is_late_from(place.first, hands_after(fit.chosen, at), grip.low, player) {
+    grip.low
+  } else {
+    grip.high
+  }
+
+  placed_hand_has_a_latest(fit, strike.hand, at, strike.start - 1)
+  a = fit.latest_of(strike.hand, strike.start - 1)
+  reach_is_judged(fit, player, a, at, strike)
+  prove fit.played_by(player).is_awkward(:fast_reach, a, strike.note)
+}
+
+proof fn found_stance_is_awkward(fit: Fit, player: Player, at: Int, place: Passage) {
+  require fit.is_sound(),
+    is_found_at(at, place, fit.steps, fit.chosen, player),
+    place.trouble is :crossed_hands | :wide_stretch
+  claim fit.is_awkward_place(place, player)
+
+  strike = fit.chosen[at].low
+  other: Hand = if strike.hand == :left { :right } else { :left }
+  prove hands_after(fit.chosen, at + 1) == hands_after(fit.chosen, at).after(fit.chosen[at])
+  placed_hand_has_a_latest(fit, other, at + 1, strike.start)
+  a = fit.latest_of(other, strike.start)
+  stance_is_judged(fit, player, a, strike.note, at)
+  prove fit.played_by(player).is_awkward(place.trouble, a, strike.note)
+}
+
+proof fn found_places_are_awkward(fit: Fit, player: Player) {
+  require fit.is_sound()
+  claim every at in 0..fit.chosen.size {
+    every place: Passage {
+      if is_found_at(at, place, fit.steps, fit.chosen, player) {
+        fit.is_awkward_place(place, player)
+      }
+    }
+  } by {
+    match place.trouble {
+      :changed_shape => found_shape_is_awkward(fit, player, at, place)
+      :fast_reach => found_reach_is_awkward(fit, player, at, place)
+      :crossed_hands | :wide_stretch => found_stance_is_awkward(fit, player, at, place)
+    }
+  }
+}
