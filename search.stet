@@ -174,6 +174,7 @@ fn keep_best(
       each.extends(paths, steps, at) and voicing.has(each.link.grip)
     }
 
+    invariant is_ranked(kept)
     invariant kept.size > 0 or every done in 0..parent { shapes[done] > shape }
 
     if shapes[parent] > shape { continue }
@@ -182,6 +183,7 @@ fn keep_best(
         each.extends(paths, steps, at) and voicing.has(each.link.grip)
       }
 
+      invariant is_ranked(kept)
       invariant tried == 0 or kept.size > 0
 
       grip = grips[index]
@@ -218,7 +220,12 @@ fn harm_of(grip: Grip, path: Path, steps: [Step], at: Size) -> Int {
 
 // `kept` has the best paths to one voicing, cheapest first, and no two with the same hands.
 fn offer(edit kept: List<Path>, path: Path) {
+  proved require is_ranked(kept)
+  claim is_ranked(kept)
   claim kept.size > 0 and every each in kept { each == path or (old kept).has(each) }
+
+  // A path is lost only to one with the same hands, or to a full list, and never to a dearer one.
+  claim path.is_matched_in(kept) and every each in old kept { each.is_matched_in(kept) }
 
   if kept.size == paths_per_voicing and kept[kept.size - 1].cost <= path.cost { return }
   if kept.find_where(other => other.hands == path.hands) is some(rival) {

@@ -60,6 +60,20 @@ spec fn is_search_of(rows: [List<Path>], steps: [Step]) -> Bool {
     and every at in 0..steps.size { is_next_row(rows[at + 1], rows[at], steps, at) }
 }
 
+// Says whether the paths are within the limit, and come cheapest first.
+spec fn is_ranked(kept: [Path]) -> Bool {
+  kept.size <= paths_per_voicing and every b in 0..kept.size {
+    every a in 0..b { kept[a].cost <= kept[b].cost }
+  }
+}
+
+// Says whether `kept` has as cheap a path with the same hands, or is full of paths that are as
+// cheap.
+spec fn Path.is_matched_in(self, kept: [Path]) -> Bool {
+  (any other in kept { other.hands == @hands and other.cost <= @cost })
+    or (kept.size == paths_per_voicing and kept[kept.size - 1].cost <= @cost)
+}
+
 // Says whether each link's parent is in the row before it.
 spec fn is_linked(trail: [List<Link>]) -> Bool {
   every at in 1..trail.size {
