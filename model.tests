@@ -272,6 +272,13 @@ test "no legal fit of these long flurries is better" {
   expect rating(played, job.marks, job.player) == best_rating(job)
 }
 
+test "no legal fit is better for a player whose hands take many seconds to cross the pans" {
+  var job = random_job(u64(each(0..20)), 40, 3000)
+  job.player.hand_speed = 100
+  (played, _) = library_fit(job)
+  expect rating(played, job.marks, job.player) == best_rating(job)
+}
+
 test "the passages cover every fault, and nothing else" (
   notes: List<SmallNote>,
   ticks: [Tick; 2],
