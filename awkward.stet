@@ -75,7 +75,7 @@ pub spec fn is_listed(place: Passage, passages: [Passage]) -> Bool {
 }
 
 // Says whether two notes are one chord, or are neighbors in a phrase's top line or its bottom line.
-pub spec fn is_interval(a: Int, b: Int, notes: [Note], phrase_starts: [Millis]) -> Bool {
+spec fn is_interval(a: Int, b: Int, notes: [Note], phrase_starts: [Millis]) -> Bool {
   from = notes.get(a)?.start else return false
   to = notes.get(b)?.start else return false
   if from >= to { return from == to }
@@ -84,16 +84,16 @@ pub spec fn is_interval(a: Int, b: Int, notes: [Note], phrase_starts: [Millis]) 
     and ((is_top(a, notes) and is_top(b, notes)) or (is_bottom(a, notes) and is_bottom(b, notes)))
 }
 
-pub spec fn is_top(note: Int, notes: [Note]) -> Bool {
+spec fn is_top(note: Int, notes: [Note]) -> Bool {
   every other in 0..notes.size { not is_under(note, other, notes) }
 }
 
-pub spec fn is_bottom(note: Int, notes: [Note]) -> Bool {
+spec fn is_bottom(note: Int, notes: [Note]) -> Bool {
   every other in 0..notes.size { not is_under(other, note, notes) }
 }
 
 // Says whether `a` is below `b` in one chord. In a unison, the earlier in the list is below.
-pub spec fn is_under(a: Int, b: Int, notes: [Note]) -> Bool {
+spec fn is_under(a: Int, b: Int, notes: [Note]) -> Bool {
   0 <= a < notes.size
     and 0 <= b < notes.size
     and notes[a].start == notes[b].start

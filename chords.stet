@@ -50,7 +50,6 @@ pub fn chords_of(notes: [Note]) -> List<Chord> fails Unfit {
 
     var chord = Chord { start: note.start, low: index, high: index }
     if by_start.get(note.start) is some(earlier) {
-      prove notes[earlier.low].start == note.start and notes[earlier.high].start == note.start
       if not earlier.is_single() { fail Unfit.too_many_at_once(index) }
       other = earlier.low
       if notes[other].pitch <= note.pitch { chord.low = other } else { chord.high = other }

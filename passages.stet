@@ -154,11 +154,6 @@ fn joined(found: [Passage]) -> List<Passage> {
 
   var passages = List<Passage>()
   for at, trouble in Trouble.all {
-    invariant every place in found { Int(place.trouble) >= at or is_listed(place, passages) }
-    invariant if passages.last() is some(open) { Int(open.trouble) < at }
-
-    invariant every passage in passages { is_made_of(passage, found) }
-
     places = found.filter(each => each.trouble == trouble).sorted_by(each => each.first)
     for done, next in places {
       invariant every place in found { Int(place.trouble) >= at or is_listed(place, passages) }
@@ -170,7 +165,6 @@ fn joined(found: [Passage]) -> List<Passage> {
 
       invariant every passage in passages { is_made_of(passage, found) }
 
-      prove found.has(next)
       join(edit passages, next)
     }
   }

@@ -81,7 +81,6 @@ pub fn choose(steps: [Step], player: Player, full_rest: Int) -> List<Grip> {
     invariant rows.size == at + 1 and rows[at] == paths
     invariant every row in rows { row.size <= Size.max_items() }
     invariant every done in 0..at { is_next_row(rows[done + 1], rows[done], steps, done) }
-    invariant paths.size > 0 and every path in paths { path.is_through(steps, at) }
     invariant trail.size == at
       and is_linked(trail)
       and (at == 0 or trail[at - 1].size == paths.size)
@@ -97,8 +96,6 @@ pub fn choose(steps: [Step], player: Player, full_rest: Int) -> List<Grip> {
 
   best = paths.find_min_by(path => path.cost) else panic("every chord has a grip")
   route = follow_back(trail, best)
-  prove is_search_of(rows, steps)
-  prove paths[best].harms_no_more_than(paths)
   prove is_best_route(route, rows)
 
   var chosen = List<Grip>()
@@ -109,8 +106,6 @@ pub fn choose(steps: [Step], player: Player, full_rest: Int) -> List<Grip> {
         and rows[done + 1][route[done]].ends_in(chosen[done].voicing(), steps, done)
     }
 
-    prove is_next_row(rows[at + 1], rows[at], steps, at)
-    prove rows[at + 1][path].extends(rows[at], steps, at)
     chosen.push(steps[at].grips[trail[at][path].grip])
   }
 
@@ -248,8 +243,6 @@ fn follow_back(trail: [List<Link>], last: Size) -> List<Size> {
   var route = List.filled(trail.size, last)
   for at in reverse 1..trail.size {
     invariant route.size == trail.size and (trail.size == 0 or route[trail.size - 1] == last)
-    invariant every done in max(at - 1, 0)..trail.size { route[done] < trail[done].size }
-    invariant every done in at..trail.size { route[done - 1] == trail[done][route[done]].parent }
 
     route[at - 1] = trail[at][route[at]].parent
   }

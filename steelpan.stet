@@ -3,8 +3,7 @@
 part proofs/awkward, proofs/steelpan
 
 import ./awkward {
-  Performance, excess_of, is_bottom, is_latest_of_its_hand, is_listed, is_too_far, is_top, is_under,
-  millimeters, spot_of,
+  Performance, excess_of, is_latest_of_its_hand, is_listed, is_too_far, millimeters, spot_of,
 }
 import ./chords { chords_of }
 import ./grips {
@@ -14,8 +13,8 @@ import ./grips {
 import ./passages { awkward_passages, hands_after, is_found_at, is_late_from }
 import ./reach { Hands, Touch, full_rest }
 import ./rules {
-  can_move_together, clash, has_pitch, in_one_phrase, is_missing, is_played_on, is_third,
-  is_transposed, keeps_timing, phrase_fits,
+  can_move_together, clash, in_one_phrase, is_missing, is_played_on, is_third, is_transposed,
+  keeps_timing, phrase_fits,
 }
 import ./score { Hand, Millis, Note, Pan, Passage, Player, Spot, Trouble, Unfit }
 import ./search { Step, choose, fits_whole, is_searchable, keeps_phrases_whole, move_alike }
@@ -118,10 +117,8 @@ fn steps_of(notes: [Note], phrase_starts: [Millis], key_change: i8, places: [Pla
   }
 
   marks = phrase_starts.sorted()
-  chords = chords_of(notes)
   var steps = List<Step>()
-  for at, chord in chords {
-    invariant steps.size == at and every done in 0..at { steps[done].start == chords[done].start }
+  for chord in chords_of(notes) {
     invariant every step in steps {
       step.grips.size > 0 and is_step_of(step, notes, key_change, places)
     }

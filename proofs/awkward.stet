@@ -20,6 +20,7 @@ spec fn rests_on(hands: Hands, note: Note, pans: [Pan]) -> Bool {
 
 spec fn touch(time: Millis, spot: Spot) -> Touch { Touch { time, x: spot.x, y: spot.y } }
 
+// reach.stet divides by the hand's speed and rounds up, where awkward.stet multiplies.
 proof fn lateness_is_measured(
   hands: Hands,
   time: Millis,
@@ -58,14 +59,9 @@ proof fn hand_rests_on_its_latest(fit: Fit, i: Size, count: Int, time: Int) {
   claim rests_on(hands_after(fit.chosen, count), fit.notes[i], fit.pans)
   decreases count
 
-  note_is_played(fit, i)
-  prove fit.step_of(fit.notes[i]) < count
   grip = fit.chosen[count - 1]
-  prove hands_after(fit.chosen, count) == hands_after(fit.chosen, count - 1).after(grip)
   if fit.step_of(fit.notes[i]) < count - 1 {
     hand_rests_on_its_latest(fit, i, count - 1, grip.low.start - 1)
-    prove fit.notes[grip.low.note].stroke?.hand != fit.notes[i].stroke?.hand
-    prove fit.notes[grip.high.note].stroke?.hand != fit.notes[i].stroke?.hand
   }
 }
 
@@ -105,7 +101,6 @@ proof fn stance_is_judged(fit: Fit, player: Player, a: Size, b: Size, at: Int) {
   (first, last) = (fit.notes[a], fit.notes[b])
   hand_rests_on_its_latest(fit, a, at + 1, last.start)
   hand_rests_on_its_latest(fit, b, at + 1, last.start)
-  prove hands == hands_after(fit.chosen, at + 1)
   if spot_of(first, fit.pans) is some(from) and spot_of(last, fit.pans) is some(to) {
     if first.stroke?.hand == :left {
       stance_is_measured(hands, first.start, from, last.start, to, player)
@@ -115,41 +110,10 @@ proof fn stance_is_judged(fit: Fit, player: Player, a: Size, b: Size, at: Int) {
   }
 }
 
+// Each awkward place is found, at the step of its later note.
 proof fn changed_shape_is_found(fit: Fit, player: Player, a: Size, b: Size) {
   require fit.is_sound(), fit.played_by(player).is_awkward(:changed_shape, a, b)
   claim fit.finds(:changed_shape, a, b, player)
-
-  note_is_played(fit, a)
-  note_is_played(fit, b)
-  at = fit.step_of(fit.notes[b])
-  grip = fit.chosen[at]
-  if fit.notes[a].start == fit.notes[b].start {
-    prove grip.low.octaves != grip.high.octaves
-  } else {
-    prove at > 0
-    before = fit.chosen[at - 1]
-    prove fit.written[before.low.note].start <= fit.written[a].start
-    prove fit.step_of(fit.notes[a]) == at - 1
-    prove fit.steps[at - 1].phrase == fit.steps[at].phrase
-    lines_of(fit, at - 1)
-    lines_of(fit, at)
-    prove (a == before.high.note and b == grip.high.note)
-      or (a == before.low.note and b == grip.low.note)
-    prove before.voicing() != grip.voicing()
-  }
-}
-
-proof fn lines_of(fit: Fit, at: Int) {
-  require fit.is_sound(), 0 <= at < fit.steps.size
-  claim every i, note in fit.written {
-    if note.start == fit.steps[at].start {
-      is_top(i, fit.written) == (i == fit.chosen[at].high.note)
-        and is_bottom(i, fit.written) == (i == fit.chosen[at].low.note)
-    }
-  }
-
-  grip = fit.chosen[at]
-  prove grip.is_single() or is_under(grip.low.note, grip.high.note, fit.written)
 }
 
 spec fn Fit.finds(self, trouble: Trouble, a: Size, b: Size, player: Player) -> Bool {
@@ -193,7 +157,6 @@ proof fn awkward_places_are_listed(fit: Fit, player: Player, passages: [Passage]
     }
   } by {
     awkward_place_is_found(fit, player, trouble, a, b)
-    prove fit.finds(trouble, a, b, player)
   }
 }
 
@@ -212,18 +175,7 @@ proof fn placed_hand_has_a_latest(fit: Fit, hand: Hand, count: Int, time: Int) {
 
   decreases count
 
-  prove count > 0
-
   grip = fit.chosen[count - 1]
-  prove hands_after(fit.chosen, count) == hands_after(fit.chosen, count - 1).after(grip)
-  prove every i, note in fit.notes {
-    if grip.low.start <= note.start <= time { i == grip.low.note or i == grip.high.note }
-  } by {
-    note_is_played(fit, i)
-  }
-
-  prove is_latest_of_its_hand(fit.notes[grip.low.note], time, fit.notes)
-  prove is_latest_of_its_hand(fit.notes[grip.high.note], time, fit.notes)
   if grip.low.hand != hand and grip.high.hand != hand {
     placed_hand_has_a_latest(fit, hand, count - 1, grip.low.start - 1)
   }
@@ -239,27 +191,17 @@ spec fn Fit.is_awkward_place(self, place: Passage, player: Player) -> Bool {
   }
 }
 
+// In the other direction, each place that's found is between two notes that have that trouble.
 proof fn found_shape_is_awkward(fit: Fit, player: Player, at: Int, place: Passage) {
   require fit.is_sound(),
     is_found_at(at, place, fit.steps, fit.chosen, player),
     place.trouble == :changed_shape
   claim fit.is_awkward_place(place, player)
 
-  played = fit.played_by(player)
   grip = fit.chosen[at]
-  if place.first == place.last {
-    prove played.is_awkward(:changed_shape, grip.low.note, grip.high.note)
-  } else {
+  if place.first != place.last {
     before = fit.chosen[at - 1]
-    lines_of(fit, at - 1)
-    lines_of(fit, at)
     prove every note in fit.written { not before.low.start < note.start < grip.low.start }
-    prove in_one_phrase(before.low.start, grip.low.start, fit.marks)
-    if before.high.octaves != grip.high.octaves {
-      prove played.is_awkward(:changed_shape, before.high.note, grip.high.note)
-    } else {
-      prove played.is_awkward(:changed_shape, before.low.note, grip.low.note)
-    }
   }
 }
 
@@ -279,7 +221,6 @@ proof fn found_reach_is_awkward(fit: Fit, player: Player, at: Int, place: Passag
   placed_hand_has_a_latest(fit, strike.hand, at, strike.start - 1)
   a = fit.latest_of(strike.hand, strike.start - 1)
   reach_is_judged(fit, player, a, at, strike)
-  prove fit.played_by(player).is_awkward(:fast_reach, a, strike.note)
 }
 
 proof fn found_stance_is_awkward(fit: Fit, player: Player, at: Int, place: Passage) {
@@ -290,11 +231,9 @@ proof fn found_stance_is_awkward(fit: Fit, player: Player, at: Int, place: Passa
 
   strike = fit.chosen[at].low
   other: Hand = if strike.hand == :left { :right } else { :left }
-  prove hands_after(fit.chosen, at + 1) == hands_after(fit.chosen, at).after(fit.chosen[at])
   placed_hand_has_a_latest(fit, other, at + 1, strike.start)
   a = fit.latest_of(other, strike.start)
   stance_is_judged(fit, player, a, strike.note, at)
-  prove fit.played_by(player).is_awkward(place.trouble, a, strike.note)
 }
 
 proof fn found_places_are_awkward(fit: Fit, player: Player) {

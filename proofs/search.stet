@@ -105,16 +105,7 @@ proof fn whole_path_is_kept(steps: [Step], rows: [List<Path>], octaves: Octaves,
 
   decreases at
 
-  prove is_next_row(rows[at + 1], rows[at], steps, at)
-  prove any path in rows[at + 1] { path.ends_in((octaves, octaves), steps, at) }
-
-  if not starts_phrase(steps, at) {
-    whole_path_is_kept(steps, rows, octaves, at - 1)
-    prove is_next_row(rows[at], rows[at - 1], steps, at - 1)
-    prove any path in rows[at] {
-      path.flows_into((octaves, octaves), steps, at) and path.harms_no_more_than(rows[at])
-    }
-  }
+  if not starts_phrase(steps, at) { whole_path_is_kept(steps, rows, octaves, at - 1) }
 }
 
 // Going back from the phrase's end, the chosen path is never worse than that one.
@@ -130,12 +121,9 @@ proof fn route_takes_no_harm(
   claim rows[at + 1][route[at]].harms_no_more_than(rows[at])
   decreases steps.size - at
 
-  if at + 1 < steps.size {
-    prove is_next_row(rows[at + 2], rows[at + 1], steps, at + 1)
-    prove rows[at + 2][route[at + 1]].extends(rows[at + 1], steps, at + 1)
-    if not starts_phrase(steps, at + 1) { route_takes_no_harm(steps, rows, route, octaves, at + 1) }
-  }
+  if not starts_phrase(steps, at + 1) { route_takes_no_harm(steps, rows, route, octaves, at + 1) }
 
+  // At a phrase's end this holds because what follows can go on from any path, and takes the best.
   prove rows[at + 1][route[at]].harms_no_more_than(rows[at + 1])
   whole_path_is_kept(steps, rows, octaves, at)
 }
@@ -158,14 +146,9 @@ proof fn route_is_whole(
   decreases last
 
   route_takes_no_harm(steps, rows, route, octaves, last)
-  path = rows[last + 1][route[last]]
   prove is_next_row(rows[last + 1], rows[last], steps, last)
-  prove path.extends(rows[last], steps, last)
-  prove rows[last][path.link.parent].flows_into(chosen[last].voicing(), steps, last)
   if first < last {
-    prove steps[last - 1].phrase == steps[last].phrase
     route_is_whole(steps, rows, route, chosen, octaves, first, last - 1)
-    prove rows[last][route[last - 1]].ends_in(chosen[last - 1].voicing(), steps, last - 1)
   }
 }
 

@@ -36,12 +36,6 @@ proof fn phrases_follow_marks(a: Step, b: Step, marks: [Millis], sorted_marks: [
     is_phrase_at(b.phrase, b.start, sorted_marks)
   claim a.phrase <= b.phrase
   claim (a.phrase == b.phrase) == in_one_phrase(a.start, b.start, marks)
-
-  if b.phrase < sorted_marks.size { prove a.start < sorted_marks[b.phrase] }
-  if a.phrase < b.phrase {
-    prove a.start < sorted_marks[a.phrase] <= b.start
-    prove marks.has(sorted_marks[a.phrase])
-  }
 }
 
 spec fn is_written(strike: Strike, notes: [Note]) -> Bool {
@@ -96,8 +90,6 @@ proof fn notes_are_legal(fit: Fit) {
     is_transposed(fit.written[i].pitch, fit.key_change, note.pitch)
       and is_played_on(note, fit.pans)
       and every j in 0..i { not clash(note, fit.notes[j]) }
-  } by {
-    note_is_played(fit, i)
   }
 }
 
@@ -115,18 +107,13 @@ proof fn phrases_move_whole(fit: Fit) {
     note_is_played(fit, j)
     first = min(fit.step_of(fit.notes[i]), fit.step_of(fit.notes[j]))
     last = max(fit.step_of(fit.notes[i]), fit.step_of(fit.notes[j]))
-    prove fit.steps[first].phrase == fit.steps[last].phrase
     prove every octaves: Int {
       if phrase_fits(fit.written, fit.marks, a.start, fit.key_change + 12 * octaves, fit.pans) {
         move_alike(fit.chosen[first], fit.chosen[last])
       }
     } by {
-      prove has_pitch(fit.pans, a.pitch + fit.key_change + 12 * octaves)
-      prove -21 <= octaves <= 21
       steps_fit_whole(fit, fit.step_of(fit.notes[i]), octaves)
     }
-
-    prove move_alike(fit.chosen[first], fit.chosen[last])
   }
 }
 
@@ -146,7 +133,5 @@ proof fn steps_fit_whole(fit: Fit, at: Int, octaves: Octaves) {
     if step.phrase == fit.steps[at].phrase {
       chord_fits(step.start, fit.written, fit.key_change + 12 * octaves, fit.places)
     }
-  } by {
-    prove in_one_phrase(fit.steps[at].start, step.start, fit.marks)
   }
 }
