@@ -11,7 +11,7 @@
 2. A note moves only by the key change plus whole octaves.
 3. Every resulting pitch is on that player's pans.
 4. Every note gets a hand, and no hand strikes two notes at once.
-5. A part that can't be fitted stays unchanged, and a part that can be fitted is never refused.
+5. A part that can't be fitted stays unchanged, and a part that can be fitted is never refused. Any other error leaves the part unchanged too.
 6. A phrase that fits whole in some octave is moved whole.
 7. Every awkward place that remains is listed.
 
@@ -20,9 +20,10 @@
 - A phrase runs from one mark up to the next. Notes before the first mark are a phrase too, so a part with no marks is one phrase.
 - Notes and marks may come in any order, and marks may repeat or fall between notes.
 - Neighboring phrases may move by different octaves, and that isn't listed as awkward.
+- A shape has changed if a chord's two notes move by different octaves, or if neighbors in a phrase's top line or its bottom line do. In a unison, the note that's later in the list is the top one.
 - Two notes of a chord may end up on one spot, with a hand each, as when an octave doubling doesn't fit.
 - Strokes that the notes already have are ignored and overwritten.
-- A hand needs the player's strike time, plus the time to travel in a straight line. Before its first note, it can be anywhere.
+- A hand needs the player's strike time, plus the time to travel in a straight line, whose length is rounded down to a millimeter. Before its first note, it can be anywhere.
 - Hands count as crossed or stretched only if the one that struck first hasn't had time to make way or follow.
 - Awkward places with the same trouble are one passage if they share a note. Passages with different troubles may overlap.
 - A refusal names one note. If a part has both faults, it names a third note at once before a missing pitch.

@@ -50,14 +50,24 @@ What remains of the first two is listed, as `ChangedShape`, `FastReach`, `Crosse
 On the caller's three instruments, a note takes up to about 15 µs and 2 KB during the call, so a part of 5,000 notes takes under a tenth of a second.
 
 ## What's proved
-These hold for every call of `fit_part` that returns, whether it fits the part or refuses it:
+These hold for every call of `fit_part`, with any part, marks, key change, pans and player, unless it runs out of memory:
+- The call ends, and doesn't panic. So it either fits the part or refuses it.
+- A refused part is unchanged. It's refused only for a note that the pans lack in every octave, or one that starts together with two others, and the refusal names such a note. Every other part is fitted.
 - Every note keeps its start, its duration and its place in the slice.
-- In a fitted part, each pitch has moved by the key change plus whole octaves, and each note has a hand and names a spot on the player's pans that has its pitch.
-- In a fitted part, no hand strikes two notes that have the same start.
-- A refused part is unchanged. It's refused only for a note that the pans lack in every octave, or one that starts together with two others, and the refusal names such a note.
+- No note is written until the passages have been listed, and writing the notes needs no memory.
+
+In a fitted part:
+- Each pitch has moved by the key change plus whole octaves, and each note has a hand and names a spot on the player's pans that has its pitch.
+- No hand strikes two notes that have the same start.
+- If a phrase fits whole in some octave, all of its notes have moved by the same amount.
+- Every awkward place lies within a passage that has its trouble, and every millisecond of a passage lies within such a place. awkward.stet defines those places, from the notes, the marks, the pans and the caller's `Player`.
+
+The search keeps a limited number of alternatives for each choice of octaves. It's proved that a full list of them never drops one in favor of a costlier one. That it weighs their costs as described above is only tested.
 
 ## What's only tested
-- **That the fit is the best one.** Short parts are compared with every legal fit, and a phrase that can move whole is tested to do so. The search keeps a limited number of alternatives, so in a long flurry it could miss the best hands or octave. That limit never breaks a phrase.
-- **That the list of passages is exact,** against a plain model.
-- **That a call never panics.** Indexes and sums are checked as it runs, and a panic would come back as an error.
+- **That the fit is the best one:** where a phrase that's too wide breaks, and which octave, hands and spots are chosen. For many players, parts of up to five notes are compared with every legal fit, and 420 parts of 40 or 80 chords with a search that has no limit. They all agree, but the limit could cost the best hands, spots or octave in some other flurry, or on pans with many spots for one pitch.
+- **How awkward places are grouped into passages:** that they come in order of time, begin and end on notes, and are joined just when they share a note. They're compared with a plain model, on parts of up to 80 chords.
+- **That running out of memory leaves the notes unchanged,** when the caller has set a limit with `stet::Limits`. If the machine itself runs out, the process may end.
 - **The crossing to Rust,** and the caller. A pitch over 127 or a hand speed of 0 is rejected there, with the notes unchanged.
+
+The times and sizes above are measured, and not proved.
