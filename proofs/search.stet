@@ -97,8 +97,10 @@ spec fn is_played_by(chosen: [Grip], route: [Size], rows: [List<Path>], steps: [
 }
 
 // Going forward through a phrase that fits, the path that stays in its octave takes no new harm.
-proof fn whole_path_is_kept(steps: [Step], rows: [List<Path>], octaves: Octaves, at: Size) {
-  require is_search_of(rows, steps), at < steps.size, fits_whole(steps, steps[at].phrase, octaves)
+proof fn whole_path_is_kept(steps: [Step], rows: [List<Path>], octaves: Octaves, at: Int) {
+  require is_search_of(rows, steps),
+    0 <= at < steps.size,
+    fits_whole(steps, steps[at].phrase, octaves)
   claim any path in rows[at + 1] {
     path.ends_in((octaves, octaves), steps, at) and path.harms_no_more_than(rows[at])
   }
@@ -114,10 +116,10 @@ proof fn route_takes_no_harm(
   rows: [List<Path>],
   route: [Size],
   octaves: Octaves,
-  at: Size,
+  at: Int,
 ) {
   require is_search_of(rows, steps), is_best_route(route, rows)
-  require at < steps.size, fits_whole(steps, steps[at].phrase, octaves)
+  require 0 <= at < steps.size, fits_whole(steps, steps[at].phrase, octaves)
   claim rows[at + 1][route[at]].harms_no_more_than(rows[at])
   decreases steps.size - at
 
@@ -135,12 +137,12 @@ proof fn route_is_whole(
   route: [Size],
   chosen: [Grip],
   octaves: Octaves,
-  first: Size,
-  last: Size,
+  first: Int,
+  last: Int,
 ) {
   require is_searchable(steps), is_search_of(rows, steps)
   require is_played_by(chosen, route, rows, steps)
-  require first <= last < steps.size, steps[first].phrase == steps[last].phrase
+  require 0 <= first <= last < steps.size, steps[first].phrase == steps[last].phrase
   require fits_whole(steps, steps[last].phrase, octaves)
   claim move_alike(chosen[first], chosen[last])
   decreases last
