@@ -94,6 +94,13 @@ test "of two spots for one pitch, a fast passage uses the near one" {
   expect notes[2].stroke?.pan == 1
 }
 
+test "a pitch that has three spots doesn't draw both hands away from the next note" {
+  pans = [pan_of([(62, -550), (61, 500), (61, 600), (61, 750)])]
+  var notes = tune([61, 61, 61, 62], 125)
+  expect fit_part(edit notes, [], 0, pans).is_empty()
+  expect sticking(tune([61, 61, 61, 62], 125), pans) == "RRRL"
+}
+
 test "the nearest of a hundred spots is found, wherever it comes in the list" {
   near = each(0, 31, 32, 99)
   pan = pan_of(List.filled_by(100, i => (64, if i == near { 10 } else { 500 + i })))
