@@ -31,6 +31,18 @@ pub fn random_job(seed: u64, chords: Size, longest_gap: Int) -> Job {
   }
 }
 
+// Returns a job whose pans have one octave, with up to `most_spots` spots for each pitch.
+pub fn job_with_many_spots(seed: u64, chords: Size, longest_gap: Int, most_spots: Int) -> Job {
+  var rng = random.new(seed), spots = List<Spot>()
+  for pitch in 60..72 {
+    for _ in 0..rng.between(2, most_spots) {
+      spots.push(Spot { pitch: u8(pitch), x: i16(rng.between(-900, 900)), y: i16(rng.below(900)) })
+    }
+  }
+
+  Job { ..random_job(seed, chords, longest_gap), pans: [Pan { spots }] }
+}
+
 // The tune wanders by steps and leaps, and may lie at either end of the time that a part can have.
 fn random_part(edit rng: Rng, chords: Size, longest_gap: Int) -> List<Note> {
   is_late = rng.chance(0.3)

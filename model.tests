@@ -2,7 +2,7 @@
 // calls none of the library's code.
 
 import ./helpers { Degree, Offset, Register, SmallNote, SmallSpot, Tick, small_pan, small_part }
-import ./jobs { Job, random_job }
+import ./jobs { Job, job_with_many_spots, random_job }
 import ./score { Hand, Millis, Note, Pan, Passage, Player, Spot, Stroke, Trouble }
 import ./steelpan { fit_part }
 
@@ -262,6 +262,12 @@ test "no legal fit of a short part is better" (
   best = every_fit(job.part, job).map(fit => rating(fit, job.marks, player)).min()
   expect rating(played, job.marks, player) == best
   expect best_rating(job) == best
+}
+
+test "no legal fit is better on pans that have several spots for each pitch" (seed: u64) {
+  job = job_with_many_spots(seed, 10, each(80, 300), 5)
+  (played, _) = library_fit(job)
+  expect rating(played, job.marks, job.player) == best_rating(job)
 }
 
 // These have more ways to leave the hands than the search keeps. That could cost it the best fit of
