@@ -47,7 +47,9 @@ It wants these things, in this order, and never gives up an earlier one for a la
 
 What remains of the first two is listed, as `ChangedShape`, `FastReach`, `CrossedHands` or `WideStretch`, with the start times of the passage's first and last notes.
 
-On the caller's three instruments, a note takes up to about 15 µs and 2 KB during the call, so a part of 5,000 notes takes under a tenth of a second.
+The search finds the best fit by that order, unless the part has a *flurry*: more than 32 chords within twice the time that a hand needs to cross the pans from corner to corner and strike. On the caller's six-bass, that's about 20 a second. In a flurry, it tries only some of the fits in which one hand waits while the other plays more than 32 notes.
+
+On the caller's three instruments, a note takes up to about 20 µs and 3 KB during the call, so a part of 5,000 notes takes about a tenth of a second. A long, fast roll or a flurry takes up to five times that. So does a second spot for every pitch, and with ten spots for each, a note takes milliseconds.
 
 ## What's proved
 These hold for every call of `fit_part`, with any part, marks, key change, pans and player, unless it runs out of memory:
@@ -62,10 +64,8 @@ In a fitted part:
 - If a phrase fits whole in some octave, all of its notes have moved by the same amount.
 - Every awkward place lies within a passage that has its trouble, and every millisecond of a passage lies within such a place. awkward.stet defines those places, from the notes, the marks, the pans and the caller's `Player`.
 
-The search keeps a limited number of alternatives for each choice of octaves. It's proved that a full list of them never drops one in favor of a costlier one. That it weighs their costs as described above is only tested.
-
 ## What's only tested
-- **That the fit is the best one:** where a phrase that's too wide breaks, and which octave, hands and spots are chosen. For many players, parts of up to five notes are compared with every legal fit, and 420 parts of 40 or 80 chords with a search that has no limit. They all agree, but the limit could cost the best hands, spots or octave in some other flurry, or on pans with many spots for one pitch.
+- **That the fit is the best one:** where a phrase that's too wide breaks, and which octave, hands and spots are chosen. For many players, parts of up to five notes are compared with every legal fit. Longer ones, of up to 80 chords or with up to five spots for each pitch, are compared with a search that has no limit. They all agree, but in some other flurry the limit could cost the best hands, spots or octave.
 - **How awkward places are grouped into passages:** that they come in order of time, begin and end on notes, and are joined just when they share a note. They're compared with a plain model, on parts of up to 80 chords.
 - **That running out of memory leaves the notes unchanged,** when the caller has set a limit with `stet::Limits`. If the machine itself runs out, the process may end.
 - **The crossing to Rust,** and the caller. A pitch over 127 or a hand speed of 0 is rejected there, with the notes unchanged.

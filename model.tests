@@ -270,8 +270,15 @@ test "no legal fit is better on pans that have several spots for each pitch" (se
   expect rating(played, job.marks, job.player) == best_rating(job)
 }
 
-// These have more ways to leave the hands than the search keeps. That could cost it the best fit of
-// some other part, as README.md says, so the seeds are fixed.
+// No hand can wait for more than 32 chords here, so the search mustn't give up any path.
+test "no legal fit of a flurry of 33 chords is better" (seed: u64) {
+  job = job_with_many_spots(seed, 33, 20, 2)
+  (played, _) = library_fit(job)
+  expect rating(played, job.marks, job.player) == best_rating(job)
+}
+
+// These have more stale paths than the search keeps. That could cost it the best fit of some other
+// flurry, as README.md says, so the seeds are fixed.
 test "no legal fit of these long flurries is better" {
   job = random_job(u64(each(0..100)), 80, each(10, 40, 80, 300))
   (played, _) = library_fit(job)

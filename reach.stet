@@ -27,6 +27,11 @@ pub fn Hands.forgetting(self, time: Int) -> Hands {
   Hands { left: if_later(@left, time), right: if_later(@right, time) }
 }
 
+// Says whether a hand that isn't free last struck before `time`.
+pub fn Hands.is_waiting_from_before(self, time: Millis) -> Bool {
+  (@left is some(left) and left.time < time) or (@right is some(right) and right.time < time)
+}
+
 fn if_later(touch: Touch?, time: Int) -> Touch? {
   if touch is some(last) and last.time > time { last } else { none }
 }

@@ -13,10 +13,14 @@ import ./reach { Hands }
 import ./score { Millis, Player }
 import ./shape { harm_between, harm_within }
 
-// In a flurry of notes, a waiting hand could have last struck any of them. Keeping only this many
-// paths for each voicing makes the work linear in the part's length. The cheapest is always among
-// them, and shape doesn't depend on the hands, so this never costs a phrase its shape.
-const paths_per_voicing = 32
+// In a flurry of notes, a waiting hand could have last struck any of them, so keeping every path
+// would take quadratic time. A path is *stale* if one of its hands has waited for more than this
+// many chords, and still hasn't had a full rest. Only stale paths are ever given up.
+const longest_wait = 32
+
+// Each voicing keeps this many of its stale paths. The cheapest is always among them, and shape
+// doesn't depend on the hands, so this never costs a phrase its shape.
+const stale_paths_kept = 32
 
 // One chord of the part: when it starts, which phrase it's in, and the ways to play it.
 pub data Step { start: Millis, phrase: Size, grips: List<Grip> }
@@ -120,7 +124,7 @@ fn advance(paths: [Path], steps: [Step], at: Size, player: Player, full_rest: In
   claim never panics
   claim result.size > 0 and is_next_row(result, paths, steps, at)
 
-  var next = List<Path>(), kept = List<Path>()
+  var next = List<Path>()
   voicings = by_voicing(steps[at].grips)
   for _, voicing in voicings {
     invariant every path in next { path.extends(paths, steps, at) }
@@ -128,24 +132,22 @@ fn advance(paths: [Path], steps: [Step], at: Size, player: Player, full_rest: In
       _rest.has(grip.voicing()) or any path in next { path.ends_in(grip.voicing(), steps, at) }
     }
 
-    keep_best(edit kept, voicing, paths, steps, at, player, full_rest)
-    next.extend(kept)
+    next.extend(best_paths(voicing, paths, steps, at, player, full_rest))
     prove next[next.size - 1].ends_in(steps[at].grips[voicing[0]].voicing(), steps, at)
   }
 
   next
 }
 
-// Fills `kept` with the best ways to extend `paths` by the grips whose indexes are in `voicing`.
-fn keep_best(
-  edit kept: List<Path>,
+// Returns the best ways to extend `paths` by the grips whose indexes are in `voicing`.
+fn best_paths(
   voicing: [Size],
   paths: [Path],
   steps: [Step],
   at: Size,
   player: Player,
   full_rest: Int,
-) {
+) -> List<Path> {
   proved require is_searchable(steps) and at < steps.size and 0 <= full_rest
   proved require paths.size > 0 and every path in paths { path.is_through(steps, at) }
   proved require voicing.size > 0 and every index in voicing { index < steps[at].grips.size }
@@ -154,7 +156,7 @@ fn keep_best(
   }
 
   claim never panics
-  claim kept.size > 0 and every path in kept {
+  claim result.size > 0 and every path in result {
     path.extends(paths, steps, at) and voicing.has(path.link.grip)
   }
 
@@ -163,30 +165,46 @@ fn keep_best(
   shapes = paths.map(path => path.cost.shape + harm_of(grips[voicing[0]], path, steps, at))
   shape = shapes.min() else panic("every chord has a grip")
 
-  kept.clear()
+  stale_before = steps[max(0, at - longest_wait)].start
+  var fresh = Map<Hands, Path>(), stale = List<Path>()
   for parent, path in paths {
-    invariant every each in kept {
+    invariant every each in stale {
       each.extends(paths, steps, at) and voicing.has(each.link.grip)
     }
 
-    invariant is_ranked(kept)
-    invariant kept.size > 0 or every done in 0..parent { shapes[done] > shape }
+    invariant every _, each in fresh {
+      each.extends(paths, steps, at) and voicing.has(each.link.grip)
+    }
+
+    invariant is_ranked(stale)
+    invariant fresh.size + stale.size > 0 or every done in 0..parent { shapes[done] > shape }
 
     if shapes[parent] > shape { continue }
     for tried, index in voicing {
-      invariant every each in kept {
+      invariant every each in stale {
         each.extends(paths, steps, at) and voicing.has(each.link.grip)
       }
 
-      invariant is_ranked(kept)
-      invariant tried == 0 or kept.size > 0
+      invariant every _, each in fresh {
+        each.extends(paths, steps, at) and voicing.has(each.link.grip)
+      }
+
+      invariant is_ranked(stale)
+      invariant tried == 0 or fresh.size + stale.size > 0
 
       grip = grips[index]
       cost = Cost { ..path.cost, shape }.plus_playing(grip, path.hands, player)
       hands = path.hands.forgetting(grip.low.start - full_rest).after(grip)
-      offer(edit kept, Path { link: Link { grip: index, parent }, hands, cost })
+      next = Path { link: Link { grip: index, parent }, hands, cost }
+      if hands.is_waiting_from_before(stale_before) {
+        offer_stale(edit stale, next)
+      } else {
+        offer_fresh(edit fresh, next)
+      }
     }
   }
+
+  fresh.values() + stale
 }
 
 // Returns the indexes of the grips that have each voicing.
@@ -213,8 +231,24 @@ fn harm_of(grip: Grip, path: Path, steps: [Step], at: Size) -> Int {
   harm_within(grip) + harm_between(steps[at - 1].grips[path.link.grip], grip)
 }
 
-// `kept` has the best paths to one voicing, cheapest first, and no two with the same hands.
-fn offer(edit kept: List<Path>, path: Path) {
+// `kept` has the cheapest path to each way of leaving the hands, however many ways there are.
+fn offer_fresh(edit kept: Map<Hands, Path>, path: Path) {
+  claim kept.size > 0 and every _, each in kept {
+    each == path or any _, before in old kept { each == before }
+  }
+
+  // A path is lost only to one with the same hands, and never to a dearer one.
+  claim kept.get(path.hands) is some(best) and best.cost <= path.cost
+  claim every hands, before in old kept {
+    kept.get(hands) is some(best) and best.cost <= before.cost
+  }
+
+  edit best = kept.get_or_insert(path.hands, path)
+  if path.cost < best.cost { best = path }
+}
+
+// `kept` has the best stale paths to one voicing, cheapest first, and no two with the same hands.
+fn offer_stale(edit kept: List<Path>, path: Path) {
   proved require is_ranked(kept)
   claim is_ranked(kept)
   claim kept.size > 0 and every each in kept { each == path or (old kept).has(each) }
@@ -222,14 +256,14 @@ fn offer(edit kept: List<Path>, path: Path) {
   // A path is lost only to one with the same hands, or to a full list, and never to a dearer one.
   claim path.is_matched_in(kept) and every each in old kept { each.is_matched_in(kept) }
 
-  if kept.size == paths_per_voicing and kept[kept.size - 1].cost <= path.cost { return }
+  if kept.size == stale_paths_kept and kept[kept.size - 1].cost <= path.cost { return }
   if kept.find_where(other => other.hands == path.hands) is some(rival) {
     if kept[rival].cost <= path.cost { return }
     _ = kept.remove(rival)
   }
 
   kept.insert(kept.partition_point(other => other.cost <= path.cost), path)
-  kept.truncate(paths_per_voicing)
+  kept.truncate(stale_paths_kept)
 }
 
 // Returns where one path is in each row of the trail, given where it is in the last.

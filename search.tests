@@ -1,6 +1,8 @@
 import random
 
+import ./grips { Place, Strike }
 import ./reach { Touch }
+import ./score { Hand, Spot }
 
 // Returns a path whose left hand is at `x`.
 fn path_to(x: Int, strain: Int) -> Path {
@@ -11,14 +13,14 @@ fn path_to(x: Int, strain: Int) -> Path {
   }
 }
 
-// Returns as many paths as are ever kept. They cost 10, 20 and so on.
+// Returns as many stale paths as are ever kept. They cost 10, 20 and so on.
 fn full_list() -> List<Path> {
-  List.filled_by(paths_per_voicing, x => path_to(x, 10 * x + 10))
+  List.filled_by(stale_paths_kept, x => path_to(x, 10 * x + 10))
 }
 
 fn after_offer(path: Path) -> List<Path> {
   var kept = full_list()
-  offer(edit kept, path)
+  offer_stale(edit kept, path)
   kept
 }
 
@@ -33,7 +35,7 @@ test "a full list takes a cheaper path, and drops its dearest" {
 }
 
 test "a full list turns away a path that's no cheaper than its dearest" {
-  expect after_offer(path_to(-1, 10 * paths_per_voicing + each(0, 1))) == full_list()
+  expect after_offer(path_to(-1, 10 * stale_paths_kept + each(0, 1))) == full_list()
 }
 
 test "of two paths with the same hands, a full list keeps the cheaper, and drops nothing else" {
@@ -43,15 +45,33 @@ test "of two paths with the same hands, a full list keeps the cheaper, and drops
 }
 
 test "what's kept is the cheapest path to each of the cheapest hands" (seed: u64) {
-  var rng = random.new(seed), strains = List.filled_by(8 * paths_per_voicing, i => i)
+  var rng = random.new(seed), strains = List.filled_by(8 * stale_paths_kept, i => i)
   rng.shuffle(edit strains)
-  offered = strains.map(strain => path_to(rng.below(3 * paths_per_voicing), strain))
+  offered = strains.map(strain => path_to(rng.below(3 * stale_paths_kept), strain))
 
   var kept = List<Path>(), expected = List<Path>()
-  for path in offered { offer(edit kept, path) }
+  for path in offered { offer_stale(edit kept, path) }
   for path in offered.sorted_by(each => each.cost) {
     if not expected.any(each => each.hands == path.hands) { expected.push(path) }
   }
 
-  expect kept == expected.first_items(paths_per_voicing)
+  expect kept == expected.first_items(stale_paths_kept)
+}
+
+// Returns a step whose note either hand can strike, on one spot.
+fn step_at(start: Millis) -> Step {
+  place = Place { pan: 0, index: 0, spot: Spot { pitch: 60, x: 0, y: 0 } }
+  strikes = Hand.all.map(hand => Strike { note: 0, start, octaves: 0, hand, place })
+  Step { start, phrase: 0, grips: strikes.map(strike => Grip { low: strike, high: strike }) }
+}
+
+test "a long flurry keeps each wait of up to 32 chords, and only 32 longer ones" {
+  steps = List.filled_by(200, i => step_at(u32(i)))
+  var paths: List<Path> = [Path { ..path_to(0, 0), hands: Hands {} }]
+  for at in 0..steps.size { paths = advance(paths, steps, at, Player {}, 1000) }
+
+  // This is how many chords the left hand has waited for, or minus that for the right.
+  waits = paths.filter_map(path => Int(try path.hands.right?.time) - Int(try path.hands.left?.time))
+  for wait in 1..=32 { expect waits.has(wait) and waits.has(-wait) }
+  expect waits.count(wait => wait.abs() > 32) == 32
 }
