@@ -90,6 +90,7 @@ export fn fit_part(
 
   // Running out of memory changes nothing either, since the notes are written last.
   claim before write(_, _) { awkward_passages returned _ }
+  claim before write_all(unwritten, _) { unwritten == written }
 
   places = places_on(pans)
   steps = steps_of(notes, phrase_starts, key_change, places)
