@@ -114,6 +114,12 @@ test "chords are fitted to pans that have each pitch many times over" {
   expect fitted(part, 0, List.filled(10, row(36, 95))) == [60, 64, 62, 65, 60, 67]
 }
 
+test "chords are fitted promptly to a pan that has each pitch in a hundred places" {
+  pan = pan_of(List.filled_by(200, i => (60 + 4 * (i % 2), 5 * i - 500)))
+  part = List.filled_by(8, i => note(u32(125 * (i / 2)), u8(60 + 4 * (i % 2))))
+  expect fitted(part, 0, [pan]) == pitches_of(part)
+}
+
 test "a stroke names the pan and the spot" {
   var notes = tune([75])
   _ = fit_part(edit notes, [], 0, [row(60, 71), row(72, 83)])
