@@ -47,7 +47,9 @@ It wants these things, in this order, and never gives up an earlier one for a la
 
 What remains of the first two is listed, as `ChangedShape`, `FastReach`, `CrossedHands` or `WideStretch`, with the start times of the passage's first and last notes.
 
-The search finds the best fit by that order, unless the part has a *flurry*: more than 32 chords within twice the time that a hand needs to cross the pans from corner to corner and strike. On the caller's six-bass, that's about 20 a second. In a flurry, it tries only some of the fits in which one hand waits while the other plays more than 32 notes.
+The search finds the best fit by that order, with two exceptions that keep it fast. In those, it may miss the best hands, spots or octave, but never the best shape:
+- **A flurry,** of more than 32 chords within twice the time that a hand needs to cross the pans from corner to corner and strike. On the caller's six-bass, that's about 20 a second. It then tries only some of the fits in which one hand waits while the other plays more than 32 notes.
+- **Pans with more than four spots for one pitch.**
 
 On the caller's three instruments, a note takes up to about 20 µs and 3 KB during the call, so a part of 5,000 notes takes about a tenth of a second. A long, fast roll or a flurry takes up to five times that. So does a second spot for every pitch, and with ten spots for each, a note takes milliseconds.
 
@@ -65,7 +67,7 @@ In a fitted part:
 - Every awkward place lies within a passage that has its trouble, and every millisecond of a passage lies within such a place. awkward.stet defines those places, from the notes, the marks, the pans and the caller's `Player`.
 
 ## What's only tested
-- **That the fit is the best one:** where a phrase that's too wide breaks, and which octave, hands and spots are chosen. For many players, parts of up to five notes are compared with every legal fit. Longer ones, of up to 80 chords or with up to five spots for each pitch, are compared with a search that has no limit. They all agree, but in some other flurry the limit could cost the best hands, spots or octave.
+- **That the fit is the best one:** where a phrase that's too wide breaks, and which octave, hands and spots are chosen. For many players, parts of up to five notes are compared with every legal fit. Longer ones, of up to 80 chords or with up to five spots for each pitch, are compared with a search that has no limit. They all agree.
 - **How awkward places are grouped into passages:** that they come in order of time, begin and end on notes, and are joined just when they share a note. They're compared with a plain model, on parts of up to 80 chords.
 - **That running out of memory leaves the notes unchanged,** when the caller has set a limit with `stet::Limits`. If the machine itself runs out, the process may end.
 - **The crossing to Rust,** and the caller. A pitch over 127 or a hand speed of 0 is rejected there, with the notes unchanged.

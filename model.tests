@@ -277,8 +277,8 @@ test "no legal fit of a flurry of 33 chords is better" (seed: u64) {
   expect rating(played, job.marks, job.player) == best_rating(job)
 }
 
-// These have more stale paths than the search keeps. That could cost it the best fit of some other
-// flurry, as README.md says, so the seeds are fixed.
+// In these, the search gives up some paths where a hand waits longer. That could cost it the best
+// fit of some other flurry, as README.md says, so the seeds are fixed.
 test "no legal fit of these long flurries is better" {
   job = random_job(u64(each(0..100)), 80, each(10, 40, 80, 300))
   (played, _) = library_fit(job)

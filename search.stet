@@ -14,13 +14,19 @@ import ./score { Millis, Player }
 import ./shape { harm_between, harm_within }
 
 // In a flurry of notes, a waiting hand could have last struck any of them, so keeping every path
-// would take quadratic time. A path is *stale* if one of its hands has waited for more than this
-// many chords, and still hasn't had a full rest. Only stale paths are ever given up.
+// would take quadratic time. A path is only sure to be kept if neither hand has waited for more
+// than this many chords, short of a full rest.
 const longest_wait = 32
 
-// Each voicing keeps this many of its stale paths. The cheapest is always among them, and shape
+// Pans with dozens of spots for a pitch would take minutes a chord. So paths are only sure to be
+// kept while their number, times the voicing's grips, is under this. Four spots for each pitch
+// always are: a note has 8 grips, and the other hand is free, or on one of 88 spots for one of 32
+// chords. That's 8 * (1 + 88 * 32) paths.
+const most_work = 200_000
+
+// Of its other paths, each voicing keeps this many. The cheapest is always among them, and shape
 // doesn't depend on the hands, so this never costs a phrase its shape.
-const stale_paths_kept = 32
+const shortlist_size = 32
 
 // One chord of the part: when it starts, which phrase it's in, and the ways to play it.
 pub data Step { start: Millis, phrase: Size, grips: List<Grip> }
@@ -165,46 +171,47 @@ fn best_paths(
   shapes = paths.map(path => path.cost.shape + harm_of(grips[voicing[0]], path, steps, at))
   shape = shapes.min() else panic("every chord has a grip")
 
-  stale_before = steps[max(0, at - longest_wait)].start
-  var fresh = Map<Hands, Path>(), stale = List<Path>()
+  earliest = steps[max(0, at - longest_wait)].start
+  room = most_work / voicing.size
+  var sure = Map<Hands, Path>(), shortlist = List<Path>()
   for parent, path in paths {
-    invariant every each in stale {
+    invariant every each in shortlist {
       each.extends(paths, steps, at) and voicing.has(each.link.grip)
     }
 
-    invariant every _, each in fresh {
+    invariant every _, each in sure {
       each.extends(paths, steps, at) and voicing.has(each.link.grip)
     }
 
-    invariant is_ranked(stale)
-    invariant fresh.size + stale.size > 0 or every done in 0..parent { shapes[done] > shape }
+    invariant is_ranked(shortlist)
+    invariant sure.size + shortlist.size > 0 or every done in 0..parent { shapes[done] > shape }
 
     if shapes[parent] > shape { continue }
     for tried, index in voicing {
-      invariant every each in stale {
+      invariant every each in shortlist {
         each.extends(paths, steps, at) and voicing.has(each.link.grip)
       }
 
-      invariant every _, each in fresh {
+      invariant every _, each in sure {
         each.extends(paths, steps, at) and voicing.has(each.link.grip)
       }
 
-      invariant is_ranked(stale)
-      invariant tried == 0 or fresh.size + stale.size > 0
+      invariant is_ranked(shortlist)
+      invariant tried == 0 or sure.size + shortlist.size > 0
 
       grip = grips[index]
       cost = Cost { ..path.cost, shape }.plus_playing(grip, path.hands, player)
       hands = path.hands.forgetting(grip.low.start - full_rest).after(grip)
       next = Path { link: Link { grip: index, parent }, hands, cost }
-      if hands.is_waiting_from_before(stale_before) {
-        offer_stale(edit stale, next)
+      if hands.is_waiting_from_before(earliest) or sure.size >= room {
+        offer_to_shortlist(edit shortlist, next)
       } else {
-        offer_fresh(edit fresh, next)
+        keep_cheapest(edit sure, next)
       }
     }
   }
 
-  fresh.values() + stale
+  sure.values() + shortlist
 }
 
 // Returns the indexes of the grips that have each voicing.
@@ -231,8 +238,8 @@ fn harm_of(grip: Grip, path: Path, steps: [Step], at: Size) -> Int {
   harm_within(grip) + harm_between(steps[at - 1].grips[path.link.grip], grip)
 }
 
-// `kept` has the cheapest path to each way of leaving the hands, however many ways there are.
-fn offer_fresh(edit kept: Map<Hands, Path>, path: Path) {
+// `kept` has the cheapest path to each way of leaving the hands.
+fn keep_cheapest(edit kept: Map<Hands, Path>, path: Path) {
   claim kept.size > 0 and every _, each in kept {
     each == path or any _, before in old kept { each == before }
   }
@@ -247,8 +254,8 @@ fn offer_fresh(edit kept: Map<Hands, Path>, path: Path) {
   if path.cost < best.cost { best = path }
 }
 
-// `kept` has the best stale paths to one voicing, cheapest first, and no two with the same hands.
-fn offer_stale(edit kept: List<Path>, path: Path) {
+// `kept` has the best paths that it was offered, cheapest first, and no two with the same hands.
+fn offer_to_shortlist(edit kept: List<Path>, path: Path) {
   proved require is_ranked(kept)
   claim is_ranked(kept)
   claim kept.size > 0 and every each in kept { each == path or (old kept).has(each) }
@@ -256,14 +263,14 @@ fn offer_stale(edit kept: List<Path>, path: Path) {
   // A path is lost only to one with the same hands, or to a full list, and never to a dearer one.
   claim path.is_matched_in(kept) and every each in old kept { each.is_matched_in(kept) }
 
-  if kept.size == stale_paths_kept and kept[kept.size - 1].cost <= path.cost { return }
+  if kept.size == shortlist_size and kept[kept.size - 1].cost <= path.cost { return }
   if kept.find_where(other => other.hands == path.hands) is some(rival) {
     if kept[rival].cost <= path.cost { return }
     _ = kept.remove(rival)
   }
 
   kept.insert(kept.partition_point(other => other.cost <= path.cost), path)
-  kept.truncate(stale_paths_kept)
+  kept.truncate(shortlist_size)
 }
 
 // Returns where one path is in each row of the trail, given where it is in the last.

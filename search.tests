@@ -13,14 +13,12 @@ fn path_to(x: Int, strain: Int) -> Path {
   }
 }
 
-// Returns as many stale paths as are ever kept. They cost 10, 20 and so on.
-fn full_list() -> List<Path> {
-  List.filled_by(stale_paths_kept, x => path_to(x, 10 * x + 10))
-}
+// Returns as many paths as a shortlist holds. They cost 10, 20 and so on.
+fn full_list() -> List<Path> { List.filled_by(shortlist_size, x => path_to(x, 10 * x + 10)) }
 
 fn after_offer(path: Path) -> List<Path> {
   var kept = full_list()
-  offer_stale(edit kept, path)
+  offer_to_shortlist(edit kept, path)
   kept
 }
 
@@ -35,7 +33,7 @@ test "a full list takes a cheaper path, and drops its dearest" {
 }
 
 test "a full list turns away a path that's no cheaper than its dearest" {
-  expect after_offer(path_to(-1, 10 * stale_paths_kept + each(0, 1))) == full_list()
+  expect after_offer(path_to(-1, 10 * shortlist_size + each(0, 1))) == full_list()
 }
 
 test "of two paths with the same hands, a full list keeps the cheaper, and drops nothing else" {
@@ -45,17 +43,17 @@ test "of two paths with the same hands, a full list keeps the cheaper, and drops
 }
 
 test "what's kept is the cheapest path to each of the cheapest hands" (seed: u64) {
-  var rng = random.new(seed), strains = List.filled_by(8 * stale_paths_kept, i => i)
+  var rng = random.new(seed), strains = List.filled_by(8 * shortlist_size, i => i)
   rng.shuffle(edit strains)
-  offered = strains.map(strain => path_to(rng.below(3 * stale_paths_kept), strain))
+  offered = strains.map(strain => path_to(rng.below(3 * shortlist_size), strain))
 
   var kept = List<Path>(), expected = List<Path>()
-  for path in offered { offer_stale(edit kept, path) }
+  for path in offered { offer_to_shortlist(edit kept, path) }
   for path in offered.sorted_by(each => each.cost) {
     if not expected.any(each => each.hands == path.hands) { expected.push(path) }
   }
 
-  expect kept == expected.first_items(stale_paths_kept)
+  expect kept == expected.first_items(shortlist_size)
 }
 
 // Returns a step whose note either hand can strike, on one spot.

@@ -62,7 +62,7 @@ spec fn is_search_of(rows: [List<Path>], steps: [Step]) -> Bool {
 
 // Says whether the paths are within the limit, and come cheapest first.
 spec fn is_ranked(kept: [Path]) -> Bool {
-  kept.size <= stale_paths_kept and every b in 0..kept.size {
+  kept.size <= shortlist_size and every b in 0..kept.size {
     every a in 0..b { kept[a].cost <= kept[b].cost }
   }
 }
@@ -71,7 +71,7 @@ spec fn is_ranked(kept: [Path]) -> Bool {
 // cheap.
 spec fn Path.is_matched_in(self, kept: [Path]) -> Bool {
   (any other in kept { other.hands == @hands and other.cost <= @cost })
-    or (kept.size == stale_paths_kept and kept[kept.size - 1].cost <= @cost)
+    or (kept.size == shortlist_size and kept[kept.size - 1].cost <= @cost)
 }
 
 // Says whether each link's parent is in the row before it.
