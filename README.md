@@ -45,6 +45,8 @@ It wants these things, in this order, and never gives up an earlier one for a la
 4. **Fast reaches are short.**
 5. **Each hand stays on its own side.**
 
+The second counts every millisecond, so a phrase that already fits may move by an octave to be slightly less awkward.
+
 What remains of the first two is listed, as `ChangedShape`, `FastReach`, `CrossedHands` or `WideStretch`, with the start times of the passage's first and last notes.
 
 The search finds the best fit by that order, with two exceptions that keep it fast. In those, it may miss the best hands, spots or octave, but never the best shape:
@@ -70,6 +72,6 @@ In a fitted part:
 - **That the fit is the best one:** where a phrase that's too wide breaks, and which octave, hands and spots are chosen. For many players, parts of up to five notes are compared with every legal fit. Longer ones, of up to 80 chords or with up to five spots for each pitch, are compared with a search that has no limit. They all agree.
 - **How awkward places are grouped into passages:** that they come in order of time, begin and end on notes, and are joined just when they share a note. They're compared with a plain model, on parts of up to 80 chords.
 - **That running out of memory leaves the notes unchanged,** when the caller has set a limit with `stet::Limits`. If the machine itself runs out, the process may end.
-- **The crossing to Rust,** and the caller. A pitch over 127 or a hand speed of 0 is rejected there, with the notes unchanged.
+- **The crossing to Rust,** and the caller. A number that's out of its type's range is rejected there, with the notes unchanged: a pitch over 127, a hand speed of 0, or an index over 2^56 in a note's old stroke.
 
 The times and sizes above are measured, and not proved.
