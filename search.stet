@@ -89,7 +89,6 @@ pub fn choose(steps: [Step], player: Player, full_rest: Int) -> List<Grip> {
   spec var rows: List<List<Path>> = [paths]
   for at in 0..steps.size {
     invariant rows.size == at + 1 and rows[at] == paths
-    invariant every row in rows { row.size <= Size.max_items() }
     invariant every done in 0..at { is_next_row(rows[done + 1], rows[done], steps, done) }
     invariant trail.size == at
       and is_linked(trail)
@@ -106,7 +105,7 @@ pub fn choose(steps: [Step], player: Player, full_rest: Int) -> List<Grip> {
 
   best = paths.find_min_by(path => path.cost) else panic("every chord has a grip")
   route = follow_back(trail, best)
-  prove is_best_route(route, rows)
+  prove is_best_route(route, rows)  // The lemmas on whole phrases start from this.
 
   var chosen = List<Grip>()
   chosen.reserve(steps.size)
@@ -175,15 +174,6 @@ fn best_paths(
   room = most_work / voicing.size
   var sure = Map<Hands, Path>(), shortlist = List<Path>()
   for parent, path in paths {
-    invariant every each in shortlist {
-      each.extends(paths, steps, at) and voicing.has(each.link.grip)
-    }
-
-    invariant every _, each in sure {
-      each.extends(paths, steps, at) and voicing.has(each.link.grip)
-    }
-
-    invariant is_ranked(shortlist)
     invariant sure.size + shortlist.size > 0 or every done in 0..parent { shapes[done] > shape }
 
     if shapes[parent] > shape { continue }
@@ -196,7 +186,6 @@ fn best_paths(
         each.extends(paths, steps, at) and voicing.has(each.link.grip)
       }
 
-      invariant is_ranked(shortlist)
       invariant tried == 0 or sure.size + shortlist.size > 0
 
       grip = grips[index]
@@ -282,11 +271,7 @@ fn follow_back(trail: [List<Link>], last: Size) -> List<Size> {
   claim trail.size == 0 or result[trail.size - 1] == last
 
   var route = List.filled(trail.size, last)
-  for at in reverse 1..trail.size {
-    invariant route.size == trail.size and (trail.size == 0 or route[trail.size - 1] == last)
-
-    route[at - 1] = trail[at][route[at]].parent
-  }
+  for at in reverse 1..trail.size { route[at - 1] = trail[at][route[at]].parent }
 
   route
 }

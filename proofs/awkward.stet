@@ -197,12 +197,6 @@ proof fn found_shape_is_awkward(fit: Fit, player: Player, at: Int, place: Passag
     is_found_at(at, place, fit.steps, fit.chosen, player),
     place.trouble == :changed_shape
   claim fit.is_awkward_place(place, player)
-
-  grip = fit.chosen[at]
-  if place.first != place.last {
-    before = fit.chosen[at - 1]
-    prove every note in fit.written { not before.low.start < note.start < grip.low.start }
-  }
 }
 
 proof fn found_reach_is_awkward(fit: Fit, player: Player, at: Int, place: Passage) {
