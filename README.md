@@ -55,6 +55,12 @@ The search finds the best fit by that order, with two exceptions that keep it fa
 
 On the caller's three instruments, a note takes up to about 20 µs and 3 KB during the call, so a part of 5,000 notes takes about a tenth of a second. A long, fast roll or a flurry takes up to five times that. So does a second spot for every pitch, and with ten spots for each, a note takes milliseconds.
 
+## Limits
+- A note is one strike at its start, and its duration doesn't keep a hand busy. So a tune under a held two-note chord is fitted, and nothing is listed.
+- Three notes at once are refused, even if two have the same pitch.
+- A phrase is never broken to ease a reach. The reach is listed.
+- `Player`'s defaults are estimates, which haven't been tried with a band.
+
 ## What's proved
 These hold for every call of `fit_part`, with any part, marks, key change, pans and player, unless it runs out of memory:
 - The call ends, and doesn't panic. So it either fits the part or refuses it.
