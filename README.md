@@ -40,12 +40,12 @@ score.stet describes each type, as does the crate's `cargo doc`.
 ## How it chooses
 It wants these things, in this order, and never gives up an earlier one for a later one:
 1. **Phrases keep their shape.** One that's too wide for the pans is broken where that does least harm, which is usually at a leap.
-2. **Reaches can be made in time,** without crossing or stretching the hands too far. A `Player` sets those limits.
-3. **Notes stay near the octave that the key change put them in.**
+2. **The part is easy to play, and moves only where that pays.** It wants the smallest sum, in milliseconds, of:
+   - the time by which hands are late for a reach, or late in uncrossing or closing a stretch, by the limits that a `Player` sets
+   - 10 for each octave that each note lies from where the key change put it
+3. **Notes stay near the octave that the key change put them in.** So of two fits with the same sum, the one that moves fewer octaves wins.
 4. **Fast reaches are short.**
 5. **Each hand stays on its own side.**
-
-The second counts every millisecond, so a phrase that already fits may move by an octave to be slightly less awkward.
 
 What remains of the first two is listed, as `ChangedShape`, `FastReach`, `CrossedHands` or `WideStretch`, with the start times of the passage's first and last notes.
 

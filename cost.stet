@@ -5,6 +5,9 @@ import ./grips { Grip }
 import ./reach { Hands, reach_across }
 import ./score { Player }
 
+// The strain that a note counts for each octave that it has moved, in milliseconds.
+const octave_strain = 10
+
 // Costs are compared from the first field to the last, so no saving in a later field makes up for a
 // loss in an earlier one.
 pub data Cost {
@@ -13,6 +16,7 @@ pub data Cost {
 
   // The milliseconds by which hands are late, or late in uncrossing or closing a stretch. This
   // isn't a count, since that would trade a few slightly rushed reaches for one that's impossible.
+  // Moved notes add to it too, so that a phrase moves only when that pays.
   strain: Int = 0,
 
   // The octaves that notes have moved, in total.
@@ -53,10 +57,11 @@ pub fn Cost.plus_playing(self, grip: Grip, hands: Hands, player: Player) -> Cost
 
   late = grip.sum(strike => hands.lateness_for(strike, player))
   after = hands.after(grip)
+  moved = grip.sum(strike => strike.octaves.abs())
   Cost {
     shape: @shape,
-    strain: @strain + late + after.crossing(player) + after.stretch(player),
-    octaves: @octaves + grip.sum(strike => strike.octaves.abs()),
+    strain: @strain + late + after.crossing(player) + after.stretch(player) + octave_strain * moved,
+    octaves: @octaves + moved,
     haste: @haste + grip.sum(strike => hands.haste_for(strike, player)),
     across: @across + grip.sum(reach_across),
   }

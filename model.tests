@@ -93,7 +93,8 @@ fn rating(part: [Played], marks: [Millis], player: Player) -> List<Int> {
   })
 
   across = part.sum(each => max(0, Int(each.spot.x) * if each.hand == :left { 1 } else { -1 }))
-  [shape, strain, part.sum(each => each.shift().abs()), haste, across]
+  octaves = part.sum(each => each.shift().abs() / 12)
+  [shape, strain + 10 * octaves, octaves, haste, across]
 }
 
 // Returns every legal way to play `notes`, which are some or all of the job's.

@@ -83,6 +83,29 @@ test "a phrase moves an octave to avoid a reach, but only if the reach is too fa
   expect fitted(tune([60, 62, 64, 60, 62, 64], 500), 0, pans) == [60, 62, 64, 60, 62, 64]
 }
 
+test "a chord moves an octave only if that saves more than 10 ms for each note" {
+  chord = [note(0, 60), note(0, 62)]
+  others = [(60, -830), (72, -100), (74, 100)]
+
+  // The stretch and the move both count 20, and then the fit that moves less wins.
+  var notes = copy chord
+  expect fit_part(edit notes, [], 0, [pan_of(others + [(62, 830)])])
+    == [Passage { trouble: :wide_stretch, first: 0, last: 0 }]
+  expect pitches_of(notes) == [60, 62]
+
+  notes = copy chord
+  expect fit_part(edit notes, [], 0, [pan_of(others + [(62, 831)])]).is_empty()
+  expect pitches_of(notes) == [72, 74]
+}
+
+test "a move of two octaves has to save twice as much, up or down" {
+  chord = [note(0, 60), note(0, 62)]
+  far = each(36, 84)
+  others = [(60, -860), (far, -100), (far + 2, 100)]
+  expect fitted(chord, 0, [pan_of(others + [(62, 860)])]) == [60, 62]
+  expect fitted(chord, 0, [pan_of(others + [(62, 861)])]) == [far, far + 2]
+}
+
 test "a phrase isn't broken to avoid a reach" {
   pans = [pan_of([(60, -700), (62, 0), (64, 700), (76, 50)])]
   expect fitted(tune([60, 62, 64, 60, 62, 64], 110), 0, pans) == [60, 62, 64, 60, 62, 64]

@@ -18,6 +18,15 @@ fn fit(written: &[Note], marks: &[u32], key_change: i8, pans: &[Pan]) -> (Vec<No
     (fitted, passages)
 }
 
+/// Returns single notes that are `gap` milliseconds apart.
+fn tune(pitches: &[u8], gap: u32) -> Vec<Note> {
+    (0..).zip(pitches).map(|(i, &pitch)| Note::with_defaults(i * gap, gap, pitch)).collect()
+}
+
+fn pitches_of(notes: &[Note]) -> Vec<u8> {
+    notes.iter().map(|note| note.pitch).collect()
+}
+
 #[test]
 fn the_whole_band_fits_in_every_key() {
     for key_change in i8::MIN..=i8::MAX {
@@ -31,7 +40,7 @@ fn the_whole_band_fits_in_every_key() {
 fn only_the_phrase_that_falls_off_the_tenor_moves() {
     let written = notes(&[(0, 84), (2, 88), (4, 86), (16, 79), (18, 76)]);
     let (fitted, passages) = fit(&written, &PHRASE_STARTS, 2, &tenor());
-    assert_eq!(fitted.iter().map(|note| note.pitch).collect::<Vec<_>>(), [74, 78, 76, 81, 78]);
+    assert_eq!(pitches_of(&fitted), [74, 78, 76, 81, 78]);
     assert_eq!(passages, []);
 }
 
@@ -39,6 +48,14 @@ fn only_the_phrase_that_falls_off_the_tenor_moves() {
 fn a_bass_line_that_must_break_is_listed() {
     let (_, passages) = fit(&notes(&[(0, 36), (8, 38), (16, 55)]), &[], 0, &six_bass());
     assert_eq!(passages, [Passage { trouble: Trouble::ChangedShape, first: 1000, last: 2000 }]);
+}
+
+#[test]
+fn a_bass_line_doesnt_move_to_save_a_millisecond() {
+    let line = [35, 37, 35, 34, 36, 39, 37, 34];
+    let (fitted, passages) = fit(&tune(&line, 125), &[], 0, &six_bass());
+    assert_eq!(pitches_of(&fitted), line);
+    assert!(passages.iter().any(|passage| passage.trouble == Trouble::FastReach));
 }
 
 #[test]
