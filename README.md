@@ -47,7 +47,9 @@ It wants these things, in this order, and never gives up an earlier one for a la
 4. **Fast reaches are short.**
 5. **Each hand stays on its own side.**
 
-What remains of the first two is listed, as `ChangedShape`, `FastReach`, `CrossedHands` or `WideStretch`, with the start times of the passage's first and last notes.
+A *join* is two neighboring chords or single notes that are in different phrases, and start at most 1,000 ms apart. It has a *leap* if the interval across it, in the top line or the bottom line, is played wider than it was written. One that's narrower or just as wide is no leap, even if it turns the other way, and a join has one leap at most.
+
+What remains awkward is listed, as `ChangedShape`, `FastReach`, `CrossedHands`, `WideStretch` or `LeapAtJoin`, with the start times of the passage's first and last notes.
 
 The search finds the best fit by that order, with two exceptions that keep it fast. In those, it may miss the best hands, spots or octave, but never the best shape:
 - **A flurry,** of more than 32 chords within twice the time that a hand needs to cross the pans from corner to corner and strike. On the caller's six-bass, that's about 20 a second. It then tries only some of the fits in which one hand waits while the other plays more than 32 notes.

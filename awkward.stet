@@ -46,6 +46,11 @@ pub spec fn Performance.is_awkward(self, trouble: Trouble, a: Int, b: Int) -> Bo
       and is_interval(a, b, @written, @phrase_starts)
   }
 
+  if trouble == :leap_at_join {
+    return width(@notes[a], @notes[b]) > width(@written[a], @written[b])
+      and is_across_join(a, b, @written, @phrase_starts)
+  }
+
   from = spot_of(@notes[a], @pans) else return false
   to = spot_of(@notes[b], @pans) else return false
   time = @notes[b].start - @notes[a].start
@@ -79,7 +84,24 @@ spec fn is_interval(a: Int, b: Int, notes: [Note], phrase_starts: [Millis]) -> B
   from = notes.get(a)?.start else return false
   to = notes.get(b)?.start else return false
   if from >= to { return from == to }
-  in_one_phrase(from, to, phrase_starts)
+  in_one_phrase(from, to, phrase_starts) and are_neighbors(a, b, notes)
+}
+
+// Says whether two notes are neighbors in different phrases, at most 1,000 ms apart.
+spec fn is_across_join(a: Int, b: Int, notes: [Note], phrase_starts: [Millis]) -> Bool {
+  from = notes.get(a)?.start else return false
+  to = notes.get(b)?.start else return false
+  not in_one_phrase(from, to, phrase_starts) and to - from <= 1000 and are_neighbors(a, b, notes)
+}
+
+// Returns the semitones between two notes, up or down.
+spec fn width(a: Note, b: Note) -> Int { (Int(a.pitch) - Int(b.pitch)).abs() }
+
+// Says whether `b` comes next after `a` in the top line or the bottom line.
+spec fn are_neighbors(a: Int, b: Int, notes: [Note]) -> Bool {
+  from = notes.get(a)?.start else return false
+  to = notes.get(b)?.start else return false
+  from < to
     and every note in notes { not from < note.start < to }
     and ((is_top(a, notes) and is_top(b, notes)) or (is_bottom(a, notes) and is_bottom(b, notes)))
 }

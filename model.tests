@@ -50,6 +50,18 @@ fn interval_fault(from: Played, to: Played) -> Fault {
   Fault { trouble: :changed_shape, first: from.start, last: to.start, amount }
 }
 
+fn is_wider(from: Played, to: Played) -> Bool {
+  (Int(to.spot.pitch) - Int(from.spot.pitch)).abs() > (to.written - from.written).abs()
+}
+
+// Judges two neighboring chords that are in different phrases.
+fn join_fault(before: [Played], after: [Played]) -> Fault {
+  (first, last) = (before[0].start, after[0].start)
+  widens = is_wider(before[0], after[0]) or is_wider(before[before.size - 1], after[after.size - 1])
+  amount = if widens and last - first <= 1000 { 200 } else { 0 }
+  Fault { trouble: :leap_at_join, first, last, amount }
+}
+
 fn faults_in(part: [Played], marks: [Millis], player: Player) -> List<Fault> {
   var faults = List<Fault>()
   for each in part {
@@ -63,7 +75,9 @@ fn faults_in(part: [Played], marks: [Millis], player: Player) -> List<Fault> {
   for i, time in times {
     chord = chord_at(part, time)
     faults.push(interval_fault(chord[0], chord[chord.size - 1]))
-    if i > 0 and not marks.any(mark => times[i - 1] < mark <= time) {
+    if i > 0 and marks.any(mark => times[i - 1] < mark <= time) {
+      faults.push(join_fault(chord_at(part, times[i - 1]), chord))
+    } else if i > 0 {
       before = chord_at(part, times[i - 1])
       faults.push(interval_fault(before[before.size - 1], chord[chord.size - 1]))
       if before.size + chord.size > 2 { faults.push(interval_fault(before[0], chord[0])) }
@@ -86,7 +100,9 @@ fn faults_in(part: [Played], marks: [Millis], player: Player) -> List<Fault> {
 fn rating(part: [Played], marks: [Millis], player: Player) -> List<Int> {
   faults = faults_in(part, marks, player)
   shape = faults.filter(fault => fault.trouble == :changed_shape).sum(fault => fault.amount)
-  strain = faults.filter(fault => fault.trouble != :changed_shape).sum(fault => fault.amount)
+  strain = faults
+    .filter(fault => fault.trouble is not :changed_shape | :leap_at_join)
+    .sum(fault => fault.amount)
   haste = part.sum(each => {
     last = latest(part, each.hand, each.start - 1) else return 0
     max(0, 2 * needed(last, each, player) - (each.start - last.start))

@@ -5,7 +5,7 @@ import ./grips { Grip, Strike }
 import ./reach { Hands }
 import ./score { Millis, Passage, Player, Trouble }
 import ./search { Step }
-import ./shape { harm_between, harm_within }
+import ./shape { harm_between, harm_within, is_leap }
 
 // Returns where the hands are after the first `count` grips.
 pub spec fn hands_after(chosen: [Grip], count: Int) -> Hands {
@@ -30,6 +30,13 @@ pub spec fn is_found_at(
     return false
   }
 
+  if place.trouble == :leap_at_join {
+    return at > 0
+      and place.first == chosen[at - 1].low.start
+      and steps[at - 1].phrase != steps[at].phrase
+      and is_leap(chosen[at - 1], chosen[at])
+  }
+
   if place.trouble != :changed_shape {
     return is_bad_reach(place, hands_after(chosen, at), chosen[at], player)
   }
@@ -47,7 +54,7 @@ spec fn is_bad_reach(place: Passage, hands: Hands, grip: Grip, player: Player) -
     and after.right is some(right)
     and place.first == min(left.time, right.time)
   place.last == grip.low.start and match place.trouble {
-    :changed_shape => false
+    :changed_shape | :leap_at_join => false
     :fast_reach => is_late_from(place.first, hands, grip.low, player)
       or is_late_from(place.first, hands, grip.high, player)
     :crossed_hands => spans_hands and after.crossing(player) > 0
@@ -118,6 +125,10 @@ pub fn awkward_passages(steps: [Step], chosen: [Grip], player: Player) -> List<P
         and steps[at - 1].phrase == steps[at].phrase
         and harm_between(chosen[at - 1], grip) > 0 {
       found.push(Passage { trouble: :changed_shape, first: chosen[at - 1].low.start, last: now })
+    }
+
+    if at > 0 and steps[at - 1].phrase != steps[at].phrase and is_leap(chosen[at - 1], grip) {
+      found.push(Passage { trouble: :leap_at_join, first: chosen[at - 1].low.start, last: now })
     }
 
     add_reaches(edit found, hands, grip, player)

@@ -30,6 +30,42 @@ test "a chord that had to be inverted is listed" {
   expect passages_in([note(7, 67), note(7, 72)], row(60, 71)) == [passage(:changed_shape, 7, 7)]
 }
 
+// On a pan of one octave, each note has only one pitch to go to.
+test "a join that's played wider is listed, whichever way it goes" {
+  leap = [passage(:leap_at_join, 0, 1000)]
+  expect passages_in(tune([71, 72]), row(60, 71), [1000]) == leap
+  expect passages_in(tune([60, 59]), row(60, 71), [1000]) == leap
+}
+
+test "a join that's narrower or just as wide has no leap, even if it turns" {
+  expect passages_in(tune([each(63, 66), 72]), row(60, 71), [1000]).is_empty()
+}
+
+test "chords that start over a second apart are no join, however long the first lasts" {
+  part = [Note { start: 0, duration: 1001, pitch: 71 }, note(1001, 72)]
+  expect passages_in(part, row(60, 71), [500]).is_empty()
+}
+
+test "a join has one leap, if either line widens or both do, however many marks it has" {
+  (low, high) = each((69, 72), (72, 83), (72, 74))
+  part = [note(0, 69), note(0, 71), note(500, u8(low)), note(500, u8(high))]
+  leaps =
+    passages_in(part, row(60, 71), [100, 500, 500]).filter(each => each.trouble == :leap_at_join)
+  expect leaps == [passage(:leap_at_join, 0, 500)]
+}
+
+test "the lines at a join follow the written notes of a chord that had to be inverted" {
+  // The bottom line still repeats its 67, though the lowest pitches played are 60 and then 64.
+  part = [note(0, 67), note(0, 72), note(500, 67), note(500, 76)]
+  expect passages_in(part, row(60, 71), [500])
+    == [passage(:changed_shape, 0, 0), passage(:changed_shape, 500, 500)]
+}
+
+test "leaps are one passage only if they share a chord" {
+  expect passages_in(tune([71, 72, 71, 71, 72]), row(60, 71), [1000, 2000, 3000, 4000])
+    == [passage(:leap_at_join, 0, 2000), passage(:leap_at_join, 3000, 4000)]
+}
+
 test "each burst that's too fast is one passage" {
   part = [0, 40, 80, 120, 1000, 2000, 2040, 2080].map(start => note(u32(start), 60))
   expect passages_in(part, row(60, 71))

@@ -58,6 +58,9 @@ pub type Trouble =
   | crossed_hands
   // The hands are too far apart.
   | wide_stretch
+  // An interval from one phrase to the next is played wider than it was written, and its notes
+  // start at most 1,000 ms apart.
+  | leap_at_join
 
 // The notes that start from `first` to `last`, including both.
 pub data Passage { trouble: Trouble, first: Millis, last: Millis }

@@ -116,6 +116,11 @@ proof fn changed_shape_is_found(fit: Fit, player: Player, a: Size, b: Size) {
   claim fit.finds(:changed_shape, a, b, player)
 }
 
+proof fn leap_is_found(fit: Fit, player: Player, a: Size, b: Size) {
+  require fit.is_sound(), fit.played_by(player).is_awkward(:leap_at_join, a, b)
+  claim fit.finds(:leap_at_join, a, b, player)
+}
+
 spec fn Fit.finds(self, trouble: Trouble, a: Size, b: Size, player: Player) -> Bool {
   if a >= @notes.size or b >= @notes.size { return false }
   place = Passage { trouble, first: @notes[a].start, last: @notes[b].start }
@@ -131,6 +136,7 @@ proof fn awkward_place_is_found(fit: Fit, player: Player, trouble: Trouble, a: S
   grip = fit.chosen[at]
   match trouble {
     :changed_shape => changed_shape_is_found(fit, player, a, b)
+    :leap_at_join => leap_is_found(fit, player, a, b)
     :fast_reach =>
       reach_is_judged(fit, player, a, at, if grip.low.note == b { grip.low } else { grip.high })
     :crossed_hands | :wide_stretch => stance_is_judged(fit, player, a, b, at)
@@ -199,6 +205,13 @@ proof fn found_shape_is_awkward(fit: Fit, player: Player, at: Int, place: Passag
   claim fit.is_awkward_place(place, player)
 }
 
+proof fn found_leap_is_awkward(fit: Fit, player: Player, at: Int, place: Passage) {
+  require fit.is_sound(),
+    is_found_at(at, place, fit.steps, fit.chosen, player),
+    place.trouble == :leap_at_join
+  claim fit.is_awkward_place(place, player)
+}
+
 proof fn found_reach_is_awkward(fit: Fit, player: Player, at: Int, place: Passage) {
   require fit.is_sound(),
     is_found_at(at, place, fit.steps, fit.chosen, player),
@@ -241,6 +254,7 @@ proof fn found_places_are_awkward(fit: Fit, player: Player) {
   } by {
     match place.trouble {
       :changed_shape => found_shape_is_awkward(fit, player, at, place)
+      :leap_at_join => found_leap_is_awkward(fit, player, at, place)
       :fast_reach => found_reach_is_awkward(fit, player, at, place)
       :crossed_hands | :wide_stretch => found_stance_is_awkward(fit, player, at, place)
     }

@@ -58,6 +58,38 @@ fn a_bass_line_doesnt_move_to_save_a_millisecond() {
     assert!(passages.iter().any(|passage| passage.trouble == Trouble::FastReach));
 }
 
+/// Moves a part of two phrases up a tone, on the tenor.
+fn up_a_tone(written: &[Note], mark: u32) -> (Vec<u8>, Vec<Passage>) {
+    let (fitted, passages) = fit(written, &[mark], 2, &tenor());
+    (pitches_of(&fitted), passages)
+}
+
+fn leap(first: u32, last: u32) -> Passage {
+    Passage { trouble: Trouble::LeapAtJoin, first, last }
+}
+
+#[test]
+fn a_leap_that_cant_be_avoided_is_listed() {
+    let (pitches, passages) = up_a_tone(&tune(&[60, 67, 74, 81, 83, 84, 86, 88], 250), 1000);
+    assert_eq!(pitches, [62, 69, 76, 83, 73, 74, 76, 78]);
+    assert_eq!(passages, [leap(750, 1000)]);
+}
+
+#[test]
+fn a_join_that_turns_but_narrows_has_no_leap() {
+    let (pitches, passages) = up_a_tone(&tune(&[72, 77, 86, 88], 250), 500);
+    assert_eq!(pitches, [74, 79, 76, 78]);
+    assert_eq!(passages, []);
+}
+
+#[test]
+fn a_leap_in_the_bottom_line_is_listed() {
+    let chords = notes(&[(0, 68), (0, 72), (4, 72), (4, 88)]);
+    let (pitches, passages) = up_a_tone(&chords, 500);
+    assert_eq!(pitches, [70, 74, 62, 78]);
+    assert_eq!(passages, [leap(0, 500)]);
+}
+
 #[test]
 fn the_callers_player_decides_what_is_awkward() {
     let troubles = |player: Player| -> Vec<Trouble> {
