@@ -8,6 +8,9 @@ import ./score { Player }
 // The strain that a note counts for each octave that it has moved, in milliseconds.
 const octave_strain = 10
 
+// The strain that a leap at a join counts, in milliseconds.
+const leap_strain = 200
+
 // Costs are compared from the first field to the last, so no saving in a later field makes up for a
 // loss in an earlier one.
 pub data Cost {
@@ -16,7 +19,7 @@ pub data Cost {
 
   // The milliseconds by which hands are late, or late in uncrossing or closing a stretch. This
   // isn't a count, since that would trade a few slightly rushed reaches for one that's impossible.
-  // Moved notes add to it too, so that a phrase moves only when that pays.
+  // Moved notes and leaps at joins add to it too, so that a phrase moves only when that pays.
   strain: Int = 0,
 
   // The octaves that notes have moved, in total.
@@ -45,8 +48,9 @@ pub spec fn Cost.is_within(self, chords: Int) -> Bool {
     and 0 <= @across <= most
 }
 
-// Adds all that it costs to play `grip` from `hands`, apart from shape.
-pub fn Cost.plus_playing(self, grip: Grip, hands: Hands, player: Player) -> Cost {
+// Adds all that it costs to play `grip` from `hands`, apart from shape. `has_leap` says whether
+// it's reached by a leap at a join.
+pub fn Cost.plus_playing(self, grip: Grip, hands: Hands, has_leap: Bool, player: Player) -> Cost {
   proved require @is_within(most_chords)
   claim never panics
   claim result.shape == @shape
@@ -58,9 +62,10 @@ pub fn Cost.plus_playing(self, grip: Grip, hands: Hands, player: Player) -> Cost
   late = grip.sum(strike => hands.lateness_for(strike, player))
   after = hands.after(grip)
   moved = grip.sum(strike => strike.octaves.abs())
+  moving = octave_strain * moved + if has_leap { leap_strain } else { 0 }
   Cost {
     shape: @shape,
-    strain: @strain + late + after.crossing(player) + after.stretch(player) + octave_strain * moved,
+    strain: @strain + late + after.crossing(player) + after.stretch(player) + moving,
     octaves: @octaves + moved,
     haste: @haste + grip.sum(strike => hands.haste_for(strike, player)),
     across: @across + grip.sum(reach_across),

@@ -100,9 +100,7 @@ fn faults_in(part: [Played], marks: [Millis], player: Player) -> List<Fault> {
 fn rating(part: [Played], marks: [Millis], player: Player) -> List<Int> {
   faults = faults_in(part, marks, player)
   shape = faults.filter(fault => fault.trouble == :changed_shape).sum(fault => fault.amount)
-  strain = faults
-    .filter(fault => fault.trouble is not :changed_shape | :leap_at_join)
-    .sum(fault => fault.amount)
+  strain = faults.filter(fault => fault.trouble != :changed_shape).sum(fault => fault.amount)
   haste = part.sum(each => {
     last = latest(part, each.hand, each.start - 1) else return 0
     max(0, 2 * needed(last, each, player) - (each.start - last.start))

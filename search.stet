@@ -11,7 +11,7 @@ import ./cost { Cost, most_per_chord }
 import ./grips { Grip, Octaves }
 import ./reach { Hands }
 import ./score { Millis, Player }
-import ./shape { harm_between, harm_within }
+import ./shape { harm_between, harm_within, is_leap }
 
 // In a flurry of notes, a waiting hand could have last struck any of them, so keeping every path
 // would take quadratic time. A path is only sure to be kept if neither hand has waited for more
@@ -177,6 +177,7 @@ fn best_paths(
     invariant sure.size + shortlist.size > 0 or every done in 0..parent { shapes[done] > shape }
 
     if shapes[parent] > shape { continue }
+    has_leap = leaps_to(grips[voicing[0]], path, steps, at)
     for tried, index in voicing {
       invariant every each in shortlist {
         each.extends(paths, steps, at) and voicing.has(each.link.grip)
@@ -189,7 +190,7 @@ fn best_paths(
       invariant tried == 0 or sure.size + shortlist.size > 0
 
       grip = grips[index]
-      cost = Cost { ..path.cost, shape }.plus_playing(grip, path.hands, player)
+      cost = Cost { ..path.cost, shape }.plus_playing(grip, path.hands, has_leap, player)
       hands = path.hands.forgetting(grip.low.start - full_rest).after(grip)
       next = Path { link: Link { grip: index, parent }, hands, cost }
       if hands.is_waiting_from_before(earliest) or sure.size >= room {
@@ -225,6 +226,16 @@ fn harm_of(grip: Grip, path: Path, steps: [Step], at: Size) -> Int {
 
   if at == 0 or steps[at - 1].phrase != steps[at].phrase { return harm_within(grip) }
   harm_within(grip) + harm_between(steps[at - 1].grips[path.link.grip], grip)
+}
+
+// Says whether playing `grip` at step `at`, after `path`, makes a leap at a join.
+fn leaps_to(grip: Grip, path: Path, steps: [Step], at: Size) -> Bool {
+  proved require at < steps.size and path.is_through(steps, at)
+  claim never panics
+
+  at > 0
+    and steps[at - 1].phrase != steps[at].phrase
+    and is_leap(steps[at - 1].grips[path.link.grip], grip)
 }
 
 // `kept` has the cheapest path to each way of leaving the hands.

@@ -31,13 +31,30 @@ test "a phrase moves whole when one of its notes falls off" {
 }
 
 test "only the phrase that falls off moves" {
-  part = tune([79, 84, 88, 84, 79, 76])
+  part = tune([79, 84, 88, 84, 79, 76], 1001)
   expect fitted(part, 2, [row(60, 88)], [0, 3000]) == [69, 74, 78, 86, 81, 78]
 }
 
+test "the phrases on either side move with it, if their joins would leap" {
+  part = tune([79, 84, 88, 84, 79, 76], 1000)
+  expect fitted(part, 2, [row(60, 88)], [0, 3000]) == [69, 74, 78, 74, 69, 66]
+  expect fitted(part, 2, [row(60, 88)], [99_000, 2500, 1, 2500]) == [69, 74, 78, 74, 69, 66]
+}
+
 test "phrase marks may be unsorted, repeated, between notes or past the end" {
-  part = tune([79, 84, 88, 84, 79, 76])
+  part = tune([79, 84, 88, 84, 79, 76], 1001)
   expect fitted(part, 2, [row(60, 88)], [99_000, 2500, 1, 2500]) == [81, 74, 78, 86, 81, 78]
+}
+
+test "a move carries on through as many joins as it has to" {
+  part = tune([79, 81, 83, 84, 86, 88], 250)
+  expect fitted(part, 2, [row(60, 88)], [500, 1000]) == [69, 71, 73, 74, 76, 78]
+}
+
+test "a phrase isn't broken to avoid a leap, even at both of its joins" {
+  // The outer phrases fit only where they are. The middle one's ends would fit there too.
+  part = tune([60, 87, 88, 89, 88, 87, 60], 250)
+  expect fitted(part, 0, [row(60, 88)], [500, 1250]) == [60, 87, 76, 77, 76, 87, 60]
 }
 
 test "a phrase that's too wide breaks at its leap, and still rises there" {

@@ -68,6 +68,36 @@ fn leap(first: u32, last: u32) -> Passage {
     Passage { trouble: Trouble::LeapAtJoin, first, last }
 }
 
+const SCALE: [u8; 8] = [76, 77, 79, 81, 83, 84, 86, 88];
+
+#[test]
+fn a_scale_keeps_rising_across_a_mark() {
+    let (pitches, passages) = up_a_tone(&tune(&SCALE, 250), 1000);
+    assert_eq!(pitches, [66, 67, 69, 71, 73, 74, 76, 78]);
+    assert_eq!(passages, []);
+}
+
+#[test]
+fn a_join_is_at_most_a_second_long() {
+    let with_pause = |pause: u32| {
+        let mut scale = tune(&SCALE, 250);
+        scale[4..].iter_mut().for_each(|note| note.start += pause);
+        up_a_tone(&scale, 1000 + pause)
+    };
+    assert_eq!(with_pause(750), (vec![66, 67, 69, 71, 73, 74, 76, 78], vec![]));
+    assert_eq!(with_pause(751), (vec![78, 79, 81, 83, 73, 74, 76, 78], vec![]));
+}
+
+#[test]
+fn nineteen_notes_move_to_avoid_a_leap_but_twenty_dont() {
+    let after_repeats = |count: usize| {
+        let pitches = [vec![81; count], vec![83, 88]].concat();
+        up_a_tone(&tune(&pitches, 250), 250 * count as u32)
+    };
+    assert_eq!(after_repeats(19), ([vec![71; 19], vec![73, 78]].concat(), vec![]));
+    assert_eq!(after_repeats(20), ([vec![83; 20], vec![73, 78]].concat(), vec![leap(4750, 5000)]));
+}
+
 #[test]
 fn a_leap_that_cant_be_avoided_is_listed() {
     let (pitches, passages) = up_a_tone(&tune(&[60, 67, 74, 81, 83, 84, 86, 88], 250), 1000);
