@@ -307,6 +307,15 @@ test "no legal fit is better for a player whose hands take many seconds to cross
   expect rating(played, job.marks, job.player) == best_rating(job)
 }
 
+test "a part in very short phrases gets the best fit, and has just its leaps listed" (seed: u64) {
+  var job = random_job(seed, 20, each(150, 1500))
+  job.marks = job.part.first_items(each(8, 40)).map(note => note.start)
+  (played, _) = library_fit(job)
+  expect rating(played, job.marks, job.player) == best_rating(job)
+  expect_exact_passages(job)
+  expect_whole_phrases(job)
+}
+
 test "the passages cover every fault, and nothing else" (
   notes: List<SmallNote>,
   ticks: [Tick; 2],
