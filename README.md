@@ -56,7 +56,7 @@ The search finds the best fit by that order, with two exceptions that keep it fa
 - **A flurry,** of more than 32 chords within twice the time that a hand needs to cross the pans from corner to corner and strike. On the caller's six-bass, that's about 20 a second. It then tries only some of the fits in which one hand waits while the other plays more than 32 notes.
 - **Pans with more than four spots for one pitch.**
 
-On the caller's three instruments, a note takes up to about 20 µs and 3 KB during the call, so a part of 5,000 notes takes about a tenth of a second. A long, fast roll or a flurry takes up to five times that. So does a second spot for every pitch, and with ten spots for each, a note takes milliseconds.
+On the caller's three instruments, a note takes up to about 20 µs and 3 KB during the call, so a part of 5,000 notes takes about a tenth of a second. A long, fast roll or a flurry takes up to five times that. So does a second spot for every pitch, and with ten spots for each, a note takes milliseconds. A phrase mark on every note can make any part take four or five times as long.
 
 ## Limits
 - A note is one strike at its start, and its duration doesn't keep a hand busy. So a tune under a held two-note chord is fitted, and nothing is listed.
@@ -74,11 +74,12 @@ These hold for every call of `fit_part`, with any part, marks, key change, pans 
 In a fitted part:
 - Each pitch has moved by the key change plus whole octaves, and each note has a hand and names a spot on the player's pans that has its pitch.
 - No hand strikes two notes that have the same start.
-- If a phrase fits whole in some octave, all of its notes have moved by the same amount.
+- If a phrase fits whole in some octave, all of its notes have moved by the same amount, whatever that costs at its joins.
 - Every awkward place lies within a passage that has its trouble, and every millisecond of a passage lies within such a place. awkward.stet defines those places, from the notes, the marks, the pans and the caller's `Player`.
+- That includes leaps: every join that has one lies within a `LeapAtJoin` passage, and every millisecond of such a passage lies within a join that has one.
 
 ## What's only tested
-- **That the fit is the best one:** where a phrase that's too wide breaks, and which octave, hands and spots are chosen. For many players, parts of up to five notes are compared with every legal fit. Longer ones, of up to 80 chords or with up to five spots for each pitch, are compared with a search that has no limit. They all agree.
+- **That the fit is the best one:** where a phrase that's too wide breaks, whether a move or a leap is worth what it counts, and which octave, hands and spots are chosen. For many players, parts of up to five notes are compared with every legal fit. Longer ones, of up to 80 chords or with up to five spots for each pitch, are compared with a search that has no limit. They all agree.
 - **How awkward places are grouped into passages:** that they come in order of time, begin and end on notes, and are joined just when they share a note. They're compared with a plain model, on parts of up to 80 chords.
 - **That running out of memory leaves the notes unchanged,** when the caller has set a limit with `stet::Limits`. If the machine itself runs out, the process may end.
 - **The crossing to Rust,** and the caller. A number that's out of its type's range is rejected there, with the notes unchanged: a pitch over 127, a hand speed of 0, or an index over 2^56 in a note's old stroke.
