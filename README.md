@@ -56,7 +56,7 @@ The search finds the best fit by that order, with two exceptions that keep it fa
 - **A flurry,** of more than 32 chords within twice the time that a hand needs to cross the pans from corner to corner and strike. On the caller's six-bass, that's about 20 a second. It then tries only some of the fits in which one hand waits while the other plays more than 32 notes.
 - **Pans with more than four spots for one pitch.**
 
-On the caller's three instruments, a note takes up to about 20 µs and 3 KB during the call, so a part of 5,000 notes takes about a tenth of a second. A long, fast roll or a flurry takes up to five times that. So does a second spot for every pitch, and with ten spots for each, a note takes milliseconds. A phrase mark on every note can make any part take four or five times as long.
+On the caller's three instruments, a note takes up to about 20 µs and 3 KB during the call, so a part of 5,000 notes takes about a tenth of a second. A long, fast roll or a flurry takes up to five times that. So does a second spot for every pitch, and with ten spots for each, a note takes milliseconds. On pans with hundreds of spots, a chord can take seconds. A phrase mark on every note can make any part take four or five times as long.
 
 ## Limits
 - A note is one strike at its start, and its duration doesn't keep a hand busy. So a tune under a held two-note chord is fitted, and nothing is listed.

@@ -219,6 +219,7 @@ test "the rules hold for any input" (
   pans: List<Pan>,
   player: Player,
 ) {
+  set_time_limit(120s)  // A few chords can take many seconds on pans with hundreds of spots.
   expect_rules(part, marks, key_change, pans, player)
   expect_rules(part, marks, key_change, pans + [row(60, 71)], player)
 }
