@@ -10,8 +10,10 @@ None.
 4. Every note gets a hand, and no hand strikes two notes at once.
 5. A part that can't be fitted stays unchanged, and a part that can be fitted is never refused. Any other error leaves the part unchanged too.
 6. A phrase that fits whole in some octave is moved whole, whatever that costs at its joins.
-7. Every awkward place that remains is listed.
+7. Every awkward place that remains is listed, rolls included, and nothing else is.
 8. Every leap at a join that remains is listed, and nothing else is listed as one.
+9. No hand strikes another note while it holds a roll, and rolls get a part refused only when no choice of hands could play it.
+10. A part with no rolls gets just the answer that it got before there were rolls.
 
 ## Other rules
 - Notes are struck at once only if their starts are equal. Notes a millisecond apart are a fast run, so pass written times and not humanized ones.
@@ -22,6 +24,11 @@ None.
 - Two notes of a chord may end up on one spot, with a hand each, as when an octave doubling doesn't fit.
 - Strokes that the notes already have are ignored and overwritten.
 - A hand needs the player's strike time, plus the time to travel in a straight line, whose length is rounded down to a millimeter. Before its first note, it can be anywhere.
-- Hands count as crossed or stretched only if the one that struck first hasn't had time to make way or follow.
+- A hand's reach after a roll is timed from the release, both for lateness and for keeping fast reaches short. If the roll had both hands, both leave its spot then.
+- A hand that joins in a roll has until the release to get there. That's counted and listed as any other reach is, but doesn't count against staying on its own side.
+- In a chord of a roll and a plain note, the plain note's hand can still join in. If it's late, that `FastReach` begins and ends at the chord's start.
+- Crossing and stretching are judged as each chord starts, before any hand joins in. They count only if the hand that played first hasn't had time to make way or follow. It has had none while it holds a roll, and after that, the time since the release.
+- A passage runs from the earlier note's start to the later note's start, never from or to a release.
 - Awkward places with the same trouble are one passage if they share a note. Passages with different troubles may overlap.
-- A refusal names one note. If a part has both faults, it names a third note at once before a missing pitch.
+- A refusal names one note. If a part has several faults, a third note at once comes first, wherever it is, then a note with no free hand, and a missing pitch last.
+- `NoFreeHand` is for the earliest time that needs a third hand, and names the last in the list of the notes that start then.
