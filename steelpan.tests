@@ -233,3 +233,28 @@ test "the rules hold for long parts, even if the player loses a pan" (seed: u64)
   expect_rules(job.part, job.marks, job.key_change, job.pans, job.player)
   expect_rules(job.part, job.marks, job.key_change, job.pans[1..], job.player)
 }
+
+// Boils down all that fit_part answers for 200 jobs, including how it breaks ties.
+fn digest_of_answers(longest_gap: Int) -> Int {
+  var numbers = List<Int>()
+  for seed in 0..200 {
+    var job = random_job(u64(seed), 60, longest_gap)
+    for passage in fit_part(edit job.part, job.marks, job.key_change, job.pans, job.player) {
+      numbers.extend([Int(passage.trouble), Int(passage.first), Int(passage.last)])
+    }
+
+    for each in job.part {
+      stroke = each.stroke else panic("a fitted note has a stroke")
+      numbers.extend([Int(each.pitch), Int(stroke.hand), stroke.pan, stroke.spot])
+    }
+  }
+
+  var digest = 0
+  for number in numbers { digest = (1009 * digest + number) % 999_999_999_989 }
+  digest
+}
+
+test "parts with no rolls get the answers that they got before there were rolls" {
+  expect [10, 150, 1500].map(gap => digest_of_answers(gap))
+    == [22_882_880_622, 522_085_753_969, 771_133_819_426]
+}
