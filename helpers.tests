@@ -1,8 +1,23 @@
 // Short ways to write parts and pans in tests.
 
-import ./score { Millis, Note, Pan, Pitch, Spot }
+import ./score { Millis, Note, Pan, Pitch, Player, Spot }
 
 pub fn note(start: Millis, pitch: Pitch) -> Note { Note { start, duration: 100, pitch } }
+
+pub fn roll(start: Millis, pitch: Pitch, duration: Millis) -> Note {
+  Note { start, duration, pitch, rolled: true }
+}
+
+// Returns when the note's hand is free to leave, which for a plain note is its start.
+pub fn release(note: Note, player: Player) -> Int {
+  end = Int(note.start) + Int(note.duration) - Int(player.release_time)
+  if note.rolled and end > note.start { end } else { note.start }
+}
+
+// Says whether the note starts at `time`, or is a roll that's held then.
+pub fn needs_hand_at(time: Int, note: Note, player: Player) -> Bool {
+  note.start == time or note.start < time < release(note, player)
+}
 
 // Returns single notes that are `gap` milliseconds apart.
 pub fn tune(pitches: [Int], gap: Int = 1000) -> List<Note> {

@@ -21,6 +21,10 @@ pub data Note {
 
   // Fitting fills this in, and ignores what was there.
   stroke: Stroke? = none,
+
+  // A roll keeps its hand busy from its start until its release, which is the player's
+  // `release_time` before its end. If that leaves no time, the note is plain, as unmarked ones are.
+  rolled: Bool = false,
 }
 
 // The middle of one note's area on a pan, seen from above. It's measured in millimeters from where
@@ -33,7 +37,7 @@ pub data Pan { spots: List<Spot> }
 // In millimeters a second.
 pub type Speed = u16 where it >= 1
 
-// What a player finds comfortable. These guide the fit, but never make it fail.
+// What a player finds comfortable. These guide the fit, and only `release_time` can make it fail.
 pub data Player {
   // How fast a hand travels between spots, in millimeters a second.
   hand_speed: Speed = 3000,
@@ -46,6 +50,9 @@ pub data Player {
 
   // How far the left hand can be to the right of the right hand, in millimeters.
   max_crossing: u16 = 250,
+
+  // How many milliseconds before its end a roll is released.
+  release_time: u16 = 250,
 }
 
 // What's awkward about a passage.
@@ -71,12 +78,15 @@ pub type Unfit =
   | not_on_pans(note: Size)
   // This note starts together with two others, and the player has two hands.
   | too_many_at_once(note: Size)
+  // This note's chord, and the rolls that are still held as it starts, need more than two hands.
+  | no_free_hand(note: Size)
 
 Unfit is Shown {
   fn text(self) -> Text {
     match self {
       :not_on_pans(note) => "note {note} isn't on these pans in any octave"
       :too_many_at_once(note) => "note {note} starts together with two others"
+      :no_free_hand(note) => "rolls leave no hand free for note {note}"
     }
   }
 }

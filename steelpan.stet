@@ -12,6 +12,7 @@ import ./grips {
 }
 import ./passages { awkward_passages, hands_after, is_found_at, is_late_from }
 import ./reach { Hands, Touch, full_rest }
+import ./rolls { check_free_hands }
 import ./rules {
   can_move_together, clash, in_one_phrase, is_missing, is_played_on, is_third, is_transposed,
   keeps_timing, phrase_fits,
@@ -93,7 +94,7 @@ export fn fit_part(
   claim before write_all(unwritten, _) { unwritten == written }
 
   places = places_on(pans)
-  steps = steps_of(notes, phrase_starts, key_change, places)
+  steps = steps_of(notes, phrase_starts, key_change, places, player)
   chosen = choose(steps, player, full_rest(places, player))
   passages = awkward_passages(steps, chosen, player)
   write_all(edit notes, chosen)
@@ -107,8 +108,13 @@ export fn fit_part(
   passages
 }
 
-fn steps_of(notes: [Note], phrase_starts: [Millis], key_change: i8, places: [Place]) -> List<Step>
-    fails Unfit {
+fn steps_of(
+  notes: [Note],
+  phrase_starts: [Millis],
+  key_change: i8,
+  places: [Place],
+  player: Player,
+) -> List<Step> fails Unfit {
   claim if fails :not_on_pans(note) { has_no_place(notes, note, key_change, places) }
   claim if fails :too_many_at_once(note) { is_third(notes, note) }
   claim if succeeds { is_searchable(result) }
@@ -117,9 +123,11 @@ fn steps_of(notes: [Note], phrase_starts: [Millis], key_change: i8, places: [Pla
     every step in result { is_step_of(step, notes, key_change, places) }
   }
 
+  chords = chords_of(notes)
+  check_free_hands(chords, notes, player)
   marks = phrase_starts.sorted()
   var steps = List<Step>()
-  for chord in chords_of(notes) {
+  for chord in chords {
     invariant every step in steps {
       step.grips.size > 0 and is_step_of(step, notes, key_change, places)
     }

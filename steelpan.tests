@@ -1,5 +1,6 @@
 import ./helpers {
-  Offset, SmallNote, SmallSpot, note, pan_of, pitches_of, row, small_pan, small_part, tune,
+  Offset, SmallNote, SmallSpot, needs_hand_at, note, pan_of, pitches_of, row, small_pan, small_part,
+  tune,
 }
 import ./jobs { random_job }
 
@@ -186,13 +187,13 @@ test "a part stays unchanged if it needs three hands" {
   expect notes == part
 }
 
-// Fits a part, and tests the outcome against the first five rules in NOTES.md.
+// Fits a part, and tests the outcome against rules 1 to 5 and 9 in NOTES.md.
 fn expect_rules(part: [Note], marks: [Millis], key_change: i8, pans: [Pan], player: Player) {
   spots = pans.flat_map(pan => pan.spots)
   can_be_fitted = part.all(each => {
     wanted = Int(each.pitch) + Int(key_change)
     is_on_pans = spots.any(spot => Int(spot.pitch) % 12 == wanted.floor_mod(12))
-    is_on_pans and part.count(other => other.start == each.start) <= 2
+    is_on_pans and part.count(other => needs_hand_at(each.start, other, player)) <= 2
   })
 
   var notes = copy part
@@ -204,6 +205,7 @@ fn expect_rules(part: [Note], marks: [Millis], key_change: i8, pans: [Pan], play
   expect can_be_fitted and notes.size == part.size
   for i, each in notes {
     expect each.start == part[i].start and each.duration == part[i].duration
+    expect each.rolled == part[i].rolled
     expect (Int(each.pitch) - Int(part[i].pitch) - Int(key_change)) % 12 == 0
     expect each.stroke is some(stroke) and pans[stroke.pan].spots[stroke.spot].pitch == each.pitch
     for other in notes[..i] {

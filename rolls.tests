@@ -1,0 +1,51 @@
+import ./helpers { note, pan_of, roll }
+import ./steelpan { fit_part }
+
+const four_spots = pan_of([(60, -600), (62, -300), (64, 300), (65, 600)])
+
+// Returns why a part is refused, if it is, and expects it to be unchanged then.
+fn refusal(part: [Note], player: Player = Player {}) -> Unfit? {
+  var notes = copy part
+  _ = fit_part(edit notes, [], 0, [four_spots], player) catch why {
+    expect notes == part
+    return why
+  }
+
+  none
+}
+
+test "a note under two rolls is refused until one is released" {
+  rolls = [roll(0, 62, 1000), roll(0, 64, each(1000, 9000))]
+  expect refusal(rolls + [note(749, 65)]) == :no_free_hand(2)
+  expect refusal(rolls + [note(750, 65)]) is none
+}
+
+test "the player's own release time decides when a hand is free" {
+  part = [roll(0, 62, 1000), roll(0, 64, 1000), note(999, 65)]
+  expect refusal(part, Player { release_time: 0 }) == :no_free_hand(2)
+  expect refusal(part, Player { release_time: each(1, 1000, 65_535) }) is none
+}
+
+test "long notes that aren't marked keep no hand busy" {
+  long = [roll(0, 62, 9000), roll(0, 64, 9000)].map(each => Note { ..each, rolled: false })
+  expect refusal(long + [note(500, 65)]) is none
+}
+
+test "a refusal names the last in the list of the earliest chord that lacks a hand" {
+  (first, second) = each((62, 64), (64, 62))
+  part = [note(500, u8(first)), note(500, u8(second)), note(900, 62), note(900, 64)]
+  expect refusal(part + [roll(0, 60, 2000)]) == :no_free_hand(1)
+  expect refusal(part.reversed() + [roll(0, 60, 2000)]) == :no_free_hand(3)
+}
+
+test "three notes at once are reported first, and a missing pitch last" {
+  part = [note(0, 61), roll(100, 60, 1000), note(200, 62), note(200, 64)]
+  expect refusal(part + List.filled(3, note(9000, 60))) == :too_many_at_once(6)
+  expect refusal(part) == :no_free_hand(3)
+  expect refusal(part[..3]) == :not_on_pans(0)
+}
+
+test "a roll can be held past the last time that a note could start" {
+  end = u32.max_value()
+  expect refusal([roll(1000, 60, end), roll(end - 1, 62, end), note(end, 64)]) == :no_free_hand(2)
+}
