@@ -1,7 +1,8 @@
 // Lists every way to play a chord on a player's pans. The search only ever chooses among these, so
-// the rules that mustn't break are all kept here.
+// the rules that mustn't break within a chord are all kept here.
 
 import ./chords { Chord }
+import ./rolls { Hold }
 import ./rules { is_transposed }
 import ./score { Hand, Millis, Note, Pan, Spot, Stroke, Unfit, octave }
 
@@ -12,13 +13,23 @@ pub data Place { pan: Size, index: Size, spot: Spot }
 pub type Octaves = Int where -21 <= it <= 21
 
 // One way to play one note. `octaves` is how far it has moved, on top of the key change.
-pub data Strike { note: Size, start: Millis, octaves: Octaves, hand: Hand, place: Place }
+pub data Strike {
+  note: Size,
+  start: Millis,
+  hold: Hold = Hold {},
+  octaves: Octaves,
+  hand: Hand,
+  place: Place,
+}
 
 // One way to play a chord. `low` and `high` are named for the notes as they were written, and for
 // a single note they're the same.
 pub data Grip { low: Strike, high: Strike }
 
 pub fn Strike.pitch(self) -> Int { @place.spot.pitch }
+
+// Returns when the hand is free to leave, which for a plain note is its start.
+pub fn Strike.release(self) -> Int { Int(@start) + @hold.length }
 
 pub fn Strike.stroke(self) -> Stroke { Stroke { hand: @hand, pan: @place.pan, spot: @place.index } }
 
@@ -107,9 +118,14 @@ pub fn places_on(pans: [Pan]) -> List<Place> {
   places
 }
 
-pub fn grips_for(chord: Chord, notes: [Note], key_change: i8, places: [Place]) -> List<Grip>
-    fails Unfit {
-  proved require chord.is_of(notes)
+pub fn grips_for(
+  chord: Chord,
+  notes: [Note],
+  holds: [Hold],
+  key_change: i8,
+  places: [Place],
+) -> List<Grip> fails Unfit {
+  proved require chord.is_of(notes) and holds.size == notes.size
   claim if fails {
     fails :not_on_pans(note) and has_no_place(notes, note, key_change, places)
   }
@@ -125,12 +141,12 @@ pub fn grips_for(chord: Chord, notes: [Note], key_change: i8, places: [Place]) -
     }
   }
 
-  lows = strikes_for(chord.low, notes, key_change, places)
+  lows = strikes_for(chord.low, holds[chord.low], notes, key_change, places)
   if chord.is_single() {
     return lows.map(strike => Grip { low: strike, high: strike })
   }
 
-  highs = strikes_for(chord.high, notes, key_change, places)
+  highs = strikes_for(chord.high, holds[chord.high], notes, key_change, places)
   grips = pairs_of(lows, highs)
   prove grips.has(Grip { low: lows[0], high: highs[0] })
     or grips.has(Grip { low: lows[0], high: highs[1] })
@@ -158,8 +174,13 @@ fn pairs_of(lows: [Strike], highs: [Strike]) -> List<Grip> {
 }
 
 // Returns a strike with each hand, for each place that has the note in some octave.
-fn strikes_for(note: Size, notes: [Note], key_change: i8, places: [Place]) -> List<Strike>
-    fails Unfit {
+fn strikes_for(
+  note: Size,
+  hold: Hold,
+  notes: [Note],
+  key_change: i8,
+  places: [Place],
+) -> List<Strike> fails Unfit {
   require note < notes.size
   claim if fails {
     fails :not_on_pans(named) and named == note and has_no_place(notes, note, key_change, places)
@@ -188,8 +209,8 @@ fn strikes_for(note: Size, notes: [Note], key_change: i8, places: [Place]) -> Li
     shift = Int(place.spot.pitch) - wanted
     if shift % octave != 0 { continue }
     octaves = shift / octave
-    strikes.push(Strike { note, start, octaves, hand: :left, place })
-    strikes.push(Strike { note, start, octaves, hand: :right, place })
+    strikes.push(Strike { note, start, hold, octaves, hand: :left, place })
+    strikes.push(Strike { note, start, hold, octaves, hand: :right, place })
   }
 
   if strikes.is_empty() { fail Unfit.not_on_pans(note) }

@@ -2,6 +2,7 @@
 
 import random { Rng }
 
+import ./helpers { needs_hand_at }
 import ./score { Millis, Note, Pan, Player, Spot }
 
 // The arguments of one call.
@@ -41,6 +42,29 @@ pub fn job_with_many_spots(seed: u64, chords: Size, longest_gap: Int, most_spots
   }
 
   Job { ..random_job(seed, chords, longest_gap), pans: [Pan { spots }] }
+}
+
+// Rolls some of a job's notes, where that leaves enough hands. Many are released just as a note
+// starts, or a millisecond to either side, so some are marked and yet plain.
+pub fn with_rolls(take job: Job, seed: u64) -> Job {
+  var rng = random.new(seed)
+  job.player.release_time = u16(rng.between(1, 500))
+  starts = job.part.map(note => Int(note.start)).sorted()
+  share = [0.1, 0.4, 0.9][rng.below(3)]
+  for i in 0..job.part.size {
+    if not rng.chance(share) { continue }
+    plain = job.part[i]
+    ahead = starts.filter(start => start >= plain.start).first_items([2, 2, 4, 60][rng.below(4)])
+    end = ahead[rng.below(ahead.size)]
+    release = if rng.chance(0.5) { end + rng.between(-1, 1) } else { rng.between(plain.start, end) }
+    job.part[i].rolled = true
+    job.part[i].duration = u32(release - plain.start + job.player.release_time)
+    if ahead.any(time => job.part.count(note => needs_hand_at(time, note, job.player)) > 2) {
+      job.part[i] = plain
+    }
+  }
+
+  job
 }
 
 // The tune wanders by steps and leaps, and may lie at either end of the time that a part can have.

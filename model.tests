@@ -1,13 +1,16 @@
 // Compares fit_part with a slow, plain model, which judges a finished part note by note. The model
 // calls none of the library's code.
 
-import ./helpers { Degree, Offset, Register, SmallNote, SmallSpot, Tick, small_pan, small_part }
-import ./jobs { Job, job_with_many_spots, random_job }
+import ./helpers {
+  Degree, Offset, Register, SmallNote, SmallSpot, Tick, note, release, roll, small_pan, small_part,
+}
+import ./jobs { Job, job_with_many_spots, random_job, with_rolls }
 import ./score { Hand, Millis, Note, Pan, Passage, Player, Spot, Stroke, Trouble }
 import ./steelpan { fit_part }
 
-// A note as it was written, in the new key, and as it's played.
-data Played { start: Int, written: Int, hand: Hand, spot: Spot }
+// A note as it was written, in the new key, and as it's played. A plain note's release is its
+// start.
+data Played { start: Int, release: Int, written: Int, hand: Hand, spot: Spot }
 
 // Something that's awkward between two times, and how much.
 data Fault { trouble: Trouble, first: Int, last: Int, amount: Int }
@@ -66,7 +69,7 @@ fn faults_in(part: [Played], marks: [Millis], player: Player) -> List<Fault> {
   var faults = List<Fault>()
   for each in part {
     if latest(part, each.hand, each.start - 1) is some(last) {
-      amount = needed(last, each, player) - (each.start - last.start)
+      amount = needed(last, each, player) - (each.start - last.release)
       faults.push(Fault { trouble: :fast_reach, first: last.start, last: each.start, amount })
     }
   }
@@ -86,9 +89,9 @@ fn faults_in(part: [Played], marks: [Millis], player: Player) -> List<Fault> {
     left = latest(part, :left, time) else continue
     right = latest(part, :right, time) else continue
     first = min(left.start, right.start)
-    crossing =
-      travel(Int(left.spot.x) - Int(right.spot.x) - player.max_crossing, player) - (time - first)
-    stretch = travel(apart(left, right) - player.max_span, player) - (time - first)
+    idle = max(0, time - if left.start == time { right.release } else { left.release })
+    crossing = travel(Int(left.spot.x) - Int(right.spot.x) - player.max_crossing, player) - idle
+    stretch = travel(apart(left, right) - player.max_span, player) - idle
     faults.push(Fault { trouble: :crossed_hands, first, last: time, amount: crossing })
     faults.push(Fault { trouble: :wide_stretch, first, last: time, amount: stretch })
   }
@@ -103,12 +106,18 @@ fn rating(part: [Played], marks: [Millis], player: Player) -> List<Int> {
   strain = faults.filter(fault => fault.trouble != :changed_shape).sum(fault => fault.amount)
   haste = part.sum(each => {
     last = latest(part, each.hand, each.start - 1) else return 0
-    max(0, 2 * needed(last, each, player) - (each.start - last.start))
+    max(0, 2 * needed(last, each, player) - (each.start - last.release))
   })
 
   across = part.sum(each => max(0, Int(each.spot.x) * if each.hand == :left { 1 } else { -1 }))
   octaves = part.sum(each => each.shift().abs() / 12)
   [shape, strain + 10 * octaves, octaves, haste, across]
+}
+
+// Says whether one hand would have to play both notes at once.
+fn collide(a: Played, b: Played) -> Bool {
+  a.hand == b.hand
+    and (a.start == b.start or a.start < b.start < a.release or b.start < a.start < b.release)
 }
 
 // Returns every legal way to play `notes`, which are some or all of the job's.
@@ -122,8 +131,8 @@ fn every_fit(notes: [Note], job: Job) -> List<List<Played>> {
     for fit in fits {
       for spot in spots.filter(each => Int(each.pitch) % 12 == written.floor_mod(12)) {
         for hand in Hand.all {
-          if fit.any(other => other.start == start and other.hand == hand) { continue }
-          longer.push(fit + [Played { start, written, hand, spot }])
+          played = Played { start, release: release(note, job.player), written, hand, spot }
+          if not fit.any(other => collide(other, played)) { longer.push(fit + [played]) }
         }
       }
     }
@@ -145,6 +154,7 @@ fn best_rating(job: Job) -> List<Int>? {
     for ending, so_far in best {
       counted = rating(ending, job.marks, job.player)
       for way in ways {
+        if way.any(each => ending.any(last => collide(last, each))) { continue }
         both = rating(ending + way, job.marks, job.player)
         total = List.filled_by(both.size, i => so_far[i] + both[i] - counted[i])
         waiting = ending.filter(last => not way.any(each => each.hand == last.hand))
@@ -165,7 +175,13 @@ fn library_fit(job: Job) -> (List<Played>, List<Passage>) {
   played = List.filled_by(notes.size, i => {
     Stroke { hand, pan, spot } = notes[i].stroke else panic("a fitted note has a stroke")
     written = Int(job.part[i].pitch) + job.key_change
-    Played { start: job.part[i].start, written, hand, spot: job.pans[pan].spots[spot] }
+    Played {
+      start: job.part[i].start,
+      release: release(job.part[i], job.player),
+      written,
+      hand,
+      spot: job.pans[pan].spots[spot],
+    }
   })
 
   (played, passages)
@@ -314,6 +330,39 @@ test "a part in very short phrases gets the best fit, and has just its leaps lis
   expect rating(played, job.marks, job.player) == best_rating(job)
   expect_exact_passages(job)
   expect_whole_phrases(job)
+}
+
+test "no legal fit of a short part with rolls is better" (
+  notes: [SmallNote; 5],
+  mark: Tick,
+  positions: [Position; 6],
+  knack: Knack,
+  seed: u64,
+) {
+  job = with_rolls(small_job(notes, [mark], 0, positions, knack.player()), seed)
+  (played, _) = library_fit(job)
+  best = every_fit(job.part, job).map(fit => rating(fit, job.marks, job.player)).min()
+  expect rating(played, job.marks, job.player) == best
+  expect best_rating(job) == best
+  expect_exact_passages(job)
+}
+
+test "a long part with rolls gets the best fit, and has just its faults listed" (seed: u64) {
+  job = with_rolls(random_job(seed, 33, each(20, 300, 2000)), seed)
+  (played, _) = library_fit(job)
+  expect rating(played, job.marks, job.player) == best_rating(job)
+  expect_exact_passages(job)
+  expect_whole_phrases(job)
+}
+
+test "no legal fit is better, however many notes are played during one roll" {
+  seed = u64(each(0..20))
+  var job = job_with_many_spots(seed, 0, 1, 4)
+  job.player = Player {}
+  tune = List.filled_by(50, i => note(u32(100 + 100 * i), u8(60 + (i * i + Int(seed)) % 12)))
+  job.part = [roll(0, 60, each(3600, 4500, 9000))] + tune
+  (played, _) = library_fit(job)
+  expect rating(played, job.marks, job.player) == best_rating(job)
 }
 
 test "the passages cover every fault, and nothing else" (

@@ -3,14 +3,27 @@
 import ./grips { Grip, Place, Strike }
 import ./score { Hand, Millis, Player }
 
-// Where and when a hand struck.
-pub data Touch { time: Millis, x: i16, y: i16 }
+// Where and when a hand struck, and how long it stays there to hold a roll.
+pub data Touch { time: Millis, hold: Millis = 0, x: i16, y: i16 }
+
+pub fn Touch.release(self) -> Int { Int(@time) + @hold }
 
 // Each hand's last strike. It's none if the hand is free to be anywhere.
 pub data Hands { left: Touch? = none, right: Touch? = none }
 
 pub fn Hands.last(self, hand: Hand) -> Touch? {
   if hand is :left { @left } else { @right }
+}
+
+// Returns when the hand is free to strike again.
+pub fn Hands.free_from(self, hand: Hand) -> Int {
+  last = @last(hand) else return 0
+  last.release()
+}
+
+// Says whether none of the grip's strikes is for a hand that's holding a roll.
+pub fn Hands.can_play(self, grip: Grip) -> Bool {
+  max(@free_from(grip.low.hand), @free_from(grip.high.hand)) <= grip.low.start
 }
 
 pub fn Hands.after(self, grip: Grip) -> Hands { @after_strike(grip.low).after_strike(grip.high) }
@@ -22,18 +35,19 @@ fn Hands.after_strike(self, strike: Strike) -> Hands {
   }
 }
 
-// Frees a hand whose last strike was at or before `time`.
+// Frees a hand whose last note was released at or before `time`.
 pub fn Hands.forgetting(self, time: Int) -> Hands {
   Hands { left: if_later(@left, time), right: if_later(@right, time) }
 }
 
-// Says whether a hand that isn't free last struck before `time`.
+// Says whether a hand that isn't free released its last note before `time`.
 pub fn Hands.is_waiting_from_before(self, time: Millis) -> Bool {
-  (@left is some(left) and left.time < time) or (@right is some(right) and right.time < time)
+  (@left is some(left) and left.release() < time)
+    or (@right is some(right) and right.release() < time)
 }
 
 fn if_later(touch: Touch?, time: Int) -> Touch? {
-  if touch is some(last) and last.time > time { last } else { none }
+  if touch is some(last) and last.release() > time { last } else { none }
 }
 
 // Returns how many milliseconds late the hand would be for this strike.
@@ -88,7 +102,12 @@ fn extent(values: [Int]) -> Int {
 }
 
 fn touch_of(strike: Strike) -> Touch {
-  Touch { time: strike.start, x: strike.place.spot.x, y: strike.place.spot.y }
+  Touch {
+    time: strike.start,
+    hold: strike.hold.length,
+    x: strike.place.spot.x,
+    y: strike.place.spot.y,
+  }
 }
 
 fn time_needed(millimeters: Int, player: Player) -> Int {
@@ -99,7 +118,10 @@ fn travel_time(millimeters: Int, player: Player) -> Int {
   (1000 * millimeters).ceil_div(player.hand_speed)
 }
 
-fn time_between(a: Touch, b: Touch) -> Int { (Int(a.time) - Int(b.time)).abs() }
+// Returns the time from the earlier one's release to the later one's start, or 0 if they overlap.
+fn time_between(a: Touch, b: Touch) -> Int {
+  max(0, Int(max(a.time, b.time)) - min(a.release(), b.release()))
+}
 
 fn distance(a: Touch, b: Touch) -> Int {
   claim 0 <= result <= 92_680  // That's between opposite corners of an i16's range.

@@ -3,7 +3,12 @@
 import ./chords { Chord }
 import ./score { Millis, Note, Player, Unfit }
 
-// Returns the milliseconds from a note's start to its release, or 0 if it's plain.
+// How a note keeps the player busy after it's struck.
+pub data Hold {
+  // The milliseconds from its start to its release, or 0 if it's plain.
+  length: Millis = 0,
+}
+
 fn hold_length(note: Note, player: Player) -> Millis {
   if note.rolled and note.duration > player.release_time {
     note.duration - player.release_time
@@ -12,8 +17,10 @@ fn hold_length(note: Note, player: Player) -> Millis {
   }
 }
 
-// Refuses the first chord that the rolls before it leave too few hands for.
-pub fn check_free_hands(chords: [Chord], notes: [Note], player: Player) fails Unfit {
+// Returns each note's hold, or refuses the first chord that the rolls leave too few hands for.
+pub fn holds_of(chords: [Chord], notes: [Note], player: Player) -> List<Hold> fails Unfit {
+  holds = notes.map(note => Hold { length: hold_length(note, player) })
+
   // These are the times from which one hand is free, and both are.
   var one_free = 0, both_free = 0
   for chord in chords {
@@ -22,10 +29,12 @@ pub fn check_free_hands(chords: [Chord], notes: [Note], player: Player) fails Un
     }
 
     start = Int(chord.start)
-    low = hold_length(notes[chord.low], player)
-    high = hold_length(notes[chord.high], player)
+    low = holds[chord.low].length
+    high = holds[chord.high].length
     other_hand = if chord.is_single() { both_free } else { start + high }
     one_free = min(start + low, other_hand)
     both_free = max(start + low, other_hand)
   }
+
+  holds
 }

@@ -1,4 +1,5 @@
 import ./helpers { note, pan_of, roll }
+import ./score { Pan, Trouble }
 import ./steelpan { fit_part }
 
 const four_spots = pan_of([(60, -600), (62, -300), (64, 300), (65, 600)])
@@ -48,4 +49,33 @@ test "three notes at once are reported first, and a missing pitch last" {
 test "a roll can be held past the last time that a note could start" {
   end = u32.max_value()
   expect refusal([roll(1000, 60, end), roll(end - 1, 62, end), note(end, 64)]) == :no_free_hand(2)
+}
+
+// Returns the hands that play a part and its passages, as in "LR, fast_reach 0-125".
+fn outcome(part: [Note], player: Player = Player {}, pan: Pan = four_spots) -> Text {
+  var notes = copy part
+  passages = fit_part(edit notes, [], 0, [pan], player)
+  hands = notes.map(each => if each.stroke?.hand == :left { "L" } else { "R" }).join("")
+  hands + passages.map(each => ", {each.trouble.name} {each.first}-{each.last}").join("")
+}
+
+test "a reach after a roll is timed from the release, and listed from the start" {
+  rolls = [roll(0, 62, 1000), roll(0, 64, 1000)]
+  expect outcome(rolls + [note(750, 65)]) == "LRR, fast_reach 0-750"
+  expect outcome(rolls + [note(939, 65)]) == "LRR, fast_reach 0-939"
+  expect outcome(rolls + [note(940, 65)]) == "LRR"
+}
+
+test "rolls that overlap take a hand each" {
+  expect outcome([roll(0, 60, 1250), roll(500, 65, 2000), roll(1500, 62, 1000)]) == "LRL"
+}
+
+test "a hand has no time to follow while it holds a roll, and then has the time since" {
+  // These are 300 mm too far apart, which takes 100 ms.
+  player = Player { max_span: 900 }
+  expect outcome([roll(0, 60, 9000), roll(5000, 65, 1000)], player) == "LR, wide_stretch 0-5000"
+
+  rolls = [roll(0, 60, 5250), roll(0, 64, 1000)]
+  expect outcome(rolls + [note(5099, 65)], player) == "LRR, wide_stretch 0-5099"
+  expect outcome(rolls + [note(5100, 65)], player) == "LRR"
 }

@@ -1,8 +1,11 @@
 // Chooses a grip for each chord, by dynamic programming.
 //
 // A chord's *voicing* is the octaves that its notes are played in. What the rest of a part costs
-// depends only on the last voicing, and on where and when each hand last struck. So of the paths
-// that agree on those, only the cheapest is kept.
+// depends only on the last voicing, and on where, when and for how long each hand last played. So
+// of the paths that agree on those, only the cheapest is kept.
+//
+// Rolls never bring a path to a dead end. Every path has as many hands busy at a given time, and
+// either hand can play any voicing.
 
 part proofs/search
 
@@ -15,13 +18,14 @@ import ./shape { harm_between, harm_within, is_leap }
 
 // In a flurry of notes, a waiting hand could have last struck any of them, so keeping every path
 // would take quadratic time. A path is only sure to be kept if neither hand has waited for more
-// than this many chords, short of a full rest.
+// than this many chords, short of a full rest. A hand that holds a roll waits only from its
+// release.
 const longest_wait = 32
 
 // Pans with dozens of spots for a pitch would take minutes a chord. So paths are only sure to be
 // kept while their number, times the voicing's grips, is under this. Four spots for each pitch
 // always are: a note has 8 grips, and the other hand is free, or on one of 88 spots for one of 32
-// chords. That's 8 * (1 + 88 * 32) paths.
+// chords or an earlier roll. That's 8 * (1 + 88 * 33) paths.
 const most_work = 200_000
 
 // Of its other paths, each voicing keeps this many. The cheapest is always among them, and shape
@@ -190,6 +194,7 @@ fn best_paths(
       invariant tried == 0 or sure.size + shortlist.size > 0
 
       grip = grips[index]
+      if not path.hands.can_play(grip) { continue }
       cost = Cost { ..path.cost, shape }.plus_playing(grip, path.hands, has_leap, player)
       hands = path.hands.forgetting(grip.low.start - full_rest).after(grip)
       next = Path { link: Link { grip: index, parent }, hands, cost }

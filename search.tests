@@ -2,6 +2,7 @@ import random
 
 import ./grips { Place, Strike }
 import ./reach { Touch }
+import ./rolls { Hold }
 import ./score { Hand, Spot }
 
 // Returns a path whose left hand is at `x`.
@@ -72,4 +73,17 @@ test "a long flurry keeps each wait of up to 32 chords, and only 32 longer ones"
   waits = paths.filter_map(path => Int(try path.hands.right?.time) - Int(try path.hands.left?.time))
   for wait in 1..=32 { expect waits.has(wait) and waits.has(-wait) }
   expect waits.count(wait => wait.abs() > 32) == 32
+}
+
+test "every way to hold a roll is kept, however many chords go by" {
+  strikes = List.filled_by(100, x => {
+    place = Place { pan: 0, index: x, spot: Spot { pitch: 60, x: i16(x), y: 0 } }
+    Strike { note: 0, start: 0, hold: Hold { length: 5000 }, octaves: 0, hand: :left, place }
+  })
+
+  var steps = List.filled_by(200, i => step_at(u32(10 * i)))
+  steps[0].grips = strikes.map(strike => Grip { low: strike, high: strike })
+  var paths: List<Path> = [Path { ..path_to(0, 0), hands: Hands {} }]
+  for at in 0..steps.size { paths = advance(paths, steps, at, Player {}, 1000) }
+  expect paths.filter_map(path => Int(try path.hands.left?.x)) == List.filled_by(100, x => x)
 }

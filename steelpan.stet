@@ -12,7 +12,7 @@ import ./grips {
 }
 import ./passages { awkward_passages, hands_after, is_found_at, is_late_from }
 import ./reach { Hands, Touch, full_rest }
-import ./rolls { check_free_hands }
+import ./rolls { holds_of }
 import ./rules {
   can_move_together, clash, in_one_phrase, is_missing, is_played_on, is_third, is_transposed,
   keeps_timing, phrase_fits,
@@ -124,7 +124,7 @@ fn steps_of(
   }
 
   chords = chords_of(notes)
-  check_free_hands(chords, notes, player)
+  holds = holds_of(chords, notes, player)
   marks = phrase_starts.sorted()
   var steps = List<Step>()
   for chord in chords {
@@ -138,7 +138,7 @@ fn steps_of(
     steps.push(Step {
       start: chord.start,
       phrase,
-      grips: grips_for(chord, notes, key_change, places),
+      grips: grips_for(chord, notes, holds, key_change, places),
     })
   }
 

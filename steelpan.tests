@@ -2,7 +2,7 @@ import ./helpers {
   Offset, SmallNote, SmallSpot, needs_hand_at, note, pan_of, pitches_of, row, small_pan, small_part,
   tune,
 }
-import ./jobs { random_job }
+import ./jobs { random_job, with_rolls }
 
 fn fitted(part: [Note], key_change: i8, pans: [Pan], phrase_starts: [u32] = []) -> List<Int> {
   var notes = copy part
@@ -208,8 +208,10 @@ fn expect_rules(part: [Note], marks: [Millis], key_change: i8, pans: [Pan], play
     expect each.rolled == part[i].rolled
     expect (Int(each.pitch) - Int(part[i].pitch) - Int(key_change)) % 12 == 0
     expect each.stroke is some(stroke) and pans[stroke.pan].spots[stroke.spot].pitch == each.pitch
-    for other in notes[..i] {
-      expect other.start != each.start or other.stroke?.hand != each.stroke?.hand
+    for j, other in notes {
+      if j != i and needs_hand_at(each.start, other, player) {
+        expect other.stroke?.hand != each.stroke?.hand
+      }
     }
   }
 }
@@ -236,11 +238,21 @@ test "the rules hold for long parts, even if the player loses a pan" (seed: u64)
   expect_rules(job.part, job.marks, job.key_change, job.pans[1..], job.player)
 }
 
+test "the rules hold for parts with rolls, even if the player holds them longer" (seed: u64) {
+  job = with_rolls(random_job(seed, 40, each(3, 150, 100_000)), seed)
+  expect_rules(job.part, job.marks, job.key_change, job.pans, job.player)
+
+  slower = Player { ..job.player, release_time: job.player.release_time - 1 }
+  expect_rules(job.part, job.marks, job.key_change, job.pans, slower)
+}
+
 // Boils down all that fit_part answers for 200 jobs, including how it breaks ties.
-fn digest_of_answers(longest_gap: Int) -> Int {
+fn digest_of_answers(longest_gap: Int, is_marked: Bool) -> Int {
   var numbers = List<Int>()
   for seed in 0..200 {
     var job = random_job(u64(seed), 60, longest_gap)
+    job.player.release_time = 500
+    for edit each in job.part { each.rolled = is_marked and each.duration <= 500 }
     for passage in fit_part(edit job.part, job.marks, job.key_change, job.pans, job.player) {
       numbers.extend([Int(passage.trouble), Int(passage.first), Int(passage.last)])
     }
@@ -257,6 +269,7 @@ fn digest_of_answers(longest_gap: Int) -> Int {
 }
 
 test "parts with no rolls get the answers that they got before there were rolls" {
-  expect [10, 150, 1500].map(gap => digest_of_answers(gap))
+  is_marked = each(false, true)  // Only notes that are too short to roll are marked.
+  expect [10, 150, 1500].map(gap => digest_of_answers(gap, is_marked))
     == [22_882_880_622, 522_085_753_969, 771_133_819_426]
 }
