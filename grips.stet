@@ -28,6 +28,8 @@ pub data Grip { low: Strike, high: Strike }
 
 pub fn Strike.pitch(self) -> Int { @place.spot.pitch }
 
+pub fn Strike.is_plain(self) -> Bool { @hold.length == 0 }
+
 // Returns when the hand is free to leave, which for a plain note is its start.
 pub fn Strike.release(self) -> Int { Int(@start) + @hold.length }
 

@@ -72,6 +72,17 @@ fn faults_in(part: [Played], marks: [Millis], player: Player) -> List<Fault> {
       amount = needed(last, each, player) - (each.start - last.release)
       faults.push(Fault { trouble: :fast_reach, first: last.start, last: each.start, amount })
     }
+
+    for held in part {
+      if each.release == each.start and held.start < each.start < held.release {
+        faults.push(Fault {
+          trouble: :one_handed_roll,
+          first: held.start,
+          last: each.start,
+          amount: 1,
+        })
+      }
+    }
   }
 
   times = Set.of(part.map(each => each.start)).keys().sorted()
@@ -101,7 +112,7 @@ fn faults_in(part: [Played], marks: [Millis], player: Player) -> List<Fault> {
 
 // Returns what a fit should keep low, from the most important to the least.
 fn rating(part: [Played], marks: [Millis], player: Player) -> List<Int> {
-  faults = faults_in(part, marks, player)
+  faults = faults_in(part, marks, player).filter(fault => fault.trouble != :one_handed_roll)
   shape = faults.filter(fault => fault.trouble == :changed_shape).sum(fault => fault.amount)
   strain = faults.filter(fault => fault.trouble != :changed_shape).sum(fault => fault.amount)
   haste = part.sum(each => {
@@ -397,7 +408,11 @@ test "each phrase of a long part moves whole if it can" (seed: u64) {
 }
 
 test "long parts have every kind of trouble, so that the tests above see them all" {
-  passages =
-    List.filled_by(10, seed => random_job(u64(seed), 80, 150)).flat_map(job => library_fit(job).1)
-  for trouble in Trouble.all { expect passages.count(each => each.trouble == trouble) >= 10 }
+  jobs = List.filled_by(10, seed => random_job(u64(seed), 80, 150))
+  plain = jobs.flat_map(job => library_fit(job).1)
+  rolled = List.filled_by(10, i => with_rolls(jobs[i], u64(i))).flat_map(job => library_fit(job).1)
+  for trouble in Trouble.all {
+    expect trouble == :one_handed_roll or plain.count(each => each.trouble == trouble) >= 10
+    expect rolled.count(each => each.trouble == trouble) >= 10
+  }
 }

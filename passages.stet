@@ -59,6 +59,7 @@ spec fn is_bad_reach(place: Passage, hands: Hands, grip: Grip, player: Player) -
       or is_late_from(place.first, hands, grip.high, player)
     :crossed_hands => spans_hands and after.crossing(player) > 0
     :wide_stretch => spans_hands and after.stretch(player) > 0
+    :one_handed_roll => spans_hands and hands.rolls_through(grip.low)
   }
 }
 
@@ -156,6 +157,9 @@ fn add_reaches(edit found: List<Passage>, hands: Hands, grip: Grip, player: Play
   first = min(left.time, right.time)
   if after.crossing(player) > 0 { found.push(Passage { trouble: :crossed_hands, first, last }) }
   if after.stretch(player) > 0 { found.push(Passage { trouble: :wide_stretch, first, last }) }
+  if hands.rolls_through(grip.low) {
+    found.push(Passage { trouble: :one_handed_roll, first, last })
+  }
 }
 
 // Joins the passages that have the same trouble and share a note.

@@ -26,6 +26,11 @@ pub fn Hands.can_play(self, grip: Grip) -> Bool {
   max(@free_from(grip.low.hand), @free_from(grip.high.hand)) <= grip.low.start
 }
 
+// Says whether this strike is of a plain note, while the other hand holds a roll.
+pub fn Hands.rolls_through(self, strike: Strike) -> Bool {
+  strike.is_plain() and strike.start < @free_from(strike.hand.other())
+}
+
 pub fn Hands.after(self, grip: Grip) -> Hands { @after_strike(grip.low).after_strike(grip.high) }
 
 fn Hands.after_strike(self, strike: Strike) -> Hands {

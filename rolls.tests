@@ -1,4 +1,4 @@
-import ./helpers { note, pan_of, roll }
+import ./helpers { note, pan_of, pitches_of, roll }
 import ./score { Pan, Trouble }
 import ./steelpan { fit_part }
 
@@ -78,4 +78,32 @@ test "a hand has no time to follow while it holds a roll, and then has the time 
   rolls = [roll(0, 60, 5250), roll(0, 64, 1000)]
   expect outcome(rolls + [note(5099, 65)], player) == "LRR, wide_stretch 0-5099"
   expect outcome(rolls + [note(5100, 65)], player) == "LRR"
+}
+
+test "a tune over a roll all goes to the other hand, and is listed" {
+  held = roll(0, 60, 2000)
+  tune = [note(500, 64), note(625, 65), note(750, 64)]
+  expect outcome([held] + tune) == "LRRR, one_handed_roll 0-750, fast_reach 500-750"
+  expect outcome([Note { ..held, rolled: false }] + tune) == "LLRL"
+}
+
+test "a hand that holds a roll can't make way, however long ago it began" {
+  expect outcome([roll(0, 62, 3000), note(1000, 60), note(2000, 65)])
+    == "LRR, crossed_hands 0-1000, one_handed_roll 0-2000"
+}
+
+test "a plain note is listed only after the roll's start, and before its release" {
+  held = roll(100, 62, 1250)
+  expect outcome([held, note(100, 64)]) == "LR"
+  expect outcome([held, note(101, 64)]) == "LR, one_handed_roll 100-101"
+  expect outcome([held, note(1099, 64)]) == "LR, one_handed_roll 100-1099"
+  expect outcome([held, note(500, 64), note(1100, 64)]) == "LRR, one_handed_roll 100-500"
+}
+
+test "a part moves an octave to close a stretch from the longest roll" {
+  pan = pan_of([(60, -900), (62, 900), (72, -100), (74, 100)])
+  var notes = [roll(1000, 60, u32.max_value()), note(2000, 62)]
+  expect outcome(notes, pan: pan) == "LR, one_handed_roll 1000-2000"
+  _ = fit_part(edit notes, [], 0, [pan])
+  expect pitches_of(notes) == [72, 74]
 }

@@ -10,6 +10,10 @@ pub const octave = 12
 
 pub type Hand = left | right
 
+pub fn Hand.other(self) -> Hand {
+  if self is :left { :right } else { :left }
+}
+
 // How a note is played. `pan` is an index into the player's pans, and `spot` into that pan's spots.
 pub data Stroke { hand: Hand, pan: Size, spot: Size }
 
@@ -68,6 +72,8 @@ pub type Trouble =
   // An interval from one phrase to the next is played wider than it was written, and its notes
   // start at most 1,000 ms apart.
   | leap_at_join
+  // A roll has only one hand, because the other has to play a plain note while it's held.
+  | one_handed_roll
 
 // The notes that start from `first` to `last`, including both.
 pub data Passage { trouble: Trouble, first: Millis, last: Millis }

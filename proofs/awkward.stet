@@ -139,7 +139,7 @@ proof fn awkward_place_is_found(fit: Fit, player: Player, trouble: Trouble, a: S
     :leap_at_join => leap_is_found(fit, player, a, b)
     :fast_reach =>
       reach_is_judged(fit, player, a, at, if grip.low.note == b { grip.low } else { grip.high })
-    :crossed_hands | :wide_stretch => stance_is_judged(fit, player, a, b, at)
+    :crossed_hands | :wide_stretch | :one_handed_roll => stance_is_judged(fit, player, a, b, at)
   }
 }
 
@@ -256,7 +256,8 @@ proof fn found_places_are_awkward(fit: Fit, player: Player) {
       :changed_shape => found_shape_is_awkward(fit, player, at, place)
       :leap_at_join => found_leap_is_awkward(fit, player, at, place)
       :fast_reach => found_reach_is_awkward(fit, player, at, place)
-      :crossed_hands | :wide_stretch => found_stance_is_awkward(fit, player, at, place)
+      :crossed_hands | :wide_stretch | :one_handed_roll =>
+        found_stance_is_awkward(fit, player, at, place)
     }
   }
 }
