@@ -35,8 +35,8 @@ pub data Cost {
 Cost is Ordered
 
 // No chord adds this much to any field. The slowest hand takes 93,000,000 ms to cross the widest
-// pans, and a chord counts that at most four times.
-pub const most_per_chord = 400_000_000
+// pans, and a chord counts that at most six times.
+pub const most_per_chord = 600_000_000
 
 // Says whether this could be the cost of so many chords. It's why a cost never overflows.
 pub spec fn Cost.is_within(self, chords: Int) -> Bool {
@@ -59,15 +59,21 @@ pub fn Cost.plus_playing(self, grip: Grip, hands: Hands, has_leap: Bool, player:
   claim 0 <= result.haste - @haste <= most_per_chord
   claim 0 <= result.across - @across <= most_per_chord
 
-  late = grip.sum(strike => hands.lateness_for(strike, player))
-  after = hands.after(grip)
+  var late = grip.sum(strike => hands.lateness_for(strike, player))
+  var haste = grip.sum(strike => hands.haste_for(strike, player))
+  stance = hands.striking(grip)
+  if grip.shared_roll() is some(roll) {
+    late += stance.lateness_to_join(roll, player)
+    haste += stance.haste_to_join(roll, player)
+  }
+
   moved = grip.sum(strike => strike.octaves.abs())
   moving = octave_strain * moved + if has_leap { leap_strain } else { 0 }
   Cost {
     shape: @shape,
-    strain: @strain + late + after.crossing(player) + after.stretch(player) + moving,
+    strain: @strain + late + stance.crossing(player) + stance.stretch(player) + moving,
     octaves: @octaves + moved,
-    haste: @haste + grip.sum(strike => hands.haste_for(strike, player)),
+    haste: @haste + haste,
     across: @across + grip.sum(reach_across),
   }
 }

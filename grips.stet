@@ -39,6 +39,12 @@ pub fn Grip.is_single(self) -> Bool { @low.note == @high.note }
 
 pub fn Grip.voicing(self) -> (Int, Int) { (@low.octaves, @high.octaves) }
 
+// Returns the grip's roll, if the other hand joins in.
+pub fn Grip.shared_roll(self) -> Strike? {
+  if @low.hold.has_both_hands { return @low }
+  if @high.hold.has_both_hands { @high } else { none }
+}
+
 // Adds up a measure over the grip's one or two strikes.
 pub fn Grip.sum(self, measure: fn(Strike) -> Int) -> Int {
   if @is_single() { measure(@low) } else { measure(@low) + measure(@high) }

@@ -10,7 +10,10 @@ import ./steelpan { fit_part }
 
 // A note as it was written, in the new key, and as it's played. A plain note's release is its
 // start.
-data Played { start: Int, release: Int, written: Int, hand: Hand, spot: Spot }
+data Played { start: Int, release: Int, written: Int, hand: Hand, spot: Spot, has_both_hands: Bool }
+
+// A hand's trip from one note to another, and the milliseconds that it has.
+data Reach { from: Played, to: Played, time: Int }
 
 // Something that's awkward between two times, and how much.
 data Fault { trouble: Trouble, first: Int, last: Int, amount: Int }
@@ -30,9 +33,33 @@ fn apart(a: Played, b: Played) -> Int {
   ((Int(a.spot.x) - Int(b.spot.x)).pow(2) + (Int(a.spot.y) - Int(b.spot.y)).pow(2)).isqrt()
 }
 
-// Returns the last note that `hand` plays at or before `time`.
+// Returns the last note that `hand` strikes or joins in, of those that start at or before `time`.
 fn latest(part: [Played], hand: Hand, time: Int) -> Played? {
-  part.filter(each => each.hand == hand and each.start <= time).max_by(each => each.start)
+  its_notes = part.filter(each => (each.hand == hand or each.has_both_hands) and each.start <= time)
+  its_notes.max_by(each => (each.start, each.release))
+}
+
+// Returns the note that `hand` is on as the chord at `time` starts, before any hand joins in.
+fn position(part: [Played], hand: Hand, time: Int) -> Played? {
+  part.first_where(each => each.hand == hand and each.start == time)
+    else latest(part, hand, time - 1)
+}
+
+fn reaches_in(part: [Played]) -> List<Reach> {
+  var reaches = List<Reach>()
+  for to in part {
+    for hand in Hand.all {
+      if hand == to.hand and latest(part, hand, to.start - 1) is some(from) {
+        reaches.push(Reach { from, to, time: to.start - from.release })
+      }
+
+      if hand != to.hand and to.has_both_hands and position(part, hand, to.start) is some(from) {
+        reaches.push(Reach { from, to, time: to.release - from.release })
+      }
+    }
+  }
+
+  reaches
 }
 
 // Returns the notes that start at `time`, from the lowest written to the highest.
@@ -67,12 +94,17 @@ fn join_fault(before: [Played], after: [Played]) -> Fault {
 
 fn faults_in(part: [Played], marks: [Millis], player: Player) -> List<Fault> {
   var faults = List<Fault>()
-  for each in part {
-    if latest(part, each.hand, each.start - 1) is some(last) {
-      amount = needed(last, each, player) - (each.start - last.release)
-      faults.push(Fault { trouble: :fast_reach, first: last.start, last: each.start, amount })
-    }
+  for reach in reaches_in(part) {
+    amount = needed(reach.from, reach.to, player) - reach.time
+    faults.push(Fault {
+      trouble: :fast_reach,
+      first: reach.from.start,
+      last: reach.to.start,
+      amount,
+    })
+  }
 
+  for each in part {
     for held in part {
       if each.release == each.start and held.start < each.start < held.release {
         faults.push(Fault {
@@ -97,8 +129,8 @@ fn faults_in(part: [Played], marks: [Millis], player: Player) -> List<Fault> {
       if before.size + chord.size > 2 { faults.push(interval_fault(before[0], chord[0])) }
     }
 
-    left = latest(part, :left, time) else continue
-    right = latest(part, :right, time) else continue
+    left = position(part, :left, time) else continue
+    right = position(part, :right, time) else continue
     first = min(left.start, right.start)
     idle = max(0, time - if left.start == time { right.release } else { left.release })
     crossing = travel(Int(left.spot.x) - Int(right.spot.x) - player.max_crossing, player) - idle
@@ -115,14 +147,29 @@ fn rating(part: [Played], marks: [Millis], player: Player) -> List<Int> {
   faults = faults_in(part, marks, player).filter(fault => fault.trouble != :one_handed_roll)
   shape = faults.filter(fault => fault.trouble == :changed_shape).sum(fault => fault.amount)
   strain = faults.filter(fault => fault.trouble != :changed_shape).sum(fault => fault.amount)
-  haste = part.sum(each => {
-    last = latest(part, each.hand, each.start - 1) else return 0
-    max(0, 2 * needed(last, each, player) - (each.start - last.release))
-  })
-
+  haste = reaches_in(part).sum(each => max(0, 2 * needed(each.from, each.to, player) - each.time))
   across = part.sum(each => max(0, Int(each.spot.x) * if each.hand == :left { 1 } else { -1 }))
   octaves = part.sum(each => each.shift().abs() / 12)
   [shape, strain + 10 * octaves, octaves, haste, across]
+}
+
+// Says whether this is a roll that overlaps no roll but itself, and has no note start during it.
+fn has_both_hands(note: Note, job: Job) -> Bool {
+  end = release(note, job.player)
+  overlapping =
+    job.part.count(other => max(note.start, other.start) < min(end, release(other, job.player)))
+  overlapping == 1 and not job.part.any(other => note.start < other.start < end)
+}
+
+fn play(note: Note, hand: Hand, spot: Spot, job: Job) -> Played {
+  Played {
+    start: note.start,
+    release: release(note, job.player),
+    written: Int(note.pitch) + job.key_change,
+    hand,
+    spot,
+    has_both_hands: note.rolled and has_both_hands(note, job),
+  }
 }
 
 // Says whether one hand would have to play both notes at once.
@@ -136,13 +183,12 @@ fn every_fit(notes: [Note], job: Job) -> List<List<Played>> {
   spots = job.pans.flat_map(pan => pan.spots)
   var fits: List<List<Played>> = [[]]
   for note in notes {
-    start = Int(note.start)
     written = Int(note.pitch) + job.key_change
     var longer = List<List<Played>>()
     for fit in fits {
       for spot in spots.filter(each => Int(each.pitch) % 12 == written.floor_mod(12)) {
         for hand in Hand.all {
-          played = Played { start, release: release(note, job.player), written, hand, spot }
+          played = play(note, hand, spot, job)
           if not fit.any(other => collide(other, played)) { longer.push(fit + [played]) }
         }
       }
@@ -168,7 +214,9 @@ fn best_rating(job: Job) -> List<Int>? {
         if way.any(each => ending.any(last => collide(last, each))) { continue }
         both = rating(ending + way, job.marks, job.player)
         total = List.filled_by(both.size, i => so_far[i] + both[i] - counted[i])
-        waiting = ending.filter(last => not way.any(each => each.hand == last.hand))
+        waiting = Hand.all
+          .filter(hand => way.all(each => each.hand != hand))
+          .filter_map(hand => latest(ending, hand, way[0].start))
         edit least = next.get_or_insert(waiting + way, total)
         if total < least { least = total }
       }
@@ -185,14 +233,7 @@ fn library_fit(job: Job) -> (List<Played>, List<Passage>) {
   passages = fit_part(edit notes, job.marks, job.key_change, job.pans, job.player)
   played = List.filled_by(notes.size, i => {
     Stroke { hand, pan, spot } = notes[i].stroke else panic("a fitted note has a stroke")
-    written = Int(job.part[i].pitch) + job.key_change
-    Played {
-      start: job.part[i].start,
-      release: release(job.part[i], job.player),
-      written,
-      hand,
-      spot: job.pans[pan].spots[spot],
-    }
+    play(job.part[i], hand, job.pans[pan].spots[spot], job)
   })
 
   (played, passages)

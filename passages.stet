@@ -49,16 +49,17 @@ pub spec fn is_found_at(
 }
 
 spec fn is_bad_reach(place: Passage, hands: Hands, grip: Grip, player: Player) -> Bool {
-  after = hands.after(grip)
-  spans_hands = after.left is some(left)
-    and after.right is some(right)
+  stance = hands.striking(grip)
+  spans_hands = stance.left is some(left)
+    and stance.right is some(right)
     and place.first == min(left.time, right.time)
   place.last == grip.low.start and match place.trouble {
     :changed_shape | :leap_at_join => false
     :fast_reach => is_late_from(place.first, hands, grip.low, player)
       or is_late_from(place.first, hands, grip.high, player)
-    :crossed_hands => spans_hands and after.crossing(player) > 0
-    :wide_stretch => spans_hands and after.stretch(player) > 0
+      or joins_late_from(place.first, stance, grip, player)
+    :crossed_hands => spans_hands and stance.crossing(player) > 0
+    :wide_stretch => spans_hands and stance.stretch(player) > 0
     :one_handed_roll => spans_hands and hands.rolls_through(grip.low)
   }
 }
@@ -67,6 +68,13 @@ pub spec fn is_late_from(time: Int, hands: Hands, strike: Strike, player: Player
   hands.last(strike.hand) is some(from)
     and from.time == time
     and hands.lateness_for(strike, player) > 0
+}
+
+pub spec fn joins_late_from(time: Int, stance: Hands, grip: Grip, player: Player) -> Bool {
+  grip.shared_roll() is some(roll)
+    and stance.last(roll.hand.other()) is some(from)
+    and from.time == time
+    and stance.lateness_to_join(roll, player) > 0
 }
 
 spec fn has_moment(passage: Passage, trouble: Trouble, time: Int) -> Bool {
@@ -151,12 +159,18 @@ fn add_reaches(edit found: List<Passage>, hands: Hands, grip: Grip, player: Play
     }
   }
 
-  after = hands.after(grip)
-  left = after.left else return
-  right = after.right else return
+  stance = hands.striking(grip)
+  if grip.shared_roll() is some(roll)
+      and stance.last(roll.hand.other()) is some(from)
+      and stance.lateness_to_join(roll, player) > 0 {
+    found.push(Passage { trouble: :fast_reach, first: from.time, last })
+  }
+
+  left = stance.left else return
+  right = stance.right else return
   first = min(left.time, right.time)
-  if after.crossing(player) > 0 { found.push(Passage { trouble: :crossed_hands, first, last }) }
-  if after.stretch(player) > 0 { found.push(Passage { trouble: :wide_stretch, first, last }) }
+  if stance.crossing(player) > 0 { found.push(Passage { trouble: :crossed_hands, first, last }) }
+  if stance.stretch(player) > 0 { found.push(Passage { trouble: :wide_stretch, first, last }) }
   if hands.rolls_through(grip.low) {
     found.push(Passage { trouble: :one_handed_roll, first, last })
   }

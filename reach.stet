@@ -8,7 +8,7 @@ pub data Touch { time: Millis, hold: Millis = 0, x: i16, y: i16 }
 
 pub fn Touch.release(self) -> Int { Int(@time) + @hold }
 
-// Each hand's last strike. It's none if the hand is free to be anywhere.
+// The last note that each hand struck or joined in. It's none if the hand is free to be anywhere.
 pub data Hands { left: Touch? = none, right: Touch? = none }
 
 pub fn Hands.last(self, hand: Hand) -> Touch? {
@@ -31,7 +31,14 @@ pub fn Hands.rolls_through(self, strike: Strike) -> Bool {
   strike.is_plain() and strike.start < @free_from(strike.hand.other())
 }
 
-pub fn Hands.after(self, grip: Grip) -> Hands { @after_strike(grip.low).after_strike(grip.high) }
+// Returns where the hands are as the grip starts, before any hand joins in.
+pub fn Hands.striking(self, grip: Grip) -> Hands { @after_strike(grip.low).after_strike(grip.high) }
+
+// Returns where the hands set out from for the next chord.
+pub fn Hands.after(self, grip: Grip) -> Hands {
+  roll = grip.shared_roll() else return @striking(grip)
+  Hands { left: touch_of(roll), right: touch_of(roll) }
+}
 
 fn Hands.after_strike(self, strike: Strike) -> Hands {
   match strike.hand {
@@ -68,6 +75,17 @@ pub fn Hands.haste_for(self, strike: Strike, player: Player) -> Int {
   last = @last(strike.hand) else return 0
   next = touch_of(strike)
   max(0, 2 * time_needed(distance(last, next), player) - time_between(last, next))
+}
+
+// These are the same two measures for the hand that joins in a roll, which has until the release.
+pub fn Hands.lateness_to_join(self, roll: Strike, player: Player) -> Int {
+  last = @last(roll.hand.other()) else return 0
+  max(0, time_needed(distance(last, touch_of(roll)), player) - time_to_join(last, roll))
+}
+
+pub fn Hands.haste_to_join(self, roll: Strike, player: Player) -> Int {
+  last = @last(roll.hand.other()) else return 0
+  max(0, 2 * time_needed(distance(last, touch_of(roll)), player) - time_to_join(last, roll))
 }
 
 // Returns how many milliseconds more the hands would need, not to be crossed too far.
@@ -127,6 +145,8 @@ fn travel_time(millimeters: Int, player: Player) -> Int {
 fn time_between(a: Touch, b: Touch) -> Int {
   max(0, Int(max(a.time, b.time)) - min(a.release(), b.release()))
 }
+
+fn time_to_join(last: Touch, roll: Strike) -> Int { (roll.release() - last.release()).abs() }
 
 fn distance(a: Touch, b: Touch) -> Int {
   claim 0 <= result <= 92_680  // That's between opposite corners of an i16's range.

@@ -7,6 +7,9 @@ import ./score { Millis, Note, Player, Unfit }
 pub data Hold {
   // The milliseconds from its start to its release, or 0 if it's plain.
   length: Millis = 0,
+
+  // The other hand joins in a roll if it has nothing else to hold or strike before the release.
+  has_both_hands: Bool = false,
 }
 
 fn hold_length(note: Note, player: Player) -> Millis {
@@ -19,11 +22,11 @@ fn hold_length(note: Note, player: Player) -> Millis {
 
 // Returns each note's hold, or refuses the first chord that the rolls leave too few hands for.
 pub fn holds_of(chords: [Chord], notes: [Note], player: Player) -> List<Hold> fails Unfit {
-  holds = notes.map(note => Hold { length: hold_length(note, player) })
+  var holds = notes.map(note => Hold { length: hold_length(note, player) })
 
   // These are the times from which one hand is free, and both are.
   var one_free = 0, both_free = 0
-  for chord in chords {
+  for at, chord in chords {
     if chord.start < (if chord.is_single() { one_free } else { both_free }) {
       fail Unfit.no_free_hand(max(chord.low, chord.high))
     }
@@ -34,6 +37,11 @@ pub fn holds_of(chords: [Chord], notes: [Note], player: Player) -> List<Hold> fa
     other_hand = if chord.is_single() { both_free } else { start + high }
     one_free = min(start + low, other_hand)
     both_free = max(start + low, other_hand)
+
+    is_undisturbed =
+      one_free <= start and (at + 1 == chords.size or both_free <= chords[at + 1].start)
+    holds[chord.low].has_both_hands = low > 0 and is_undisturbed
+    holds[chord.high].has_both_hands = high > 0 and is_undisturbed
   }
 
   holds

@@ -107,3 +107,26 @@ test "a part moves an octave to close a stretch from the longest roll" {
   _ = fit_part(edit notes, [], 0, [pan])
   expect pitches_of(notes) == [72, 74]
 }
+
+test "both hands leave a roll that they share at its release" {
+  part = [roll(0, 62, 1000), note(1000, 64)]
+  expect outcome(part) == "LR, fast_reach 0-1000"
+  expect outcome(part, Player { release_time: 289 }) == "LR, fast_reach 0-1000"
+  expect outcome(part, Player { release_time: 290 }) == "LR"
+}
+
+test "the other hand has until the release to join in, unless the note is too short to roll" {
+  expect outcome([note(0, 65), roll(125, 60, each(251, 614))]) == "RL, fast_reach 0-125"
+  expect outcome([note(0, 65), roll(125, 60, each(250, 615))]) == "RL"
+}
+
+test "a hand joins in from a plain note of the roll's own chord" {
+  expect outcome([roll(7, 60, 739), note(7, 65)]) == "LR, fast_reach 7-7"
+  expect outcome([note(7, 60), roll(7, 65, 739)]) == "LR, fast_reach 7-7"
+  expect outcome([roll(7, 60, 740), note(7, 65)]) == "LR"
+}
+
+test "no hand joins in a roll that overlaps another, even by a millisecond" {
+  expect outcome([roll(0, 65, 1250), roll(1000, 60, 300)]) == "RL, fast_reach 0-1000"
+  expect outcome([roll(0, 65, 1251), roll(1000, 60, 300)]) == "RL"
+}
