@@ -88,7 +88,7 @@ fn is_wider(from: Played, to: Played) -> Bool {
 fn join_fault(before: [Played], after: [Played]) -> Fault {
   (first, last) = (before[0].start, after[0].start)
   widens = is_wider(before[0], after[0]) or is_wider(before[before.size - 1], after[after.size - 1])
-  amount = if widens and last - first <= 1000 { 200 } else { 0 }
+  amount = if widens and before.any(each => last - each.release <= 1000) { 200 } else { 0 }
   Fault { trouble: :leap_at_join, first, last, amount }
 }
 

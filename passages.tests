@@ -1,4 +1,4 @@
-import ./helpers { note, pan_of, row, tune }
+import ./helpers { note, pan_of, roll, row, tune }
 import ./score { Millis, Note, Pan, Spot }
 import ./steelpan { fit_part }
 
@@ -44,6 +44,25 @@ test "a join that's narrower or just as wide has no leap, even if it turns" {
 test "chords that start over a second apart are no join, however long the first lasts" {
   part = [Note { start: 0, duration: 1001, pitch: 71 }, note(1001, 72)]
   expect passages_in(part, row(60, 71), [500]).is_empty()
+}
+
+test "a join's second is counted from the release, and a chord before that is near enough" {
+  expect passages_in([roll(0, 71, 1250), note(2000, 72)], row(60, 71), [500])
+    == [passage(:leap_at_join, 0, 2000)]
+  expect passages_in([roll(0, 71, 1249), note(2000, 72)], row(60, 71), [500]).is_empty()
+  expect passages_in([roll(0, 71, 9000), note(2000, 72)], row(60, 71), [500])
+    == [passage(:leap_at_join, 0, 2000), passage(:one_handed_roll, 0, 2000)]
+}
+
+test "a chord's latest release makes the join, even if the leap is in its other line" {
+  (low, high) = each((1250, 500), (500, 1250))
+  part = [roll(0, 62, u32(low)), roll(0, 71, u32(high)), note(2000, 72)]
+  expect passages_in(part, row(60, 71), [500]) == [passage(:leap_at_join, 0, 2000)]
+}
+
+test "a roll from before the phrase's last chord makes no join" {
+  part = [roll(0, 69, 9000), note(500, 71), note(2000, 72)]
+  expect passages_in(part, row(60, 71), [1000]) == [passage(:one_handed_roll, 0, 2000)]
 }
 
 test "a join has one leap, if either line widens or both do, however many marks it has" {

@@ -69,8 +69,8 @@ pub type Trouble =
   | crossed_hands
   // The hands are too far apart.
   | wide_stretch
-  // An interval from one phrase to the next is played wider than it was written, and its notes
-  // start at most 1,000 ms apart.
+  // An interval from one phrase to the next is played wider than it was written, at most 1,000 ms
+  // after the earlier chord's start, or its latest release if it has a roll.
   | leap_at_join
   // A roll has only one hand, because the other has to play a plain note while it's held.
   | one_handed_roll

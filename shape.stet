@@ -8,7 +8,8 @@ import ./score { octave }
 const change_cost = 12
 const turn_cost = 12
 
-// Two phrases have a join if the chords where they meet start within this many milliseconds.
+// Two phrases have a join if the later one starts within this many milliseconds of the release
+// of the earlier one's last chord.
 const longest_join = 1000
 
 // Returns the harm to the interval between a chord's own two notes.
@@ -32,7 +33,7 @@ fn harm(from: Strike, to: Strike) -> Int {
 
 // Says whether the last chord of one phrase and the first of the next are a join that has a leap.
 pub fn is_leap(before: Grip, after: Grip) -> Bool {
-  Int(after.low.start) - Int(before.low.start) <= longest_join
+  Int(after.low.start) - before.release() <= longest_join
     and (is_widened(before.high, after.high) or is_widened(before.low, after.low))
 }
 

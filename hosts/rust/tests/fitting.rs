@@ -89,6 +89,18 @@ fn a_join_is_at_most_a_second_long() {
 }
 
 #[test]
+fn a_roll_carries_a_join_across_a_long_note() {
+    let after_roll = |duration: u32| {
+        let mut part = notes(&[(0, 81), (16, 83), (18, 88)]);
+        part[0].duration = duration;
+        part[0].rolled = true;
+        up_a_tone(&part, 2000)
+    };
+    assert_eq!(after_roll(1250), (vec![71, 73, 78], vec![]));
+    assert_eq!(after_roll(1249), (vec![83, 73, 78], vec![]));
+}
+
+#[test]
 fn nineteen_notes_move_to_avoid_a_leap_but_twenty_dont() {
     let after_repeats = |count: usize| {
         let pitches = [vec![81; count], vec![83, 88]].concat();
