@@ -2,7 +2,7 @@
 
 import ./chords { most_chords }
 import ./grips { Grip }
-import ./reach { Hands, reach_across }
+import ./reach { Hands, no_reach, reach_across }
 import ./score { Player }
 
 // The strain that a note counts for each octave that it has moved, in milliseconds.
@@ -59,21 +59,23 @@ pub fn Cost.plus_playing(self, grip: Grip, hands: Hands, has_leap: Bool, player:
   claim 0 <= result.haste - @haste <= most_per_chord
   claim 0 <= result.across - @across <= most_per_chord
 
-  var late = grip.sum(strike => hands.lateness_for(strike, player))
-  var haste = grip.sum(strike => hands.haste_for(strike, player))
   stance = hands.striking(grip)
-  if grip.shared_roll() is some(roll) {
-    late += stance.lateness_to_join(roll, player)
-    haste += stance.haste_to_join(roll, player)
+  low = hands.reach_for(grip.low, player)
+  high = if grip.is_single() { no_reach } else { hands.reach_for(grip.high, player) }
+  joining = if grip.shared_roll() is some(roll) {
+    stance.reach_to_join(roll, player)
+  } else {
+    no_reach
   }
 
+  late = low.lateness() + high.lateness() + joining.lateness()
   moved = grip.sum(strike => strike.octaves.abs())
   moving = octave_strain * moved + if has_leap { leap_strain } else { 0 }
   Cost {
     shape: @shape,
     strain: @strain + late + stance.crossing(player) + stance.stretch(player) + moving,
     octaves: @octaves + moved,
-    haste: @haste + haste,
+    haste: @haste + low.haste() + high.haste() + joining.haste(),
     across: @across + grip.sum(reach_across),
   }
 }

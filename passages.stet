@@ -67,14 +67,14 @@ spec fn is_bad_reach(place: Passage, hands: Hands, grip: Grip, player: Player) -
 pub spec fn is_late_from(time: Int, hands: Hands, strike: Strike, player: Player) -> Bool {
   hands.last(strike.hand) is some(from)
     and from.time == time
-    and hands.lateness_for(strike, player) > 0
+    and hands.reach_for(strike, player).lateness() > 0
 }
 
 pub spec fn joins_late_from(time: Int, stance: Hands, grip: Grip, player: Player) -> Bool {
   grip.shared_roll() is some(roll)
     and stance.last(roll.hand.other()) is some(from)
     and from.time == time
-    and stance.lateness_to_join(roll, player) > 0
+    and stance.reach_to_join(roll, player).lateness() > 0
 }
 
 spec fn has_moment(passage: Passage, trouble: Trouble, time: Int) -> Bool {
@@ -154,7 +154,7 @@ fn add_reaches(edit found: List<Passage>, hands: Hands, grip: Grip, player: Play
 
   last = grip.low.start
   for strike in [grip.low, grip.high] {
-    if hands.last(strike.hand) is some(from) and hands.lateness_for(strike, player) > 0 {
+    if hands.last(strike.hand) is some(from) and hands.reach_for(strike, player).lateness() > 0 {
       found.push(Passage { trouble: :fast_reach, first: from.time, last })
     }
   }
@@ -162,7 +162,7 @@ fn add_reaches(edit found: List<Passage>, hands: Hands, grip: Grip, player: Play
   stance = hands.striking(grip)
   if grip.shared_roll() is some(roll)
       and stance.last(roll.hand.other()) is some(from)
-      and stance.lateness_to_join(roll, player) > 0 {
+      and stance.reach_to_join(roll, player).lateness() > 0 {
     found.push(Passage { trouble: :fast_reach, first: from.time, last })
   }
 

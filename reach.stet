@@ -62,30 +62,29 @@ fn if_later(touch: Touch?, time: Int) -> Touch? {
   if touch is some(last) and last.release() > time { last } else { none }
 }
 
-// Returns how many milliseconds late the hand would be for this strike.
-pub fn Hands.lateness_for(self, strike: Strike, player: Player) -> Int {
-  last = @last(strike.hand) else return 0
-  next = touch_of(strike)
-  max(0, time_needed(distance(last, next), player) - time_between(last, next))
-}
+// The milliseconds that a hand needs to get to a note, and those that it has.
+pub data Reach { needed: Int, allowed: Int }
+
+pub const no_reach = Reach { needed: 0, allowed: 0 }
+
+// Returns how many milliseconds late the hand would be.
+pub fn Reach.lateness(self) -> Int { max(0, @needed - @allowed) }
 
 // Returns how many milliseconds the hand is short of having twice the time that it needs. That
 // makes fast reaches cost more the longer they are, and slow ones cost nothing.
-pub fn Hands.haste_for(self, strike: Strike, player: Player) -> Int {
-  last = @last(strike.hand) else return 0
+pub fn Reach.haste(self) -> Int { max(0, 2 * @needed - @allowed) }
+
+pub fn Hands.reach_for(self, strike: Strike, player: Player) -> Reach {
+  last = @last(strike.hand) else return no_reach
   next = touch_of(strike)
-  max(0, 2 * time_needed(distance(last, next), player) - time_between(last, next))
+  Reach { needed: time_needed(distance(last, next), player), allowed: time_between(last, next) }
 }
 
-// These are the same two measures for the hand that joins in a roll, which has until the release.
-pub fn Hands.lateness_to_join(self, roll: Strike, player: Player) -> Int {
-  last = @last(roll.hand.other()) else return 0
-  max(0, time_needed(distance(last, touch_of(roll)), player) - time_to_join(last, roll))
-}
-
-pub fn Hands.haste_to_join(self, roll: Strike, player: Player) -> Int {
-  last = @last(roll.hand.other()) else return 0
-  max(0, 2 * time_needed(distance(last, touch_of(roll)), player) - time_to_join(last, roll))
+// Returns the reach of the hand that joins in a roll, which has until the release.
+pub fn Hands.reach_to_join(self, roll: Strike, player: Player) -> Reach {
+  last = @last(roll.hand.other()) else return no_reach
+  needed = time_needed(distance(last, touch_of(roll)), player)
+  Reach { needed, allowed: (roll.release() - last.release()).abs() }
 }
 
 // Returns how many milliseconds more the hands would need, not to be crossed too far.
@@ -93,6 +92,7 @@ pub fn Hands.crossing(self, player: Player) -> Int {
   left = @left else return 0
   right = @right else return 0
   excess = Int(left.x) - Int(right.x) - player.max_crossing
+  if excess <= 0 { return 0 }
   max(0, travel_time(excess, player) - time_between(left, right))
 }
 
@@ -101,6 +101,7 @@ pub fn Hands.stretch(self, player: Player) -> Int {
   left = @left else return 0
   right = @right else return 0
   excess = distance(left, right) - player.max_span
+  if excess <= 0 { return 0 }
   max(0, travel_time(excess, player) - time_between(left, right))
 }
 
@@ -145,8 +146,6 @@ fn travel_time(millimeters: Int, player: Player) -> Int {
 fn time_between(a: Touch, b: Touch) -> Int {
   max(0, Int(max(a.time, b.time)) - min(a.release(), b.release()))
 }
-
-fn time_to_join(last: Touch, roll: Strike) -> Int { (roll.release() - last.release()).abs() }
 
 fn distance(a: Touch, b: Touch) -> Int {
   claim 0 <= result <= 92_680  // That's between opposite corners of an i16's range.

@@ -11,16 +11,16 @@ fn both(left: Strike, right: Strike) -> Hands { Hands {}.after_strike(left).afte
 
 test "a hand needs its strike time plus its travel time" {
   hands = Hands {}.after_strike(strike(:left, 0, 0, 0))
-  expect hands.lateness_for(strike(:left, 350, 300, 400), player) == 0
-  expect hands.lateness_for(strike(:left, 349, 300, 400), player) == 1
-  expect hands.lateness_for(strike(:right, 1, 300, 400), player) == 0
+  expect hands.reach_for(strike(:left, 350, 300, 400), player).lateness() == 0
+  expect hands.reach_for(strike(:left, 349, 300, 400), player).lateness() == 1
+  expect hands.reach_for(strike(:right, 1, 300, 400), player).lateness() == 0
 }
 
 test "a reach is hasty until the hand has twice the time that it needs" {
   hands = Hands {}.after_strike(strike(:left, 0, 0, 0))
-  expect hands.haste_for(strike(:left, 350, 300, 400), player) == 350
-  expect hands.haste_for(strike(:left, 699, 300, 400), player) == 1
-  expect hands.haste_for(strike(:left, 900, 300, 400), player) == 0
+  expect hands.reach_for(strike(:left, 350, 300, 400), player).haste() == 350
+  expect hands.reach_for(strike(:left, 699, 300, 400), player).haste() == 1
+  expect hands.reach_for(strike(:left, 900, 300, 400), player).haste() == 0
 }
 
 test "hands may cross a little, and further if the first has had time to make way" {
@@ -40,7 +40,8 @@ test "after a full rest, a hand's last strike doesn't matter" (a: Spot, b: Spot,
   rest = full_rest([a, b].map(spot => Place { pan: 0, index: 0, spot }), anyone)
   hands = Hands {}.after_strike(strike(:left, 0, a.x, a.y))
   again = strike(:left, u32(rest), b.x, b.y)
-  expect hands.lateness_for(again, anyone) == 0 and hands.haste_for(again, anyone) == 0
+  expect hands.reach_for(again, anyone).lateness() == 0
+    and hands.reach_for(again, anyone).haste() == 0
 
   joined = hands.after_strike(Strike { ..again, hand: :right })
   expect joined.crossing(anyone) == 0 and joined.stretch(anyone) == 0

@@ -29,7 +29,7 @@ proof fn lateness_is_measured(
   player: Player,
 ) {
   require hands.last(strike.hand) == touch(time, from), time <= strike.start
-  claim (hands.lateness_for(strike, player) > 0) == is_too_far(
+  claim (hands.reach_for(strike, player).lateness() > 0) == is_too_far(
     millimeters(from, strike.place.spot),
     Int(strike.start) - time - player.strike_time,
     player,
@@ -74,7 +74,7 @@ proof fn reach_is_judged(fit: Fit, player: Player, a: Size, at: Int, strike: Str
 
   spec hands = hands_after(fit.chosen, at)
   claim hands.last(strike.hand)?.time == fit.notes[a].start
-  claim (hands.lateness_for(strike, player) > 0)
+  claim (hands.reach_for(strike, player).lateness() > 0)
     == fit.played_by(player).is_awkward(:fast_reach, a, strike.note)
 
   hand_rests_on_its_latest(fit, a, at, strike.start - 1)
