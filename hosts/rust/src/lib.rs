@@ -64,6 +64,17 @@ pub fn notes(written: &[(u32, u8)]) -> Vec<Note> {
         .collect()
 }
 
+/// Holds the last note or chord for half a bar, as a roll.
+fn with_rolled_ending(written: &[(u32, u8)]) -> Vec<Note> {
+    let mut part = notes(written);
+    let last = part.iter().map(|note| note.start).max();
+    for note in part.iter_mut().filter(|note| Some(note.start) == last) {
+        note.duration = 8 * SIXTEENTH;
+        note.rolled = true;
+    }
+    part
+}
+
 /// Two bars of calypso in C.
 #[rustfmt::skip]
 pub fn calypso() -> Vec<Part> {
@@ -80,8 +91,8 @@ pub fn calypso() -> Vec<Part> {
         (16, 43), (19, 47), (20, 50), (21, 47), (22, 43), (23, 38), (24, 36),
     ];
     vec![
-        Part { name: "Tenor", pans: tenor(), notes: notes(&melody) },
-        Part { name: "Double seconds", pans: double_seconds(), notes: notes(&strum) },
-        Part { name: "Six-bass", pans: six_bass(), notes: notes(&bass) },
+        Part { name: "Tenor", pans: tenor(), notes: with_rolled_ending(&melody) },
+        Part { name: "Double seconds", pans: double_seconds(), notes: with_rolled_ending(&strum) },
+        Part { name: "Six-bass", pans: six_bass(), notes: with_rolled_ending(&bass) },
     ]
 }

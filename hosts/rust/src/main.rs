@@ -23,6 +23,10 @@ fn hand_name(note: &Note) -> String {
     }
 }
 
+fn roll_sign(note: &Note) -> String {
+    if note.rolled { "~~~" } else { "" }.into()
+}
+
 fn main() -> Result<ExitCode, Box<dyn Error>> {
     let Some(Ok(key_change)) = std::env::args().nth(1).map(|text| text.parse::<i8>()) else {
         eprintln!("usage: editor SEMITONES, from -128 to 127");
@@ -33,6 +37,7 @@ fn main() -> Result<ExitCode, Box<dyn Error>> {
     for mut part in calypso() {
         println!("{}", part.name);
         print_row("written", &part.notes, pitch_name);
+        print_row("rolled", &part.notes, roll_sign);
         match fit_part(&mut part.notes, &PHRASE_STARTS, key_change, &part.pans, &player) {
             Ok(passages) => {
                 print_row("fitted", &part.notes, pitch_name);

@@ -10,7 +10,7 @@ fn fit(written: &[Note], marks: &[u32], key_change: i8, pans: &[Pan]) -> (Vec<No
     let mut strikes = HashSet::new();
     for (old, new) in written.iter().zip(&fitted) {
         let stroke = new.stroke.as_ref().unwrap();
-        assert_eq!((new.start, new.duration), (old.start, old.duration));
+        assert_eq!((new.start, new.duration, new.rolled), (old.start, old.duration, old.rolled));
         assert_eq!((i32::from(new.pitch) - i32::from(old.pitch) - i32::from(key_change)) % 12, 0);
         assert_eq!(pans[stroke.pan].spots[stroke.spot].pitch, new.pitch);
         assert!(strikes.insert((new.start, stroke.hand == Hand::Left)));
@@ -21,6 +21,10 @@ fn fit(written: &[Note], marks: &[u32], key_change: i8, pans: &[Pan]) -> (Vec<No
 /// Returns single notes that are `gap` milliseconds apart.
 fn tune(pitches: &[u8], gap: u32) -> Vec<Note> {
     (0..).zip(pitches).map(|(i, &pitch)| Note::with_defaults(i * gap, gap, pitch)).collect()
+}
+
+fn roll(start: u32, duration: u32, pitch: u8) -> Note {
+    Note { rolled: true, ..Note::with_defaults(start, duration, pitch) }
 }
 
 fn pitches_of(notes: &[Note]) -> Vec<u8> {
@@ -91,9 +95,7 @@ fn a_join_is_at_most_a_second_long() {
 #[test]
 fn a_roll_carries_a_join_across_a_long_note() {
     let after_roll = |duration: u32| {
-        let mut part = notes(&[(0, 81), (16, 83), (18, 88)]);
-        part[0].duration = duration;
-        part[0].rolled = true;
+        let part = [vec![roll(0, duration, 81)], notes(&[(16, 83), (18, 88)])].concat();
         up_a_tone(&part, 2000)
     };
     assert_eq!(after_roll(1250), (vec![71, 73, 78], vec![]));
@@ -152,6 +154,7 @@ fn a_part_that_cant_be_fitted_stays_unchanged() {
     let cases = [
         (notes(&[(0, 60), (1, 62), (2, 65)]), Unfit::NotOnPans { note: 2 }),
         (notes(&[(0, 60), (1, 60), (1, 64), (1, 68)]), Unfit::TooManyAtOnce { note: 3 }),
+        (vec![roll(0, 900, 60), roll(0, 900, 64), roll(9, 900, 68)], Unfit::NoFreeHand { note: 2 }),
     ];
     for (written, why) in cases {
         let mut part = written.clone();
@@ -173,6 +176,10 @@ fn a_number_out_of_range_is_rejected_and_changes_nothing() {
     }
 }
 
+fn scattered_pitch(index: u32) -> u8 {
+    60 + ((index.wrapping_mul(2_654_435_761) >> 16) % 14) as u8
+}
+
 /// A ten-minute Panorama piece has about 5,000 notes in a part, so these are far longer. To see the
 /// times, pass `--release -- --nocapture`.
 #[test]
@@ -181,15 +188,46 @@ fn long_parts_are_fitted() {
     for (name, pans) in [("tenor", tenor()), ("seconds", double_seconds()), ("bass", six_bass())] {
         for (shape, gap, at_once) in shapes {
             let written: Vec<Note> = (0..100_000u32)
-                .map(|i| {
-                    let scattered = (i.wrapping_mul(2_654_435_761) >> 16) % 14;
-                    Note::with_defaults(i / at_once * gap, gap, 60 + scattered as u8)
-                })
+                .map(|i| Note::with_defaults(i / at_once * gap, gap, scattered_pitch(i)))
                 .collect();
             let marks: Vec<u32> = written.iter().step_by(32).map(|note| note.start).collect();
             let started = Instant::now();
             fit(&written, &marks, 5, &pans);
             println!("100,000 notes of {shape} on {name}: {:.2?}", started.elapsed());
+        }
+    }
+}
+
+#[test]
+fn long_parts_with_rolls_are_fitted() {
+    // These are the gap between notes, how many notes there are to each roll, and its duration.
+    let shapes = [
+        ("one roll", 110, 20_000, u32::MAX),
+        ("overlapping rolls", 110, 1, 450),
+        ("two-handed rolls", 110, 3, 350),
+        ("flurries with rolls", 1, 50, 260),
+    ];
+    for (name, pans) in [("tenor", tenor()), ("seconds", double_seconds()), ("bass", six_bass())] {
+        for (shape, gap, every, duration) in shapes {
+            let written: Vec<Note> = (0..20_000)
+                .map(|i| Note {
+                    rolled: i % every == 0,
+                    ..Note::with_defaults(i * gap, duration, scattered_pitch(i))
+                })
+                .collect();
+            let marks: Vec<u32> = written.iter().step_by(32).map(|note| note.start).collect();
+            let started = Instant::now();
+            let (fitted, _) = fit(&written, &marks, 5, &pans);
+            println!("20,000 notes of {shape} on {name}: {:.2?}", started.elapsed());
+
+            let mut free_from = [0, 0];
+            for note in fitted {
+                let hand = usize::from(note.stroke.unwrap().hand == Hand::Right);
+                assert!(free_from[hand] <= u64::from(note.start));
+                if note.rolled {
+                    free_from[hand] = u64::from(note.start) + u64::from(note.duration) - 250;
+                }
+            }
         }
     }
 }
