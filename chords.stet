@@ -20,25 +20,22 @@ pub spec fn Chord.is_of(self, notes: [Note]) -> Bool {
     and every i in 0..notes.size { (notes[i].start == @start) == (i == @low or i == @high) }
 }
 
+// Says whether these are all of the part's chords, in order of time.
+pub spec fn are_chords_of(chords: [Chord], notes: [Note]) -> Bool {
+  every chord in chords { chord.is_of(notes) }
+    and every at in 0..chords.size {
+      every before in 0..at { chords[before].start < chords[at].start }
+    }
+    and every note in notes {
+      any chord in chords { chord.start == note.start }
+    }
+}
+
 // Returns the part's chords in order of time. The notes may be in any order.
 pub fn chords_of(notes: [Note]) -> List<Chord> fails Unfit {
   claim if fails { fails :too_many_at_once(third) and is_third(notes, third) }
   claim if succeeds { result.size <= most_chords }
-  claim if succeeds {
-    every chord in result { chord.is_of(notes) }
-  }
-
-  claim if succeeds {
-    every at in 0..result.size {
-      every before in 0..at { result[before].start < result[at].start }
-    }
-  }
-
-  claim if succeeds {
-    every note in notes {
-      any chord in result { chord.start == note.start }
-    }
-  }
+  claim if succeeds { are_chords_of(result, notes) }
 
   var by_start = Map<Millis, Chord>()
   for index, note in notes {

@@ -117,6 +117,15 @@ pub spec fn has_each_octave(
   }
 }
 
+// Says whether either hand could play a single note, in each octave that it has.
+pub spec fn has_either_hand(grips: [Grip]) -> Bool {
+  every grip in grips {
+    not grip.is_single() or any other in grips {
+      other.voicing() == grip.voicing() and other.low.hand != grip.low.hand
+    }
+  }
+}
+
 pub fn places_on(pans: [Pan]) -> List<Place> {
   claim are_places_on(result, pans)
 
@@ -140,14 +149,17 @@ pub fn grips_for(
     fails :not_on_pans(note) and has_no_place(notes, note, key_change, places)
   }
 
-  claim if succeeds { result.size > 0 }
+  claim if succeeds { result.size > 0 and has_either_hand(result) }
   claim if succeeds {
     has_each_octave(result, chord.start, notes, key_change, places)
   }
 
   claim if succeeds {
     every grip in result {
-      grip.low.start == chord.start and grip.is_legal(notes, key_change, places)
+      grip.low.start == chord.start
+        and grip.is_legal(notes, key_change, places)
+        and grip.low.hold == holds[grip.low.note]
+        and grip.high.hold == holds[grip.high.note]
     }
   }
 
@@ -199,7 +211,7 @@ fn strikes_for(
   claim if succeeds { result.size >= 2 and result[0].hand != result[1].hand }
   claim if succeeds {
     every strike in result {
-      strike.note == note and strike.is_legal(notes, key_change, places)
+      strike.note == note and strike.hold == hold and strike.is_legal(notes, key_change, places)
     }
   }
 

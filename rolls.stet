@@ -1,6 +1,9 @@
 // Works out which hands a part's rolls keep busy, whichever way it's played.
 
-import ./chords { Chord }
+part proofs/rolls
+
+import ./chords { Chord, are_chords_of }
+import ./rules { has_both_hands, is_first_without_a_hand, is_roll, lacks_a_hand, release_of }
 import ./score { Millis, Note, Player, Unfit }
 
 // How a note keeps the player busy after it's struck.
@@ -10,6 +13,12 @@ pub data Hold {
 
   // The other hand joins in a roll if it has nothing else to hold or strike before the release.
   has_both_hands: Bool = false,
+}
+
+pub spec fn Hold.is_of(self, note: Int, notes: [Note], player: Player) -> Bool {
+  0 <= note < notes.size
+    and Int(notes[note].start) + @length == release_of(notes[note], player)
+    and @has_both_hands == has_both_hands(notes, note, player)
 }
 
 fn hold_length(note: Note, player: Player) -> Millis {
@@ -22,11 +31,34 @@ fn hold_length(note: Note, player: Player) -> Millis {
 
 // Returns each note's hold, or refuses the first chord that the rolls leave too few hands for.
 pub fn holds_of(chords: [Chord], notes: [Note], player: Player) -> List<Hold> fails Unfit {
+  proved require are_chords_of(chords, notes)
+  claim if fails {
+    fails :no_free_hand(note) and is_first_without_a_hand(notes, note, player)
+  }
+
+  claim if succeeds {
+    result.size == notes.size and every i, hold in result {
+      hold.is_of(i, notes, player) and not lacks_a_hand(notes, i, player)
+    }
+  }
+
   var holds = notes.map(note => Hold { length: hold_length(note, player) })
 
   // These are the times from which one hand is free, and both are.
   var one_free = 0, both_free = 0
   for at, chord in chords {
+    invariant are_free_times(one_free, both_free, last_start(chords, at), notes, player)
+    invariant holds.size == notes.size
+      and every i, note in notes { holds[i].length == hold_length(note, player) }
+
+    invariant every i, note in notes {
+      if note.start <= last_start(chords, at) {
+        holds[i].has_both_hands == has_both_hands(notes, i, player)
+          and not lacks_a_hand(notes, i, player)
+      }
+    }
+
+    proof chord_is_judged(chords, at, one_free, both_free, notes, player)
     if chord.start < (if chord.is_single() { one_free } else { both_free }) {
       fail Unfit.no_free_hand(max(chord.low, chord.high))
     }

@@ -1,10 +1,12 @@
 // The terms that fit_part's claims are written in. They come from the spec's words, and use none of
 // the code that they judge.
 
-import ./score { Millis, Note, Pan }
+import ./score { Millis, Note, Pan, Player }
 
 pub spec fn keeps_timing(written: Note, fitted: Note) -> Bool {
-  fitted.start == written.start and fitted.duration == written.duration
+  fitted.start == written.start
+    and fitted.duration == written.duration
+    and fitted.rolled == written.rolled
 }
 
 // Says whether `to` is `from` plus the key change plus whole octaves.
@@ -23,6 +25,71 @@ pub spec fn is_played_on(note: Note, pans: [Pan]) -> Bool {
 // Says whether one hand would strike both notes at once.
 pub spec fn clash(a: Note, b: Note) -> Bool {
   a.start == b.start and a.stroke?.hand == b.stroke?.hand
+}
+
+// Returns a roll's release, or a plain note's start.
+pub spec fn release_of(note: Note, player: Player) -> Int {
+  release = Int(note.start) + note.duration - player.release_time
+  if note.rolled and release > note.start { release } else { note.start }
+}
+
+pub spec fn is_held_at(time: Int, note: Note, player: Player) -> Bool {
+  note.start <= time < release_of(note, player)
+}
+
+pub spec fn is_roll(note: Note, player: Player) -> Bool { note.start < release_of(note, player) }
+
+// Says whether a hand would strike `note` while it holds `roll`.
+pub spec fn interrupts(note: Note, roll: Note, player: Player) -> Bool {
+  is_held_at(note.start, roll, player) and note.stroke?.hand == roll.stroke?.hand
+}
+
+pub spec fn needs_hand_at(time: Int, note: Note, player: Player) -> Bool {
+  note.start == time or is_held_at(time, note, player)
+}
+
+// Says whether two other notes each need a hand as this one starts.
+pub spec fn lacks_a_hand(notes: [Note], note: Int, player: Player) -> Bool {
+  0 <= note < notes.size and any a in 0..notes.size {
+    any b in 0..notes.size {
+      a != b
+        and a != note
+        and b != note
+        and needs_hand_at(notes[note].start, notes[a], player)
+        and needs_hand_at(notes[note].start, notes[b], player)
+    }
+  }
+}
+
+// Says whether, of the earliest notes that lack a hand, this is the last in the list.
+pub spec fn is_first_without_a_hand(notes: [Note], note: Int, player: Player) -> Bool {
+  lacks_a_hand(notes, note, player) and every i, other in notes {
+    if lacks_a_hand(notes, i, player) {
+      notes[note].start < other.start or (notes[note].start == other.start and i <= note)
+    }
+  }
+}
+
+// A part in which a note lacks a hand can't be played, whichever hands its notes are given.
+pub proof fn no_choice_of_hands_will_do(notes: [Note], note: Int, player: Player) {
+  require lacks_a_hand(notes, note, player), every each in notes { each.stroke is not none }
+  claim any a in 0..notes.size {
+    any b in 0..notes.size {
+      a != b and (clash(notes[a], notes[b]) or interrupts(notes[a], notes[b], player))
+    }
+  }
+}
+
+// Says whether this is a roll in whose hold no other roll is held, and no note starts later.
+pub spec fn has_both_hands(notes: [Note], roll: Int, player: Player) -> Bool {
+  0 <= roll < notes.size and is_roll(notes[roll], player) and every i, other in notes {
+    i == roll
+      or if other.start <= notes[roll].start {
+        release_of(other, player) <= notes[roll].start
+      } else {
+        release_of(notes[roll], player) <= other.start
+      }
+  }
 }
 
 // Says whether the pans lack the note in every octave, after the key change.

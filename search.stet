@@ -7,13 +7,13 @@
 // Rolls never bring a path to a dead end. Every path has as many hands busy at a given time, and
 // either hand can play any voicing.
 
-part proofs/search
+part proofs/hands, proofs/search
 
 import ./chords { most_chords }
 import ./cost { Cost, most_per_chord }
-import ./grips { Grip, Octaves }
+import ./grips { Grip, Octaves, Strike, has_either_hand }
 import ./reach { Hands }
-import ./score { Millis, Player }
+import ./score { Hand, Millis, Player }
 import ./shape { harm_between, harm_within, is_leap }
 
 // In a flurry of notes, a waiting hand could have last struck any of them, so keeping every path
@@ -78,13 +78,29 @@ pub spec fn keeps_phrases_whole(chosen: [Grip], steps: [Step]) -> Bool {
   }
 }
 
+// Says whether the grip's notes are released by the time that `next` needs their hand.
+pub spec fn is_released_for(next: Strike, grip: Grip) -> Bool {
+  (grip.low.hand != next.hand or grip.low.release() <= next.start)
+    and (grip.high.hand != next.hand or grip.high.release() <= next.start)
+}
+
+pub spec fn interrupts_no_roll(chosen: [Grip]) -> Bool {
+  every b in 0..chosen.size {
+    every a in 0..b {
+      is_released_for(chosen[b].low, chosen[a]) and is_released_for(chosen[b].high, chosen[a])
+    }
+  }
+}
+
 // Returns the grip to use at each step. A hand that has rested for `full_rest` milliseconds is free
 // to be anywhere.
 pub fn choose(steps: [Step], player: Player, full_rest: Int) -> List<Grip> {
   proved require is_searchable(steps) and 0 <= full_rest
+  proved require every at in 0..steps.size { is_playable(steps, at) }
   claim never panics
   claim result.size == steps.size and every at in 0..steps.size { steps[at].grips.has(result[at]) }
   claim keeps_phrases_whole(result, steps)
+  claim interrupts_no_roll(result)
 
   var paths: List<Path> = [
     Path { link: Link { grip: 0, parent: 0 }, hands: Hands {}, cost: Cost {} },
@@ -94,6 +110,11 @@ pub fn choose(steps: [Step], player: Player, full_rest: Int) -> List<Grip> {
   for at in 0..steps.size {
     invariant rows.size == at + 1 and rows[at] == paths
     invariant every done in 0..at { is_next_row(rows[done + 1], rows[done], steps, done) }
+    invariant every done in 0..at {
+      moves_hands_on(rows[done + 1], rows[done], steps[done].grips)
+    }
+
+    invariant every path in paths { is_free_in_time(path.hands, steps, at) }
     invariant trail.size == at
       and is_linked(trail)
       and (at == 0 or trail[at - 1].size == paths.size)
@@ -102,7 +123,9 @@ pub fn choose(steps: [Step], player: Player, full_rest: Int) -> List<Grip> {
         and every i in 0..trail[done].size { trail[done][i] == rows[done + 1][i].link }
     }
 
+    proof paths_can_go_on(paths, steps, at)
     paths = advance(paths, steps, at, player, full_rest)
+    proof paths_are_free_in_time(paths, rows[at], steps, at)
     trail.push(paths.map(path => path.link))
     spec rows = rows + [paths]
   }
@@ -115,14 +138,15 @@ pub fn choose(steps: [Step], player: Player, full_rest: Int) -> List<Grip> {
   chosen.reserve(steps.size)
   for at, path in route {
     invariant chosen.size == at and every done in 0..at {
-      steps[done].grips.has(chosen[done])
-        and rows[done + 1][route[done]].ends_in(chosen[done].voicing(), steps, done)
+      rows[done + 1][route[done]].ends_in(chosen[done].voicing(), steps, done)
+        and chosen[done] == steps[done].grips[rows[done + 1][route[done]].link.grip]
     }
 
     chosen.push(steps[at].grips[trail[at][path].grip])
   }
 
   proof phrases_are_whole(steps, rows, route, chosen)
+  proof rolls_are_held(steps, rows, route, chosen)
   chosen
 }
 
@@ -130,13 +154,16 @@ pub fn choose(steps: [Step], player: Player, full_rest: Int) -> List<Grip> {
 fn advance(paths: [Path], steps: [Step], at: Size, player: Player, full_rest: Int) -> List<Path> {
   proved require is_searchable(steps) and at < steps.size and 0 <= full_rest
   proved require paths.size > 0 and every path in paths { path.is_through(steps, at) }
+  proved require can_play_each_voicing(paths, steps[at].grips)
   claim never panics
   claim result.size > 0 and is_next_row(result, paths, steps, at)
+  claim moves_hands_on(result, paths, steps[at].grips)
 
   var next = List<Path>()
   voicings = by_voicing(steps[at].grips)
   for _, voicing in voicings {
     invariant every path in next { path.extends(paths, steps, at) }
+    invariant moves_hands_on(next, paths, steps[at].grips)
     invariant every grip in steps[at].grips {
       _rest.has(grip.voicing()) or any path in next { path.ends_in(grip.voicing(), steps, at) }
     }
@@ -164,7 +191,12 @@ fn best_paths(
     steps[at].grips[index].voicing() == steps[at].grips[voicing[0]].voicing()
   }
 
+  proved require every path in paths {
+    any index in voicing { path.hands.can_play(steps[at].grips[index]) }
+  }
+
   claim never panics
+  claim moves_hands_on(result, paths, steps[at].grips)
   claim result.size > 0 and every path in result {
     path.extends(paths, steps, at) and voicing.has(path.link.grip)
   }
@@ -191,7 +223,10 @@ fn best_paths(
         each.extends(paths, steps, at) and voicing.has(each.link.grip)
       }
 
-      invariant tried == 0 or sure.size + shortlist.size > 0
+      invariant moves_hands_on(shortlist, paths, grips)
+      invariant every _, each in sure { each.moves_on_from(paths, grips) }
+      invariant sure.size + shortlist.size > 0
+        or every done in 0..tried { not path.hands.can_play(grips[voicing[done]]) }
 
       grip = grips[index]
       if not path.hands.can_play(grip) { continue }
@@ -211,7 +246,10 @@ fn best_paths(
 
 // Returns the indexes of the grips that have each voicing.
 fn by_voicing(grips: [Grip]) -> Map<(Int, Int), List<Size>> {
-  claim every grip in grips { result.has(grip.voicing()) }
+  claim every index, grip in grips {
+    result.get(grip.voicing()) is some(indexes) and indexes.has(index)
+  }
+
   claim every voicing, indexes in result {
     indexes.size > 0
       and every index in indexes { index < grips.size and grips[index].voicing() == voicing }

@@ -5,20 +5,24 @@ part proofs/awkward, proofs/steelpan
 import ./awkward {
   Performance, excess_of, is_latest_of_its_hand, is_listed, is_too_far, millimeters, spot_of,
 }
-import ./chords { chords_of }
+import ./chords { Chord, chords_of }
 import ./grips {
-  Grip, Octaves, Place, Strike, are_places_on, chord_fits, grips_for, has_each_octave, has_no_place,
-  places_on,
+  Grip, Octaves, Place, Strike, are_places_on, chord_fits, grips_for, has_each_octave,
+  has_either_hand, has_no_place, places_on,
 }
 import ./passages { awkward_passages, hands_after, is_found_at, is_late_from }
 import ./reach { Hands, Touch, full_rest }
 import ./rolls { holds_of }
 import ./rules {
-  can_move_together, clash, in_one_phrase, is_missing, is_played_on, is_third, is_transposed,
-  keeps_timing, phrase_fits,
+  can_move_together, clash, has_both_hands, in_one_phrase, interrupts, is_first_without_a_hand,
+  is_missing, is_played_on, is_third, is_transposed, keeps_timing, lacks_a_hand, phrase_fits,
+  release_of,
 }
 import ./score { Hand, Millis, Note, Pan, Passage, Player, Spot, Trouble, Unfit }
-import ./search { Step, choose, fits_whole, is_searchable, keeps_phrases_whole, move_alike }
+import ./search {
+  Step, choose, fits_whole, free_times, has_hands_for, interrupts_no_roll, is_playable,
+  is_searchable, keeps_phrases_whole, move_alike,
+}
 
 // Moves a part by `key_change` semitones, and then by whole octaves so that it fits `pans`. It
 // rewrites each note's pitch and fills in its stroke, and returns the passages that remain
@@ -50,6 +54,13 @@ export fn fit_part(
   claim if succeeds {
     every i in 0..notes.size {
       every j in 0..i { not clash(notes[i], notes[j]) }
+    }
+  }
+
+  // No hand strikes another note while it holds a roll.
+  claim if succeeds {
+    every i in 0..notes.size {
+      every j in 0..notes.size { i == j or not interrupts(notes[i], notes[j], player) }
     }
   }
 
@@ -88,6 +99,7 @@ export fn fit_part(
   }
 
   claim if fails :too_many_at_once(note) { is_third(written, note) }
+  claim if fails :no_free_hand(note) { is_first_without_a_hand(written, note, player) }
 
   // Running out of memory changes nothing either, since the notes are written last.
   claim before write(_, _) { awkward_passages returned _ }
@@ -99,9 +111,21 @@ export fn fit_part(
   passages = awkward_passages(steps, chosen, player)
   write_all(edit notes, chosen)
 
-  spec fit = Fit { written, marks: phrase_starts, key_change, pans, places, steps, chosen, notes }
+  spec fit = Fit {
+    written,
+    marks: phrase_starts,
+    key_change,
+    pans,
+    player,
+    places,
+    steps,
+    chosen,
+    notes,
+  }
+
   prove fit.is_sound()
   proof notes_are_legal(fit)
+  proof rolls_are_not_interrupted(fit)
   proof phrases_move_whole(fit)
   proof awkward_places_are_listed(fit, player, passages)
   proof found_places_are_awkward(fit, player)
@@ -117,10 +141,15 @@ fn steps_of(
 ) -> List<Step> fails Unfit {
   claim if fails :not_on_pans(note) { has_no_place(notes, note, key_change, places) }
   claim if fails :too_many_at_once(note) { is_third(notes, note) }
+  claim if fails :no_free_hand(note) { is_first_without_a_hand(notes, note, player) }
   claim if succeeds { is_searchable(result) }
+  claim if succeeds {
+    every at in 0..result.size { is_playable(result, at) }
+  }
+
   claim if succeeds { follows_score(result, notes, phrase_starts) }
   claim if succeeds {
-    every step in result { is_step_of(step, notes, key_change, places) }
+    every step in result { is_step_of(step, notes, key_change, places, player) }
   }
 
   chords = chords_of(notes)
@@ -129,7 +158,9 @@ fn steps_of(
   var steps = List<Step>()
   for chord in chords {
     invariant every step in steps {
-      step.grips.size > 0 and is_step_of(step, notes, key_change, places)
+      step.grips.size > 0
+        and has_either_hand(step.grips)
+        and is_step_of(step, notes, key_change, places, player)
     }
 
     invariant every step in steps { is_phrase_at(step.phrase, step.start, marks) }
@@ -150,6 +181,10 @@ fn steps_of(
     }
   } by {
     phrases_follow_marks(steps[a], steps[b], phrase_starts, marks)
+  }
+
+  prove every at in 0..steps.size { is_playable(steps, at) } by {
+    step_is_playable(steps, at, notes, player)
   }
 
   steps

@@ -4,10 +4,23 @@ part of steelpan
 
 // Says whether the step has legal grips for the notes at its start, and leaves out no octave that
 // they could all move by.
-spec fn is_step_of(step: Step, notes: [Note], key_change: Int, places: [Place]) -> Bool {
+spec fn is_step_of(
+  step: Step,
+  notes: [Note],
+  key_change: Int,
+  places: [Place],
+  player: Player,
+) -> Bool {
   every grip in step.grips {
-    grip.low.start == step.start and grip.is_legal(notes, key_change, places)
+    grip.low.start == step.start
+      and grip.is_legal(notes, key_change, places)
+      and has_holds_of(grip, notes, player)
   } and has_each_octave(step.grips, step.start, notes, key_change, places)
+}
+
+spec fn has_holds_of(grip: Grip, notes: [Note], player: Player) -> Bool {
+  grip.low.hold.is_of(grip.low.note, notes, player)
+    and grip.high.hold.is_of(grip.high.note, notes, player)
 }
 
 // Says whether there's one step for each chord, in order of time, and in the caller's phrases.
@@ -38,6 +51,69 @@ proof fn phrases_follow_marks(a: Step, b: Step, marks: [Millis], sorted_marks: [
   claim (a.phrase == b.phrase) == in_one_phrase(a.start, b.start, marks)
 }
 
+// Says whether the steps are in order, and each of their grips is timed as its chord is.
+spec fn are_timed_by(steps: [Step], notes: [Note], player: Player) -> Bool {
+  every b in 0..steps.size {
+    every a in 0..b { steps[a].start < steps[b].start }
+  }
+    and every step in steps {
+      step.grips.size > 0
+        and every grip in step.grips { is_timed_by(grip, step.start, notes, player) }
+    }
+}
+
+spec fn is_timed_by(grip: Grip, start: Millis, notes: [Note], player: Player) -> Bool {
+  grip.low.start == start
+    and grip.high.start == start
+    and Chord { start, low: grip.low.note, high: grip.high.note }.is_of(notes)
+    and has_holds_of(grip, notes, player)
+    and if grip.is_single() { grip.low == grip.high } else { grip.low.hand != grip.high.hand }
+}
+
+// Each hand that the search counts as busy at `time` has a roll of its own to hold.
+proof fn busy_hands_hold_rolls(
+  steps: [Step],
+  count: Int,
+  time: Millis,
+  notes: [Note],
+  player: Player,
+) {
+  require are_timed_by(steps, notes, player), 0 <= count < steps.size
+  claim time >= free_times(steps, count).1 or any note in notes {
+    note.start < steps[count].start and time < release_of(note, player)
+  }
+
+  claim time >= free_times(steps, count).0 or any i, a in notes {
+    any j, b in notes {
+      i != j
+        and max(a.start, b.start) < steps[count].start
+        and time < min(release_of(a, player), release_of(b, player))
+    }
+  }
+
+  decreases count
+
+  if count > 0 {
+    busy_hands_hold_rolls(steps, count - 1, time, notes, player)
+    prove is_timed_by(steps[count - 1].grips[0], steps[count - 1].start, notes, player)
+  }
+}
+
+proof fn step_is_playable(steps: [Step], at: Int, notes: [Note], player: Player) {
+  require are_timed_by(steps, notes, player), 0 <= at < steps.size, has_either_hand(steps[at].grips)
+  require every i in 0..notes.size { not lacks_a_hand(notes, i, player) }
+  claim is_playable(steps, at)
+
+  busy_hands_hold_rolls(steps, at, steps[at].start, notes, player)
+  prove every grip in steps[at].grips { has_hands_for(grip, steps, at) } by {
+    prove is_timed_by(grip, steps[at].start, notes, player)
+    prove is_timed_by(steps[at].grips[0], steps[at].start, notes, player)
+    prove at + 1 == steps.size
+      or is_timed_by(steps[at + 1].grips[0], steps[at + 1].start, notes, player)
+    prove not lacks_a_hand(notes, grip.low.note, player)
+  }
+}
+
 spec fn is_written(strike: Strike, notes: [Note]) -> Bool {
   strike.note < notes.size
     and notes[strike.note].pitch == strike.place.spot.pitch
@@ -50,6 +126,7 @@ spec data Fit {
   marks: List<Millis>,
   key_change: i8,
   pans: List<Pan>,
+  player: Player,
   places: List<Place>,
   steps: List<Step>,
   chosen: List<Grip>,
@@ -63,9 +140,11 @@ spec fn Fit.is_sound(self) -> Bool {
     and @notes.size == @written.size
     and every i in 0..@notes.size { keeps_timing(@written[i], @notes[i]) }
     and @chosen.size == @steps.size
+    and interrupts_no_roll(@chosen)
     and every at, grip in @chosen {
       grip.low.start == @steps[at].start
         and grip.is_legal(@written, @key_change, @places)
+        and has_holds_of(grip, @written, @player)
         and is_written(grip.low, @notes)
         and is_written(grip.high, @notes)
     }
@@ -93,9 +172,22 @@ proof fn notes_are_legal(fit: Fit) {
   }
 }
 
+proof fn rolls_are_not_interrupted(fit: Fit) {
+  require fit.is_sound()
+  claim every i, note in fit.notes {
+    every j, roll in fit.notes { i == j or not interrupts(note, roll, fit.player) }
+  } by {
+    note_is_played(fit, i)
+    note_is_played(fit, j)
+  }
+}
+
 proof fn phrases_move_whole(fit: Fit) {
   require fit.is_sound(), keeps_phrases_whole(fit.chosen, fit.steps)
-  require every step in fit.steps { is_step_of(step, fit.written, fit.key_change, fit.places) }
+  require every step in fit.steps {
+    is_step_of(step, fit.written, fit.key_change, fit.places, fit.player)
+  }
+
   claim every i, a in fit.written {
     every j, b in fit.written {
       if can_move_together(a, b, fit.written, fit.marks, fit.key_change, fit.pans) {
@@ -119,7 +211,10 @@ proof fn phrases_move_whole(fit: Fit) {
 
 proof fn steps_fit_whole(fit: Fit, at: Int, octaves: Octaves) {
   require fit.is_sound(), 0 <= at < fit.steps.size
-  require every step in fit.steps { is_step_of(step, fit.written, fit.key_change, fit.places) }
+  require every step in fit.steps {
+    is_step_of(step, fit.written, fit.key_change, fit.places, fit.player)
+  }
+
   require phrase_fits(
     fit.written,
     fit.marks,
