@@ -1,8 +1,8 @@
 // Says what's awkward in a fitted part, for fit_part's claims. Like rules.stet, it looks only at
 // what the caller can see, and uses none of the code that it judges.
 
-import ./rules { in_one_phrase }
-import ./score { Millis, Note, Pan, Passage, Player, Spot, Trouble }
+import ./rules { has_both_hands, in_one_phrase, is_roll, release_of }
+import ./score { Hand, Millis, Note, Pan, Passage, Player, Spot, Trouble }
 
 // A part as it was written, and as it's now played. Notes are named by their indexes.
 pub spec data Performance {
@@ -48,28 +48,51 @@ pub spec fn Performance.is_awkward(self, trouble: Trouble, a: Int, b: Int) -> Bo
 
   if trouble == :leap_at_join {
     return width(@notes[a], @notes[b]) > width(@written[a], @written[b])
-      and is_across_join(a, b, @written, @phrase_starts)
+      and is_across_join(a, b, @written, @phrase_starts, @player)
   }
+
+  start = Int(@notes[b].start)
+  release = release_of(@notes[a], @player)
+  if trouble == :one_handed_roll {
+    return @notes[a].start < start < release and not is_roll(@notes[b], @player)
+  }
+
+  if trouble == :fast_reach { return @strikes_late(a, b) or @joins_in_late(a, b) }
 
   from = spot_of(@notes[a], @pans) else return false
   to = spot_of(@notes[b], @pans) else return false
-  time = @notes[b].start - @notes[a].start
-  hand = @notes[a].stroke?.hand
-  if trouble == :fast_reach {
-    return @notes[b].stroke?.hand == hand
-      and is_latest_of_its_hand(@notes[a], @notes[b].start - 1, @notes)
-      and is_too_far(millimeters(from, to), time - @player.strike_time, @player)
-  }
-
-  excess = if hand == :left {
+  hand = @notes[b].stroke?.hand else return false
+  excess = if hand == :right {
     excess_of(trouble, from, to, @player)
   } else {
     excess_of(trouble, to, from, @player)
   }
 
-  @notes[b].stroke?.hand != hand
-    and is_latest_of_its_hand(@notes[a], @notes[b].start, @notes)
-    and is_too_far(excess, time, @player)
+  @is_on(a, opposite(hand), start) and is_too_far(excess, max(0, start - release), @player)
+}
+
+// Says whether the hand that strikes `b` comes from `a`, and can't be there by the start.
+pub spec fn Performance.strikes_late(self, a: Int, b: Int) -> Bool {
+  note = @notes.get(b) else return false
+  hand = note.stroke?.hand else return false
+  @is_latest(a, hand, note.start - 1) and @is_out_of_reach(a, note, note.start)
+}
+
+// Says whether a hand comes from `a` to join in `b`, and can't be there by the release.
+pub spec fn Performance.joins_in_late(self, a: Int, b: Int) -> Bool {
+  roll = @notes.get(b) else return false
+  hand = roll.stroke?.hand else return false
+  has_both_hands(@notes, b, @player)
+    and @is_on(a, opposite(hand), roll.start)
+    and @is_out_of_reach(a, roll, release_of(roll, @player))
+}
+
+// Says whether a hand that leaves `a` at its release can't strike `next` by `time`.
+spec fn Performance.is_out_of_reach(self, a: Int, next: Note, time: Int) -> Bool {
+  last = @notes.get(a) else return false
+  from = spot_of(last, @pans) else return false
+  to = spot_of(next, @pans) else return false
+  is_too_far(millimeters(from, to), time - release_of(last, @player) - @player.strike_time, @player)
 }
 
 // Says whether one of the passages has this place's trouble, and covers all of it.
@@ -87,11 +110,20 @@ spec fn is_interval(a: Int, b: Int, notes: [Note], phrase_starts: [Millis]) -> B
   in_one_phrase(from, to, phrase_starts) and are_neighbors(a, b, notes)
 }
 
-// Says whether two notes are neighbors in different phrases, at most 1,000 ms apart.
-spec fn is_across_join(a: Int, b: Int, notes: [Note], phrase_starts: [Millis]) -> Bool {
+// Says whether two notes are neighbors in different phrases, and `b` starts at most 1,000 ms after
+// the latest release in the chord of `a`.
+spec fn is_across_join(
+  a: Int,
+  b: Int,
+  notes: [Note],
+  phrase_starts: [Millis],
+  player: Player,
+) -> Bool {
   from = notes.get(a)?.start else return false
   to = notes.get(b)?.start else return false
-  not in_one_phrase(from, to, phrase_starts) and to - from <= 1000 and are_neighbors(a, b, notes)
+  not in_one_phrase(from, to, phrase_starts)
+    and are_neighbors(a, b, notes)
+    and any note in notes { note.start == from and to - release_of(note, player) <= 1000 }
 }
 
 // Returns the semitones between two notes, up or down.
@@ -122,11 +154,34 @@ spec fn is_under(a: Int, b: Int, notes: [Note]) -> Bool {
     and (notes[a].pitch, a) < (notes[b].pitch, b)
 }
 
-// Says whether the note is the last that its hand has struck by `time`.
-pub spec fn is_latest_of_its_hand(note: Note, time: Int, notes: [Note]) -> Bool {
-  note.start <= time and every other in notes {
-    not (note.start < other.start <= time and other.stroke?.hand == note.stroke?.hand)
+spec fn opposite(hand: Hand) -> Hand {
+  if hand == :left { :right } else { :left }
+}
+
+// Says whether `hand` strikes the note or joins in it.
+spec fn Performance.plays(self, note: Int, hand: Hand) -> Bool {
+  0 <= note < @notes.size
+    and (@notes[note].stroke?.hand == hand or has_both_hands(@notes, note, @player))
+}
+
+// Says whether the note is the last that `hand` plays, of those that start by `time`. Within a
+// chord, a hand strikes before it joins in.
+pub spec fn Performance.is_latest(self, note: Int, hand: Hand, time: Int) -> Bool {
+  @plays(note, hand) and @notes[note].start <= time and every i, other in @notes {
+    if i != note and other.start <= time and @plays(i, hand) {
+      other.start < @notes[note].start
+        or (other.start == @notes[note].start and has_both_hands(@notes, note, @player))
+    }
   }
+}
+
+// Says whether `hand` is on the note as the chord at `time` starts, before any hand joins in.
+pub spec fn Performance.is_on(self, note: Int, hand: Hand, time: Int) -> Bool {
+  if every other in @notes { other.start != time or other.stroke?.hand != hand } {
+    return @is_latest(note, hand, time - 1)
+  }
+
+  0 <= note < @notes.size and @notes[note].start == time and @notes[note].stroke?.hand == hand
 }
 
 pub spec fn spot_of(note: Note, pans: [Pan]) -> Spot? {

@@ -2,15 +2,13 @@
 
 part proofs/awkward, proofs/steelpan
 
-import ./awkward {
-  Performance, excess_of, is_latest_of_its_hand, is_listed, is_too_far, millimeters, spot_of,
-}
+import ./awkward { Performance, excess_of, is_listed, is_too_far, millimeters, spot_of }
 import ./chords { Chord, chords_of }
 import ./grips {
   Grip, Octaves, Place, Strike, are_places_on, chord_fits, grips_for, has_each_octave,
   has_either_hand, has_no_place, places_on,
 }
-import ./passages { awkward_passages, hands_after, is_found_at, is_late_from }
+import ./passages { awkward_passages, hands_after, is_found_at, is_late_from, joins_late_from }
 import ./reach { Hands, Touch, full_rest }
 import ./rolls { holds_of }
 import ./rules {
@@ -127,8 +125,8 @@ export fn fit_part(
   proof notes_are_legal(fit)
   proof rolls_are_not_interrupted(fit)
   proof phrases_move_whole(fit)
-  proof awkward_places_are_listed(fit, player, passages)
-  proof found_places_are_awkward(fit, player)
+  proof awkward_places_are_listed(fit, passages)
+  proof found_places_are_awkward(fit)
   passages
 }
 

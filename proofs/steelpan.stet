@@ -144,7 +144,7 @@ spec fn Fit.is_sound(self) -> Bool {
     and every at, grip in @chosen {
       grip.low.start == @steps[at].start
         and grip.is_legal(@written, @key_change, @places)
-        and has_holds_of(grip, @written, @player)
+        and has_holds_of(grip, @notes, @player)
         and is_written(grip.low, @notes)
         and is_written(grip.high, @notes)
     }
