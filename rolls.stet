@@ -48,8 +48,6 @@ pub fn holds_of(chords: [Chord], notes: [Note], player: Player) -> List<Hold> fa
   var one_free = 0, both_free = 0
   for at, chord in chords {
     invariant are_free_times(one_free, both_free, last_start(chords, at), notes, player)
-    invariant holds.size == notes.size
-      and every i, note in notes { holds[i].length == hold_length(note, player) }
 
     invariant every i, note in notes {
       if note.start <= last_start(chords, at) {

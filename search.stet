@@ -125,7 +125,6 @@ pub fn choose(steps: [Step], player: Player, full_rest: Int) -> List<Grip> {
 
     proof paths_can_go_on(paths, steps, at)
     paths = advance(paths, steps, at, player, full_rest)
-    proof paths_are_free_in_time(paths, rows[at], steps, at)
     trail.push(paths.map(path => path.link))
     spec rows = rows + [paths]
   }

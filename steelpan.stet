@@ -155,12 +155,14 @@ fn steps_of(
   marks = phrase_starts.sorted()
   var steps = List<Step>()
   for chord in chords {
+    // Each step so far has the grips that the search needs.
     invariant every step in steps {
       step.grips.size > 0
         and has_either_hand(step.grips)
         and is_step_of(step, notes, key_change, places, player)
     }
 
+    // Its phrase is the number of marks that have been reached.
     invariant every step in steps { is_phrase_at(step.phrase, step.start, marks) }
 
     phrase = marks.partition_point(mark => mark <= chord.start)
@@ -201,6 +203,7 @@ fn write_all(edit notes: [Note], chosen: [Grip]) {
   claim every grip in chosen { is_written(grip.low, notes) and is_written(grip.high, notes) }
 
   for at, grip in chosen {
+    // Each grip has notes of its own, so no write undoes an earlier one.
     invariant notes.size == (old notes).size
       and every i in 0..notes.size { keeps_timing((old notes)[i], notes[i]) }
     invariant every done in 0..at {

@@ -111,7 +111,7 @@ proof fn reach_is_judged(fit: Fit, a: Size, at: Int, strike: Strike) {
     == fit.played().strikes_late(a, strike.note)
 
   hand_rests_on_its_latest(fit, a, strike.hand, at, strike.start - 1)
-  prove release_of(fit.notes[a], fit.player) <= strike.start by { note_is_played(fit, a) }
+  prove release_of(fit.notes[a], fit.player) <= strike.start
   prove spot_of(fit.notes[strike.note], fit.pans) == strike.place.spot
   if spot_of(fit.notes[a], fit.pans) is some(from) and hands.last(strike.hand) is some(last) {
     lateness_is_measured(hands, last, from, strike, fit.player)
@@ -129,7 +129,6 @@ proof fn joining_is_judged(fit: Fit, a: Size, at: Int, roll: Strike) {
     == fit.played().joins_in_late(a, roll.note)
 
   hand_is_on_its_note(fit, a, roll.hand.other(), at)
-  prove has_both_hands(fit.notes, roll.note, fit.player)
   prove spot_of(fit.notes[roll.note], fit.pans) == roll.place.spot
   if spot_of(fit.notes[a], fit.pans) is some(from) and hands.last(roll.hand.other()) is some(last) {
     joining_is_measured(hands, last, from, roll, fit.player)
@@ -173,9 +172,6 @@ proof fn held_roll_is_judged(fit: Fit, a: Size, at: Int) {
   claim fit.is_touch_of(a, hands_after(fit.chosen, at).last(strike.hand.other()))
 
   rolls_are_not_interrupted(fit)
-  note_is_played(fit, a)
-  prove not interrupts(fit.notes[strike.note], fit.notes[a], fit.player)
-  prove not interrupts(fit.notes[fit.chosen[at].high.note], fit.notes[a], fit.player)
   hand_rests_on_its_latest(fit, a, strike.hand.other(), at, strike.start - 1)
 }
 
@@ -311,13 +307,11 @@ proof fn found_reach_is_awkward(fit: Fit, at: Int, place: Passage) {
       and joins_late_from(place.first, fit.stance(at), grip, fit.player) {
     placed_hand_is_on_a_note(fit, roll.hand.other(), at)
     joining_is_judged(fit, fit.note_under(roll.hand.other(), at), at, roll)
-    prove fit.played().is_awkward(:fast_reach, fit.note_under(roll.hand.other(), at), roll.note)
   } else {
     is_low = is_late_from(place.first, hands_after(fit.chosen, at), grip.low, fit.player)
     strike = if is_low { grip.low } else { grip.high }
     placed_hand_has_a_latest(fit, strike.hand, at, strike.start - 1)
     reach_is_judged(fit, fit.latest_of(strike.hand, at), at, strike)
-    prove fit.played().is_awkward(:fast_reach, fit.latest_of(strike.hand, at), strike.note)
   }
 }
 
@@ -343,7 +337,6 @@ proof fn found_roll_is_awkward(fit: Fit, at: Int, place: Passage) {
   placed_hand_has_a_latest(fit, strike.hand.other(), at, strike.start - 1)
   hand_rests_on_its_latest(fit, a, strike.hand.other(), at, strike.start - 1)
   held_roll_is_judged(fit, a, at)
-  prove fit.played().is_awkward(:one_handed_roll, a, strike.note)
 }
 
 proof fn found_places_are_awkward(fit: Fit) {

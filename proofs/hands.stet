@@ -87,12 +87,6 @@ proof fn paths_can_go_on(paths: [Path], steps: [Step], at: Int) {
   claim can_play_each_voicing(paths, steps[at].grips)
 }
 
-proof fn paths_are_free_in_time(next: [Path], paths: [Path], steps: [Step], at: Int) {
-  require is_playable(steps, at), every path in paths { is_free_in_time(path.hands, steps, at) }
-  require moves_hands_on(next, paths, steps[at].grips)
-  claim every path in next { is_free_in_time(path.hands, steps, at + 1) }
-}
-
 // Says whether `chosen` has the grips of the paths along `route`.
 spec fn is_route_of(chosen: [Grip], route: [Size], rows: [List<Path>], steps: [Step]) -> Bool {
   chosen.size == steps.size
@@ -122,13 +116,6 @@ spec fn remembers(hands: Hands, grip: Grip, time: Int) -> Bool {
     and grip.high.release() <= max(time, hands.free_from(grip.high.hand))
 }
 
-proof fn step_forgets_no_roll(hands: Hands, before: Hands, grip: Grip, earlier: Grip) {
-  require is_after(hands, before, grip), remembers(before, earlier, grip.low.start)
-  require grip.shared_roll() is none
-    or max(before.free_from(:left), before.free_from(:right)) <= grip.low.start
-  claim remembers(hands, earlier, grip.low.start)
-}
-
 proof fn roll_is_remembered(
   steps: [Step],
   rows: [List<Path>],
@@ -142,15 +129,7 @@ proof fn roll_is_remembered(
   decreases b
 
   route_moves_on(steps, rows, route, chosen, b)
-  if a < b {
-    roll_is_remembered(steps, rows, route, chosen, a, b - 1)
-    step_forgets_no_roll(
-      rows[b + 1][route[b]].hands,
-      rows[b][route[b - 1]].hands,
-      chosen[b],
-      chosen[a],
-    )
-  }
+  if a < b { roll_is_remembered(steps, rows, route, chosen, a, b - 1) }
 }
 
 proof fn rolls_are_held(steps: [Step], rows: [List<Path>], route: [Size], chosen: [Grip]) {

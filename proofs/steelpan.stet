@@ -93,10 +93,7 @@ proof fn busy_hands_hold_rolls(
 
   decreases count
 
-  if count > 0 {
-    busy_hands_hold_rolls(steps, count - 1, time, notes, player)
-    prove is_timed_by(steps[count - 1].grips[0], steps[count - 1].start, notes, player)
-  }
+  if count > 0 { busy_hands_hold_rolls(steps, count - 1, time, notes, player) }
 }
 
 proof fn step_is_playable(steps: [Step], at: Int, notes: [Note], player: Player) {
@@ -107,9 +104,6 @@ proof fn step_is_playable(steps: [Step], at: Int, notes: [Note], player: Player)
   busy_hands_hold_rolls(steps, at, steps[at].start, notes, player)
   prove every grip in steps[at].grips { has_hands_for(grip, steps, at) } by {
     prove is_timed_by(grip, steps[at].start, notes, player)
-    prove is_timed_by(steps[at].grips[0], steps[at].start, notes, player)
-    prove at + 1 == steps.size
-      or is_timed_by(steps[at + 1].grips[0], steps[at + 1].start, notes, player)
     prove not lacks_a_hand(notes, grip.low.note, player)
   }
 }
@@ -176,9 +170,6 @@ proof fn rolls_are_not_interrupted(fit: Fit) {
   require fit.is_sound()
   claim every i, note in fit.notes {
     every j, roll in fit.notes { i == j or not interrupts(note, roll, fit.player) }
-  } by {
-    note_is_played(fit, i)
-    note_is_played(fit, j)
   }
 }
 
