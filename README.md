@@ -35,7 +35,12 @@ fn main() -> Result<(), Box<dyn std::error::Error>> {
 }
 ```
 
-score.stet describes each type, as does the crate's `cargo doc`.
+To have a long note rolled, set its `rolled`. score.stet describes each type, as does the crate's `cargo doc`.
+
+## Rolls
+A note that's marked `rolled` is *held* from its start up to, but not including, its *release*. That's the player's `release_time` before its end, and 250 ms by default. If that leaves no time, the note is *plain*, as unmarked ones are.
+
+The hand in a roll's stroke stays on its spot until the release. The other hand joins in, unless another roll is held at any time in that hold, or a note starts later in it. If a plain note does, that's listed as `OneHandedRoll`, which counts nothing in choosing the fit. A part is refused with `NoFreeHand` if the notes that start at some time, and the earlier rolls still held then, come to more than two. NOTES.md has the finer points.
 
 ## How it chooses
 It wants these things, in this order, and never gives up an earlier one for a later one:
@@ -48,18 +53,18 @@ It wants these things, in this order, and never gives up an earlier one for a la
 4. **Fast reaches are short.**
 5. **Each hand stays on its own side.**
 
-A *join* is two neighboring chords or single notes that are in different phrases, and start at most 1,000 ms apart. It has a *leap* if the interval across it, in the top line or the bottom line, is played wider than it was written. One that's narrower or just as wide is no leap, even if it turns the other way, and a join has one leap at most. The numbers 10, 200 and 1,000 are fixed. So, other things being equal, a phrase of up to 19 notes moves an octave to avoid a leap, and a longer one stays.
+A *join* is two neighboring chords or single notes that are in different phrases, and start at most 1,000 ms apart. If the earlier chord has a roll, that's counted from its latest release, and a chord that starts before then is near enough too. A join has a *leap* if the interval across it, in the top line or the bottom line, is played wider than it was written. One that's narrower or just as wide is no leap, even if it turns the other way, and a join has one leap at most. The numbers 10, 200 and 1,000 are fixed. So, other things being equal, a phrase of up to 19 notes moves an octave to avoid a leap, and a longer one stays.
 
-What remains awkward is listed, as `ChangedShape`, `FastReach`, `CrossedHands`, `WideStretch` or `LeapAtJoin`, with the start times of the passage's first and last notes.
+What remains awkward is listed, as `ChangedShape`, `FastReach`, `CrossedHands`, `WideStretch`, `LeapAtJoin` or `OneHandedRoll`, with the start times of the passage's first and last notes.
 
 The search finds the best fit by that order, with two exceptions that keep it fast. In those, it may miss the best hands, spots or octave, but never the best shape:
-- **A flurry,** of more than 32 chords within twice the time that a hand needs to cross the pans from corner to corner and strike. On the caller's six-bass, that's about 20 a second. It then tries only some of the fits in which one hand waits while the other plays more than 32 notes.
+- **A flurry,** of more than 32 chords within twice the time that a hand needs to cross the pans from corner to corner and strike. On the caller's six-bass, that's about 20 a second. It then tries only some of the fits in which one hand waits while the other plays more than 32 notes. A hand that's holding a roll isn't waiting.
 - **Pans with more than four spots for one pitch.**
 
-On the caller's three instruments, a note takes up to about 20 µs and 3 KB during the call, so a part of 5,000 notes takes about a tenth of a second. A long, fast roll or a flurry takes up to five times that. So does a second spot for every pitch, and with ten spots for each, a note takes milliseconds. On pans with hundreds of spots, a chord can take seconds. A phrase mark on every note can make any part take four or five times as long.
+On the caller's three instruments, a note takes up to about 20 µs and 3 KB during the call, so a part of 5,000 notes takes about a tenth of a second. Rolled notes add nothing to that. A long roll that's written out as fast notes, or a flurry, takes up to five times as long. So does a second spot for every pitch, and with ten spots for each, a note takes milliseconds. On pans with hundreds of spots, a chord can take seconds. A phrase mark on every note can make any part take four or five times as long.
 
 ## Limits
-- A note is one strike at its start, and its duration doesn't keep a hand busy. So a tune under a held two-note chord is fitted, and nothing is listed.
+- A plain note is one strike at its start, and its duration doesn't keep a hand busy. So a tune under a long two-note chord is fitted if the chord is plain, and refused if both of its notes are rolled.
 - Three notes at once are refused, even if two have the same pitch.
 - A phrase is never broken to ease a reach. The reach is listed.
 - `Player`'s defaults are estimates, which haven't been tried with a band.
@@ -67,19 +72,23 @@ On the caller's three instruments, a note takes up to about 20 µs and 3 KB duri
 ## What's proved
 These hold for every call of `fit_part`, with any part, marks, key change, pans and player, unless it runs out of memory:
 - The call ends, and doesn't panic. So it either fits the part or refuses it.
-- A refused part is unchanged. It's refused only for a note that the pans lack in every octave, or one that starts together with two others, and the refusal names such a note. Every other part is fitted.
-- Every note keeps its start, its duration and its place in the slice.
+- A refused part is unchanged. It's refused only for a note that the pans lack in every octave, one that starts together with two others, or one that rolls leave no hand for, and the refusal names such a note. Every other part is fitted.
+- A part that gets `NoFreeHand` couldn't be played by any choice of hands. The note that's named is the last in the list, at the earliest time that needs a third hand.
+- Every note keeps its start, its duration, its `rolled` mark and its place in the slice.
 - No note is written until the passages have been listed, and writing the notes needs no memory.
 
 In a fitted part:
 - Each pitch has moved by the key change plus whole octaves, and each note has a hand and names a spot on the player's pans that has its pitch.
-- No hand strikes two notes that have the same start.
+- No hand strikes two notes that have the same start, or strikes another note while it holds a roll.
 - If a phrase fits whole in some octave, all of its notes have moved by the same amount, whatever that costs at its joins.
 - Every awkward place lies within a passage that has its trouble, and every millisecond of a passage lies within such a place. awkward.stet defines those places, from the notes, the marks, the pans and the caller's `Player`.
-- That includes leaps: every join that has one lies within a `LeapAtJoin` passage, and every millisecond of such a passage lies within a join that has one.
+- That includes rolls: each one that a plain note leaves one-handed, each late reach to join in one or to leave one, and each crossing or stretch from one.
+- It includes leaps: every join that has one lies within a `LeapAtJoin` passage, and every millisecond of such a passage lies within a join that has one.
 
 ## What's only tested
-- **That the fit is the best one:** where a phrase that's too wide breaks, whether a move or a leap is worth what it counts, and which octave, hands and spots are chosen. For many players, parts of up to five notes are compared with every legal fit. Longer ones, of up to 80 chords or with up to five spots for each pitch, are compared with a search that has no limit. They all agree.
+- **That the fit is the best one:** where a phrase that's too wide breaks, whether a move or a leap is worth what it counts, and which octave, hands and spots are chosen. For many players, parts of up to five notes are compared with every legal fit. Longer ones, of up to 80 chords or with up to five spots for each pitch, are compared with a search that has no limit. Both are done with and without rolls, and with up to 50 notes during one roll. They all agree.
+- **That a part with no rolls gets the answer that it got before there were rolls.** A digest of the answers for 600 parts was recorded then.
+- **Which refusal comes first,** if a part has more than one kind of fault.
 - **How awkward places are grouped into passages:** that they come in order of time, begin and end on notes, and are joined just when they share a note. They're compared with a plain model, on parts of up to 80 chords.
 - **That running out of memory leaves the notes unchanged,** when the caller has set a limit with `stet::Limits`. If the machine itself runs out, the process may end.
 - **The crossing to Rust,** and the caller. A number that's out of its type's range is rejected there, with the notes unchanged: a pitch over 127, a hand speed of 0, or an index over 2^56 in a note's old stroke.
