@@ -76,14 +76,15 @@ test "a long flurry keeps each wait of up to 32 chords, and only 32 longer ones"
 }
 
 test "every way to hold a roll is kept, however many chords go by" {
+  hand = each(Hand.all)
   strikes = List.filled_by(100, x => {
     place = Place { pan: 0, index: x, spot: Spot { pitch: 60, x: i16(x), y: 0 } }
-    Strike { note: 0, start: 0, hold: Hold { length: 5000 }, octaves: 0, hand: :left, place }
+    Strike { note: 0, start: 0, hold: Hold { length: 5000 }, octaves: 0, hand, place }
   })
 
   var steps = List.filled_by(200, i => step_at(u32(10 * i)))
   steps[0].grips = strikes.map(strike => Grip { low: strike, high: strike })
   var paths: List<Path> = [Path { ..path_to(0, 0), hands: Hands {} }]
   for at in 0..steps.size { paths = advance(paths, steps, at, Player {}, 1000) }
-  expect paths.filter_map(path => Int(try path.hands.left?.x)) == List.filled_by(100, x => x)
+  expect paths.filter_map(path => Int(try path.hands.last(hand)?.x)) == List.filled_by(100, x => x)
 }
