@@ -1,7 +1,7 @@
 # Notes
 
 ## Open questions
-None.
+- **What should happen when pins can't all be followed?** The ticket on pins doesn't say. Two notes of a chord may be pinned to one hand, or a note to the hand that has to hold a roll then. Following those would break rule 4 or 9, and dropping a pin would hide the mistake from the arranger. So such a part counts as one that can't be fitted: it's refused with a new `PinsClash`, and stays unchanged. The other choice is to fit it anyway, and list the pins that were overruled.
 
 ## Rules that must always hold
 1. Every note keeps its timing, and none is added, dropped or reordered.
@@ -14,6 +14,9 @@ None.
 8. Every leap at a join that remains is listed, and nothing else is listed as one.
 9. No hand strikes another note while it holds a roll, and rolls get a part refused only when no choice of hands could play it.
 10. A part with no rolls gets just the answer that it got before there were rolls.
+11. In a fitted part, each pinned note is played with its pinned hand. Pins get a part refused only when no choice of hands could follow them all and keep rules 4 and 9.
+12. Fitting never adds, removes or changes a pin.
+13. A part with no pins gets just the answer that it got before there were pins.
 
 ## Other rules
 - Notes are struck at once only if their starts are equal. Notes a millisecond apart are a fast run, so pass written times and not humanized ones.
@@ -22,7 +25,7 @@ None.
 - A shape has changed if a chord's two notes move by different octaves, or if neighbors in a phrase's top line or its bottom line do. In a unison, the note that's later in the list is the top one.
 - The top and bottom lines are those of the written part, at a join as within a phrase. So if a chord has to be inverted, its top line follows the note that was written higher.
 - Two notes of a chord may end up on one spot, with a hand each, as when an octave doubling doesn't fit.
-- Strokes that the notes already have are ignored and overwritten.
+- Strokes that the notes already have are no pins, and are ignored and overwritten.
 - A hand needs the player's strike time, plus the time to travel in a straight line, whose length is rounded down to a millimeter. Before its first note, it can be anywhere.
 - A hand's reach after a roll is timed from the release, both for lateness and for keeping fast reaches short. If the roll had both hands, both leave its spot then.
 - A hand that joins in a roll has until the release to get there. That's counted and listed as any other reach is, but doesn't count against staying on its own side.
@@ -30,5 +33,6 @@ None.
 - Crossing and stretching are judged as each chord starts, before any hand joins in. They count only if the hand that played first hasn't had time to make way or follow. It has had none while it holds a roll, and after that, the time since the release.
 - A passage runs from the earlier note's start to the later note's start, never from or to a release.
 - Awkward places with the same trouble are one passage if they share a note. Passages with different troubles may overlap.
-- A refusal names one note. If a part has several faults, a third note at once comes first, wherever it is, then a note with no free hand, and a missing pitch last.
+- A refusal names one note. If a part has several faults, a third note at once comes first, wherever it is, then a note with no free hand, then pins that clash, and a missing pitch last.
 - `NoFreeHand` is for the earliest time that needs a third hand, and names the last in the list of the notes that start then.
+- `PinsClash` names the first note in the list whose pin can't be followed together with the pins before it in the list.
