@@ -2,7 +2,7 @@ import ./helpers {
   Offset, SmallNote, SmallSpot, needs_hand_at, note, pan_of, pitches_of, row, small_pan, small_part,
   tune,
 }
-import ./jobs { random_job, with_rolls }
+import ./jobs { Job, random_job, with_rolls }
 
 fn fitted(part: [Note], key_change: i8, pans: [Pan], phrase_starts: [u32] = []) -> List<Int> {
   var notes = copy part
@@ -247,12 +247,10 @@ test "the rules hold for parts with rolls, even if the player holds them longer"
 }
 
 // Boils down all that fit_part answers for 200 jobs, including how it breaks ties.
-fn digest_of_answers(longest_gap: Int, is_marked: Bool) -> Int {
+fn digest_of_answers(job_for: fn(u64) -> Job) -> Int {
   var numbers = List<Int>()
   for seed in 0..200 {
-    var job = random_job(u64(seed), 60, longest_gap)
-    job.player.release_time = 500
-    for edit each in job.part { each.rolled = is_marked and each.duration <= 500 }
+    var job = job_for(u64(seed))
     for passage in fit_part(edit job.part, job.marks, job.key_change, job.pans, job.player) {
       numbers.extend([Int(passage.trouble), Int(passage.first), Int(passage.last)])
     }
@@ -268,8 +266,24 @@ fn digest_of_answers(longest_gap: Int, is_marked: Bool) -> Int {
   digest
 }
 
+fn job_without_rolls(seed: u64, longest_gap: Int, is_marked: Bool) -> Job {
+  var job = random_job(seed, 60, longest_gap)
+  job.player.release_time = 500
+  for edit each in job.part { each.rolled = is_marked and each.duration <= 500 }
+  job
+}
+
 test "parts with no rolls get the answers that they got before there were rolls" {
   is_marked = each(false, true)  // Only notes that are too short to roll are marked.
-  expect [10, 150, 1500].map(gap => digest_of_answers(gap, is_marked))
-    == [22_882_880_622, 522_085_753_969, 771_133_819_426]
+  expect [10, 150, 1500].map(
+    gap => digest_of_answers(seed => job_without_rolls(seed, gap, is_marked))
+  ) == [22_882_880_622, 522_085_753_969, 771_133_819_426]
+}
+
+test "parts with rolls and no pins get the answers that they got before there were pins" {
+  digests = [10, 150, 1500].map(gap => {
+    digest_of_answers(seed => with_rolls(random_job(seed, 60, gap), seed))
+  })
+
+  expect digests == [897_181_735_550, 143_436_851_343, 518_000_402_153]
 }
