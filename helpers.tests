@@ -1,12 +1,17 @@
-// Short ways to write parts and pans in tests.
+// Short ways to write parts and pans in tests, and to see how they're fitted.
 
-import ./score { Millis, Note, Pan, Pitch, Player, Spot }
+import ./score { Millis, Note, Pan, Pitch, Player, Spot, Unfit }
+import ./steelpan { fit_part }
 
 pub fn note(start: Millis, pitch: Pitch) -> Note { Note { start, duration: 100, pitch } }
 
 pub fn roll(start: Millis, pitch: Pitch, duration: Millis) -> Note {
   Note { start, duration, pitch, rolled: true }
 }
+
+pub fn left(note: Note) -> Note { Note { ..note, pinned_hand: :left } }
+
+pub fn right(note: Note) -> Note { Note { ..note, pinned_hand: :right } }
 
 // Returns when the note's hand is free to leave, which for a plain note is its start.
 pub fn release(note: Note, player: Player) -> Int {
@@ -17,6 +22,25 @@ pub fn release(note: Note, player: Player) -> Int {
 // Says whether the note starts at `time`, or is a roll that's held then.
 pub fn needs_hand_at(time: Int, note: Note, player: Player) -> Bool {
   note.start == time or note.start < time < release(note, player)
+}
+
+// Says whether some choice of hands follows the pins, in a part that never needs a third hand. It
+// gives the other hand to whatever overlaps a note whose hand is known, until nothing is left.
+pub fn can_follow_pins(part: [Note], player: Player) -> Bool {
+  var hands = part.map(each => each.pinned_hand), waiting = List.filled_by(part.size, i => i)
+  while waiting.pop() is some(i) {
+    hand = hands[i] else continue
+    for j, other in part {
+      overlaps =
+        needs_hand_at(other.start, part[i], player) or needs_hand_at(part[i].start, other, player)
+      if j == i or not overlaps { continue }
+      if hands[j] == hand { return false }
+      if hands[j] is none { waiting.push(j) }
+      hands[j] = if hand == :left { :right } else { :left }
+    }
+  }
+
+  true
 }
 
 // Returns single notes that are `gap` milliseconds apart.
@@ -35,6 +59,27 @@ pub fn row(low: Int, high: Int) -> Pan {
 // Returns a pan with each pitch at its own distance to the player's right.
 pub fn pan_of(spots: [(Int, Int)]) -> Pan {
   Pan { spots: spots.map(((pitch, x)) => Spot { pitch: u8(pitch), x: i16(x), y: 400 }) }
+}
+
+pub const four_spots = pan_of([(60, -600), (62, -300), (64, 300), (65, 600)])
+
+// Returns why a part is refused, if it is, and expects it to be unchanged then.
+pub fn refusal(part: [Note], player: Player = Player {}) -> Unfit? {
+  var notes = copy part
+  _ = fit_part(edit notes, [], 0, [four_spots], player) catch why {
+    expect notes == part
+    return why
+  }
+
+  none
+}
+
+// Returns the hands that play a part and its passages, as in "LR, fast_reach 0-125".
+pub fn outcome(part: [Note], player: Player = Player {}, pan: Pan = four_spots) -> Text {
+  var notes = copy part
+  passages = fit_part(edit notes, [], 0, [pan], player)
+  hands = notes.map(each => if each.stroke?.hand == :left { "L" } else { "R" }).join("")
+  hands + passages.map(each => ", {each.trouble.name} {each.first}-{each.last}").join("")
 }
 
 // Generated values of these types are close together, so that chords and repeats are common.

@@ -1,19 +1,5 @@
-import ./helpers { note, pan_of, pitches_of, roll }
-import ./score { Pan, Trouble }
+import ./helpers { note, outcome, pan_of, pitches_of, refusal, roll }
 import ./steelpan { fit_part }
-
-const four_spots = pan_of([(60, -600), (62, -300), (64, 300), (65, 600)])
-
-// Returns why a part is refused, if it is, and expects it to be unchanged then.
-fn refusal(part: [Note], player: Player = Player {}) -> Unfit? {
-  var notes = copy part
-  _ = fit_part(edit notes, [], 0, [four_spots], player) catch why {
-    expect notes == part
-    return why
-  }
-
-  none
-}
 
 test "a note under two rolls is refused until one is released" {
   rolls = [roll(0, 62, 1000), roll(0, 64, each(1000, 9000))]
@@ -49,14 +35,6 @@ test "three notes at once are reported first, and a missing pitch last" {
 test "a roll can be held past the last time that a note could start" {
   end = u32.max_value()
   expect refusal([roll(1000, 60, end), roll(end - 1, 62, end), note(end, 64)]) == :no_free_hand(2)
-}
-
-// Returns the hands that play a part and its passages, as in "LR, fast_reach 0-125".
-fn outcome(part: [Note], player: Player = Player {}, pan: Pan = four_spots) -> Text {
-  var notes = copy part
-  passages = fit_part(edit notes, [], 0, [pan], player)
-  hands = notes.map(each => if each.stroke?.hand == :left { "L" } else { "R" }).join("")
-  hands + passages.map(each => ", {each.trouble.name} {each.first}-{each.last}").join("")
 }
 
 test "a reach after a roll is timed from the release, and listed from the start" {

@@ -29,6 +29,9 @@ pub data Note {
   // A roll keeps its hand busy from its start until its release, which is the player's
   // `release_time` before its end. If that leaves no time, the note is plain, as unmarked ones are.
   rolled: Bool = false,
+
+  // The hand that has to play this note, or to start it if it's a roll. Fitting never changes this.
+  pinned_hand: Hand? = none,
 }
 
 // The middle of one note's area on a pan, seen from above. It's measured in millimeters from where
@@ -86,6 +89,9 @@ pub type Unfit =
   | too_many_at_once(note: Size)
   // This note's chord, and the rolls that are still held as it starts, need more than two hands.
   | no_free_hand(note: Size)
+  // To follow this note's pin and those before it in the list, one hand would have to strike two
+  // notes at once, or strike while it holds a roll.
+  | pins_clash(note: Size)
 
 Unfit is Shown {
   fn text(self) -> Text {
@@ -93,6 +99,7 @@ Unfit is Shown {
       :not_on_pans(note) => "note {note} isn't on these pans in any octave"
       :too_many_at_once(note) => "note {note} starts together with two others"
       :no_free_hand(note) => "rolls leave no hand free for note {note}"
+      :pins_clash(note) => "note {note} is pinned to a hand that other pins keep busy"
     }
   }
 }

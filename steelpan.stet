@@ -9,6 +9,7 @@ import ./grips {
   has_either_hand, has_no_place, places_on,
 }
 import ./passages { awkward_passages, hands_after, is_found_at, is_late_from, joins_late_from }
+import ./pins { forced_hands }
 import ./reach { Hands, Touch, full_rest }
 import ./rolls { holds_of }
 import ./rules {
@@ -152,6 +153,7 @@ fn steps_of(
 
   chords = chords_of(notes)
   holds = holds_of(chords, notes, player)
+  _ = forced_hands(chords, notes, holds)
   marks = phrase_starts.sorted()
   var steps = List<Step>()
   for chord in chords {

@@ -1,6 +1,6 @@
 import ./helpers {
-  Offset, SmallNote, SmallSpot, needs_hand_at, note, pan_of, pitches_of, row, small_pan, small_part,
-  tune,
+  Offset, SmallNote, SmallSpot, can_follow_pins, needs_hand_at, note, pan_of, pitches_of, row,
+  small_pan, small_part, tune,
 }
 import ./jobs { Job, random_job, with_rolls }
 
@@ -194,7 +194,7 @@ fn expect_rules(part: [Note], marks: [Millis], key_change: i8, pans: [Pan], play
     wanted = Int(each.pitch) + Int(key_change)
     is_on_pans = spots.any(spot => Int(spot.pitch) % 12 == wanted.floor_mod(12))
     is_on_pans and part.count(other => needs_hand_at(each.start, other, player)) <= 2
-  })
+  }) and can_follow_pins(part, player)
 
   var notes = copy part
   _ = fit_part(edit notes, marks, key_change, pans, player) catch _ {
@@ -205,7 +205,7 @@ fn expect_rules(part: [Note], marks: [Millis], key_change: i8, pans: [Pan], play
   expect can_be_fitted and notes.size == part.size
   for i, each in notes {
     expect each.start == part[i].start and each.duration == part[i].duration
-    expect each.rolled == part[i].rolled
+    expect each.rolled == part[i].rolled and each.pinned_hand == part[i].pinned_hand
     expect (Int(each.pitch) - Int(part[i].pitch) - Int(key_change)) % 12 == 0
     expect each.stroke is some(stroke) and pans[stroke.pan].spots[stroke.spot].pitch == each.pitch
     for j, other in notes {
@@ -224,8 +224,11 @@ test "the rules hold for any input" (
   player: Player,
 ) {
   set_time_limit(120s)  // A few chords can take many seconds on pans with hundreds of spots.
-  expect_rules(part, marks, key_change, pans, player)
-  expect_rules(part, marks, key_change, pans + [row(60, 71)], player)
+  unpinned = part.map(each => Note { ..each, pinned_hand: none })
+  for notes in [part, unpinned[..]] {
+    expect_rules(notes, marks, key_change, pans, player)
+    expect_rules(notes, marks, key_change, pans + [row(60, 71)], player)
+  }
 }
 
 test "the rules hold for crowded parts" (part: List<SmallNote>, by: Offset, pan: List<SmallSpot>) {
