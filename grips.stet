@@ -141,6 +141,7 @@ pub fn grips_for(
   chord: Chord,
   notes: [Note],
   holds: [Hold],
+  forced: [Hand?],
   key_change: i8,
   places: [Place],
 ) -> List<Grip> fails Unfit {
@@ -163,12 +164,12 @@ pub fn grips_for(
     }
   }
 
-  lows = strikes_for(chord.low, holds[chord.low], notes, key_change, places)
+  lows = strikes_for(chord.low, holds[chord.low], forced[chord.low], notes, key_change, places)
   if chord.is_single() {
     return lows.map(strike => Grip { low: strike, high: strike })
   }
 
-  highs = strikes_for(chord.high, holds[chord.high], notes, key_change, places)
+  highs = strikes_for(chord.high, holds[chord.high], forced[chord.high], notes, key_change, places)
   grips = pairs_of(lows, highs)
   prove grips.has(Grip { low: lows[0], high: highs[0] })
     or grips.has(Grip { low: lows[0], high: highs[1] })
@@ -195,10 +196,12 @@ fn pairs_of(lows: [Strike], highs: [Strike]) -> List<Grip> {
   grips
 }
 
-// Returns a strike with each hand, for each place that has the note in some octave.
+// Returns a strike with each hand, or just the `forced` one, for each place that has the note in
+// some octave.
 fn strikes_for(
   note: Size,
   hold: Hold,
+  forced: Hand?,
   notes: [Note],
   key_change: i8,
   places: [Place],
@@ -231,8 +234,13 @@ fn strikes_for(
     shift = Int(place.spot.pitch) - wanted
     if shift % octave != 0 { continue }
     octaves = shift / octave
-    strikes.push(Strike { note, start, hold, octaves, hand: :left, place })
-    strikes.push(Strike { note, start, hold, octaves, hand: :right, place })
+    if forced != :right {
+      strikes.push(Strike { note, start, hold, octaves, hand: :left, place })
+    }
+
+    if forced != :left {
+      strikes.push(Strike { note, start, hold, octaves, hand: :right, place })
+    }
   }
 
   if strikes.is_empty() { fail Unfit.not_on_pans(note) }

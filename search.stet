@@ -4,8 +4,9 @@
 // depends only on the last voicing, and on where, when and for how long each hand last played. So
 // of the paths that agree on those, only the cheapest is kept.
 //
-// Rolls never bring a path to a dead end. Every path has as many hands busy at a given time, and
-// either hand can play any voicing.
+// Rolls and pins never bring a path to a dead end. Every path has as many hands busy at a given
+// time. Either hand can play any voicing, except where the pins force a note's hand, and then they
+// force any roll that it's under onto the other.
 
 part proofs/hands, proofs/search
 

@@ -25,7 +25,8 @@ import ./search {
 
 // Moves a part by `key_change` semitones, and then by whole octaves so that it fits `pans`. It
 // rewrites each note's pitch and fills in its stroke, and returns the passages that remain
-// awkward, in order of time. If it fails, the notes are unchanged.
+// awkward, in order of time. A note that has a `pinned_hand` gets that hand. If it fails, the notes
+// are unchanged.
 //
 // A new phrase begins at each time in `phrase_starts`. Those and the notes may be in any order.
 export fn fit_part(
@@ -153,7 +154,7 @@ fn steps_of(
 
   chords = chords_of(notes)
   holds = holds_of(chords, notes, player)
-  _ = forced_hands(chords, notes, holds)
+  forced = forced_hands(chords, notes, holds)
   marks = phrase_starts.sorted()
   var steps = List<Step>()
   for chord in chords {
@@ -171,7 +172,7 @@ fn steps_of(
     steps.push(Step {
       start: chord.start,
       phrase,
-      grips: grips_for(chord, notes, holds, key_change, places),
+      grips: grips_for(chord, notes, holds, forced, key_change, places),
     })
   }
 

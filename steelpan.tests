@@ -187,7 +187,7 @@ test "a part stays unchanged if it needs three hands" {
   expect notes == part
 }
 
-// Fits a part, and tests the outcome against rules 1 to 5 and 9 in NOTES.md.
+// Fits a part, and tests the outcome against rules 1 to 5, 9, 11 and 12 in NOTES.md.
 fn expect_rules(part: [Note], marks: [Millis], key_change: i8, pans: [Pan], player: Player) {
   spots = pans.flat_map(pan => pan.spots)
   can_be_fitted = part.all(each => {
@@ -208,6 +208,7 @@ fn expect_rules(part: [Note], marks: [Millis], key_change: i8, pans: [Pan], play
     expect each.rolled == part[i].rolled and each.pinned_hand == part[i].pinned_hand
     expect (Int(each.pitch) - Int(part[i].pitch) - Int(key_change)) % 12 == 0
     expect each.stroke is some(stroke) and pans[stroke.pan].spots[stroke.spot].pitch == each.pitch
+    if each.pinned_hand is some(hand) { expect each.stroke?.hand == hand }
     for j, other in notes {
       if j != i and needs_hand_at(each.start, other, player) {
         expect other.stroke?.hand != each.stroke?.hand
