@@ -3,7 +3,7 @@
 import random { Rng }
 
 import ./helpers { needs_hand_at }
-import ./score { Millis, Note, Pan, Player, Spot }
+import ./score { Hand, Millis, Note, Pan, Player, Spot }
 
 // The arguments of one call.
 pub data Job {
@@ -62,6 +62,22 @@ pub fn with_rolls(take job: Job, seed: u64) -> Job {
     if ahead.any(time => job.part.count(note => needs_hand_at(time, note, job.player)) > 2) {
       job.part[i] = plain
     }
+  }
+
+  job
+}
+
+// Pins some of a job's notes, to the hands of one random way that it could be played.
+pub fn with_pins(take job: Job, seed: u64) -> Job {
+  var rng = random.new(seed ^ 1), played = List<(Note, Hand)>()
+  share = [0.1, 0.4, 1.0][rng.below(3)]
+  for i in List.filled_by(job.part.size, i => i).sorted_by(i => job.part[i].start) {
+    note = job.part[i]
+    busy = played.filter(((other, _)) => needs_hand_at(note.start, other, job.player))
+    free = Hand.all.filter(hand => busy.all(((_, its_hand)) => its_hand != hand))
+    hand = free[rng.below(free.size)]
+    played.push((note, hand))
+    if rng.chance(share) { job.part[i].pinned_hand = hand }
   }
 
   job

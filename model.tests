@@ -4,7 +4,7 @@
 import ./helpers {
   Degree, Offset, Register, SmallNote, SmallSpot, Tick, note, release, roll, small_pan, small_part,
 }
-import ./jobs { Job, job_with_many_spots, random_job, with_rolls }
+import ./jobs { Job, job_with_many_spots, random_job, with_pins, with_rolls }
 import ./score { Hand, Millis, Note, Pan, Passage, Player, Spot, Stroke, Trouble }
 import ./steelpan { fit_part }
 
@@ -188,6 +188,7 @@ fn every_fit(notes: [Note], job: Job) -> List<List<Played>> {
     for fit in fits {
       for spot in spots.filter(each => Int(each.pitch) % 12 == written.floor_mod(12)) {
         for hand in Hand.all {
+          if note.pinned_hand is some(pin) and pin != hand { continue }
           played = play(note, hand, spot, job)
           if not fit.any(other => collide(other, played)) { longer.push(fit + [played]) }
         }
@@ -415,6 +416,52 @@ test "no legal fit is better, however many notes are played during one roll" {
   job.part = [roll(0, 60, each(3600, 4500, 9000))] + tune
   (played, _) = library_fit(job)
   expect rating(played, job.marks, job.player) == best_rating(job)
+}
+
+test "no fit of a short part that follows its pins is better" (
+  notes: [SmallNote; 5],
+  mark: Tick,
+  positions: [Position; 6],
+  knack: Knack,
+  seed: u64,
+) {
+  plain = small_job(notes, [mark], 0, positions, knack.player())
+  job = with_pins(each(plain, with_rolls(plain, seed)), seed)
+  (played, _) = library_fit(job)
+  fits = every_fit(job.part, job)
+  expect fits.has(played)
+
+  best = fits.map(fit => rating(fit, job.marks, job.player)).min()
+  expect rating(played, job.marks, job.player) == best
+  expect best_rating(job) == best
+}
+
+test "a long part with pins gets the best fit, and has just its faults listed" (seed: u64) {
+  plain = random_job(seed, 33, each(20, 300))
+  job = with_pins(each(plain, with_rolls(plain, seed)), seed)
+  (played, _) = library_fit(job)
+  expect rating(played, job.marks, job.player) == best_rating(job)
+  expect_exact_passages(job)
+  expect_whole_phrases(job)
+}
+
+test "a part is refused at the first pin that leaves it no legal fit" (
+  notes: [SmallNote; 7],
+  pins: [Hand?; 7],
+  positions: [Position; 3],
+  seed: u64,
+) {
+  var job = with_rolls(small_job(notes, [], 0, positions, Player {}), seed)
+  for i in 0..job.part.size {
+    job.part[i].pinned_hand = pins[i]
+    if every_fit(job.part, job).is_empty() {
+      for later in i..job.part.size { job.part[later].pinned_hand = pins[later] }
+      expect library_fit(job) fails :pins_clash(named) and named == i
+      return
+    }
+  }
+
+  expect every_fit(job.part, job).has(library_fit(job).0)
 }
 
 test "the passages cover every fault, and nothing else" (

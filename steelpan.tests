@@ -2,7 +2,7 @@ import ./helpers {
   Offset, SmallNote, SmallSpot, can_follow_pins, needs_hand_at, note, pan_of, pitches_of, row,
   small_pan, small_part, tune,
 }
-import ./jobs { Job, random_job, with_rolls }
+import ./jobs { Job, random_job, with_pins, with_rolls }
 
 fn fitted(part: [Note], key_change: i8, pans: [Pan], phrase_starts: [u32] = []) -> List<Int> {
   var notes = copy part
@@ -248,6 +248,14 @@ test "the rules hold for parts with rolls, even if the player holds them longer"
 
   slower = Player { ..job.player, release_time: job.player.release_time - 1 }
   expect_rules(job.part, job.marks, job.key_change, job.pans, slower)
+}
+
+test "the rules hold for parts with pins, even if one is turned to the other hand" (seed: u64) {
+  var job = with_pins(with_rolls(random_job(seed, 40, each(3, 150)), seed), seed)
+  expect_rules(job.part, job.marks, job.key_change, job.pans, job.player)
+
+  job.part[0].pinned_hand = if job.part[0].pinned_hand == :left { :right } else { :left }
+  expect_rules(job.part, job.marks, job.key_change, job.pans, job.player)
 }
 
 // Boils down all that fit_part answers for 200 jobs, including how it breaks ties.
