@@ -11,6 +11,8 @@ fn fit(written: &[Note], marks: &[u32], key_change: i8, pans: &[Pan]) -> (Vec<No
     for (old, new) in written.iter().zip(&fitted) {
         let stroke = new.stroke.as_ref().unwrap();
         assert_eq!((new.start, new.duration, new.rolled), (old.start, old.duration, old.rolled));
+        assert_eq!(new.pinned_hand, old.pinned_hand);
+        assert!(old.pinned_hand.is_none_or(|hand| hand == stroke.hand));
         assert_eq!((i32::from(new.pitch) - i32::from(old.pitch) - i32::from(key_change)) % 12, 0);
         assert_eq!(pans[stroke.pan].spots[stroke.spot].pitch, new.pitch);
         assert!(strikes.insert((new.start, stroke.hand == Hand::Left)));
@@ -27,6 +29,10 @@ fn roll(start: u32, duration: u32, pitch: u8) -> Note {
     Note { rolled: true, ..Note::with_defaults(start, duration, pitch) }
 }
 
+fn pinned(hand: Hand, note: &Note) -> Note {
+    Note { pinned_hand: Some(hand), ..note.clone() }
+}
+
 fn pitches_of(notes: &[Note]) -> Vec<u8> {
     notes.iter().map(|note| note.pitch).collect()
 }
@@ -36,6 +42,22 @@ fn the_whole_band_fits_in_every_key() {
     for key_change in i8::MIN..=i8::MAX {
         for part in calypso() {
             fit(&part.notes, &PHRASE_STARTS, key_change, &part.pans);
+        }
+    }
+}
+
+#[test]
+fn a_pinned_sticking_is_kept_through_one_key_after_another() {
+    let hands = |part: &[Note]| -> Vec<Hand> {
+        part.iter().map(|note| note.stroke.as_ref().unwrap().hand).collect()
+    };
+    for part in calypso() {
+        let (learned, _) = fit(&part.notes, &PHRASE_STARTS, 0, &part.pans);
+        let mut moved: Vec<Note> =
+            hands(&learned).into_iter().zip(&learned).map(|(hand, n)| pinned(hand, n)).collect();
+        for _ in 0..12 {
+            (moved, _) = fit(&moved, &PHRASE_STARTS, 1, &part.pans);
+            assert_eq!(hands(&moved), hands(&learned));
         }
     }
 }
@@ -155,6 +177,7 @@ fn a_part_that_cant_be_fitted_stays_unchanged() {
         (notes(&[(0, 60), (1, 62), (2, 65)]), Unfit::NotOnPans { note: 2 }),
         (notes(&[(0, 60), (1, 60), (1, 64), (1, 68)]), Unfit::TooManyAtOnce { note: 3 }),
         (vec![roll(0, 900, 60), roll(0, 900, 64), roll(9, 900, 68)], Unfit::NoFreeHand { note: 2 }),
+        (vec![pinned(Hand::Left, &roll(0, 900, 60)); 2], Unfit::PinsClash { note: 1 }),
     ];
     for (written, why) in cases {
         let mut part = written.clone();
@@ -228,6 +251,32 @@ fn long_parts_with_rolls_are_fitted() {
                     free_from[hand] = u64::from(note.start) + u64::from(note.duration) - 250;
                 }
             }
+        }
+    }
+}
+
+#[test]
+fn long_parts_with_pins_are_fitted() {
+    // These are the gap between notes, how long each is rolled for, and how many notes there are to
+    // each pin. Every pin is to the left hand.
+    let shapes = [
+        ("runs with some pins", 110, 0, 7),
+        ("runs for one hand", 110, 0, 1),
+        ("flurries with some pins", 1, 0, 50),
+        ("overlapping rolls with one pin", 110, 450, 20_000),
+    ];
+    for (name, pans) in [("tenor", tenor()), ("seconds", double_seconds()), ("bass", six_bass())] {
+        for (shape, gap, duration, every) in shapes {
+            let written: Vec<Note> = (1..=20_000)
+                .map(|i| Note {
+                    pinned_hand: (i % every == 0).then_some(Hand::Left),
+                    ..roll(i * gap, duration, scattered_pitch(i))
+                })
+                .collect();
+            let marks: Vec<u32> = written.iter().step_by(32).map(|note| note.start).collect();
+            let started = Instant::now();
+            fit(&written, &marks, 5, &pans);
+            println!("20,000 notes of {shape} on {name}: {:.2?}", started.elapsed());
         }
     }
 }
