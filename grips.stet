@@ -3,7 +3,7 @@
 
 import ./chords { Chord }
 import ./rolls { Hold }
-import ./rules { is_transposed }
+import ./rules { follows_pin, is_transposed }
 import ./score { Hand, Millis, Note, Pan, Spot, Stroke, Unfit, octave }
 
 // A spot, with where to find it among the player's pans.
@@ -59,6 +59,7 @@ pub spec fn Place.is_on(self, pans: [Pan]) -> Bool {
 pub spec fn Strike.is_legal(self, notes: [Note], key_change: Int, places: [Place]) -> Bool {
   @note < notes.size
     and @start == notes[@note].start
+    and follows_pin(notes[@note], @hand)
     and places.has(@place)
     and @place.spot.pitch == notes[@note].pitch + key_change + 12 * @octaves
 }
@@ -126,6 +127,19 @@ pub spec fn has_either_hand(grips: [Grip]) -> Bool {
   }
 }
 
+// Says whether the strike's hand is the one that its note is forced to, if there is one.
+spec fn Strike.keeps_to(self, forced: Hand?) -> Bool { forced is none or forced == @hand }
+
+// Says whether the grips give each note its forced hand, and otherwise leave a choice.
+pub spec fn keeps_to(grips: [Grip], forced: [Hand?]) -> Bool {
+  every grip in grips {
+    grip.low.note < forced.size
+      and grip.high.note < forced.size
+      and grip.low.keeps_to(forced[grip.low.note])
+      and grip.high.keeps_to(forced[grip.high.note])
+  } and (has_either_hand(grips) or every grip in grips { forced[grip.low.note] is not none })
+}
+
 pub fn places_on(pans: [Pan]) -> List<Place> {
   claim are_places_on(result, pans)
 
@@ -145,12 +159,15 @@ pub fn grips_for(
   key_change: i8,
   places: [Place],
 ) -> List<Grip> fails Unfit {
-  proved require chord.is_of(notes) and holds.size == notes.size
+  proved require chord.is_of(notes) and holds.size == notes.size and forced.size == notes.size
+  proved require follows_pin(notes[chord.low], forced[chord.low])
+    and follows_pin(notes[chord.high], forced[chord.high])
+  proved require chord.is_single() or forced[chord.high] == forced[chord.low]?.other()
   claim if fails {
     fails :not_on_pans(note) and has_no_place(notes, note, key_change, places)
   }
 
-  claim if succeeds { result.size > 0 and has_either_hand(result) }
+  claim if succeeds { result.size > 0 and keeps_to(result, forced) }
   claim if succeeds {
     has_each_octave(result, chord.start, notes, key_change, places)
   }
@@ -207,22 +224,32 @@ fn strikes_for(
   places: [Place],
 ) -> List<Strike> fails Unfit {
   require note < notes.size
+  proved require follows_pin(notes[note], forced)
   claim if fails {
     fails :not_on_pans(named) and named == note and has_no_place(notes, note, key_change, places)
   }
 
-  claim if succeeds { result.size >= 2 and result[0].hand != result[1].hand }
+  claim if succeeds {
+    result.size > 0
+      and (forced is not none or (result.size >= 2 and result[0].hand != result[1].hand))
+  }
+
   claim if succeeds {
     every strike in result {
-      strike.note == note and strike.hold == hold and strike.is_legal(notes, key_change, places)
+      strike.note == note
+        and strike.hold == hold
+        and strike.keeps_to(forced)
+        and strike.is_legal(notes, key_change, places)
     }
   }
 
   claim if succeeds {
     every place in places {
       if is_transposed(notes[note].pitch, key_change, place.spot.pitch) {
-        any strike in result { strike.place == place and strike.hand == :left }
-          and any strike in result { strike.place == place and strike.hand == :right }
+        (forced == :right
+            or any strike in result { strike.place == place and strike.hand == :left })
+          and (forced == :left
+            or any strike in result { strike.place == place and strike.hand == :right })
       }
     }
   }

@@ -4,9 +4,15 @@
 // way into a *chain*, in which any note's hand decides all the others. So a pin can decide the hand
 // of a note that's long before it.
 
-import ./chords { Chord }
-import ./rolls { Hold }
-import ./score { Hand, Note, Unfit }
+part proofs/pins
+
+import ./chords { Chord, are_chords_of }
+import ./rolls { hold_length, last_start }
+import ./rules {
+  can_follow_pins, follows_pin, is_first_to_clash, is_sticking, lacks_a_hand, needs_hand_at,
+  release_of,
+}
+import ./score { Hand, Note, Player, Unfit }
 
 // How a note's hand follows from that of `leader`, the first note of its chain.
 data Tie { leader: Size, is_opposite: Bool = false }
@@ -18,12 +24,32 @@ fn Tie.across(self, hand: Hand) -> Hand {
   if @is_opposite { hand.other() } else { hand }
 }
 
+// Says whether the pinned notes are forced to their hands, and whatever overlaps a forced note is
+// forced to the other.
+pub spec fn are_forced_by_pins(forced: [Hand?], notes: [Note], player: Player) -> Bool {
+  forced.size == notes.size and every i, note in notes {
+    follows_pin(note, forced[i]) and every j, other in notes {
+      if i != j and needs_hand_at(note.start, other, player) { forced[j] == forced[i]?.other() }
+    }
+  }
+}
+
 // Returns the hand that each note must have, or none where either will do. It refuses the first
 // pin in the list that can't be followed together with those before it.
-pub fn forced_hands(chords: [Chord], notes: [Note], holds: [Hold]) -> List<Hand?> fails Unfit {
-  ties = ties_of(chords, holds)
+pub fn forced_hands(chords: [Chord], notes: [Note], player: Player) -> List<Hand?> fails Unfit {
+  proved require is_for_two_hands(chords, notes, player)
+  claim if fails {
+    fails :pins_clash(note) and is_first_to_clash(notes, note, player)
+  }
+
+  claim if succeeds { are_forced_by_pins(result, notes, player) }
+
+  ties = ties_of(chords, notes, player)
   var leading = List<Hand?>.filled(notes.size, none)
   for i, note in notes {
+    invariant is_led_by_pins(leading, i, ties, notes)
+
+    proof pins_can_be_followed(leading, i, ties, notes, player)
     pin = note.pinned_hand else continue
     hand = ties[i].across(pin)
     if leading[ties[i].leader] == hand.other() { fail Unfit.pins_clash(i) }
@@ -34,22 +60,38 @@ pub fn forced_hands(chords: [Chord], notes: [Note], holds: [Hold]) -> List<Hand?
 }
 
 // Returns each note's tie, in a part that never needs a third hand.
-fn ties_of(chords: [Chord], holds: [Hold]) -> List<Tie> {
-  var ties = List.filled_by(holds.size, note => Tie { leader: note })
+fn ties_of(chords: [Chord], notes: [Note], player: Player) -> List<Tie> {
+  proved require is_for_two_hands(chords, notes, player)
+  claim separates_overlaps(result, u32.max_value(), notes, player)
+  claim are_unavoidable(result, notes, player)
+
+  var ties = List.filled_by(notes.size, note => Tie { leader: note })
 
   // These are the note that's released last of those so far, and its release.
   var held: Size = 0, both_free = 0
-  for chord in chords {
+  for at, chord in chords {
+    invariant separates_overlaps(ties, last_start(chords, at), notes, player)
+    invariant are_unavoidable(ties, notes, player)
+    invariant every note in notes {
+      note.start > last_start(chords, at) or release_of(note, player) <= both_free
+    }
+
+    invariant both_free == 0
+      or (held < notes.size
+        and notes[held].start <= last_start(chords, at)
+        and release_of(notes[held], player) == both_free)
+
     if not chord.is_single() {
       ties[chord.high] = ties[chord.low].opposite()
     } else if chord.start < both_free {
       ties[chord.low] = ties[held].opposite()
     }
 
-    longer = if holds[chord.low].length < holds[chord.high].length { chord.high } else { chord.low }
-    release = Int(chord.start) + holds[longer].length
+    low = hold_length(notes[chord.low], player)
+    high = hold_length(notes[chord.high], player)
+    release = Int(chord.start) + max(low, high)
     if release > both_free {
-      held = longer
+      held = if low < high { chord.high } else { chord.low }
       both_free = release
     }
   }

@@ -21,7 +21,7 @@ pub spec fn Hold.is_of(self, note: Int, notes: [Note], player: Player) -> Bool {
     and @has_both_hands == has_both_hands(notes, note, player)
 }
 
-fn hold_length(note: Note, player: Player) -> Millis {
+pub fn hold_length(note: Note, player: Player) -> Millis {
   if note.rolled and note.duration > player.release_time {
     note.duration - player.release_time
   } else {

@@ -1,7 +1,7 @@
 // The terms that fit_part's claims are written in. They come from the spec's words, and use none of
 // the code that they judge.
 
-import ./score { Millis, Note, Pan, Player }
+import ./score { Hand, Millis, Note, Pan, Player }
 
 pub spec fn keeps_timing(written: Note, fitted: Note) -> Bool {
   fitted.start == written.start
@@ -78,6 +78,34 @@ pub proof fn no_choice_of_hands_will_do(notes: [Note], note: Int, player: Player
       a != b and (clash(notes[a], notes[b]) or interrupts(notes[a], notes[b], player))
     }
   }
+}
+
+pub spec fn follows_pin(note: Note, hand: Hand?) -> Bool {
+  note.pinned_hand is none or note.pinned_hand == hand
+}
+
+// Says whether each note has a hand, which no other note needs as it starts.
+pub spec fn is_sticking(hands: [Hand], notes: [Note], player: Player) -> Bool {
+  hands.size == notes.size and every i, note in notes {
+    every j, other in notes {
+      if i != j and needs_hand_at(note.start, other, player) { hands[i] != hands[j] }
+    }
+  }
+}
+
+// Says whether some choice of hands plays the part, and follows the pins of its first `count`
+// notes.
+pub spec fn can_follow_pins(notes: [Note], count: Int, player: Player) -> Bool {
+  count <= notes.size and any hands: List<Hand> {
+    is_sticking(hands, notes, player) and every i in 0..count { follows_pin(notes[i], hands[i]) }
+  }
+}
+
+// Says whether the pins before this note in the list can be followed, but not along with its own.
+pub spec fn is_first_to_clash(notes: [Note], note: Int, player: Player) -> Bool {
+  0 <= note < notes.size
+    and can_follow_pins(notes, note, player)
+    and not can_follow_pins(notes, note + 1, player)
 }
 
 // Says whether this is a roll in whose hold no other roll is held, and no note starts later.

@@ -6,21 +6,21 @@ import ./awkward { Performance, excess_of, is_listed, is_too_far, millimeters, s
 import ./chords { Chord, chords_of }
 import ./grips {
   Grip, Octaves, Place, Strike, are_places_on, chord_fits, grips_for, has_each_octave,
-  has_either_hand, has_no_place, places_on,
+  has_either_hand, has_no_place, keeps_to, places_on,
 }
 import ./passages { awkward_passages, hands_after, is_found_at, is_late_from, joins_late_from }
-import ./pins { forced_hands }
+import ./pins { are_forced_by_pins, forced_hands }
 import ./reach { Hands, Touch, full_rest }
 import ./rolls { holds_of }
 import ./rules {
-  can_move_together, clash, has_both_hands, in_one_phrase, interrupts, is_first_without_a_hand,
-  is_missing, is_played_on, is_third, is_transposed, keeps_timing, lacks_a_hand, phrase_fits,
-  release_of,
+  can_move_together, clash, follows_pin, has_both_hands, in_one_phrase, interrupts,
+  is_first_to_clash, is_first_without_a_hand, is_missing, is_played_on, is_third, is_transposed,
+  keeps_timing, lacks_a_hand, phrase_fits, release_of,
 }
 import ./score { Hand, Millis, Note, Pan, Passage, Player, Spot, Trouble, Unfit }
 import ./search {
   Step, choose, fits_whole, free_times, has_hands_for, interrupts_no_roll, is_playable,
-  is_searchable, keeps_phrases_whole, move_alike,
+  is_searchable, may_hold_until, needs_no_choice, keeps_phrases_whole, move_alike,
 }
 
 // Moves a part by `key_change` semitones, and then by whole octaves so that it fits `pans`. It
@@ -64,6 +64,12 @@ export fn fit_part(
     }
   }
 
+  // No pin is added, removed or changed, and each one is followed.
+  claim every i in 0..notes.size { notes[i].pinned_hand == written[i].pinned_hand }
+  claim if succeeds {
+    every note in notes { follows_pin(note, note.stroke?.hand) }
+  }
+
   // A phrase that fits whole in some octave moves whole.
   claim if succeeds {
     every i in 0..notes.size {
@@ -100,6 +106,7 @@ export fn fit_part(
 
   claim if fails :too_many_at_once(note) { is_third(written, note) }
   claim if fails :no_free_hand(note) { is_first_without_a_hand(written, note, player) }
+  claim if fails :pins_clash(note) { is_first_to_clash(written, note, player) }
 
   // Running out of memory changes nothing either, since the notes are written last.
   claim before write(_, _) { awkward_passages returned _ }
@@ -126,6 +133,7 @@ export fn fit_part(
   prove fit.is_sound()
   proof notes_are_legal(fit)
   proof rolls_are_not_interrupted(fit)
+  proof pins_are_followed(fit)
   proof phrases_move_whole(fit)
   proof awkward_places_are_listed(fit, passages)
   proof found_places_are_awkward(fit)
@@ -142,6 +150,7 @@ fn steps_of(
   claim if fails :not_on_pans(note) { has_no_place(notes, note, key_change, places) }
   claim if fails :too_many_at_once(note) { is_third(notes, note) }
   claim if fails :no_free_hand(note) { is_first_without_a_hand(notes, note, player) }
+  claim if fails :pins_clash(note) { is_first_to_clash(notes, note, player) }
   claim if succeeds { is_searchable(result) }
   claim if succeeds {
     every at in 0..result.size { is_playable(result, at) }
@@ -154,14 +163,14 @@ fn steps_of(
 
   chords = chords_of(notes)
   holds = holds_of(chords, notes, player)
-  forced = forced_hands(chords, notes, holds)
+  forced = forced_hands(chords, notes, player)
   marks = phrase_starts.sorted()
   var steps = List<Step>()
   for chord in chords {
     // Each step so far has the grips that the search needs.
     invariant every step in steps {
       step.grips.size > 0
-        and has_either_hand(step.grips)
+        and keeps_to(step.grips, forced)
         and is_step_of(step, notes, key_change, places, player)
     }
 
@@ -187,7 +196,7 @@ fn steps_of(
   }
 
   prove every at in 0..steps.size { is_playable(steps, at) } by {
-    step_is_playable(steps, at, notes, player)
+    step_is_playable(steps, at, forced, notes, player)
   }
 
   steps
@@ -203,12 +212,14 @@ fn write_all(edit notes: [Note], chosen: [Grip]) {
   claim never allocates
   claim notes.size == (old notes).size
     and every i in 0..notes.size { keeps_timing((old notes)[i], notes[i]) }
+  claim every i in 0..notes.size { notes[i].pinned_hand == (old notes)[i].pinned_hand }
   claim every grip in chosen { is_written(grip.low, notes) and is_written(grip.high, notes) }
 
   for at, grip in chosen {
     // Each grip has notes of its own, so no write undoes an earlier one.
     invariant notes.size == (old notes).size
       and every i in 0..notes.size { keeps_timing((old notes)[i], notes[i]) }
+    invariant every i in 0..notes.size { notes[i].pinned_hand == (old notes)[i].pinned_hand }
     invariant every done in 0..at {
       is_written(chosen[done].low, notes) and is_written(chosen[done].high, notes)
     }

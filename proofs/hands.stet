@@ -37,19 +37,41 @@ pub spec fn has_hands_for(grip: Grip, steps: [Step], at: Int) -> Bool {
     }
 }
 
+// Says whether some grip of the first `count` steps doesn't release `hand` before `time`.
+pub spec fn may_hold_until(time: Int, hand: Hand, steps: [Step], count: Int) -> Bool {
+  count <= steps.size and any before in 0..count {
+    any grip in steps[before].grips {
+      (grip.low.hand == hand and time <= grip.low.release())
+        or (grip.high.hand == hand and time <= grip.high.release())
+    }
+  }
+}
+
+// Says whether step `at` only has hands that are free as it starts, however the steps before it are
+// played.
+pub spec fn needs_no_choice(steps: [Step], at: Int) -> Bool {
+  0 <= at < steps.size and every grip in steps[at].grips {
+    not may_hold_until(Int(steps[at].start) + 1, grip.low.hand, steps, at)
+  }
+}
+
 pub spec fn is_playable(steps: [Step], at: Int) -> Bool {
   0 <= at < steps.size
     and (at + 1 == steps.size or steps[at].start < steps[at + 1].start)
-    and has_either_hand(steps[at].grips)
+    and (has_either_hand(steps[at].grips) or needs_no_choice(steps, at))
     and every grip in steps[at].grips { has_hands_for(grip, steps, at) }
 }
 
-// Says whether the hands are no busier, from step `at` on, than free_times says.
+// Says whether the hands are no busier, from step `at` on, than free_times says, and are only
+// busy with notes that they could have been given.
 spec fn is_free_in_time(hands: Hands, steps: [Step], at: Int) -> Bool {
   now = steps.get(at)?.start else return true
   (one_free, both_free) = free_times(steps, at)
   (left, right) = (hands.free_from(:left), hands.free_from(:right))
-  min(left, right) <= max(Int(now), one_free) and max(left, right) <= max(Int(now), both_free)
+  min(left, right) <= max(Int(now), one_free)
+    and max(left, right) <= max(Int(now), both_free)
+    and (left <= now or may_hold_until(left, :left, steps, at))
+    and (right <= now or may_hold_until(right, :right, steps, at))
 }
 
 spec fn can_play_each_voicing(paths: [Path], grips: [Grip]) -> Bool {

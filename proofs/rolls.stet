@@ -3,7 +3,7 @@
 part of rolls
 
 // Returns when the last of the first `count` chords starts.
-spec fn last_start(chords: [Chord], count: Int) -> Int {
+pub spec fn last_start(chords: [Chord], count: Int) -> Int {
   if 0 < count <= chords.size { chords[count - 1].start } else { -1 }
 }
 
