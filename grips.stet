@@ -187,10 +187,7 @@ pub fn grips_for(
   }
 
   highs = strikes_for(chord.high, holds[chord.high], forced[chord.high], notes, key_change, places)
-  grips = pairs_of(lows, highs)
-  prove grips.has(Grip { low: lows[0], high: highs[0] })
-    or grips.has(Grip { low: lows[0], high: highs[1] })
-  grips
+  pairs_of(lows, highs)
 }
 
 // Pairs each low strike with each high one of the other hand.

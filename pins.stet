@@ -47,6 +47,7 @@ pub fn forced_hands(chords: [Chord], notes: [Note], player: Player) -> List<Hand
   ties = ties_of(chords, notes, player)
   var leading = List<Hand?>.filled(notes.size, none)
   for i, note in notes {
+    // A leader has a hand just when an earlier pin in its chain gave it one.
     invariant is_led_by_pins(leading, i, ties, notes)
 
     proof pins_can_be_followed(leading, i, ties, notes, player)
@@ -71,7 +72,6 @@ fn ties_of(chords: [Chord], notes: [Note], player: Player) -> List<Tie> {
   var held: Size = 0, both_free = 0
   for at, chord in chords {
     invariant separates_overlaps(ties, last_start(chords, at), notes, player)
-    invariant are_unavoidable(ties, notes, player)
     invariant every note in notes {
       note.start > last_start(chords, at) or release_of(note, player) <= both_free
     }

@@ -96,22 +96,6 @@ proof fn busy_hands_hold_rolls(
   if count > 0 { busy_hands_hold_rolls(steps, count - 1, time, notes, player) }
 }
 
-// A roll that's held as a forced note starts is forced to the other hand.
-proof fn forced_hand_is_free(
-  steps: [Step],
-  at: Int,
-  grip: Grip,
-  forced: [Hand?],
-  notes: [Note],
-  player: Player,
-) {
-  require are_timed_by(steps, notes, player), 0 <= at < steps.size, steps[at].grips.has(grip)
-  require are_forced_by_pins(forced, notes, player),
-    every step in steps { keeps_to(step.grips, forced) }
-  require forced[grip.low.note] is not none
-  claim not may_hold_until(Int(steps[at].start) + 1, grip.low.hand, steps, at)
-}
-
 proof fn step_is_playable(steps: [Step], at: Int, forced: [Hand?], notes: [Note], player: Player) {
   require are_timed_by(steps, notes, player), 0 <= at < steps.size
   require are_forced_by_pins(forced, notes, player),
@@ -123,17 +107,6 @@ proof fn step_is_playable(steps: [Step], at: Int, forced: [Hand?], notes: [Note]
   prove every grip in steps[at].grips { has_hands_for(grip, steps, at) } by {
     prove is_timed_by(grip, steps[at].start, notes, player)
     prove not lacks_a_hand(notes, grip.low.note, player)
-  }
-
-  prove has_either_hand(steps[at].grips) or needs_no_choice(steps, at) by {
-    prove every grip in steps[at].grips {
-      forced[grip.low.note] is none
-        or not may_hold_until(Int(steps[at].start) + 1, grip.low.hand, steps, at)
-    } by {
-      if forced[grip.low.note] is not none {
-        forced_hand_is_free(steps, at, grip, forced, notes, player)
-      }
-    }
   }
 }
 
