@@ -35,15 +35,30 @@ fn main() -> Result<(), Box<dyn std::error::Error>> {
 }
 ```
 
-To have a long note rolled, set its `rolled`. score.stet describes each type, as does the crate's `cargo doc`.
+To have a long note rolled, set its `rolled`, and to choose a note's hand, set its `pinned_hand`. score.stet describes each type, as does the crate's `cargo doc`.
 
 ## Rolls
 A note that's marked `rolled` is *held* from its start up to, but not including, its *release*. That's the player's `release_time` before its end, and 250 ms by default. If that leaves no time, the note is *plain*, as unmarked ones are.
 
 The hand in a roll's stroke stays on its spot until the release. The other hand joins in, unless another roll is held at any time in that hold, or a note starts later in it. If a plain note does, that's listed as `OneHandedRoll`, which counts nothing in choosing the fit. A part is refused with `NoFreeHand` if the notes that start at some time, and the earlier rolls still held then, come to more than two. NOTES.md has the finer points.
 
+## Pins
+To have a note played with a certain hand, pin it before you fit the part:
+
+```rust
+use stet_steelpan::Hand;
+
+notes[0].pinned_hand = Some(Hand::Right); // None takes the pin off.
+fit_part(&mut notes, &phrase_starts, 0, &pans, &Player::with_defaults())?;
+assert_eq!(notes[0].stroke.as_ref().unwrap().hand, Hand::Right);
+```
+
+A pin fixes only the hand, and on a roll that's the hand that starts it. The note's octave and spot are still chosen, as are the hands of unpinned notes. A pin counts nothing itself, but whatever it makes awkward is counted and listed as usual. Pins stay on the notes, so you can try one key after another. The stroke that a note already has is no pin.
+
+A part is refused with `PinsClash`, and stays unchanged, if its pins would have a hand strike two notes at once, or strike while it holds a roll. That happens if both notes of a chord are pinned left, or if two notes during one roll are pinned to different hands. The refusal names the first note in the list whose pin can't be followed together with those before it.
+
 ## How it chooses
-It wants these things, in this order, and never gives up an earlier one for a later one:
+It chooses among the fits that follow the pins. It wants these things, in this order, and never gives up an earlier one for a later one:
 1. **Phrases keep their shape.** One that's too wide for the pans is broken where that does least harm, which is usually at a leap.
 2. **The part is easy to play, moves only where that pays, and flows from phrase to phrase.** It wants the smallest sum, in milliseconds, of:
    - the time by which hands are late for a reach, or late in uncrossing or closing a stretch, by the limits that a `Player` sets
@@ -61,7 +76,7 @@ The search finds the best fit by that order, with two exceptions that keep it fa
 - **A flurry,** of more than 32 chords within twice the time that a hand needs to cross the pans from corner to corner and strike. On the caller's six-bass, that's about 20 a second. It then tries only some of the fits in which one hand waits while the other plays more than 32 notes. A hand that's holding a roll isn't waiting.
 - **Pans with more than four spots for one pitch.**
 
-On the caller's three instruments, a note takes up to about 20 µs and 3 KB during the call, so a part of 5,000 notes takes about a tenth of a second. Rolled notes add nothing to that. A long roll that's written out as fast notes, or a flurry, takes up to five times as long. So does a second spot for every pitch, and with ten spots for each, a note takes milliseconds. On pans with hundreds of spots, a chord can take seconds. A phrase mark on every note can make any part take four or five times as long.
+On the caller's three instruments, a note takes up to about 20 µs and 3 KB during the call, so a part of 5,000 notes takes about a tenth of a second. Rolled and pinned notes add nothing to that. A long roll that's written out as fast notes, or a flurry, takes up to five times as long. So does a second spot for every pitch, and with ten spots for each, a note takes milliseconds. On pans with hundreds of spots, a chord can take seconds. A phrase mark on every note can make any part take four or five times as long.
 
 ## Limits
 - A plain note is one strike at its start, and its duration doesn't keep a hand busy. So a tune under a long two-note chord is fitted if the chord is plain, and refused if both of its notes are rolled.
@@ -72,13 +87,15 @@ On the caller's three instruments, a note takes up to about 20 µs and 3 KB duri
 ## What's proved
 These hold for every call of `fit_part`, with any part, marks, key change, pans and player, unless it runs out of memory:
 - The call ends, and doesn't panic. So it either fits the part or refuses it.
-- A refused part is unchanged. It's refused only for a note that the pans lack in every octave, one that starts together with two others, or one that rolls leave no hand for, and the refusal names such a note. Every other part is fitted.
+- A refused part is unchanged. It's refused only for a note that the pans lack in every octave, one that starts together with two others, one that rolls leave no hand for, or one whose pin clashes with others, and the refusal names such a note. Every other part is fitted.
 - A part that gets `NoFreeHand` couldn't be played by any choice of hands. The note that's named is the last in the list, at the earliest time that needs a third hand.
-- Every note keeps its start, its duration, its `rolled` mark and its place in the slice.
+- A part that gets `PinsClash` has no choice of hands that follows all of its pins. The pins before the named note in the list can be followed, but not along with its own.
+- Every note keeps its start, its duration, its `rolled` mark, its pin or lack of one, and its place in the slice.
 - No note is written until the passages have been listed, and writing the notes needs no memory.
 
 In a fitted part:
 - Each pitch has moved by the key change plus whole octaves, and each note has a hand and names a spot on the player's pans that has its pitch.
+- Each pinned note's stroke has its pinned hand.
 - No hand strikes two notes that have the same start, or strikes another note while it holds a roll.
 - If a phrase fits whole in some octave, all of its notes have moved by the same amount, whatever that costs at its joins.
 - Every awkward place lies within a passage that has its trouble, and every millisecond of a passage lies within such a place. awkward.stet defines those places, from the notes, the marks, the pans and the caller's `Player`.
@@ -86,8 +103,9 @@ In a fitted part:
 - It includes leaps: every join that has one lies within a `LeapAtJoin` passage, and every millisecond of such a passage lies within a join that has one.
 
 ## What's only tested
-- **That the fit is the best one:** where a phrase that's too wide breaks, whether a move or a leap is worth what it counts, and which octave, hands and spots are chosen. For many players, parts of up to five notes are compared with every legal fit. Longer ones, of up to 80 chords or with up to five spots for each pitch, are compared with a search that has no limit. Both are done with and without rolls, and with up to 50 notes during one roll. They all agree.
+- **That the fit is the best one:** where a phrase that's too wide breaks, whether a move or a leap is worth what it counts, and which octave, hands and spots are chosen. For many players, parts of up to five notes are compared with every legal fit. Longer ones, of up to 80 chords or with up to five spots for each pitch, are compared with a search that has no limit. Both are done with and without rolls, and with up to 50 notes during one roll. Pins are tried in the short parts, and in ones of 33 chords. They all agree.
 - **That a part with no rolls gets the answer that it got before there were rolls.** A digest of the answers for 600 parts was recorded then.
+- **That a part with no pins gets the answer that it got before there were pins.** That digest is still checked, along with one of 600 parts with rolls.
 - **Which refusal comes first,** if a part has more than one kind of fault.
 - **How awkward places are grouped into passages:** that they come in order of time, begin and end on notes, and are joined just when they share a note. They're compared with a plain model, on parts of up to 80 chords.
 - **That running out of memory leaves the notes unchanged,** when the caller has set a limit with `stet::Limits`. If the machine itself runs out, the process may end.
