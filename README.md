@@ -85,22 +85,27 @@ On the caller's three instruments, a note takes up to about 20 µs and 3 KB duri
 - `Player`'s defaults are estimates, which haven't been tried with a band.
 
 ## What's proved
-These hold for every call of `fit_part`, with any part, marks, key change, pans and player, unless it runs out of memory:
-- The call ends, and doesn't panic. So it either fits the part or refuses it.
-- A refused part is unchanged. It's refused only for a note that the pans lack in every octave, one that starts together with two others, one that rolls leave no hand for, or one whose pin clashes with others, and the refusal names such a note. Every other part is fitted.
-- A part that gets `NoFreeHand` couldn't be played by any choice of hands. The note that's named is the last in the list, at the earliest time that needs a third hand.
-- A part that gets `PinsClash` has no choice of hands that follows all of its pins. The pins before the named note in the list can be followed, but not along with its own.
+These hold for every call of `fit_part`, unless it runs out of memory or is passed a number that's out of range, such as a pitch over 127:
+- The call ends, and doesn't panic. It either fits the part or refuses it.
 - Every note keeps its start, its duration, its `rolled` mark, its pin or lack of one, and its place in the slice.
-- No note is written until the passages have been listed, and writing the notes needs no memory.
+- A refused part is unchanged.
+- A part is refused only for one of these reasons, and every other part is fitted:
+  - `NotOnPans`: after the key change, the pans lack the named note in every octave.
+  - `TooManyAtOnce`: the named note starts together with two others.
+  - `NoFreeHand`: a third hand would be needed. The named note is the last in the list of those that start at the earliest such time.
+  - `PinsClash`: no choice of hands follows all of the pins. Those before the named note in the list can be followed, but not along with its own.
 
 In a fitted part:
-- Each pitch has moved by the key change plus whole octaves, and each note has a hand and names a spot on the player's pans that has its pitch.
-- Each pinned note's stroke has its pinned hand.
+- Each pitch has moved by the key change plus whole octaves.
+- Each note has a hand, and a spot on the player's pans that has its pitch.
+- Each pinned note has its pinned hand.
 - No hand strikes two notes that have the same start, or strikes another note while it holds a roll.
 - If a phrase fits whole in some octave, all of its notes have moved by the same amount, whatever that costs at its joins.
-- Every awkward place lies within a passage that has its trouble, and every millisecond of a passage lies within such a place. awkward.stet defines those places, from the notes, the marks, the pans and the caller's `Player`.
-- That includes rolls: each one that a plain note leaves one-handed, each late reach to join in one or to leave one, and each crossing or stretch from one.
-- It includes leaps: every join that has one lies within a `LeapAtJoin` passage, and every millisecond of such a passage lies within a join that has one.
+- Every awkward place lies within a passage that has its trouble, and a passage covers no time outside such places. That holds for all six troubles, with or without rolls and pins.
+
+*Awkward* means just what's described above and in NOTES.md, and awkward.stet has the exact terms. A part with no passages may still be hard to play. For example, a hand that makes way for the other is given no time to come back.
+
+Shapes and leaps are judged against the pitches that you pass to that call. If you fit an already fitted part, a `ChangedShape` or `LeapAtJoin` from the earlier fit is neither undone nor listed again. So keep the written pitches, and put them back before you try another key or pin.
 
 ## What's only tested
 - **That the fit is the best one:** where a phrase that's too wide breaks, whether a move or a leap is worth what it counts, and which octave, hands and spots are chosen. For many players, parts of up to five notes are compared with every legal fit. Longer ones, of up to 80 chords or with up to five spots for each pitch, are compared with a search that has no limit. Both are done with and without rolls, and with up to 50 notes during one roll. Pins are tried in the short parts, and in ones of 33 chords. They all agree.
@@ -108,7 +113,7 @@ In a fitted part:
 - **That a part with no pins gets the answer that it got before there were pins.** That digest is still checked, along with one of 600 parts with rolls.
 - **Which refusal comes first,** if a part has more than one kind of fault.
 - **How awkward places are grouped into passages:** that they come in order of time, begin and end on notes, and are joined just when they share a note. They're compared with a plain model, on parts of up to 80 chords.
-- **That running out of memory leaves the notes unchanged,** when the caller has set a limit with `stet::Limits`. If the machine itself runs out, the process may end.
+- **That running out of memory leaves the notes unchanged,** when the caller has set a limit with `stet::Limits`. It's proved only that the notes are written last, and that writing them needs no memory. If the machine itself runs out, the process may end.
 - **The crossing to Rust,** and the caller. A number that's out of its type's range is rejected there, with the notes unchanged: a pitch over 127, a hand speed of 0, or an index over 2^56 in a note's old stroke.
 
 The times and sizes above are measured, and not proved.
