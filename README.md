@@ -30,7 +30,7 @@ fn main() -> Result<(), Box<dyn std::error::Error>> {
 
     // The whole phrase has dropped an octave, although its first note would have fitted.
     assert_eq!(notes.each_ref().map(|note| note.pitch), [62, 66, 69]);
-    println!("{:?}", notes[0].stroke); // Some(Stroke { hand: Left, pan: 0, spot: 0 })
+    println!("{:?}", notes[0].stroke); // Some(Stroke { hand: Right, pan: 0, spot: 0 })
     Ok(())
 }
 ```
@@ -48,9 +48,9 @@ To have a note played with a certain hand, pin it before you fit the part:
 ```rust
 use stet_steelpan::Hand;
 
-notes[0].pinned_hand = Some(Hand::Right); // None takes the pin off.
+notes[0].pinned_hand = Some(Hand::Left); // None takes the pin off.
 fit_part(&mut notes, &phrase_starts, 0, &pans, &Player::with_defaults())?;
-assert_eq!(notes[0].stroke.as_ref().unwrap().hand, Hand::Right);
+assert_eq!(notes[0].stroke.as_ref().unwrap().hand, Hand::Left);
 ```
 
 A pin fixes only the hand, and on a roll that's the hand that starts it. The note's octave and spot are still chosen, as are the hands of unpinned notes. A pin counts nothing itself, but whatever it makes awkward is counted and listed as usual. Pins stay on the notes, so you can try one key after another. The stroke that a note already has is no pin.

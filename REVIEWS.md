@@ -12,7 +12,7 @@ These all follow the rules as they're written, but could hurt a user. Each has t
 4. **One clash of pins refuses the whole part.** This is already the open question in NOTES.md. The refusal was right, and left the notes unchanged, in every case tried.
 
 ### A slip in README.md
-Its first sample says that it prints `hand: Left`, and it has printed `hand: Right` since 1662d5b. The two stickings tie on every wish, so the fit is right. The sample on pins then pins that note right, which changes nothing.
+Its first sample says that it prints `hand: Left`, and it has printed `hand: Right` since 1662d5b. The two stickings tie on every wish, so the fit is right. The sample on pins then pins that note right, which changes nothing. Both samples have since been corrected.
 
 ### What was tried
 All of it went through the Rust crate, from callers that aren't committed.
