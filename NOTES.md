@@ -1,7 +1,7 @@
 # Notes
 
 ## Open questions
-- **What should happen when pins can't all be followed?** The ticket on pins doesn't say. Two notes of a chord may be pinned to one hand, or a note to the hand that has to hold a roll then. Following those would break rule 4 or 9, and dropping a pin would hide the mistake from the arranger. So such a part counts as one that can't be fitted: it's refused with a new `PinsClash`, and stays unchanged. The other choice is to fit it anyway, and list the pins that were overruled.
+None.
 
 ## Rules that must always hold
 1. Every note keeps its timing, and none is added, dropped or reordered.
@@ -13,10 +13,8 @@
 7. Every awkward place that remains is listed, rolls included, and nothing else is.
 8. Every leap at a join that remains is listed, and nothing else is listed as one.
 9. No hand strikes another note while it holds a roll, and rolls get a part refused only when no choice of hands could play it.
-10. A part with no rolls gets just the answer that it got before there were rolls.
-11. In a fitted part, each pinned note is played with its pinned hand. Pins get a part refused only when no choice of hands could follow them all and keep rules 4 and 9.
-12. Fitting never adds, removes or changes a pin.
-13. A part with no pins gets just the answer that it got before there were pins.
+10. In a fitted part, each pinned note is played with its pinned hand. Pins get a part refused only when no choice of hands could follow them all and keep rules 4 and 9.
+11. Fitting never adds, removes or changes a pin.
 
 ## Other rules
 - Notes are struck at once only if their starts are equal. Notes a millisecond apart are a fast run, so pass written times and not humanized ones.

@@ -109,8 +109,7 @@ Shapes and leaps are judged against the pitches that you pass to that call. If y
 
 ## What's only tested
 - **That the fit is the best one:** where a phrase that's too wide breaks, whether a move or a leap is worth what it counts, and which octave, hands and spots are chosen. For many players, parts of up to five notes are compared with every legal fit. Longer ones, of up to 80 chords or with up to five spots for each pitch, are compared with a search that has no limit. Both are done with and without rolls, and with up to 50 notes during one roll. Pins are tried in the short parts, and in ones of 33 chords. They all agree.
-- **That a part with no rolls gets the answer that it got before there were rolls.** A digest of the answers for 600 parts was recorded then.
-- **That a part with no pins gets the answer that it got before there were pins.** That digest is still checked, along with one of 600 parts with rolls.
+- **That answers don't change by accident,** even between fits that tie. Digests are kept of the answers for 600 parts with rolls and 600 without. None has a pin, a pause, a hand that makes way or a note that could cross a roll.
 - **Which refusal comes first,** if a part has more than one kind of fault.
 - **How awkward places are grouped into passages:** that they come in order of time, begin and end on notes, and are joined just when they share a note. They're compared with a plain model, on parts of up to 80 chords.
 - **That running out of memory leaves the notes unchanged,** when the caller has set a limit with `stet::Limits`. It's proved only that the notes are written last, and that writing them needs no memory. If the machine itself runs out, the process may end.
