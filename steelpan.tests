@@ -1,6 +1,6 @@
 import ./helpers {
   Offset, SmallNote, SmallSpot, can_follow_pins, needs_hand_at, note, pan_of, pitches_of, release,
-  row, small_pan, small_part, tune,
+  roll, row, small_pan, small_part, tune,
 }
 import ./jobs { Job, random_job, with_pins, with_rolls }
 
@@ -60,6 +60,15 @@ test "a phrase isn't broken to avoid a leap, even at both of its joins" {
 
 test "a phrase that's too wide breaks at its leap, and still rises there" {
   expect fitted(tune([60, 62, 64, 79, 81, 83]), 0, [row(60, 80)]) == [60, 62, 64, 67, 69, 71]
+}
+
+test "a phrase that's too wide breaks in a pause, counted from the last chord's latest release" {
+  (low, high) = each((1250, 500), (500, 1250))
+  opening = [note(0, 60), roll(125, 62, u32(low)), roll(125, 64, u32(high))]
+  expect fitted(opening + [note(2126, 72), note(2250, 83)], 0, [row(60, 80)])
+    == [60, 62, 64, 60, 71]
+  expect fitted(opening + [note(2125, 72), note(2250, 83)], 0, [row(60, 80)])
+    == [60, 62, 64, 72, 71]
 }
 
 test "both notes of a chord move together" {

@@ -156,6 +156,47 @@ fn a_leap_in_the_bottom_line_is_listed() {
     assert_eq!(passages, [leap(0, 500)]);
 }
 
+fn passage(trouble: Trouble, first: u32, last: u32) -> Passage {
+    Passage { trouble, first, last }
+}
+
+/// Moved up a tone, these are too wide for the tenor.
+const TWO_RUNS: [u8; 10] = [60, 62, 67, 69, 71, 73, 75, 80, 84, 88];
+
+#[test]
+fn a_phrase_breaks_in_its_pause_and_not_in_a_run() {
+    let with_second_run_at = |start: u32| {
+        let mut part = tune(&TWO_RUNS, 125);
+        part[5..].iter_mut().for_each(|note| note.start += start - 625);
+        let (fitted, passages) = fit(&part, &[], 2, &tenor());
+        (pitches_of(&fitted), passages)
+    };
+    for start in [30_000, 1501] {
+        let (pitches, passages) = with_second_run_at(start);
+        assert_eq!(pitches, [62, 64, 69, 71, 73, 63, 65, 70, 74, 78]);
+        assert_eq!(passages, [passage(Trouble::ChangedShape, 500, start)]);
+    }
+
+    let (pitches, passages) = with_second_run_at(1500);
+    assert_eq!(pitches, [62, 64, 69, 71, 73, 75, 77, 70, 74, 78]);
+    assert_eq!(passages, [passage(Trouble::ChangedShape, 1625, 1750)]);
+}
+
+#[test]
+fn a_phrase_breaks_in_the_pause_where_that_does_least_harm() {
+    let (fitted, passages) = fit(&tune(&TWO_RUNS, 2000), &[], 2, &tenor());
+    assert_eq!(pitches_of(&fitted), [62, 64, 69, 71, 73, 75, 77, 70, 74, 78]);
+    assert_eq!(passages, [passage(Trouble::ChangedShape, 12_000, 14_000)]);
+}
+
+#[test]
+fn a_phrase_that_fits_moves_whole_across_its_pause() {
+    let written = notes(&[(0, 72), (1, 74), (240, 84), (241, 88)]);
+    let (fitted, passages) = fit(&written, &[], 2, &tenor());
+    assert_eq!(pitches_of(&fitted), [62, 64, 74, 78]);
+    assert_eq!(passages, []);
+}
+
 #[test]
 fn the_callers_player_decides_what_is_awkward() {
     let troubles = |player: Player| -> Vec<Trouble> {
