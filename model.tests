@@ -84,11 +84,17 @@ fn is_wider(from: Played, to: Played) -> Bool {
   (Int(to.spot.pitch) - Int(from.spot.pitch)).abs() > (to.written - from.written).abs()
 }
 
+// Says whether a chord is too long before `time` to make a join with the next one, which starts
+// then.
+fn is_long_before(chord: [Played], time: Int) -> Bool {
+  chord.all(each => time - each.release > 1000)
+}
+
 // Judges two neighboring chords that are in different phrases.
 fn join_fault(before: [Played], after: [Played]) -> Fault {
   (first, last) = (before[0].start, after[0].start)
   widens = is_wider(before[0], after[0]) or is_wider(before[before.size - 1], after[after.size - 1])
-  amount = if widens and before.any(each => last - each.release <= 1000) { 200 } else { 0 }
+  amount = if widens and not is_long_before(before, last) { 200 } else { 0 }
   Fault { trouble: :leap_at_join, first, last, amount }
 }
 
@@ -145,12 +151,16 @@ fn faults_in(part: [Played], marks: [Millis], player: Player) -> List<Fault> {
 // Returns what a fit should keep low, from the most important to the least.
 fn rating(part: [Played], marks: [Millis], player: Player) -> List<Int> {
   faults = faults_in(part, marks, player).filter(fault => fault.trouble != :one_handed_roll)
-  shape = faults.filter(fault => fault.trouble == :changed_shape).sum(fault => fault.amount)
+  changes = faults.filter(fault => fault.trouble == :changed_shape)
+  shape = changes.sum(fault => fault.amount)
+  in_pauses = changes
+    .filter(fault => is_long_before(chord_at(part, fault.first), fault.last))
+    .sum(fault => fault.amount)
   strain = faults.filter(fault => fault.trouble != :changed_shape).sum(fault => fault.amount)
   haste = reaches_in(part).sum(each => max(0, 2 * needed(each.from, each.to, player) - each.time))
   across = part.sum(each => max(0, Int(each.spot.x) * if each.hand == :left { 1 } else { -1 }))
   octaves = part.sum(each => each.shift().abs() / 12)
-  [shape, strain + 10 * octaves, octaves, haste, across]
+  [shape - in_pauses, in_pauses, strain + 10 * octaves, octaves, haste, across]
 }
 
 // Says whether this is a roll that overlaps no roll but itself, and has no note start during it.
@@ -346,6 +356,27 @@ test "no legal fit of a short part is better" (
   best = every_fit(job.part, job).map(fit => rating(fit, job.marks, player)).min()
   expect rating(played, job.marks, player) == best
   expect best_rating(job) == best
+}
+
+// Chords that are two ticks apart are 1,000 or 1,002 ms apart here, unless the first is rolled.
+test "no legal fit of a short part with pauses is better" (
+  notes: [SmallNote; 5],
+  mark: Tick,
+  positions: [Position; 6],
+  knack: Knack,
+  seed: u64,
+) {
+  tick = u32(each(500, 501))
+  var plain = small_job(notes, [mark], 0, positions, knack.player())
+  for edit note in plain.part { note.start = note.start / 70 * tick }
+  plain.marks = [u32(mark) * tick]
+  job = each(plain, with_rolls(plain, seed))
+  (played, _) = library_fit(job)
+  best = every_fit(job.part, job).map(fit => rating(fit, job.marks, job.player)).min()
+  expect rating(played, job.marks, job.player) == best
+  expect best_rating(job) == best
+  expect_exact_passages(job)
+  expect_whole_phrases(job)
 }
 
 test "no legal fit is better on pans that have several spots for each pitch" (seed: u64) {

@@ -173,3 +173,56 @@ pub spec fn can_move_together(
     phrase_fits(notes, phrase_starts, a.start, key_change + 12 * octaves, pans)
   }
 }
+
+// Says whether `time` is over 1,000 ms after the latest release in the chord before it.
+pub spec fn ends_a_pause(time: Int, notes: [Note], player: Player) -> Bool {
+  every last in notes {
+    if last.start < time and every note in notes { not last.start < note.start < time } {
+      time - release_of(last, player) > 1000
+    }
+  }
+}
+
+// Says whether two times are in one *run*, which is a piece of a phrase that has no pause.
+pub spec fn in_one_run(
+  a: Int,
+  b: Int,
+  notes: [Note],
+  phrase_starts: [Millis],
+  player: Player,
+) -> Bool {
+  in_one_phrase(a, b, phrase_starts) and every note in notes {
+    if ends_a_pause(note.start, notes, player) { (note.start <= a) == (note.start <= b) }
+  }
+}
+
+// Says whether the run that `time` is in would all be on the pans, if it moved by `semitones`.
+pub spec fn run_fits(
+  notes: [Note],
+  phrase_starts: [Millis],
+  time: Int,
+  semitones: Int,
+  pans: [Pan],
+  player: Player,
+) -> Bool {
+  every note in notes {
+    if in_one_run(time, note.start, notes, phrase_starts, player) {
+      has_pitch(pans, note.pitch + semitones)
+    }
+  }
+}
+
+// Says whether two of the notes are in one run, which fits whole in some octave.
+pub spec fn can_run_together(
+  a: Note,
+  b: Note,
+  notes: [Note],
+  phrase_starts: [Millis],
+  key_change: Int,
+  pans: [Pan],
+  player: Player,
+) -> Bool {
+  in_one_run(a.start, b.start, notes, phrase_starts, player) and any octaves: Int {
+    run_fits(notes, phrase_starts, a.start, key_change + 12 * octaves, pans, player)
+  }
+}

@@ -13,9 +13,9 @@ import ./pins { are_forced_by_pins, forced_hands }
 import ./reach { Hands, Touch, full_rest }
 import ./rolls { holds_of }
 import ./rules {
-  can_move_together, clash, follows_pin, has_both_hands, in_one_phrase, interrupts,
-  is_first_to_clash, is_first_without_a_hand, is_missing, is_played_on, is_third, is_transposed,
-  keeps_timing, lacks_a_hand, phrase_fits, release_of,
+  can_move_together, can_run_together, clash, follows_pin, has_both_hands, in_one_phrase,
+  interrupts, is_first_to_clash, is_first_without_a_hand, is_missing, is_played_on, is_third,
+  is_transposed, keeps_timing, lacks_a_hand, phrase_fits, release_of,
 }
 import ./score { Hand, Millis, Note, Pan, Passage, Player, Spot, Trouble, Unfit }
 import ./search {
@@ -76,6 +76,17 @@ export fn fit_part(
       every j in 0..notes.size {
         if can_move_together(written[i], written[j], written, phrase_starts, key_change, pans) {
           notes[i].pitch - written[i].pitch == notes[j].pitch - written[j].pitch
+        }
+      }
+    }
+  }
+
+  // So does a run between pauses, even if its phrase has to break.
+  claim if succeeds {
+    every i, a in written {
+      every j, b in written {
+        if can_run_together(a, b, written, phrase_starts, key_change, pans, player) {
+          notes[i].pitch - a.pitch == notes[j].pitch - b.pitch
         }
       }
     }
