@@ -9,7 +9,7 @@ None.
 3. Every resulting pitch is on that player's pans.
 4. Every note gets a hand, and no hand strikes two notes at once.
 5. A part that can't be fitted stays unchanged, and a part that can be fitted is never refused. Any other error leaves the part unchanged too.
-6. A phrase that fits whole in some octave is moved whole, whatever that costs at its joins.
+6. A phrase that fits whole in some octave is moved whole, whatever that costs at its joins, and whatever pauses it has. So is a run between pauses, even if its phrase has to break.
 7. Every awkward place that remains is listed, rolls included, and nothing else is.
 8. Every leap at a join that remains is listed, and nothing else is listed as one.
 9. No hand strikes another note while it holds a roll, and rolls get a part refused only when no choice of hands could play it.
@@ -21,6 +21,7 @@ None.
 - A phrase runs from one mark up to the next. Notes before the first mark are a phrase too, so a part with no marks is one phrase.
 - Notes and marks may come in any order, and marks may repeat or fall between notes.
 - A shape has changed if a chord's two notes move by different octaves, or if neighbors in a phrase's top line or its bottom line do. In a unison, the note that's later in the list is the top one.
+- A pause is counted from the chord just before it, so an earlier roll that's still held doesn't fill it. A changed chord is never harm across a pause, even with a pause on either side.
 - The top and bottom lines are those of the written part, at a join as within a phrase. So if a chord has to be inverted, its top line follows the note that was written higher.
 - Two notes of a chord may end up on one spot, with a hand each, as when an octave doubling doesn't fit.
 - Strokes that the notes already have are no pins, and are ignored and overwritten.

@@ -59,16 +59,19 @@ A part is refused with `PinsClash`, and stays unchanged, if its pins would have 
 
 ## How it chooses
 It chooses among the fits that follow the pins. It wants these things, in this order, and never gives up an earlier one for a later one:
-1. **Phrases keep their shape.** One that's too wide for the pans is broken where that does least harm, which is usually at a leap.
-2. **The part is easy to play, moves only where that pays, and flows from phrase to phrase.** It wants the smallest sum, in milliseconds, of:
+1. **Phrases keep their shape everywhere but across pauses.** So one that's too wide for the pans is broken in a pause if that will do. Otherwise it's broken where that does least harm, which is usually at a leap.
+2. **Phrases keep their shape across pauses too,** or take the least harm there.
+3. **The part is easy to play, moves only where that pays, and flows from phrase to phrase.** It wants the smallest sum, in milliseconds, of:
    - the time by which hands are late for a reach, or late in uncrossing or closing a stretch, by the limits that a `Player` sets
    - 10 for each octave that each note lies from where the key change put it
    - 200 for each leap at a join
-3. **Notes stay near the octave that the key change put them in.** So of two fits with the same sum, the one that moves fewer octaves wins.
-4. **Fast reaches are short.**
-5. **Each hand stays on its own side.**
+4. **Notes stay near the octave that the key change put them in.** So of two fits with the same sum, the one that moves fewer octaves wins.
+5. **Fast reaches are short.**
+6. **Each hand stays on its own side.**
 
 A *join* is two neighboring chords or single notes that are in different phrases, and start at most 1,000 ms apart. If the earlier chord has a roll, that's counted from its latest release, and a chord that starts before then is near enough too. A join has a *leap* if the interval across it, in the top line or the bottom line, is played wider than it was written. One that's narrower or just as wide is no leap, even if it turns the other way, and a join has one leap at most. The numbers 10, 200 and 1,000 are fixed. So, other things being equal, a phrase of up to 19 notes moves an octave to avoid a leap, and a longer one stays.
+
+Two neighboring chords of one phrase have a *pause* between them if they're too far apart to be a join. A pause is no mark, so a phrase that fits whole still moves whole, and a break in a pause is listed as any other is.
 
 What remains awkward is listed, as `ChangedShape`, `FastReach`, `CrossedHands`, `WideStretch`, `LeapAtJoin` or `OneHandedRoll`, with the start times of the passage's first and last notes.
 

@@ -4,6 +4,7 @@ import ./chords { most_chords }
 import ./grips { Grip }
 import ./reach { Hands, no_reach, reach_across }
 import ./score { Player }
+import ./shape { Harm }
 
 // The strain that a note counts for each octave that it has moved, in milliseconds.
 const octave_strain = 10
@@ -14,8 +15,7 @@ const leap_strain = 200
 // Costs are compared from the first field to the last, so no saving in a later field makes up for a
 // loss in an earlier one.
 pub data Cost {
-  // The harm to the shapes of phrases.
-  shape: Int = 0,
+  shape: Harm = Harm {},
 
   // The milliseconds by which hands are late, or late in uncrossing or closing a stretch. This
   // isn't a count, since that would trade a few slightly rushed reaches for one that's impossible.
@@ -41,7 +41,8 @@ pub const most_per_chord = 600_000_000
 // Says whether this could be the cost of so many chords. It's why a cost never overflows.
 pub spec fn Cost.is_within(self, chords: Int) -> Bool {
   most = chords * most_per_chord
-  0 <= @shape <= most
+  0 <= @shape.in_runs <= most
+    and 0 <= @shape.across_pauses <= most
     and 0 <= @strain <= most
     and 0 <= @octaves <= most
     and 0 <= @haste <= most

@@ -15,7 +15,7 @@ import ./cost { Cost, most_per_chord }
 import ./grips { Grip, Octaves, Strike, has_either_hand }
 import ./reach { Hands }
 import ./score { Hand, Millis, Player }
-import ./shape { harm_between, harm_within, is_leap }
+import ./shape { Harm, harm_between, harm_within, is_leap, is_pause }
 
 // In a flurry of notes, a waiting hand could have last struck any of them, so keeping every path
 // would take quadratic time. A path is only sure to be kept if neither hand has waited for more
@@ -203,7 +203,7 @@ fn best_paths(
 
   // Shape counts before all else, so only the paths that harm it least can be the best.
   grips = steps[at].grips
-  shapes = paths.map(path => path.cost.shape + harm_of(grips[voicing[0]], path, steps, at))
+  shapes = paths.map(path => path.cost.shape.plus(harm_of(grips[voicing[0]], path, steps, at)))
   shape = shapes.min() else panic("every chord has a grip")
 
   earliest = steps[max(0, at - longest_wait)].start
@@ -261,14 +261,18 @@ fn by_voicing(grips: [Grip]) -> Map<(Int, Int), List<Size>> {
 }
 
 // Returns the harm to shape of playing `grip` at step `at`, after `path`.
-fn harm_of(grip: Grip, path: Path, steps: [Step], at: Size) -> Int {
+fn harm_of(grip: Grip, path: Path, steps: [Step], at: Size) -> Harm {
   proved require is_searchable(steps) and at < steps.size and path.is_through(steps, at)
   claim never panics
-  claim 0 <= result <= most_per_chord
-  claim (result == 0) == path.flows_into(grip.voicing(), steps, at)
+  claim 0 <= result.in_runs <= most_per_chord and 0 <= result.across_pauses <= most_per_chord
+  claim (result == Harm {}) == path.flows_into(grip.voicing(), steps, at)
 
-  if at == 0 or steps[at - 1].phrase != steps[at].phrase { return harm_within(grip) }
-  harm_within(grip) + harm_between(steps[at - 1].grips[path.link.grip], grip)
+  within = harm_within(grip)
+  if at == 0 or steps[at - 1].phrase != steps[at].phrase { return Harm { in_runs: within } }
+  before = steps[at - 1].grips[path.link.grip]
+  between = harm_between(before, grip)
+  if is_pause(before, grip) { return Harm { in_runs: within, across_pauses: between } }
+  Harm { in_runs: within + between }
 }
 
 // Says whether playing `grip` at step `at`, after `path`, makes a leap at a join.

@@ -8,9 +8,23 @@ import ./score { octave }
 const change_cost = 12
 const turn_cost = 12
 
-// Two phrases have a join if the later one starts within this many milliseconds of the release
-// of the earlier one's last chord.
+// Two neighboring chords have a pause between them if the later one starts over this many
+// milliseconds after the earlier one's release. Phrases with no pause between them have a join.
 const longest_join = 1000
+
+// The harm to the shapes of phrases. A *run* is a piece of a phrase that has no pause, and no
+// saving across pauses makes up for any harm in one.
+pub data Harm { in_runs: Int = 0, across_pauses: Int = 0 }
+
+Harm is Ordered
+
+pub fn Harm.plus(self, other: Harm) -> Harm {
+  Harm { in_runs: @in_runs + other.in_runs, across_pauses: @across_pauses + other.across_pauses }
+}
+
+pub fn is_pause(before: Grip, after: Grip) -> Bool {
+  Int(after.low.start) - before.release() > longest_join
+}
 
 // Returns the harm to the interval between a chord's own two notes.
 pub fn harm_within(grip: Grip) -> Int { harm(grip.low, grip.high) }
@@ -23,7 +37,7 @@ pub fn harm_between(before: Grip, after: Grip) -> Int {
 }
 
 // An interval is unharmed if both notes move alike. Otherwise it's worse if it no longer goes the
-// same way, and the wider it ends up. So a phrase that has to break does so where it already leaps.
+// same way, and the wider it ends up. So a run that has to break does so where it already leaps.
 fn harm(from: Strike, to: Strike) -> Int {
   if from.octaves == to.octaves { return 0 }
   played = to.pitch() - from.pitch()
@@ -33,7 +47,7 @@ fn harm(from: Strike, to: Strike) -> Int {
 
 // Says whether the last chord of one phrase and the first of the next are a join that has a leap.
 pub fn is_leap(before: Grip, after: Grip) -> Bool {
-  Int(after.low.start) - before.release() <= longest_join
+  not is_pause(before, after)
     and (is_widened(before.high, after.high) or is_widened(before.low, after.low))
 }
 
