@@ -1,4 +1,5 @@
-import ./score { Spot }
+import ./helpers { four_spots, left, note, outcome, right, roll }
+import ./score { Pan, Spot }
 
 const player = Player { hand_speed: 2000, strike_time: 100, max_span: 1000, max_crossing: 200 }
 
@@ -45,4 +46,53 @@ test "after a full rest, a hand's last strike doesn't matter" (a: Spot, b: Spot,
 
   joined = hands.after_strike(Strike { ..again, hand: :right })
   expect joined.crossing(anyone) == 0 and joined.stretch(anyone) == 0
+}
+
+test "a hand that makes way needs time to come back, even if the crossing is listed too" {
+  // The first hand goes 950 mm aside and 950 mm back, which needs 724 ms.
+  expect there_and_back(316) == "LRL, fast_reach 0-632, crossed_hands 0-632"
+  expect there_and_back(317) == "LRL, fast_reach 0-634"
+  expect there_and_back(361) == "LRL, fast_reach 0-722"
+  expect there_and_back(362) == "LRL"
+}
+
+fn there_and_back(gap: Millis) -> Text {
+  outcome([left(note(0, 65)), right(note(gap, 60)), left(note(2 * gap, 65))])
+}
+
+test "a hand makes way straight sideways, and goes on from there" {
+  // The right hand goes 950 mm aside and 500 mm on, which needs 574 ms.
+  pan = Pan { spots: four_spots.spots + [Spot { pitch: 67, x: 50, y: 800 }] }
+  opening = [right(note(0, 60)), left(note(317, 65))]
+  expect outcome(opening + [right(note(573, 67))], pan: pan) == "RLR, fast_reach 0-573"
+  expect outcome(opening + [right(note(574, 67))], pan: pan) == "RLR"
+}
+
+test "a hand makes way only for a note that starts after it has left its spot" {
+  // The roll is released at 1000, and the other hand's first note keeps it from joining in.
+  opening = [left(roll(0, 65, 1250)), right(note(1, 65))]
+  back = left(note(1500, 65))
+  expect outcome(opening + [right(note(1000, 60)), back])
+    == "LRRL, crossed_hands 0-1000, one_handed_roll 0-1"
+  expect outcome(opening + [right(note(1001, 60)), back])
+    == "LRRL, fast_reach 0-1500, crossed_hands 0-1001, one_handed_roll 0-1"
+
+  chord = [left(note(0, 65)), right(note(0, 60))]
+  expect outcome(chord + [left(note(500, 65))]) == "LRL, crossed_hands 0-0"
+}
+
+test "only the other hand's latest note before the strike counts" {
+  opening = [left(note(0, 65)), right(note(317, 60))]
+  back = left(note(700, 65))
+  expect outcome(opening + [right(note(699, 65)), back]) == "LRRL, fast_reach 317-699"
+  expect outcome(opening + [right(note(700, 65)), back]) == "LRRL, fast_reach 0-700"
+}
+
+test "a hand that follows a stretch or joins in a roll needs no way back" {
+  stretched = [left(note(0, 60)), right(note(317, 65)), left(note(634, 60))]
+  expect outcome(stretched, Player { max_span: 250 }) == "LRL"
+
+  // The left hand has 400 ms to join in, from 300 mm away.
+  joined = [left(note(0, 65)), right(note(317, 60)), right(roll(318, 64, 332))]
+  expect outcome(joined) == "LRR, fast_reach 317-318"
 }

@@ -37,6 +37,10 @@ fn pitches_of(notes: &[Note]) -> Vec<u8> {
     notes.iter().map(|note| note.pitch).collect()
 }
 
+fn hands_of(notes: &[Note]) -> Vec<Hand> {
+    notes.iter().map(|note| note.stroke.as_ref().unwrap().hand).collect()
+}
+
 #[test]
 fn the_whole_band_fits_in_every_key() {
     for key_change in i8::MIN..=i8::MAX {
@@ -48,16 +52,13 @@ fn the_whole_band_fits_in_every_key() {
 
 #[test]
 fn a_pinned_sticking_is_kept_through_one_key_after_another() {
-    let hands = |part: &[Note]| -> Vec<Hand> {
-        part.iter().map(|note| note.stroke.as_ref().unwrap().hand).collect()
-    };
     for part in calypso() {
         let (learned, _) = fit(&part.notes, &PHRASE_STARTS, 0, &part.pans);
         let mut moved: Vec<Note> =
-            hands(&learned).into_iter().zip(&learned).map(|(hand, n)| pinned(hand, n)).collect();
+            hands_of(&learned).into_iter().zip(&learned).map(|(hand, n)| pinned(hand, n)).collect();
         for _ in 0..12 {
             (moved, _) = fit(&moved, &PHRASE_STARTS, 1, &part.pans);
-            assert_eq!(hands(&moved), hands(&learned));
+            assert_eq!(hands_of(&moved), hands_of(&learned));
         }
     }
 }
@@ -82,6 +83,19 @@ fn a_bass_line_doesnt_move_to_save_a_millisecond() {
     let (fitted, passages) = fit(&tune(&line, 125), &[], 0, &six_bass());
     assert_eq!(pitches_of(&fitted), line);
     assert!(passages.iter().any(|passage| passage.trouble == Trouble::FastReach));
+}
+
+#[test]
+fn a_bass_sticking_leaves_time_to_come_back() {
+    let line = tune(&[36, 35, 34], 250);
+    let (fitted, passages) = fit(&line, &[], 0, &six_bass());
+    assert_eq!(hands_of(&fitted), [Hand::Right, Hand::Left, Hand::Right]);
+    assert_eq!((pitches_of(&fitted), passages), (vec![36, 35, 34], vec![]));
+
+    let hands = [Hand::Left, Hand::Right, Hand::Left];
+    let line: Vec<Note> = hands.into_iter().zip(&line).map(|(hand, n)| pinned(hand, n)).collect();
+    let (_, passages) = fit(&line, &[], 0, &six_bass());
+    assert_eq!(passages, [passage(Trouble::FastReach, 0, 500)]);
 }
 
 /// Moves a part of two phrases up a tone, on the tenor.
