@@ -75,7 +75,35 @@ pub spec fn Performance.is_awkward(self, trouble: Trouble, a: Int, b: Int) -> Bo
 pub spec fn Performance.strikes_late(self, a: Int, b: Int) -> Bool {
   note = @notes.get(b) else return false
   hand = note.stroke?.hand else return false
-  @is_latest(a, hand, note.start - 1) and @is_out_of_reach(a, note, note.start)
+  @is_latest(a, hand, note.start - 1)
+    and if every other in 0..@notes.size { @way_made(a, other, note) == 0 } {
+      @is_out_of_reach(a, 0, note, note.start)
+    } else {
+      any other in 0..@notes.size {
+        aside = @way_made(a, other, note)
+        aside != 0 and @is_out_of_reach(a, aside, note, note.start)
+      }
+    }
+}
+
+// Returns how far to the right a hand goes to make way for `other`, between leaving `a` and
+// striking `next`. That's negative for the left hand, and 0 if `other` doesn't move it.
+pub spec fn Performance.way_made(self, a: Int, other: Int, next: Note) -> Int {
+  hand = next.stroke?.hand else return 0
+  last = @notes.get(a) else return 0
+  passing = @notes.get(other) else return 0
+  from = spot_of(last, @pans) else return 0
+  past = spot_of(passing, @pans) else return 0
+  if passing.start <= release_of(last, @player)
+      or not @is_latest(other, opposite(hand), next.start - 1) {
+    return 0
+  }
+
+  if hand == :left {
+    -max(0, excess_of(:crossed_hands, from, past, @player))
+  } else {
+    max(0, excess_of(:crossed_hands, past, from, @player))
+  }
 }
 
 // Says whether a hand comes from `a` to join in `b`, and can't be there by the release.
@@ -84,15 +112,17 @@ pub spec fn Performance.joins_in_late(self, a: Int, b: Int) -> Bool {
   hand = roll.stroke?.hand else return false
   has_both_hands(@notes, b, @player)
     and @is_on(a, opposite(hand), roll.start)
-    and @is_out_of_reach(a, roll, release_of(roll, @player))
+    and @is_out_of_reach(a, 0, roll, release_of(roll, @player))
 }
 
-// Says whether a hand that leaves `a` at its release can't strike `next` by `time`.
-spec fn Performance.is_out_of_reach(self, a: Int, next: Note, time: Int) -> Bool {
+// Says whether a hand that leaves `a` at its release, and first goes `aside` millimeters to the
+// right, can't strike `next` by `time`.
+spec fn Performance.is_out_of_reach(self, a: Int, aside: Int, next: Note, time: Int) -> Bool {
   last = @notes.get(a) else return false
   from = spot_of(last, @pans) else return false
   to = spot_of(next, @pans) else return false
-  is_too_far(millimeters(from, to), time - release_of(last, @player) - @player.strike_time, @player)
+  allowed = time - release_of(last, @player) - @player.strike_time
+  is_too_far(aside.abs() + millimeters_from(from, aside, to), allowed, @player)
 }
 
 // Says whether one of the passages has this place's trouble, and covers all of it.
@@ -197,8 +227,11 @@ pub spec fn excess_of(trouble: Trouble, left: Spot, right: Spot, player: Player)
 }
 
 // Returns the straight distance between two spots, rounded down.
-pub spec fn millimeters(a: Spot, b: Spot) -> Int {
-  across = Int(a.x) - Int(b.x)
+pub spec fn millimeters(a: Spot, b: Spot) -> Int { millimeters_from(a, 0, b) }
+
+// Returns the straight distance to `b`, rounded down, from `aside` millimeters to the right of `a`.
+pub spec fn millimeters_from(a: Spot, aside: Int, b: Spot) -> Int {
+  across = Int(a.x) + aside - Int(b.x)
   ahead = Int(a.y) - Int(b.y)
   (across * across + ahead * ahead).isqrt()
 }

@@ -12,8 +12,9 @@ import ./steelpan { fit_part }
 // start.
 data Played { start: Int, release: Int, written: Int, hand: Hand, spot: Spot, has_both_hands: Bool }
 
-// A hand's trip from one note to another, and the milliseconds that it has.
-data Reach { from: Played, to: Played, time: Int }
+// A hand's trip from one note to another, how many millimeters it goes, and the milliseconds that
+// it has.
+data Reach { from: Played, to: Played, length: Int, time: Int }
 
 // Something that's awkward between two times, and how much.
 data Fault { trouble: Trouble, first: Int, last: Int, amount: Int }
@@ -25,8 +26,8 @@ fn travel(millimeters: Int, player: Player) -> Int {
   (1000 * max(millimeters, 0) + player.hand_speed - 1) / player.hand_speed
 }
 
-fn needed(from: Played, to: Played, player: Player) -> Int {
-  player.strike_time + travel(apart(from, to), player)
+fn needed(millimeters: Int, player: Player) -> Int {
+  player.strike_time + travel(millimeters, player)
 }
 
 fn apart(a: Played, b: Played) -> Int {
@@ -45,16 +46,35 @@ fn position(part: [Played], hand: Hand, time: Int) -> Played? {
     else latest(part, hand, time - 1)
 }
 
-fn reaches_in(part: [Played]) -> List<Reach> {
+// Returns how far a hand goes from one note to strike another, with any way that it has to make.
+fn trip(part: [Played], from: Played, to: Played, player: Player) -> Int {
+  is_left = to.hand == :left
+  other =
+    latest(part, if is_left { :right } else { :left }, to.start - 1) else return apart(from, to)
+  (left, right) = if is_left { (from, other) } else { (other, from) }
+  excess = Int(left.spot.x) - Int(right.spot.x) - player.max_crossing
+  if other.start <= from.release or excess <= 0 { return apart(from, to) }
+
+  var moved = copy from
+  moved.spot.x = i16(Int(from.spot.x) + if is_left { -excess } else { excess })
+  excess + apart(moved, to)
+}
+
+fn reaches_in(part: [Played], player: Player) -> List<Reach> {
   var reaches = List<Reach>()
   for to in part {
     for hand in Hand.all {
       if hand == to.hand and latest(part, hand, to.start - 1) is some(from) {
-        reaches.push(Reach { from, to, time: to.start - from.release })
+        reaches.push(Reach {
+          from,
+          to,
+          length: trip(part, from, to, player),
+          time: to.start - from.release,
+        })
       }
 
       if hand != to.hand and to.has_both_hands and position(part, hand, to.start) is some(from) {
-        reaches.push(Reach { from, to, time: to.release - from.release })
+        reaches.push(Reach { from, to, length: apart(from, to), time: to.release - from.release })
       }
     }
   }
@@ -100,8 +120,8 @@ fn join_fault(before: [Played], after: [Played]) -> Fault {
 
 fn faults_in(part: [Played], marks: [Millis], player: Player) -> List<Fault> {
   var faults = List<Fault>()
-  for reach in reaches_in(part) {
-    amount = needed(reach.from, reach.to, player) - reach.time
+  for reach in reaches_in(part, player) {
+    amount = needed(reach.length, player) - reach.time
     faults.push(Fault {
       trouble: :fast_reach,
       first: reach.from.start,
@@ -157,7 +177,8 @@ fn rating(part: [Played], marks: [Millis], player: Player) -> List<Int> {
     .filter(fault => is_long_before(chord_at(part, fault.first), fault.last))
     .sum(fault => fault.amount)
   strain = faults.filter(fault => fault.trouble != :changed_shape).sum(fault => fault.amount)
-  haste = reaches_in(part).sum(each => max(0, 2 * needed(each.from, each.to, player) - each.time))
+  haste = reaches_in(part, player)
+    .sum(each => max(0, 2 * needed(apart(each.from, each.to), player) - each.time))
   across = part.sum(each => max(0, Int(each.spot.x) * if each.hand == :left { 1 } else { -1 }))
   octaves = part.sum(each => each.shift().abs() / 12)
   [shape - in_pauses, in_pauses, strain + 10 * octaves, octaves, haste, across]

@@ -1,5 +1,5 @@
-import ./helpers { four_spots, left, note, outcome, right, roll }
-import ./score { Pan, Spot }
+import ./helpers { Offset, four_spots, left, note, outcome, pan_of, right, roll }
+import ./score { Note, Pan, Spot }
 
 const player = Player { hand_speed: 2000, strike_time: 100, max_span: 1000, max_crossing: 200 }
 
@@ -95,4 +95,35 @@ test "a hand that follows a stretch or joins in a roll needs no way back" {
   // The left hand has 400 ms to join in, from 300 mm away.
   joined = [left(note(0, 65)), right(note(317, 60)), right(roll(318, 64, 332))]
   expect outcome(joined) == "LRR, fast_reach 317-318"
+}
+
+// This doesn't use the rule. It follows where each hand could be, a millisecond at a time.
+test "hands that take turns on a row have nothing listed just when they could really play it" (
+  places: [Offset; 5],
+  gaps: [Offset; 5],
+) {
+  xs = places.map(place => 150 * place)
+  pan = pan_of(List.filled_by(5, i => (60 + i, xs[i])))
+  starts = List.filled_by(5, i => gaps[..i].sum(gap => 300 + 45 * gap))
+  part = List.filled_by(5, i => Note {
+    ..note(u32(starts[i]), u8(60 + i)),
+    pinned_hand: Hand.all[i % 2],
+  })
+
+  // The default player's hands go 3 mm a millisecond, need 90 ms to strike, and may cross by 250
+  // mm.
+  var can_play = true
+  for i in 0..4 {
+    var low = xs[i], high = xs[i]
+    for now in starts[i] + 1..=(starts.get(i + 2) else starts[i + 1]) {
+      low -= 3
+      high += 3
+      if now == starts[i + 1] and i % 2 == 0 { high = min(high, xs[i + 1] + 250) }
+      if now == starts[i + 1] and i % 2 == 1 { low = max(low, xs[i + 1] - 250) }
+      if low > high { can_play = false }
+      if starts.get(i + 2) == now + 90 and not low <= xs[i + 2] <= high { can_play = false }
+    }
+  }
+
+  expect (outcome(part, pan: pan) == "LRLRL") == can_play
 }
