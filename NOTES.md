@@ -10,7 +10,7 @@ None.
 4. Every note gets a hand, and no hand strikes two notes at once.
 5. A part that can't be fitted stays unchanged, and a part that can be fitted is never refused. Any other error leaves the part unchanged too.
 6. A phrase that fits whole in some octave is moved whole, whatever that costs at its joins, and whatever pauses it has. So is a run between pauses, even if its phrase has to break.
-7. Every awkward place that remains is listed, rolls included, and nothing else is.
+7. Every awkward place that remains is listed, rolls and late ways back included, and nothing else is.
 8. Every leap at a join that remains is listed, and nothing else is listed as one.
 9. No hand strikes another note while it holds a roll, and rolls get a part refused only when no choice of hands could play it.
 10. In a fitted part, each pinned note is played with its pinned hand. Pins get a part refused only when no choice of hands could follow them all and keep rules 4 and 9.
@@ -26,6 +26,8 @@ None.
 - Two notes of a chord may end up on one spot, with a hand each, as when an octave doubling doesn't fit.
 - Strokes that the notes already have are no pins, and are ignored and overwritten.
 - A hand needs the player's strike time, plus the time to travel in a straight line, whose length is rounded down to a millimeter. Before its first note, it can be anywhere.
+- A hand makes way only for a note that starts strictly after it left its spot. So a crossing within one chord, or one that starts during a roll or just at its release, needs no way back.
+- The way back is timed over the hand's whole gap, so its strike time needn't all fall after the other hand's note.
 - A hand's reach after a roll is timed from the release, both for lateness and for keeping fast reaches short. If the roll had both hands, both leave its spot then.
 - A hand that joins in a roll has until the release to get there. That's counted and listed as any other reach is, but doesn't count against staying on its own side.
 - In a chord of a roll and a plain note, the plain note's hand can still join in. If it's late, that `FastReach` begins and ends at the chord's start.

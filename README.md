@@ -69,6 +69,8 @@ It chooses among the fits that follow the pins. It wants these things, in this o
 5. **Fast reaches are short.**
 6. **Each hand stays on its own side.**
 
+A hand *makes way* if the other hand plays after it has left its last spot, and those two spots are crossed by more than the player allows. It then goes straight sideways by the excess, and on from there to the next note that it strikes. That whole distance decides whether it's late, even if the crossing is listed too. Joining in a roll, and the wish for short reaches, go by the straight line.
+
 A *join* is two neighboring chords or single notes that are in different phrases, and start at most 1,000 ms apart. If the earlier chord has a roll, that's counted from its latest release, and a chord that starts before then is near enough too. A join has a *leap* if the interval across it, in the top line or the bottom line, is played wider than it was written. One that's narrower or just as wide is no leap, even if it turns the other way, and a join has one leap at most. The numbers 10, 200 and 1,000 are fixed. So, other things being equal, a phrase of up to 19 notes moves an octave to avoid a leap, and a longer one stays.
 
 Two neighboring chords of one phrase have a *pause* between them if they're too far apart to be a join. A pause is no mark, so a phrase that fits whole still moves whole, and a break in a pause is listed as any other is.
@@ -84,6 +86,7 @@ On the caller's three instruments, a note takes up to about 20 µs and 3 KB duri
 ## Limits
 - A plain note is one strike at its start, and its duration doesn't keep a hand busy. So a tune under a long two-note chord is fitted if the chord is plain, and refused if both of its notes are rolled.
 - Three notes at once are refused, even if two have the same pitch.
+- A hand makes way only for the other hand's latest note before its own. An earlier one doesn't count, however far it crossed. A hand that follows the other to close a stretch needs no way back.
 - A phrase is never broken to ease a reach. The reach is listed.
 - `Player`'s defaults are estimates, which haven't been tried with a band.
 
@@ -106,7 +109,7 @@ In a fitted part:
 - If a phrase fits whole in some octave, all of its notes have moved by the same amount, whatever that costs at its joins.
 - Every awkward place lies within a passage that has its trouble, and a passage covers no time outside such places. That holds for all six troubles, with or without rolls and pins.
 
-*Awkward* means just what's described above and in NOTES.md, and awkward.stet has the exact terms. A part with no passages may still be hard to play. For example, a hand that makes way for the other is given no time to come back.
+*Awkward* means just what's described above and in NOTES.md, and awkward.stet has the exact terms. A part with no passages may still be hard to play. For example, a hand that follows a stretch is given no time to come back.
 
 Shapes and leaps are judged against the pitches that you pass to that call. If you fit an already fitted part, a `ChangedShape` or `LeapAtJoin` from the earlier fit is neither undone nor listed again. So keep the written pitches, and put them back before you try another key or pin.
 

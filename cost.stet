@@ -35,7 +35,7 @@ pub data Cost {
 Cost is Ordered
 
 // No chord adds this much to any field. The slowest hand takes 93,000,000 ms to cross the widest
-// pans, and a chord counts that at most six times.
+// pans, and a chord counts at most six times that, even if a hand has made way.
 pub const most_per_chord = 600_000_000
 
 // Says whether this could be the cost of so many chords. It's why a cost never overflows.

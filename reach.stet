@@ -62,36 +62,56 @@ fn if_later(touch: Touch?, time: Int) -> Touch? {
   if touch is some(last) and last.release() > time { last } else { none }
 }
 
-// The milliseconds that a hand needs to get to a note, and those that it has.
-pub data Reach { needed: Int, allowed: Int }
+// The milliseconds that a hand needs to get to a note, those that it would need if it went straight
+// there without making way, and those that it has.
+pub data Reach { needed: Int, straight: Int, allowed: Int }
 
-pub const no_reach = Reach { needed: 0, allowed: 0 }
+pub const no_reach = Reach { needed: 0, straight: 0, allowed: 0 }
 
 // Returns how many milliseconds late the hand would be.
 pub fn Reach.lateness(self) -> Int { max(0, @needed - @allowed) }
 
-// Returns how many milliseconds the hand is short of having twice the time that it needs. That
-// makes fast reaches cost more the longer they are, and slow ones cost nothing.
-pub fn Reach.haste(self) -> Int { max(0, 2 * @needed - @allowed) }
+// Returns how many milliseconds the hand is short of having twice the time that it needs to go
+// straight there. That makes fast reaches cost more the longer they are, and slow ones cost
+// nothing.
+pub fn Reach.haste(self) -> Int { max(0, 2 * @straight - @allowed) }
 
 pub fn Hands.reach_for(self, strike: Strike, player: Player) -> Reach {
   last = @last(strike.hand) else return no_reach
   next = touch_of(strike)
-  Reach { needed: time_needed(distance(last, next), player), allowed: time_between(last, next) }
+  straight = time_needed(distance(last, next), player)
+  allowed = time_between(last, next)
+  aside = @way_made(strike.hand, player)
+  if aside == 0 { return Reach { needed: straight, straight, allowed } }
+
+  way_back = distance(Touch { ..last, x: i16(last.x + aside) }, next)
+  Reach { needed: time_needed(aside.abs() + way_back, player), straight, allowed }
+}
+
+// Returns how many millimeters to the right the hand has gone since it left its last spot, to make
+// way for the other hand's last note. That's negative for the left hand.
+pub fn Hands.way_made(self, hand: Hand, player: Player) -> Int {
+  left = @left else return 0
+  right = @right else return 0
+  excess = max(0, excess_crossing(left, right, player))
+  match hand {
+    :left => if left.release() < right.time { -excess } else { 0 }
+    :right => if right.release() < left.time { excess } else { 0 }
+  }
 }
 
 // Returns the reach of the hand that joins in a roll, which has until the release.
 pub fn Hands.reach_to_join(self, roll: Strike, player: Player) -> Reach {
   last = @last(roll.hand.other()) else return no_reach
   needed = time_needed(distance(last, touch_of(roll)), player)
-  Reach { needed, allowed: (roll.release() - last.release()).abs() }
+  Reach { needed, straight: needed, allowed: (roll.release() - last.release()).abs() }
 }
 
 // Returns how many milliseconds more the hands would need, not to be crossed too far.
 pub fn Hands.crossing(self, player: Player) -> Int {
   left = @left else return 0
   right = @right else return 0
-  excess = Int(left.x) - Int(right.x) - player.max_crossing
+  excess = excess_crossing(left, right, player)
   if excess <= 0 { return 0 }
   max(0, travel_time(excess, player) - time_between(left, right))
 }
@@ -112,7 +132,8 @@ pub fn reach_across(strike: Strike) -> Int {
 }
 
 // Returns a rest so long that it no longer matters which of `places` a hand struck last: nothing
-// that follows is late, hasty, crossed or stretched because of it.
+// that follows is late, hasty, crossed or stretched because of it. Even to make way and come back
+// is at most twice the distance from corner to corner.
 pub fn full_rest(places: [Place], player: Player) -> Int {
   width = extent(places.map(place => Int(place.spot.x)))
   depth = extent(places.map(place => Int(place.spot.y)))
@@ -145,6 +166,11 @@ fn travel_time(millimeters: Int, player: Player) -> Int {
 // Returns the time from the earlier one's release to the later one's start, or 0 if they overlap.
 fn time_between(a: Touch, b: Touch) -> Int {
   max(0, Int(max(a.time, b.time)) - min(a.release(), b.release()))
+}
+
+// Returns how many millimeters further the hands are crossed than the player allows.
+fn excess_crossing(left: Touch, right: Touch, player: Player) -> Int {
+  Int(left.x) - Int(right.x) - player.max_crossing
 }
 
 fn distance(a: Touch, b: Touch) -> Int {

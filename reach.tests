@@ -1,5 +1,5 @@
 import ./helpers { Offset, four_spots, left, note, outcome, pan_of, right, roll }
-import ./score { Note, Pan, Spot }
+import ./score { Pan, Spot }
 
 const player = Player { hand_speed: 2000, strike_time: 100, max_span: 1000, max_crossing: 200 }
 
@@ -46,6 +46,9 @@ test "after a full rest, a hand's last strike doesn't matter" (a: Spot, b: Spot,
 
   joined = hands.after_strike(Strike { ..again, hand: :right })
   expect joined.crossing(anyone) == 0 and joined.stretch(anyone) == 0
+
+  passed = hands.after_strike(strike(:right, 1, b.x, b.y))
+  expect passed.reach_for(strike(:left, u32(rest), a.x, b.y), anyone).lateness() == 0
 }
 
 test "a hand that makes way needs time to come back, even if the crossing is listed too" {
@@ -97,33 +100,36 @@ test "a hand that follows a stretch or joins in a roll needs no way back" {
   expect outcome(joined) == "LRR, fast_reach 317-318"
 }
 
-// This doesn't use the rule. It follows where each hand could be, a millisecond at a time.
-test "hands that take turns on a row have nothing listed just when they could really play it" (
-  places: [Offset; 5],
-  gaps: [Offset; 5],
-) {
-  xs = places.map(place => 150 * place)
-  pan = pan_of(List.filled_by(5, i => (60 + i, xs[i])))
-  starts = List.filled_by(5, i => gaps[..i].sum(gap => 300 + 45 * gap))
-  part = List.filled_by(5, i => Note {
-    ..note(u32(starts[i]), u8(60 + i)),
-    pinned_hand: Hand.all[i % 2],
-  })
-
-  // The default player's hands go 3 mm a millisecond, need 90 ms to strike, and may cross by 250
-  // mm.
-  var can_play = true
-  for i in 0..4 {
-    var low = xs[i], high = xs[i]
-    for now in starts[i] + 1..=(starts.get(i + 2) else starts[i + 1]) {
-      low -= 3
-      high += 3
-      if now == starts[i + 1] and i % 2 == 0 { high = min(high, xs[i + 1] + 250) }
-      if now == starts[i + 1] and i % 2 == 1 { low = max(low, xs[i + 1] - 250) }
-      if low > high { can_play = false }
-      if starts.get(i + 2) == now + 90 and not low <= xs[i + 2] <= high { can_play = false }
-    }
+// Says whether the default player's hand could strike at `from`, be clear of the other hand at
+// `past` after `before` milliseconds, and strike at `to` after `after` more. This doesn't use the
+// rule on making way, but follows where the hand could be.
+fn can_play(hand: Hand, from: Int, past: Int, to: Int, before: Int, after: Int) -> Bool {
+  // It goes 3 mm a millisecond, and may cross by 250 mm. Its 90 ms to strike may be spent any time.
+  for spent in 0..=90 {
+    var low = from - 3 * (before - spent), high = from + 3 * (before - spent)
+    if hand == :left { high = min(high, past + 250) } else { low = max(low, past - 250) }
+    on = 3 * (after - (90 - spent))
+    if low <= high and low - on <= to <= high + on { return true }
   }
 
-  expect (outcome(part, pan: pan) == "LRLRL") == can_play
+  false
+}
+
+test "hands that take turns on a row have nothing listed just when they could really play it" (
+  places: [Offset; 3],
+  hand: Hand,
+) {
+  [from, past, to] = places.map(place => 150 * place) else panic("there are three places")
+  pan = pan_of([(60, from), (62, past), (64, to)])
+  for before in 120..500 by 45 {
+    for after in 120..500 by 45 {
+      var part = [note(0, 60), note(u32(before), 62), note(u32(before + after), 64)]
+      for i in 0..3 {
+        part[i].pinned_hand = if i == 1 { hand.other() } else { hand }
+      }
+
+      is_clear = outcome(part, pan: pan) is "LRL" | "RLR"
+      expect is_clear == can_play(hand, from, past, to, before, after)
+    }
+  }
 }

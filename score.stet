@@ -66,7 +66,8 @@ pub data Player {
 pub type Trouble =
   // Notes of one phrase or chord moved by different octaves, so an interval has changed.
   | changed_shape
-  // A hand has too little time to get from one strike to its next.
+  // A hand has too little time to get from one strike to its next, with any way that it has to make
+  // for the other hand.
   | fast_reach
   // The left hand is too far to the right of the right hand.
   | crossed_hands
