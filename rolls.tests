@@ -1,4 +1,4 @@
-import ./helpers { note, outcome, pan_of, pitches_of, refusal, roll }
+import ./helpers { note, outcome, pan_of, pitches_of, refusal, roll, row }
 import ./steelpan { fit_part }
 
 test "a note under two rolls is refused until one is released" {
@@ -107,4 +107,37 @@ test "a hand joins in from a plain note of the roll's own chord" {
 test "no hand joins in a roll that overlaps another, even by a millisecond" {
   expect outcome([roll(0, 65, 1250), roll(1000, 60, 300)]) == "RL, fast_reach 0-1000"
   expect outcome([roll(0, 65, 1251), roll(1000, 60, 300)]) == "RL"
+}
+
+// On a pan of one octave, each note has only one pitch to go to. This lists the crossed voices.
+fn crossings(part: [Note]) -> List<Text> {
+  outcome(part, pan: row(60, 71))
+    .split(',')
+    .filter_map(each => each.strip_prefix(" crossed_voices "))
+    .map(times => "{times}")
+}
+
+test "a note crosses a roll if it leaves its side of it, even to double it" {
+  held = roll(0, 65, 2000)
+  expect crossings([held, note(500, each(72, 77, 53, 59))]) == ["0-500"]
+  expect crossings([held, roll(500, each(72, 77, 53, 59), 9000)]) == ["0-500"]
+  expect crossings([held, note(500, each(66, 78, 65, 64, 52))]).is_empty()
+}
+
+test "a note crosses a roll only after the roll's start, and before its release" {
+  held = roll(100, 65, 1250)
+  expect crossings([held, note(each(99, 100, 1100), 72)]).is_empty()
+  expect crossings([held, note(101, 72)]) == ["100-101"]
+  expect crossings([held, note(1099, 72)]) == ["100-1099"]
+}
+
+test "a note crosses only the roll of a chord that's still held" {
+  expect crossings([roll(0, 62, 2000), roll(0, 69, 500), note(500, 76)]).is_empty()
+  expect crossings([roll(0, 62, 500), roll(0, 69, 2000), note(500, 76)]) == ["0-500"]
+}
+
+test "crossings are one passage only if they share a note" {
+  first = [roll(0, 65, 2000), note(500, 72), note(1000, 67)]
+  expect crossings(first + [roll(1500, 74, 2000), note(2500, 71)]) == ["0-2500"]
+  expect crossings(first + [roll(1500, 71, 2000), note(2500, 72)]) == ["0-500", "1500-2500"]
 }

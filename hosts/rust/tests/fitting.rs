@@ -212,6 +212,14 @@ fn a_phrase_that_fits_moves_whole_across_its_pause() {
 }
 
 #[test]
+fn a_tune_stays_above_a_held_roll() {
+    let part = [vec![roll(0, 5000, 79)], notes(&[(4, 81), (16, 84), (20, 88)])].concat();
+    let (pitches, passages) = up_a_tone(&part, 2000);
+    assert_eq!(pitches, [69, 71, 74, 78]);
+    assert_eq!(passages, [passage(Trouble::OneHandedRoll, 0, 2500)]);
+}
+
+#[test]
 fn the_callers_player_decides_what_is_awkward() {
     let troubles = |player: Player| -> Vec<Trouble> {
         let mut part = notes(&[(0, 60), (0, 66), (4, 63), (4, 69)]);
