@@ -57,6 +57,12 @@ pub spec fn Performance.is_awkward(self, trouble: Trouble, a: Int, b: Int) -> Bo
     return @notes[a].start < start < release and not is_roll(@notes[b], @player)
   }
 
+  if trouble == :crossed_voices {
+    return @notes[a].start < start < release
+      and ((@written[b].pitch > @written[a].pitch and not @notes[b].pitch > @notes[a].pitch)
+        or (@written[b].pitch < @written[a].pitch and not @notes[b].pitch < @notes[a].pitch))
+  }
+
   if trouble == :fast_reach { return @strikes_late(a, b) or @joins_in_late(a, b) }
 
   from = spot_of(@notes[a], @pans) else return false

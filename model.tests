@@ -132,13 +132,15 @@ fn faults_in(part: [Played], marks: [Millis], player: Player) -> List<Fault> {
 
   for each in part {
     for held in part {
-      if each.release == each.start and held.start < each.start < held.release {
-        faults.push(Fault {
-          trouble: :one_handed_roll,
-          first: held.start,
-          last: each.start,
-          amount: 1,
-        })
+      if not held.start < each.start < held.release { continue }
+      (first, last) = (held.start, each.start)
+      if each.release == each.start {
+        faults.push(Fault { trouble: :one_handed_roll, first, last, amount: 1 })
+      }
+
+      side = (each.written - held.written).sign()
+      if side != 0 and side != (Int(each.spot.pitch) - Int(held.spot.pitch)).sign() {
+        faults.push(Fault { trouble: :crossed_voices, first, last, amount: 200 })
       }
     }
   }
@@ -460,6 +462,18 @@ test "a long part with rolls gets the best fit, and has just its faults listed" 
   expect_whole_phrases(job)
 }
 
+// Where a hand is then says nothing of which note it's holding, or in which octave.
+test "a part with rolls gets the best fit on pans whose spots are all in one place" (seed: u64) {
+  var job = with_rolls(random_job(seed, 12, 300), seed)
+  for edit pan in job.pans {
+    for edit spot in pan.spots { spot = Spot { ..spot, x: 0, y: 0 } }
+  }
+
+  (played, _) = library_fit(job)
+  expect rating(played, job.marks, job.player) == best_rating(job)
+  expect_exact_passages(job)
+}
+
 test "no legal fit is better, however many notes are played during one roll" {
   seed = u64(each(0..20))
   var job = job_with_many_spots(seed, 0, 1, 4)
@@ -552,7 +566,8 @@ test "long parts have every kind of trouble, so that the tests above see them al
   plain = jobs.flat_map(job => library_fit(job).1)
   rolled = List.filled_by(10, i => with_rolls(jobs[i], u64(i))).flat_map(job => library_fit(job).1)
   for trouble in Trouble.all {
-    expect trouble == :one_handed_roll or plain.count(each => each.trouble == trouble) >= 10
+    expect trouble is :one_handed_roll | :crossed_voices
+      or plain.count(each => each.trouble == trouble) >= 10
     expect rolled.count(each => each.trouble == trouble) >= 10
   }
 }

@@ -54,7 +54,7 @@ spec fn is_bad_reach(place: Passage, hands: Hands, grip: Grip, player: Player) -
     and stance.right is some(right)
     and place.first == min(left.time, right.time)
   place.last == grip.low.start and match place.trouble {
-    :changed_shape | :leap_at_join => false
+    :changed_shape | :leap_at_join | :crossed_voices => false
     :fast_reach => is_late_from(place.first, hands, grip.low, player)
       or is_late_from(place.first, hands, grip.high, player)
       or joins_late_from(place.first, stance, grip, player)

@@ -78,6 +78,8 @@ pub type Trouble =
   | leap_at_join
   // A roll has only one hand, because the other has to play a plain note while it's held.
   | one_handed_roll
+  // A note that starts while a roll is held was written above it or below it, and isn't played so.
+  | crossed_voices
 
 // The notes that start from `first` to `last`, including both.
 pub data Passage { trouble: Trouble, first: Millis, last: Millis }

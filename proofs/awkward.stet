@@ -206,7 +206,7 @@ proof fn awkward_place_is_found(fit: Fit, trouble: Trouble, a: Size, b: Size) {
     :fast_reach if fit.played().strikes_late(a, b) => reach_is_judged(fit, a, at, strike)
     :fast_reach => joining_is_judged(fit, a, at, strike)
     :crossed_hands | :wide_stretch => stance_is_judged(fit, a, at, strike)
-    :one_handed_roll => held_roll_is_judged(fit, a, at)
+    :one_handed_roll | :crossed_voices => held_roll_is_judged(fit, a, at)
   }
 }
 
@@ -329,7 +329,7 @@ proof fn found_stance_is_awkward(fit: Fit, at: Int, place: Passage) {
 proof fn found_roll_is_awkward(fit: Fit, at: Int, place: Passage) {
   require fit.is_sound(),
     is_found_at(at, place, fit.steps, fit.chosen, fit.player),
-    place.trouble == :one_handed_roll
+    place.trouble is :one_handed_roll | :crossed_voices
   claim fit.is_awkward_place(place)
 
   strike = fit.chosen[at].low
@@ -351,7 +351,7 @@ proof fn found_places_are_awkward(fit: Fit) {
       :leap_at_join => found_leap_is_awkward(fit, at, place)
       :fast_reach => found_reach_is_awkward(fit, at, place)
       :crossed_hands | :wide_stretch => found_stance_is_awkward(fit, at, place)
-      :one_handed_roll => found_roll_is_awkward(fit, at, place)
+      :one_handed_roll | :crossed_voices => found_roll_is_awkward(fit, at, place)
     }
   }
 }

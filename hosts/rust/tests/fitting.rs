@@ -220,6 +220,34 @@ fn a_tune_stays_above_a_held_roll() {
 }
 
 #[test]
+fn nineteen_notes_move_to_stay_under_a_tune_but_twenty_dont() {
+    let after_repeats = |count: u32| {
+        let mut part = tune(&vec![76; count as usize - 1], 500);
+        let last = 500 * (count - 1);
+        part.extend([roll(last, 5000, 76), Note::with_defaults(last + 1500, 125, 88)]);
+        up_a_tone(&part, last + 1500)
+    };
+    let (pitches, passages) = after_repeats(19);
+    assert_eq!(pitches, [vec![66; 19], vec![78]].concat());
+    assert_eq!(passages, [passage(Trouble::OneHandedRoll, 9000, 10_500)]);
+
+    let (pitches, passages) = after_repeats(20);
+    let troubles = [Trouble::OneHandedRoll, Trouble::CrossedVoices];
+    assert_eq!(pitches, [78; 21]);
+    assert_eq!(passages, troubles.map(|trouble| passage(trouble, 9500, 11_000)));
+}
+
+#[test]
+fn a_roll_crosses_another_only_while_that_is_held() {
+    for (duration, trouble) in [(1751, Trouble::CrossedVoices), (1750, Trouble::FastReach)] {
+        let part = [Note::with_defaults(0, 125, 86), roll(500, duration, 62), roll(2000, 1000, 53)];
+        let (fitted, passages) = fit(&part, &[2000], 0, &tenor());
+        assert_eq!(pitches_of(&fitted), [86, 62, 65]);
+        assert_eq!(passages, [passage(trouble, 500, 2000)]);
+    }
+}
+
+#[test]
 fn the_callers_player_decides_what_is_awkward() {
     let troubles = |player: Player| -> Vec<Trouble> {
         let mut part = notes(&[(0, 60), (0, 66), (4, 63), (4, 69)]);
