@@ -9,8 +9,8 @@ None.
 3. Every resulting pitch is on that player's pans.
 4. Every note gets a hand, and no hand strikes two notes at once.
 5. A part that can't be fitted stays unchanged, and a part that can be fitted is never refused. Any other error leaves the part unchanged too.
-6. A phrase that fits whole in some octave is moved whole, whatever that costs at its joins, and whatever pauses it has. So is a run between pauses, even if its phrase has to break.
-7. Every awkward place that remains is listed, rolls and late ways back included, and nothing else is.
+6. A phrase that fits whole in some octave is moved whole, whatever that costs at its joins, and whatever pauses it has or rolls it crosses. So is a run between pauses, even if its phrase has to break.
+7. Every awkward place that remains is listed, rolls, late ways back and crossed voices included, and nothing else is.
 8. Every leap at a join that remains is listed, and nothing else is listed as one.
 9. No hand strikes another note while it holds a roll, and rolls get a part refused only when no choice of hands could play it.
 10. In a fitted part, each pinned note is played with its pinned hand. Pins get a part refused only when no choice of hands could follow them all and keep rules 4 and 9.
@@ -33,7 +33,7 @@ None.
 - In a chord of a roll and a plain note, the plain note's hand can still join in. If it's late, that `FastReach` begins and ends at the chord's start.
 - Crossing and stretching are judged as each chord starts, before any hand joins in. They count only if the hand that played first hasn't had time to make way or follow. It has had none while it holds a roll, and after that, the time since the release.
 - A passage runs from the earlier note's start to the later note's start, never from or to a release.
-- Awkward places with the same trouble are one passage if they share a note. Passages with different troubles may overlap.
+- Awkward places with the same trouble are one passage if they share a note. Passages with different troubles may overlap, and those that start together come in the order of `Trouble`'s cases.
 - A refusal names one note. If a part has several faults, a third note at once comes first, wherever it is, then a note with no free hand, then pins that clash, and a missing pitch last.
 - `NoFreeHand` is for the earliest time that needs a third hand, and names the last in the list of the notes that start then.
 - `PinsClash` names the first note in the list whose pin can't be followed together with the pins before it in the list.

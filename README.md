@@ -42,6 +42,8 @@ A note that's marked `rolled` is *held* from its start up to, but not including,
 
 The hand in a roll's stroke stays on its spot until the release. The other hand joins in, unless another roll is held at any time in that hold, or a note starts later in it. If a plain note does, that's listed as `OneHandedRoll`, which counts nothing in choosing the fit. A part is refused with `NoFreeHand` if the notes that start at some time, and the earlier rolls still held then, come to more than two. NOTES.md has the finer points.
 
+A note *crosses* a roll if it starts later than the roll and while that's held, and was written above it but isn't played above it, or was written below it but isn't played below it. The note may be plain or rolled, and in any phrase. That's listed as `CrossedVoices`, from the roll's start to the note's.
+
 ## Pins
 To have a note played with a certain hand, pin it before you fit the part:
 
@@ -65,17 +67,18 @@ It chooses among the fits that follow the pins. It wants these things, in this o
    - the time by which hands are late for a reach, or late in uncrossing or closing a stretch, by the limits that a `Player` sets
    - 10 for each octave that each note lies from where the key change put it
    - 200 for each leap at a join
+   - 200 for each note that crosses a roll
 4. **Notes stay near the octave that the key change put them in.** So of two fits with the same sum, the one that moves fewer octaves wins.
 5. **Fast reaches are short.**
 6. **Each hand stays on its own side.**
 
 A hand *makes way* if the other hand plays after it has left its last spot, and those two spots are crossed by more than the player allows. It then goes straight sideways by the excess, and on from there to the next note that it strikes. That whole distance decides whether it's late, even if the crossing is listed too. Joining in a roll, and the wish for short reaches, go by the straight line.
 
-A *join* is two neighboring chords or single notes that are in different phrases, and start at most 1,000 ms apart. If the earlier chord has a roll, that's counted from its latest release, and a chord that starts before then is near enough too. A join has a *leap* if the interval across it, in the top line or the bottom line, is played wider than it was written. One that's narrower or just as wide is no leap, even if it turns the other way, and a join has one leap at most. The numbers 10, 200 and 1,000 are fixed. So, other things being equal, a phrase of up to 19 notes moves an octave to avoid a leap, and a longer one stays.
+A *join* is two neighboring chords or single notes that are in different phrases, and start at most 1,000 ms apart. If the earlier chord has a roll, that's counted from its latest release, and a chord that starts before then is near enough too. A join has a *leap* if the interval across it, in the top line or the bottom line, is played wider than it was written. One that's narrower or just as wide is no leap, even if it turns the other way, and a join has one leap at most. The numbers 10, 200 and 1,000 are fixed. So, other things being equal, a phrase of up to 19 notes moves an octave to avoid a leap or a crossed voice, and a longer one stays.
 
 Two neighboring chords of one phrase have a *pause* between them if they're too far apart to be a join. A pause is no mark, so a phrase that fits whole still moves whole, and a break in a pause is listed as any other is.
 
-What remains awkward is listed, as `ChangedShape`, `FastReach`, `CrossedHands`, `WideStretch`, `LeapAtJoin` or `OneHandedRoll`, with the start times of the passage's first and last notes.
+What remains awkward is listed, as `ChangedShape`, `FastReach`, `CrossedHands`, `WideStretch`, `LeapAtJoin`, `OneHandedRoll` or `CrossedVoices`, with the start times of the passage's first and last notes.
 
 The search finds the best fit by that order, with two exceptions that keep it fast. In those, it may miss the best hands, spots or octave, but never the best shape:
 - **A flurry,** of more than 32 chords within twice the time that a hand needs to cross the pans from corner to corner and strike. On the caller's six-bass, that's about 20 a second. It then tries only some of the fits in which one hand waits while the other plays more than 32 notes. A hand that's holding a roll isn't waiting.
@@ -107,7 +110,7 @@ In a fitted part:
 - Each pinned note has its pinned hand.
 - No hand strikes two notes that have the same start, or strikes another note while it holds a roll.
 - If a phrase fits whole in some octave, all of its notes have moved by the same amount, whatever that costs at its joins.
-- Every awkward place lies within a passage that has its trouble, and a passage covers no time outside such places. That holds for all six troubles, with or without rolls and pins.
+- Every awkward place lies within a passage that has its trouble, and a passage covers no time outside such places. That holds for all seven troubles, with or without rolls and pins.
 
 *Awkward* means just what's described above and in NOTES.md, and awkward.stet has the exact terms. A part with no passages may still be hard to play. For example, a hand that follows a stretch is given no time to come back.
 

@@ -12,6 +12,9 @@ const octave_strain = 10
 // The strain that a leap at a join counts, in milliseconds.
 const leap_strain = 200
 
+// The strain that a note counts for crossing a roll, in milliseconds.
+const crossed_voice_strain = 200
+
 // Costs are compared from the first field to the last, so no saving in a later field makes up for a
 // loss in an earlier one.
 pub data Cost {
@@ -19,7 +22,8 @@ pub data Cost {
 
   // The milliseconds by which hands are late, or late in uncrossing or closing a stretch. This
   // isn't a count, since that would trade a few slightly rushed reaches for one that's impossible.
-  // Moved notes and leaps at joins add to it too, so that a phrase moves only when that pays.
+  // Moved notes, leaps at joins and crossed voices add to it too, so that a phrase moves only when
+  // that pays.
   strain: Int = 0,
 
   // The octaves that notes have moved, in total.
@@ -71,7 +75,9 @@ pub fn Cost.plus_playing(self, grip: Grip, hands: Hands, has_leap: Bool, player:
 
   late = low.lateness() + high.lateness() + joining.lateness()
   moved = grip.sum(strike => strike.octaves.abs())
-  moving = octave_strain * moved + if has_leap { leap_strain } else { 0 }
+  leaping = if has_leap { leap_strain } else { 0 }
+  crossing_roll = if hands.crosses_roll(grip.low) { crossed_voice_strain } else { 0 }
+  moving = octave_strain * moved + leaping + crossing_roll
   Cost {
     shape: @shape,
     strain: @strain + late + stance.crossing(player) + stance.stretch(player) + moving,

@@ -568,6 +568,7 @@ test "long parts have every kind of trouble, so that the tests above see them al
   for trouble in Trouble.all {
     expect trouble is :one_handed_roll | :crossed_voices
       or plain.count(each => each.trouble == trouble) >= 10
-    expect rolled.count(each => each.trouble == trouble) >= 10
+    least = if trouble == :crossed_voices { 5 } else { 10 }  // Most of those can be avoided.
+    expect rolled.count(each => each.trouble == trouble) >= least
   }
 }

@@ -54,13 +54,14 @@ spec fn is_bad_reach(place: Passage, hands: Hands, grip: Grip, player: Player) -
     and stance.right is some(right)
     and place.first == min(left.time, right.time)
   place.last == grip.low.start and match place.trouble {
-    :changed_shape | :leap_at_join | :crossed_voices => false
+    :changed_shape | :leap_at_join => false
     :fast_reach => is_late_from(place.first, hands, grip.low, player)
       or is_late_from(place.first, hands, grip.high, player)
       or joins_late_from(place.first, stance, grip, player)
     :crossed_hands => spans_hands and stance.crossing(player) > 0
     :wide_stretch => spans_hands and stance.stretch(player) > 0
     :one_handed_roll => spans_hands and hands.rolls_through(grip.low)
+    :crossed_voices => spans_hands and hands.crosses_roll(grip.low)
   }
 }
 
@@ -173,6 +174,10 @@ fn add_reaches(edit found: List<Passage>, hands: Hands, grip: Grip, player: Play
   if stance.stretch(player) > 0 { found.push(Passage { trouble: :wide_stretch, first, last }) }
   if hands.rolls_through(grip.low) {
     found.push(Passage { trouble: :one_handed_roll, first, last })
+  }
+
+  if hands.crosses_roll(grip.low) {
+    found.push(Passage { trouble: :crossed_voices, first, last })
   }
 }
 

@@ -51,7 +51,7 @@ test "a join's second is counted from the release, and a chord before that is ne
     == [passage(:leap_at_join, 0, 2000)]
   expect passages_in([roll(0, 71, 1249), note(2000, 72)], row(60, 71), [500]).is_empty()
   expect passages_in([roll(0, 71, 9000), note(2000, 72)], row(60, 71), [500])
-    == [passage(:leap_at_join, 0, 2000), passage(:one_handed_roll, 0, 2000)]
+    == [Trouble.leap_at_join, :one_handed_roll, :crossed_voices].map(each => passage(each, 0, 2000))
 }
 
 test "a chord's latest release makes the join, even if the leap is in its other line" {
@@ -62,7 +62,8 @@ test "a chord's latest release makes the join, even if the leap is in its other 
 
 test "a roll from before the phrase's last chord makes no join" {
   part = [roll(0, 69, 9000), note(500, 71), note(2000, 72)]
-  expect passages_in(part, row(60, 71), [1000]) == [passage(:one_handed_roll, 0, 2000)]
+  expect passages_in(part, row(60, 71), [1000])
+    == [passage(:one_handed_roll, 0, 2000), passage(:crossed_voices, 0, 2000)]
 }
 
 test "a join has one leap, if either line widens or both do, however many marks it has" {

@@ -2,9 +2,10 @@
 
 import ./grips { Grip, Place, Strike }
 import ./score { Hand, Millis, Player }
+import ./shape { Voice, voice_of }
 
-// Where and when a hand struck, and how long it stays there to hold a roll.
-pub data Touch { time: Millis, hold: Millis = 0, x: i16, y: i16 }
+// Where and when a hand struck, and if that's a roll, how long it stays and which voice it holds.
+pub data Touch { time: Millis, hold: Millis = 0, voice: Voice? = none, x: i16, y: i16 }
 
 pub fn Touch.release(self) -> Int { Int(@time) + @hold }
 
@@ -29,6 +30,14 @@ pub fn Hands.can_play(self, grip: Grip) -> Bool {
 // Says whether this strike is of a plain note, while the other hand holds a roll.
 pub fn Hands.rolls_through(self, strike: Strike) -> Bool {
   strike.is_plain() and strike.start < @free_from(strike.hand.other())
+}
+
+// Says whether the strike crosses the voice of a roll that the other hand is holding.
+pub fn Hands.crosses_roll(self, strike: Strike) -> Bool {
+  @last(strike.hand.other()) is some(roll)
+    and strike.start < roll.release()
+    and roll.voice is some(held)
+    and voice_of(strike).crosses(held)
 }
 
 // Returns where the hands are as the grip starts, before any hand joins in.
@@ -150,6 +159,7 @@ fn touch_of(strike: Strike) -> Touch {
   Touch {
     time: strike.start,
     hold: strike.hold.length,
+    voice: if strike.is_plain() { none } else { voice_of(strike) },
     x: strike.place.spot.x,
     y: strike.place.spot.y,
   }

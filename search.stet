@@ -1,8 +1,9 @@
 // Chooses a grip for each chord, by dynamic programming.
 //
 // A chord's *voicing* is the octaves that its notes are played in. What the rest of a part costs
-// depends only on the last voicing, and on where, when and for how long each hand last played. So
-// of the paths that agree on those, only the cheapest is kept.
+// depends only on the last voicing, on where, when and for how long each hand last played, and on
+// the voice of a roll that it holds. So of the paths that agree on those, only the cheapest is
+// kept.
 //
 // Rolls and pins never bring a path to a dead end. Every path has as many hands busy at a given
 // time. Either hand can play any voicing, except where the pins force a note's hand, and then they

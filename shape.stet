@@ -1,8 +1,8 @@
 // Measures how much moving notes by different octaves harms a phrase's shape, and finds the leaps
-// that it makes between phrases.
+// that it makes between phrases, and the voices that it crosses.
 
 import ./grips { Grip, Strike }
-import ./score { octave }
+import ./score { Pitch, octave }
 
 // Both of these are in semitones, since they're added to the size of an interval.
 const change_cost = 12
@@ -57,4 +57,17 @@ fn is_widened(from: Strike, to: Strike) -> Bool {
 
 fn written_interval(from: Strike, to: Strike) -> Int {
   to.pitch() - from.pitch() - octave * (to.octaves - from.octaves)
+}
+
+// A note's pitch as it was written, after the key change, and as it's played.
+pub data Voice { written: i16, played: Pitch }
+
+pub fn voice_of(strike: Strike) -> Voice {
+  Voice { written: i16(strike.pitch() - octave * strike.octaves), played: strike.place.spot.pitch }
+}
+
+// Says whether the note was written above or below the other one, and isn't played so.
+pub fn Voice.crosses(self, other: Voice) -> Bool {
+  (@written > other.written and @played <= other.played)
+    or (@written < other.written and @played >= other.played)
 }
