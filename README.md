@@ -5,8 +5,10 @@ Fits a steelband part to a player's pans after a change of key. It's a library f
 ## Using it
 Build the crate, and then try the caller in hosts/rust/, which moves a calypso up three semitones for a tenor, double seconds and a six-bass:
 
-    stet release --lib rust steelpan.stet -o dist/rust
-    cargo run --manifest-path hosts/rust/Cargo.toml -- 3
+```sh
+stet release --lib rust steelpan.stet -o dist/rust
+cargo run --manifest-path hosts/rust/Cargo.toml -- 3
+```
 
 In your own program, add `stet_steelpan = { path = "dist/rust" }` to the dependencies, and call `fit_part` once for each part:
 
@@ -48,11 +50,24 @@ A note *crosses* a roll if it starts later than the roll and while that's held, 
 To have a note played with a certain hand, pin it before you fit the part:
 
 ```rust
-use stet_steelpan::Hand;
+use stet_steelpan::{fit_part, Hand, Note, Player, Trouble};
 
-notes[0].pinned_hand = Some(Hand::Left); // None takes the pin off.
-fit_part(&mut notes, &phrase_starts, 0, &pans, &Player::with_defaults())?;
-assert_eq!(notes[0].stroke.as_ref().unwrap().hand, Hand::Left);
+fn main() -> Result<(), Box<dyn std::error::Error>> {
+    let (pans, player) = (editor::six_bass(), Player::with_defaults()); // It's in hosts/rust/.
+    let line = [(0, 36), (500, 43), (1000, 48), (1500, 50)];
+    let mut notes = line.map(|(at, pitch)| Note::with_defaults(at, 125, pitch));
+
+    // A tone higher, this line has to break.
+    let passages = fit_part(&mut notes, &[], 2, &pans, &player)?;
+    assert!(passages.iter().any(|passage| passage.trouble == Trouble::ChangedShape));
+
+    notes[0].pinned_hand = Some(Hand::Left); // None takes the pin off.
+    let passages = fit_part(&mut notes, &[], 0, &pans, &player)?;
+    assert_eq!(notes[0].stroke.as_ref().unwrap().hand, Hand::Left);
+    assert_eq!(notes.map(|note| note.pitch), [38, 45, 38, 40]);
+    assert!(passages.iter().any(|passage| passage.trouble == Trouble::ChangedShape));
+    Ok(())
+}
 ```
 
 A pin fixes only the hand, and on a roll that's the hand that starts it. The note's octave and spot are still chosen, as are the hands of unpinned notes. A pin counts nothing itself, but whatever it makes awkward is counted and listed as usual. Pins stay on the notes, so you can try one key after another. The stroke that a note already has is no pin.

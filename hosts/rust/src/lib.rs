@@ -4,6 +4,11 @@
 use std::f64::consts::TAU;
 use stet_steelpan::{Note, Pan, Spot};
 
+/// Has `cargo test` run the samples in README.md.
+#[cfg(doctest)]
+#[doc = include_str!("../../../README.md")]
+struct Readme;
+
 /// Returns a spot `radius` millimeters from `center`, and `turns` counterclockwise from the point
 /// that's nearest the player.
 fn spot(pitch: u8, center: (f64, f64), radius: f64, turns: f64) -> Spot {
