@@ -47,7 +47,7 @@ The hand in a roll's stroke stays on its spot until the release. The other hand 
 A note *crosses* a roll if it starts later than the roll and while that's held, and was written above it but isn't played above it, or was written below it but isn't played below it. The note may be plain or rolled, and in any phrase. That's listed as `CrossedVoices`, from the roll's start to the note's.
 
 ## Pins
-To have a note played with a certain hand, pin it before you fit the part:
+To have a note played with a certain hand, pin the written note, and fit a fresh copy of the written part:
 
 ```rust
 use stet_steelpan::{fit_part, Hand, Note, Player, Trouble};
@@ -55,14 +55,16 @@ use stet_steelpan::{fit_part, Hand, Note, Player, Trouble};
 fn main() -> Result<(), Box<dyn std::error::Error>> {
     let (pans, player) = (editor::six_bass(), Player::with_defaults()); // It's in hosts/rust/.
     let line = [(0, 36), (500, 43), (1000, 48), (1500, 50)];
-    let mut notes = line.map(|(at, pitch)| Note::with_defaults(at, 125, pitch));
+    let mut written = line.map(|(at, pitch)| Note::with_defaults(at, 125, pitch));
 
     // A tone higher, this line has to break.
-    let passages = fit_part(&mut notes, &[], 2, &pans, &player)?;
+    let passages = fit_part(&mut written.clone(), &[], 2, &pans, &player)?;
     assert!(passages.iter().any(|passage| passage.trouble == Trouble::ChangedShape));
 
-    notes[0].pinned_hand = Some(Hand::Left); // None takes the pin off.
-    let passages = fit_part(&mut notes, &[], 0, &pans, &player)?;
+    // Start again from the written pitches, with the whole key change, so the break is still listed.
+    written[0].pinned_hand = Some(Hand::Left); // None takes the pin off.
+    let mut notes = written.clone();
+    let passages = fit_part(&mut notes, &[], 2, &pans, &player)?;
     assert_eq!(notes[0].stroke.as_ref().unwrap().hand, Hand::Left);
     assert_eq!(notes.map(|note| note.pitch), [38, 45, 38, 40]);
     assert!(passages.iter().any(|passage| passage.trouble == Trouble::ChangedShape));
@@ -70,7 +72,9 @@ fn main() -> Result<(), Box<dyn std::error::Error>> {
 }
 ```
 
-A pin fixes only the hand, and on a roll that's the hand that starts it. The note's octave and spot are still chosen, as are the hands of unpinned notes. A pin counts nothing itself, but whatever it makes awkward is counted and listed as usual. Pins stay on the notes, so you can try one key after another. The stroke that a note already has is no pin.
+Keeping the written pitches is the editor's job. `fit_part` overwrites the pitches that it's passed, and judges shapes, leaps and crossed voices against them. So if you fit an already fitted part, a `ChangedShape`, `LeapAtJoin` or `CrossedVoices` from the earlier fit is neither undone nor listed again. Fit a fresh copy for each key or pin that you try.
+
+A pin fixes only the hand, and on a roll that's the hand that starts it. The note's octave and spot are still chosen, as are the hands of unpinned notes. A pin counts nothing itself, but whatever it makes awkward is counted and listed as usual. Pins stay on the notes, but the stroke that a note already has is no pin.
 
 A part is refused with `PinsClash`, and stays unchanged, if its pins would have a hand strike two notes at once, or strike while it holds a roll. That happens if both notes of a chord are pinned left, or if two notes during one roll are pinned to different hands. The refusal names the first note in the list whose pin can't be followed together with those before it.
 
@@ -129,7 +133,7 @@ In a fitted part:
 
 *Awkward* means just what's described above and in NOTES.md, and awkward.stet has the exact terms. A part with no passages may still be hard to play. For example, a hand that follows a stretch is given no time to come back.
 
-Shapes and leaps are judged against the pitches that you pass to that call. If you fit an already fitted part, a `ChangedShape` or `LeapAtJoin` from the earlier fit is neither undone nor listed again. So keep the written pitches, and put them back before you try another key or pin.
+Shapes, leaps and crossed voices are judged against the pitches that you pass to that call, so pass the written ones, as the sample on pins does.
 
 ## What's only tested
 - **That the fit is the best one:** where a phrase that's too wide breaks, whether a move or a leap is worth what it counts, and which octave, hands and spots are chosen. For many players, parts of up to five notes are compared with every legal fit. Longer ones, of up to 80 chords or with up to five spots for each pitch, are compared with a search that has no limit. Both are done with and without rolls, and with up to 50 notes during one roll. Pins are tried in the short parts, and in ones of 33 chords. They all agree.
@@ -137,6 +141,6 @@ Shapes and leaps are judged against the pitches that you pass to that call. If y
 - **Which refusal comes first,** if a part has more than one kind of fault.
 - **How awkward places are grouped into passages:** that they come in order of time, begin and end on notes, and are joined just when they share a note. They're compared with a plain model, on parts of up to 80 chords.
 - **That running out of memory leaves the notes unchanged,** when the caller has set a limit with `stet::Limits`. It's proved only that the notes are written last, and that writing them needs no memory. If the machine itself runs out, the process may end.
-- **The crossing to Rust,** and the caller. A number that's out of its type's range is rejected there, with the notes unchanged: a pitch over 127, a hand speed of 0, or an index over 2^56 in a note's old stroke.
+- **The crossing to Rust,** the caller and the samples above. A number that's out of its type's range is rejected there, with the notes unchanged: a pitch over 127, a hand speed of 0, or an index over 2^56 in a note's old stroke.
 
 The times and sizes above are measured, and not proved.

@@ -28,6 +28,9 @@ import ./search {
 // awkward, in order of time. A note that has a `pinned_hand` gets that hand. If it fails, the notes
 // are unchanged.
 //
+// It takes the pitches that it's given for the written ones. So to try another key or pin, fit a
+// fresh copy of the written part, or the damage of the last fit won't be listed.
+//
 // A new phrase begins at each time in `phrase_starts`. Those and the notes may be in any order.
 export fn fit_part(
   edit notes: [Note],
