@@ -128,15 +128,16 @@ In a fitted part:
 - Each note has a hand, and a spot on the player's pans that has its pitch.
 - Each pinned note has its pinned hand.
 - No hand strikes two notes that have the same start, or strikes another note while it holds a roll.
-- If a phrase fits whole in some octave, all of its notes have moved by the same amount, whatever that costs at its joins.
-- Every awkward place lies within a passage that has its trouble, and a passage covers no time outside such places. That holds for all seven troubles, with or without rolls and pins.
+- If a phrase fits whole in some octave, all of its notes have moved by the same amount, whatever that costs at its joins, and whatever pauses it has or rolls it crosses.
+- The same goes for each *run*, which is a piece of a phrase between its pauses, even if the phrase as a whole doesn't fit.
+- Every awkward place lies within a passage that has its trouble, and a passage covers no time outside such places. That holds for all seven troubles, late ways back included, with or without rolls and pins.
 
 *Awkward* means just what's described above and in NOTES.md, and awkward.stet has the exact terms. A part with no passages may still be hard to play. For example, a hand that follows a stretch is given no time to come back.
 
 Shapes, leaps and crossed voices are judged against the pitches that you pass to that call, so pass the written ones, as the sample on pins does.
 
 ## What's only tested
-- **That the fit is the best one:** where a phrase that's too wide breaks, whether a move or a leap is worth what it counts, and which octave, hands and spots are chosen. For many players, parts of up to five notes are compared with every legal fit. Longer ones, of up to 80 chords or with up to five spots for each pitch, are compared with a search that has no limit. Both are done with and without rolls, and with up to 50 notes during one roll. Pins are tried in the short parts, and in ones of 33 chords. They all agree.
+- **That the fit is the best one:** which pause a phrase that's too wide breaks in, where a run that's too wide breaks, whether a move, a leap or a crossed voice is worth what it counts, and which octave, hands and spots are chosen. For many players, parts of up to five notes are compared with every legal fit. Longer ones, of up to 80 chords or with up to five spots for each pitch, are compared with a search that has no limit. Both are done with and without rolls and pauses, and with up to 50 notes during one roll. Pins are tried in the short parts, and in ones of 33 chords. They all agree.
 - **That answers don't change by accident,** even between fits that tie. Digests are kept of the answers for 600 parts with rolls and 600 without. None has a pin, a pause, a hand that makes way or a note that could cross a roll.
 - **Which refusal comes first,** if a part has more than one kind of fault.
 - **How awkward places are grouped into passages:** that they come in order of time, begin and end on notes, and are joined just when they share a note. They're compared with a plain model, on parts of up to 80 chords.

@@ -123,7 +123,7 @@ pub spec fn Performance.joins_in_late(self, a: Int, b: Int) -> Bool {
 
 // Says whether a hand that leaves `a` at its release, and first goes `aside` millimeters to the
 // right, can't strike `next` by `time`.
-spec fn Performance.is_out_of_reach(self, a: Int, aside: Int, next: Note, time: Int) -> Bool {
+pub spec fn Performance.is_out_of_reach(self, a: Int, aside: Int, next: Note, time: Int) -> Bool {
   last = @notes.get(a) else return false
   from = spot_of(last, @pans) else return false
   to = spot_of(next, @pans) else return false

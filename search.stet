@@ -43,22 +43,45 @@ data Link { grip: Size, parent: Size }
 // A way to play the part up to some step.
 data Path { link: Link, hands: Hands, cost: Cost }
 
-// Says whether every step can be played, and each phrase's steps are together.
+// Says whether every step can be played, its grips are timed alike, and each phrase's steps are
+// together.
 pub spec fn is_searchable(steps: [Step]) -> Bool {
   steps.size <= most_chords
     and every step in steps {
       step.grips.size > 0
         and every grip in step.grips { not grip.is_single() or grip.low == grip.high }
+        and every grip in step.grips {
+          grip.low.start == step.start and grip.release() == step.grips[0].release()
+        }
     }
     and every at in 0..steps.size {
       every before in 0..at { steps[before].phrase <= steps[at].phrase }
     }
 }
 
-// Says whether all of a phrase can be played if it moves by so many octaves.
-pub spec fn fits_whole(steps: [Step], phrase: Int, octaves: Int) -> Bool {
-  every step in steps {
-    step.phrase != phrase
+// What has to move whole if it can: a phrase, or a run between its pauses.
+pub type Span = phrase | run
+
+// Says whether there's a pause before step `at`.
+pub spec fn follows_pause(steps: [Step], at: Int) -> Bool {
+  before = steps.get(at - 1)?.grips.first() else return false
+  after = steps.get(at)?.grips.first() else return false
+  is_pause(before, after)
+}
+
+// Says whether two steps are in one span.
+pub spec fn are_together(span: Span, steps: [Step], a: Int, b: Int) -> Bool {
+  0 <= a < steps.size
+    and 0 <= b < steps.size
+    and steps[a].phrase == steps[b].phrase
+    and (span == :phrase
+      or every at in 0..steps.size { not follows_pause(steps, at) or (at <= a) == (at <= b) })
+}
+
+// Says whether all of the span that step `at` is in can be played if it moves by so many octaves.
+pub spec fn fits_whole(span: Span, steps: [Step], at: Int, octaves: Int) -> Bool {
+  every other, step in steps {
+    not are_together(span, steps, at, other)
       or any grip in step.grips { grip.low.octaves == octaves and grip.high.octaves == octaves }
   }
 }
@@ -67,12 +90,11 @@ pub spec fn move_alike(a: Grip, b: Grip) -> Bool {
   a.low.octaves == a.high.octaves and a.voicing() == b.voicing()
 }
 
-pub spec fn keeps_phrases_whole(chosen: [Grip], steps: [Step]) -> Bool {
+pub spec fn keeps_whole(span: Span, chosen: [Grip], steps: [Step]) -> Bool {
   chosen.size == steps.size and every octaves: Octaves {
     every last in 0..steps.size {
       every first in 0..last + 1 {
-        if steps[first].phrase == steps[last].phrase
-            and fits_whole(steps, steps[last].phrase, octaves) {
+        if are_together(span, steps, first, last) and fits_whole(span, steps, last, octaves) {
           move_alike(chosen[first], chosen[last])
         }
       }
@@ -101,7 +123,7 @@ pub fn choose(steps: [Step], player: Player, full_rest: Int) -> List<Grip> {
   proved require every at in 0..steps.size { is_playable(steps, at) }
   claim never panics
   claim result.size == steps.size and every at in 0..steps.size { steps[at].grips.has(result[at]) }
-  claim keeps_phrases_whole(result, steps)
+  claim keeps_whole(:phrase, result, steps) and keeps_whole(:run, result, steps)
   claim interrupts_no_roll(result)
 
   var paths: List<Path> = [
@@ -146,7 +168,8 @@ pub fn choose(steps: [Step], player: Player, full_rest: Int) -> List<Grip> {
     chosen.push(steps[at].grips[trail[at][path].grip])
   }
 
-  proof phrases_are_whole(steps, rows, route, chosen)
+  proof spans_are_whole(:phrase, steps, rows, route, chosen)
+  proof spans_are_whole(:run, steps, rows, route, chosen)
   proof rolls_are_held(steps, rows, route, chosen)
   chosen
 }
@@ -214,6 +237,7 @@ fn best_paths(
     invariant sure.size + shortlist.size > 0 or every done in 0..parent { shapes[done] > shape }
 
     if shapes[parent] > shape { continue }
+    prove is_rightly_chosen(shape, path, grips[voicing[0]].voicing(), paths, steps, at)
     has_leap = leaps_to(grips[voicing[0]], path, steps, at)
     for tried, index in voicing {
       invariant every each in shortlist {
@@ -264,9 +288,10 @@ fn by_voicing(grips: [Grip]) -> Map<(Int, Int), List<Size>> {
 // Returns the harm to shape of playing `grip` at step `at`, after `path`.
 fn harm_of(grip: Grip, path: Path, steps: [Step], at: Size) -> Harm {
   proved require is_searchable(steps) and at < steps.size and path.is_through(steps, at)
+  proved require steps[at].grips.has(grip)
   claim never panics
   claim 0 <= result.in_runs <= most_per_chord and 0 <= result.across_pauses <= most_per_chord
-  claim (result == Harm {}) == path.flows_into(grip.voicing(), steps, at)
+  claim is_harm_of(result, grip.voicing(), path, steps, at)
 
   within = harm_within(grip)
   if at == 0 or steps[at - 1].phrase != steps[at].phrase { return Harm { in_runs: within } }

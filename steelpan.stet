@@ -2,7 +2,9 @@
 
 part proofs/awkward, proofs/steelpan
 
-import ./awkward { Performance, excess_of, is_listed, is_too_far, millimeters, spot_of }
+import ./awkward {
+  Performance, excess_of, is_listed, is_too_far, millimeters, millimeters_from, spot_of,
+}
 import ./chords { Chord, chords_of }
 import ./grips {
   Grip, Octaves, Place, Strike, are_places_on, chord_fits, grips_for, has_each_octave,
@@ -15,13 +17,16 @@ import ./rolls { holds_of }
 import ./rules {
   can_move_together, can_run_together, clash, follows_pin, has_both_hands, in_one_phrase,
   interrupts, is_first_to_clash, is_first_without_a_hand, is_missing, is_played_on, is_third,
-  is_transposed, keeps_timing, lacks_a_hand, phrase_fits, release_of,
+  is_transposed, keeps_timing, lacks_a_hand, phrase_fits, release_of, run_fits, in_one_run,
+  ends_a_pause,
 }
 import ./score { Hand, Millis, Note, Pan, Passage, Player, Spot, Trouble, Unfit }
 import ./search {
-  Step, choose, fits_whole, free_times, has_hands_for, interrupts_no_roll, is_playable,
-  is_searchable, may_hold_until, needs_no_choice, keeps_phrases_whole, move_alike,
+  Span, Step, are_together, follows_pause, choose, fits_whole, free_times, has_hands_for,
+  interrupts_no_roll, is_playable, is_searchable, may_hold_until, needs_no_choice, keeps_whole,
+  move_alike,
 }
+import ./shape { Voice }
 
 // Moves a part by `key_change` semitones, and then by whole octaves so that it fits `pans`. It
 // rewrites each note's pitch and fills in its stroke, and returns the passages that remain
@@ -149,6 +154,7 @@ export fn fit_part(
   proof rolls_are_not_interrupted(fit)
   proof pins_are_followed(fit)
   proof phrases_move_whole(fit)
+  proof runs_move_whole(fit)
   proof awkward_places_are_listed(fit, passages)
   proof found_places_are_awkward(fit)
   passages

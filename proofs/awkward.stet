@@ -31,6 +31,13 @@ spec fn Fit.is_touch_of(self, i: Int, touch: Touch?) -> Bool {
     and is_at(spot, last)
     and last.time == note.start
     and last.release() == release_of(note, @player)
+    and (last.hold == 0 or @is_voice_of(i, last.voice))
+}
+
+spec fn Fit.is_voice_of(self, i: Int, voice: Voice?) -> Bool {
+  written = @written.get(i) else return false
+  note = @notes.get(i) else return false
+  voice is some(held) and held.played == note.pitch and held.written == written.pitch + @key_change
 }
 
 spec fn is_at(spot: Spot, touch: Touch) -> Bool { touch.x == spot.x and touch.y == spot.y }
@@ -44,8 +51,10 @@ proof fn lateness_is_measured(
   player: Player,
 ) {
   require hands.last(strike.hand) == last, is_at(from, last), last.release() <= strike.start
+
+  spec aside = hands.way_made(strike.hand, player)
   claim (hands.reach_for(strike, player).lateness() > 0) == is_too_far(
-    millimeters(from, strike.place.spot),
+    aside.abs() + millimeters_from(from, aside, strike.place.spot),
     Int(strike.start) - last.release() - player.strike_time,
     player,
   )
@@ -99,6 +108,26 @@ proof fn hand_is_on_its_note(fit: Fit, i: Int, hand: Hand, at: Int) {
   }
 }
 
+// The hand that last played `a` makes way for the other's latest note, and for no other.
+proof fn way_is_judged(fit: Fit, a: Size, other: Int, at: Int, strike: Strike) {
+  require fit.is_sound(), 0 <= at < fit.chosen.size
+  require strike == fit.chosen[at].low or strike == fit.chosen[at].high
+  require fit.played().is_latest(a, strike.hand, strike.start - 1)
+
+  spec is_latest = fit.played().is_latest(other, strike.hand.other(), strike.start - 1)
+  claim fit.played().way_made(a, other, fit.notes[strike.note])
+    == if is_latest {
+      hands_after(fit.chosen, at).way_made(strike.hand, fit.player)
+    } else {
+      0
+    }
+
+  hand_rests_on_its_latest(fit, a, strike.hand, at, strike.start - 1)
+  if is_latest {
+    hand_rests_on_its_latest(fit, other, strike.hand.other(), at, strike.start - 1)
+  }
+}
+
 // Note `a` is the last that the strike's hand played before step `at`.
 proof fn reach_is_judged(fit: Fit, a: Size, at: Int, strike: Strike) {
   require fit.is_sound(), 0 <= at < fit.chosen.size
@@ -111,6 +140,21 @@ proof fn reach_is_judged(fit: Fit, a: Size, at: Int, strike: Strike) {
     == fit.played().strikes_late(a, strike.note)
 
   hand_rests_on_its_latest(fit, a, strike.hand, at, strike.start - 1)
+  note = fit.notes[strike.note]
+  aside = hands.way_made(strike.hand, fit.player)
+  prove every other in 0..fit.notes.size {
+    fit.played().way_made(a, other, note) == 0 or fit.played().way_made(a, other, note) == aside
+  } by {
+    way_is_judged(fit, a, other, at, strike)
+  }
+
+  if aside != 0 {
+    placed_hand_has_a_latest(fit, strike.hand.other(), at, strike.start - 1)
+    way_is_judged(fit, a, fit.latest_of(strike.hand.other(), at), at, strike)
+  }
+
+  prove fit.played().strikes_late(a, strike.note)
+    == fit.played().is_out_of_reach(a, aside, note, note.start)
   prove release_of(fit.notes[a], fit.player) <= strike.start
   prove spot_of(fit.notes[strike.note], fit.pans) == strike.place.spot
   if spot_of(fit.notes[a], fit.pans) is some(from) and hands.last(strike.hand) is some(last) {
@@ -170,6 +214,8 @@ proof fn held_roll_is_judged(fit: Fit, a: Size, at: Int) {
   spec strike = fit.chosen[at].low
   claim fit.chosen[at].high == strike
   claim fit.is_touch_of(a, hands_after(fit.chosen, at).last(strike.hand.other()))
+  claim hands_after(fit.chosen, at).crosses_roll(strike)
+    == fit.played().is_awkward(:crossed_voices, a, strike.note)
 
   rolls_are_not_interrupted(fit)
   hand_rests_on_its_latest(fit, a, strike.hand.other(), at, strike.start - 1)

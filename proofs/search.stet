@@ -1,4 +1,4 @@
-// Why the search stays in range, and why it moves a phrase whole if it can.
+// Why the search stays in range, and why it moves a phrase or a run whole if it can.
 //
 // `rows[at]` has the paths that were kept before step `at`, and `route[at]` is where the chosen
 // path is in the row after it.
@@ -19,31 +19,60 @@ spec fn Path.ends_in(self, voicing: (Int, Int), steps: [Step], at: Int) -> Bool 
     and steps[at].grips[@link.grip].voicing() == voicing
 }
 
-spec fn starts_phrase(steps: [Step], at: Int) -> Bool {
+spec fn starts(span: Span, steps: [Step], at: Int) -> Bool {
   not (0 < at < steps.size and steps[at - 1].phrase == steps[at].phrase)
+    or (span == :run and follows_pause(steps, at))
 }
 
-// Says whether the path can go on to play step `at` in this voicing, with no interval changed.
-spec fn Path.flows_into(self, voicing: (Int, Int), steps: [Step], at: Int) -> Bool {
-  voicing.0 == voicing.1 and (starts_phrase(steps, at) or @ends_in(voicing, steps, at - 1))
+// Returns the harm that's inside spans. Whichever they are, less harm never has more inside them.
+spec fn inside(span: Span, harm: Harm) -> Harm {
+  if span == :run { Harm { in_runs: harm.in_runs } } else { harm }
 }
 
-spec fn Path.harms_no_more_than(self, paths: [Path]) -> Bool {
-  every other in paths { @cost.shape <= other.cost.shape }
+// Says whether the path can go on to play step `at` in this voicing, with no interval changed
+// inside a span.
+spec fn Path.flows_into(self, span: Span, voicing: (Int, Int), steps: [Step], at: Int) -> Bool {
+  voicing.0 == voicing.1 and (starts(span, steps, at) or @ends_in(voicing, steps, at - 1))
+}
+
+// Says whether this could be the harm of playing step `at` in this voicing, after `path`.
+spec fn is_harm_of(harm: Harm, voicing: (Int, Int), path: Path, steps: [Step], at: Int) -> Bool {
+  every span: Span {
+    (inside(span, harm) == Harm {}) == path.flows_into(span, voicing, steps, at)
+  }
+}
+
+spec fn Path.harms_no_more_than(self, span: Span, paths: [Path]) -> Bool {
+  every other in paths { inside(span, @cost.shape) <= inside(span, other.cost.shape) }
+}
+
+// Says whether `parent` is a right choice among `paths` to play step `at` in this voicing, with so
+// much harm in all.
+spec fn is_rightly_chosen(
+  harm: Harm,
+  parent: Path,
+  voicing: (Int, Int),
+  paths: [Path],
+  steps: [Step],
+  at: Int,
+) -> Bool {
+  every span: Span {
+    (before, after) = (inside(span, parent.cost.shape), inside(span, harm))
+    before <= after
+      and (before < after or parent.flows_into(span, voicing, steps, at))
+      and (not starts(span, steps, at) or parent.harms_no_more_than(span, paths))
+      and every other in paths {
+        not other.flows_into(span, voicing, steps, at) or after <= inside(span, other.cost.shape)
+      }
+  }
 }
 
 // Says whether the path is one of `paths` followed by a grip for step `at`, and whether that one
 // was rightly chosen for its shape.
 spec fn Path.extends(self, paths: [Path], steps: [Step], at: Int) -> Bool {
   if at < 0 or not @is_through(steps, at + 1) or @link.parent >= paths.size { return false }
-  parent = paths[@link.parent]
   voicing = steps[at].grips[@link.grip].voicing()
-  parent.cost.shape <= @cost.shape
-    and (parent.cost.shape < @cost.shape or parent.flows_into(voicing, steps, at))
-    and (not starts_phrase(steps, at) or parent.harms_no_more_than(paths))
-    and every other in paths {
-      not other.flows_into(voicing, steps, at) or @cost.shape <= other.cost.shape
-    }
+  is_rightly_chosen(@cost.shape, paths[@link.parent], voicing, paths, steps, at)
 }
 
 // Says whether `next` extends `paths` by step `at`, and has a path to each of its voicings.
@@ -87,7 +116,7 @@ spec fn is_best_route(route: [Size], rows: [List<Path>]) -> Bool {
     and every at in 0..route.size { route[at] < rows[at + 1].size }
     and every at in 1..route.size { route[at - 1] == rows[at + 1][route[at]].link.parent }
     and (route.size == 0
-      or rows[route.size][route[route.size - 1]].harms_no_more_than(rows[route.size]))
+      or rows[route.size][route[route.size - 1]].harms_no_more_than(:phrase, rows[route.size]))
 }
 
 spec fn is_played_by(chosen: [Grip], route: [Size], rows: [List<Path>], steps: [Step]) -> Bool {
@@ -96,22 +125,27 @@ spec fn is_played_by(chosen: [Grip], route: [Size], rows: [List<Path>], steps: [
   }
 }
 
-// Going forward through a phrase that fits, the path that stays in its octave takes no new harm.
-proof fn whole_path_is_kept(steps: [Step], rows: [List<Path>], octaves: Octaves, at: Int) {
-  require is_search_of(rows, steps),
-    0 <= at < steps.size,
-    fits_whole(steps, steps[at].phrase, octaves)
+// Going forward through a span that fits, the path that stays in its octave takes no new harm.
+proof fn whole_path_is_kept(
+  span: Span,
+  steps: [Step],
+  rows: [List<Path>],
+  octaves: Octaves,
+  at: Int,
+) {
+  require is_search_of(rows, steps), 0 <= at < steps.size, fits_whole(span, steps, at, octaves)
   claim any path in rows[at + 1] {
-    path.ends_in((octaves, octaves), steps, at) and path.harms_no_more_than(rows[at])
+    path.ends_in((octaves, octaves), steps, at) and path.harms_no_more_than(span, rows[at])
   }
 
   decreases at
 
-  if not starts_phrase(steps, at) { whole_path_is_kept(steps, rows, octaves, at - 1) }
+  if not starts(span, steps, at) { whole_path_is_kept(span, steps, rows, octaves, at - 1) }
 }
 
-// Going back from the phrase's end, the chosen path is never worse than that one.
+// Going back from the span's end, the chosen path is never worse than that one.
 proof fn route_takes_no_harm(
+  span: Span,
   steps: [Step],
   rows: [List<Path>],
   route: [Size],
@@ -119,19 +153,22 @@ proof fn route_takes_no_harm(
   at: Int,
 ) {
   require is_search_of(rows, steps), is_best_route(route, rows)
-  require 0 <= at < steps.size, fits_whole(steps, steps[at].phrase, octaves)
-  claim rows[at + 1][route[at]].harms_no_more_than(rows[at])
+  require 0 <= at < steps.size, fits_whole(span, steps, at, octaves)
+  claim rows[at + 1][route[at]].harms_no_more_than(span, rows[at])
   decreases steps.size - at
 
-  if not starts_phrase(steps, at + 1) { route_takes_no_harm(steps, rows, route, octaves, at + 1) }
+  if not starts(span, steps, at + 1) {
+    route_takes_no_harm(span, steps, rows, route, octaves, at + 1)
+  }
 
-  // At a phrase's end this holds because what follows can go on from any path, and takes the best.
-  prove rows[at + 1][route[at]].harms_no_more_than(rows[at + 1])
-  whole_path_is_kept(steps, rows, octaves, at)
+  // At a span's end this holds because what follows can go on from any path, and takes the best.
+  prove rows[at + 1][route[at]].harms_no_more_than(span, rows[at + 1])
+  whole_path_is_kept(span, steps, rows, octaves, at)
 }
 
-// So it plays all of the phrase, from step `first` to step `last`, in one octave.
+// So it plays all of the span, from step `first` to step `last`, in one octave.
 proof fn route_is_whole(
+  span: Span,
   steps: [Step],
   rows: [List<Path>],
   route: [Size],
@@ -142,32 +179,37 @@ proof fn route_is_whole(
 ) {
   require is_searchable(steps), is_search_of(rows, steps)
   require is_played_by(chosen, route, rows, steps)
-  require 0 <= first <= last < steps.size, steps[first].phrase == steps[last].phrase
-  require fits_whole(steps, steps[last].phrase, octaves)
+  require 0 <= first <= last < steps.size, are_together(span, steps, first, last)
+  require fits_whole(span, steps, last, octaves)
   claim move_alike(chosen[first], chosen[last])
   decreases last
 
-  route_takes_no_harm(steps, rows, route, octaves, last)
+  route_takes_no_harm(span, steps, rows, route, octaves, last)
   prove is_next_row(rows[last + 1], rows[last], steps, last)
   if first < last {
-    route_is_whole(steps, rows, route, chosen, octaves, first, last - 1)
+    route_is_whole(span, steps, rows, route, chosen, octaves, first, last - 1)
   }
 }
 
-proof fn phrases_are_whole(steps: [Step], rows: [List<Path>], route: [Size], chosen: [Grip]) {
+proof fn spans_are_whole(
+  span: Span,
+  steps: [Step],
+  rows: [List<Path>],
+  route: [Size],
+  chosen: [Grip],
+) {
   require is_searchable(steps), is_search_of(rows, steps), is_played_by(chosen, route, rows, steps)
-  claim keeps_phrases_whole(chosen, steps)
+  claim keeps_whole(span, chosen, steps)
 
   prove every octaves: Octaves {
     every last in 0..steps.size {
       every first in 0..last + 1 {
-        if steps[first].phrase == steps[last].phrase
-            and fits_whole(steps, steps[last].phrase, octaves) {
+        if are_together(span, steps, first, last) and fits_whole(span, steps, last, octaves) {
           move_alike(chosen[first], chosen[last])
         }
       }
     }
   } by {
-    route_is_whole(steps, rows, route, chosen, octaves, first, last)
+    route_is_whole(span, steps, rows, route, chosen, octaves, first, last)
   }
 }

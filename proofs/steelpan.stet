@@ -146,6 +146,12 @@ spec fn Fit.is_sound(self) -> Bool {
     }
 }
 
+spec fn Fit.has_its_steps(self) -> Bool {
+  every step in @steps {
+    step.grips.size > 0 and is_step_of(step, @written, @key_change, @places, @player)
+  }
+}
+
 // Returns the index of the step that has the note's start.
 spec fn Fit.step_of(self, note: Note) -> Int {
   @steps.find_where(step => step.start == note.start) else 0
@@ -181,10 +187,8 @@ proof fn pins_are_followed(fit: Fit) {
 }
 
 proof fn phrases_move_whole(fit: Fit) {
-  require fit.is_sound(), keeps_phrases_whole(fit.chosen, fit.steps)
-  require every step in fit.steps {
-    is_step_of(step, fit.written, fit.key_change, fit.places, fit.player)
-  }
+  require fit.is_sound(), keeps_whole(:phrase, fit.chosen, fit.steps)
+  require fit.has_its_steps()
 
   claim every i, a in fit.written {
     every j, b in fit.written {
@@ -209,9 +213,7 @@ proof fn phrases_move_whole(fit: Fit) {
 
 proof fn steps_fit_whole(fit: Fit, at: Int, octaves: Octaves) {
   require fit.is_sound(), 0 <= at < fit.steps.size
-  require every step in fit.steps {
-    is_step_of(step, fit.written, fit.key_change, fit.places, fit.player)
-  }
+  require fit.has_its_steps()
 
   require phrase_fits(
     fit.written,
@@ -220,11 +222,70 @@ proof fn steps_fit_whole(fit: Fit, at: Int, octaves: Octaves) {
     fit.key_change + 12 * octaves,
     fit.pans,
   )
-  claim fits_whole(fit.steps, fit.steps[at].phrase, octaves)
+  claim fits_whole(:phrase, fit.steps, at, octaves)
 
   prove every step in fit.steps {
     if step.phrase == fit.steps[at].phrase {
       chord_fits(step.start, fit.written, fit.key_change + 12 * octaves, fit.places)
     }
+  }
+}
+
+proof fn pause_is_judged(fit: Fit, at: Int) {
+  require fit.is_sound(), fit.has_its_steps(), 0 < at < fit.steps.size
+  claim follows_pause(fit.steps, at) == ends_a_pause(fit.steps[at].start, fit.written, fit.player)
+}
+
+proof fn run_is_judged(fit: Fit, a: Int, b: Int) {
+  require fit.is_sound(), fit.has_its_steps(), 0 <= a < fit.steps.size, 0 <= b < fit.steps.size
+  claim are_together(:run, fit.steps, a, b)
+    == in_one_run(fit.steps[a].start, fit.steps[b].start, fit.written, fit.marks, fit.player)
+
+  prove every at in 1..fit.steps.size {
+    follows_pause(fit.steps, at) == ends_a_pause(fit.steps[at].start, fit.written, fit.player)
+  } by {
+    pause_is_judged(fit, at)
+  }
+}
+
+proof fn runs_move_whole(fit: Fit) {
+  require fit.is_sound(), fit.has_its_steps(), keeps_whole(:run, fit.chosen, fit.steps)
+  claim every i, a in fit.written {
+    every j, b in fit.written {
+      if can_run_together(a, b, fit.written, fit.marks, fit.key_change, fit.pans, fit.player) {
+        fit.notes[i].pitch - a.pitch == fit.notes[j].pitch - b.pitch
+      }
+    }
+  } by {
+    note_is_played(fit, i)
+    note_is_played(fit, j)
+    (from, to) = (fit.step_of(fit.notes[i]), fit.step_of(fit.notes[j]))
+    run_is_judged(fit, from, to)
+    prove every octaves: Int {
+      semitones = fit.key_change + 12 * octaves
+      if run_fits(fit.written, fit.marks, a.start, semitones, fit.pans, fit.player) {
+        move_alike(fit.chosen[min(from, to)], fit.chosen[max(from, to)])
+      }
+    } by {
+      run_fits_whole(fit, from, octaves)
+    }
+  }
+}
+
+proof fn run_fits_whole(fit: Fit, at: Int, octaves: Octaves) {
+  require fit.is_sound(), fit.has_its_steps(), 0 <= at < fit.steps.size
+
+  spec semitones = fit.key_change + 12 * octaves
+
+  require run_fits(fit.written, fit.marks, fit.steps[at].start, semitones, fit.pans, fit.player)
+
+  claim fits_whole(:run, fit.steps, at, octaves)
+
+  prove every other, step in fit.steps {
+    if are_together(:run, fit.steps, at, other) {
+      chord_fits(step.start, fit.written, semitones, fit.places)
+    }
+  } by {
+    run_is_judged(fit, at, other)
   }
 }
