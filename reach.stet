@@ -41,7 +41,10 @@ pub fn Hands.crosses_roll(self, strike: Strike) -> Bool {
 }
 
 // Returns where the hands are as the grip starts, before any hand joins in.
-pub fn Hands.striking(self, grip: Grip) -> Hands { @after_strike(grip.low).after_strike(grip.high) }
+pub fn Hands.striking(self, grip: Grip) -> Hands {
+  low = @after_strike(grip.low)
+  if grip.is_single() { low } else { low.after_strike(grip.high) }
+}
 
 // Returns where the hands set out from for the next chord.
 pub fn Hands.after(self, grip: Grip) -> Hands {
@@ -129,8 +132,11 @@ pub fn Hands.crossing(self, player: Player) -> Int {
 pub fn Hands.stretch(self, player: Player) -> Int {
   left = @left else return 0
   right = @right else return 0
-  excess = distance(left, right) - player.max_span
-  if excess <= 0 { return 0 }
+
+  // The hands are usually near enough, and squares show that faster than a root.
+  (x, y, span) = (Int(left.x) - right.x, Int(left.y) - right.y, Int(player.max_span))
+  if x * x + y * y <= span * span { return 0 }
+  excess = distance(left, right) - span
   max(0, travel_time(excess, player) - time_between(left, right))
 }
 
