@@ -103,7 +103,17 @@ The search finds the best fit by that order, with two exceptions that keep it fa
 - **A flurry,** of more than 32 chords within twice the time that a hand needs to cross the pans from corner to corner and strike. On the caller's six-bass, that's about 20 a second. It then tries only some of the fits in which one hand waits while the other plays more than 32 notes. A hand that's holding a roll isn't waiting.
 - **Pans with more than four spots for one pitch.**
 
-On the caller's three instruments, a note takes up to about 20 µs and 3 KB during the call, so a part of 5,000 notes takes about a tenth of a second. Rolled and pinned notes add nothing to that. A long roll that's written out as fast notes, or a flurry, takes up to five times as long. So does a second spot for every pitch, and with ten spots for each, a note takes milliseconds. On pans with hundreds of spots, a chord can take seconds. A phrase mark on every note can make any part take four or five times as long.
+## How long it takes
+A part of 5,000 notes takes well under a second, but only on the caller's three instruments and with the default player. A larger instrument or a slower hand takes longer. These times were measured for 5,000 single notes, 110 ms apart, with a mark on every 32nd:
+
+| Instrument | Default player | Slow hand, of 1,000 mm a second |
+|-|-:|-:|
+| Tenor | 0.08 s | 0.12 s |
+| Double seconds | 0.15 s | 0.3 s |
+| Six-bass | 0.12 s | 0.25 s |
+| A made-up six-pan from 45 to 89, with six pitches doubled | 0.65 s | 1.6 s |
+
+On the caller's three, a note takes up to about 3 KB during the call. Rolled and pinned notes add nothing to the time. A long roll that's written out as fast notes, or a flurry, takes up to six times as long. A second spot for every pitch takes about five times as long, and with ten spots for each, a note takes tens of milliseconds. On pans with hundreds of spots, a chord can take seconds. A phrase mark on every note can make any part take up to six times as long. These slowdowns multiply, so a part that has two of them can take seconds on any instrument.
 
 ## Limits
 - A plain note is one strike at its start, and its duration doesn't keep a hand busy. So a tune under a long two-note chord is fitted if the chord is plain, and refused if both of its notes are rolled.

@@ -49,6 +49,20 @@ pub fn six_bass() -> Vec<Pan> {
     (0..6).map(drum).collect()
 }
 
+/// A made-up six-pan from A2 to F6, which has two spots for each pitch from C4 to F4. The band
+/// doesn't have one, and it's only used to time a larger instrument.
+pub fn six_pan() -> Vec<Pan> {
+    let drum = |index: u8| {
+        let (sin, cos) = (TAU * (f64::from(index) - 2.5) / 7.0).sin_cos();
+        let pitches = (45 + index..=89).step_by(6).chain([60 + index]);
+        let spots = (0..).zip(pitches).map(|(place, pitch)| {
+            spot(pitch, (750.0 * sin, 750.0 * cos), 200.0, f64::from(place) / 9.0)
+        });
+        Pan { spots: spots.collect() }
+    };
+    (0..6).map(drum).collect()
+}
+
 pub struct Part {
     pub name: &'static str,
     pub pans: Vec<Pan>,

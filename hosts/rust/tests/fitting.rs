@@ -1,4 +1,4 @@
-use editor::{calypso, double_seconds, notes, six_bass, tenor, PHRASE_STARTS};
+use editor::{calypso, double_seconds, notes, six_bass, six_pan, tenor, PHRASE_STARTS};
 use std::{collections::HashSet, time::Instant};
 use stet_steelpan::{fit_part, stet, Hand, Note, Pan, Passage, Player, Trouble, Unfit};
 
@@ -308,6 +308,23 @@ fn long_parts_are_fitted() {
             let started = Instant::now();
             fit(&written, &marks, 5, &pans);
             println!("100,000 notes of {shape} on {name}: {:.2?}", started.elapsed());
+        }
+    }
+}
+
+/// README.md's table of times comes from this. Pass `--release panorama -- --nocapture`.
+#[test]
+fn a_panorama_part_is_fitted_on_each_instrument_even_for_a_slow_hand() {
+    let written = tune(&(0..5000).map(scattered_pitch).collect::<Vec<u8>>(), 110);
+    let marks: Vec<u32> = written.iter().step_by(32).map(|note| note.start).collect();
+    let instruments = [tenor(), double_seconds(), six_bass(), six_pan()];
+    for (name, pans) in ["tenor", "seconds", "bass", "six-pan"].into_iter().zip(instruments) {
+        for hand_speed in [3000, 1000] {
+            let (mut part, player) =
+                (written.clone(), Player { hand_speed, ..Player::with_defaults() });
+            let started = Instant::now();
+            fit_part(&mut part, &marks, 5, &pans, &player).unwrap();
+            println!("5,000 notes on {name} at {hand_speed} mm/s: {:.2?}", started.elapsed());
         }
     }
 }
