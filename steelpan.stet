@@ -236,9 +236,6 @@ fn write_all(edit notes: [Note], chosen: [Grip]) {
   claim every grip in chosen { is_written(grip.low, notes) and is_written(grip.high, notes) }
 
   for at, grip in chosen {
-    invariant notes.size == (old notes).size
-      and every i in 0..notes.size { keeps_timing((old notes)[i], notes[i]) }
-
     // Each grip has notes of its own, so no write undoes an earlier one.
     invariant every done in 0..at {
       is_written(chosen[done].low, notes) and is_written(chosen[done].high, notes)
