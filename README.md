@@ -91,7 +91,7 @@ It chooses among the fits that follow the pins. It wants these things, in this o
 5. **Fast reaches are short.**
 6. **Each hand stays on its own side.**
 
-A hand *makes way* if the other hand plays after it has left its last spot, and those two spots are crossed by more than the player allows. It then goes straight sideways by the excess, and on from there to the next note that it strikes. That whole distance decides whether it's late, even if the crossing is listed too. Joining in a roll, and the wish for short reaches, go by the straight line.
+When a hand reaches to strike a note, take the other hand's latest note that starts earlier. If that started after this hand left its last spot, and those two spots are crossed by more than the player allows, this hand had to *make way*. It went straight sideways by the excess, and goes on from there. That whole distance decides whether it's late, even if the crossing is listed too. Joining in a roll, and the wish for short reaches, go by the straight line.
 
 A *join* is two neighboring chords or single notes that are in different phrases, and start at most 1,000 ms apart. If the earlier chord has a roll, that's counted from its latest release, and a chord that starts before then is near enough too. A join has a *leap* if the interval across it, in the top line or the bottom line, is played wider than it was written. One that's narrower or just as wide is no leap, even if it turns the other way, and a join has one leap at most. The numbers 10, 200 and 1,000 are fixed. So, other things being equal, a phrase of up to 19 notes moves an octave to avoid a leap or a crossed voice, and a longer one stays.
 
@@ -104,7 +104,7 @@ The search finds the best fit by that order, with two exceptions that keep it fa
 - **Pans with more than four spots for one pitch.**
 
 ## How long it takes
-A part of 5,000 notes takes well under a second, but only on the caller's three instruments and with the default player. A larger instrument or a slower hand takes longer. These times were measured for 5,000 single notes, 110 ms apart, with a mark on every 32nd:
+A part of 5,000 notes takes well under a second. That covers only the caller's tenor, double seconds and six-bass, with the default player. A larger instrument or a slower hand takes longer. These times were measured for 5,000 single notes, 110 ms apart, with a mark on every 32nd:
 
 | Instrument | Default player | Slow hand, of 1,000 mm a second |
 |-|-:|-:|
@@ -113,7 +113,7 @@ A part of 5,000 notes takes well under a second, but only on the caller's three 
 | Six-bass | 0.12 s | 0.25 s |
 | A made-up six-pan from 45 to 89, with six pitches doubled | 0.65 s | 1.6 s |
 
-On the caller's three, a note takes up to about 3 KB during the call. Rolled and pinned notes add nothing to the time. A long roll that's written out as fast notes, or a flurry, takes up to six times as long. A second spot for every pitch takes about five times as long, and with ten spots for each, a note takes tens of milliseconds. On pans with hundreds of spots, a chord can take seconds. A phrase mark on every note can make any part take up to six times as long. These slowdowns multiply, so a part that has two of them can take seconds on any instrument.
+On those first three, a note takes up to about 3 KB during the call. Rolled and pinned notes add nothing to the time. A long roll that's written out as fast notes, or a flurry, takes up to six times as long. A second spot for every pitch takes about five times as long, and with ten spots for each, a note takes tens of milliseconds. On pans with hundreds of spots, a chord can take seconds. A phrase mark on every note can make any part take up to six times as long. These slowdowns multiply, so a part that has two of them can take seconds on any instrument.
 
 ## Limits
 - A plain note is one strike at its start, and its duration doesn't keep a hand busy. So a tune under a long two-note chord is fitted if the chord is plain, and refused if both of its notes are rolled.
