@@ -1,26 +1,22 @@
 # Notes
 
-## Open questions
-None.
-
 ## Rules that must always hold
 1. Every note keeps its timing, and none is added, dropped or reordered.
 2. A note moves only by the key change plus whole octaves.
 3. Every resulting pitch is on that player's pans.
-4. Every note gets a hand, and no hand strikes two notes at once.
-5. A part that can't be fitted stays unchanged, and a part that can be fitted is never refused. Any other error leaves the part unchanged too.
+4. Every note gets a hand, which is its pinned hand if it has one. No hand strikes two notes at once, or strikes another note while it holds a roll.
+5. A part is refused only if no choice of octaves and hands could keep rules 1 to 4. A refused part stays unchanged, and any other error leaves it unchanged too.
 6. A phrase that fits whole in some octave is moved whole, whatever that costs at its joins, and whatever pauses it has or rolls it crosses. So is a run between pauses, even if its phrase has to break.
-7. Every awkward place that remains is listed, rolls, late ways back and crossed voices included, and nothing else is.
-8. Every leap at a join that remains is listed, and nothing else is listed as one.
-9. No hand strikes another note while it holds a roll, and rolls get a part refused only when no choice of hands could play it.
-10. In a fitted part, each pinned note is played with its pinned hand. Pins get a part refused only when no choice of hands could follow them all and keep rules 4 and 9.
-11. Fitting never adds, removes or changes a pin.
+7. Every awkward place that remains is listed with its trouble, and nothing else is.
+8. Fitting never adds, removes or changes a pin.
 
 ## Other rules
 - Notes are struck at once only if their starts are equal. Notes a millisecond apart are a fast run, so pass written times and not humanized ones.
 - A phrase runs from one mark up to the next. Notes before the first mark are a phrase too, so a part with no marks is one phrase.
 - Notes and marks may come in any order, and marks may repeat or fall between notes.
 - A shape has changed if a chord's two notes move by different octaves, or if neighbors in a phrase's top line or its bottom line do. In a unison, the note that's later in the list is the top one.
+- An interval whose two notes move by the same octaves takes no harm. Any other takes 12, plus its width in semitones as it's played, plus 12 more if it no longer goes the way that it was written: up, down or level.
+- The harm to shape is the sum of that over each chord's own interval, and over the top line and the bottom line between neighboring chords of a phrase. Between two single notes those lines are one, and count once.
 - A pause is counted from the chord just before it, so an earlier roll that's still held doesn't fill it. A changed chord is never harm across a pause, even with a pause on either side.
 - The top and bottom lines are those of the written part, at a join as within a phrase. So if a chord has to be inverted, its top line follows the note that was written higher.
 - Two notes of a chord may end up on one spot, with a hand each, as when an octave doubling doesn't fit.
@@ -35,5 +31,3 @@ None.
 - A passage runs from the earlier note's start to the later note's start, never from or to a release.
 - Awkward places with the same trouble are one passage if they share a note. Passages with different troubles may overlap, and those that start together come in the order of `Trouble`'s cases.
 - A refusal names one note. If a part has several faults, a third note at once comes first, wherever it is, then a note with no free hand, then pins that clash, and a missing pitch last.
-- `NoFreeHand` is for the earliest time that needs a third hand, and names the last in the list of the notes that start then.
-- `PinsClash` names the first note in the list whose pin can't be followed together with the pins before it in the list.

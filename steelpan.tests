@@ -196,7 +196,7 @@ test "a part stays unchanged if it needs three hands" {
   expect notes == part
 }
 
-// Fits a part, and tests the outcome against rules 1 to 5 and 9 to 11 in NOTES.md.
+// Fits a part, and tests the outcome against rules 1 to 5 and 8 in NOTES.md.
 fn expect_rules(part: [Note], marks: [Millis], key_change: i8, pans: [Pan], player: Player) {
   spots = pans.flat_map(pan => pan.spots)
   can_be_fitted = part.all(each => {
