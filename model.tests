@@ -10,7 +10,14 @@ import ./steelpan { fit_part }
 
 // A note as it was written, in the new key, and as it's played. A plain note's release is its
 // start.
-data Played { start: Int, release: Int, written: Int, hand: Hand, spot: Spot, has_both_hands: Bool }
+pub data Played {
+  start: Int,
+  release: Int,
+  written: Int,
+  hand: Hand,
+  spot: Spot,
+  has_both_hands: Bool,
+}
 
 // A hand's trip from one note to another, how many millimeters it goes, and the milliseconds that
 // it has.
@@ -170,6 +177,20 @@ fn faults_in(part: [Played], marks: [Millis], player: Player) -> List<Fault> {
   faults.filter(fault => fault.amount > 0)
 }
 
+pub fn has_pause(part: [Played], marks: [Millis]) -> Bool {
+  times = Set.of(part.map(each => each.start)).keys().sorted()
+  for i in 1..times.size {
+    is_marked = marks.any(mark => times[i - 1] < mark <= times[i])
+    if not is_marked and is_long_before(chord_at(part, times[i - 1]), times[i]) { return true }
+  }
+
+  false
+}
+
+pub fn has_way_back(part: [Played], player: Player) -> Bool {
+  reaches_in(part, player).any(reach => reach.length > apart(reach.from, reach.to))
+}
+
 // Returns what a fit should keep low, from the most important to the least.
 fn rating(part: [Played], marks: [Millis], player: Player) -> List<Int> {
   faults = faults_in(part, marks, player).filter(fault => fault.trouble != :one_handed_roll)
@@ -262,7 +283,7 @@ fn best_rating(job: Job) -> List<Int>? {
   best.values().min()
 }
 
-fn library_fit(job: Job) -> (List<Played>, List<Passage>) {
+pub fn library_fit(job: Job) -> (List<Played>, List<Passage>) {
   var notes = copy job.part
   passages = fit_part(edit notes, job.marks, job.key_change, job.pans, job.player)
   played = List.filled_by(notes.size, i => {

@@ -266,60 +266,3 @@ test "the rules hold for parts with pins, even if one is turned to the other han
   job.part[0].pinned_hand = if job.part[0].pinned_hand == :left { :right } else { :left }
   expect_rules(job.part, job.marks, job.key_change, job.pans, job.player)
 }
-
-// Changes a job so that no fit of it has a pause, a hand that makes way or a note that crosses a
-// roll. Each long gap gets a mark, the hands may cross freely, and a note under a roll doubles it.
-fn simplified(take job: Job) -> Job {
-  job.player.max_crossing = u16.max_value()
-  in_time = List.filled_by(job.part.size, i => i).sorted_by(i => job.part[i].start)
-  for at in 1..in_time.size {
-    start = job.part[in_time[at]].start
-    if start - job.part[in_time[at - 1]].start > 1000 { job.marks.push(start) }
-    held = job.part.find_where(each => each.start < start < release(each, job.player)) else continue
-    job.part[in_time[at]].pitch = job.part[held].pitch
-  }
-
-  job
-}
-
-// Boils down all that fit_part answers for 200 simplified jobs, including how it breaks ties.
-fn digest_of_answers(job_for: fn(u64) -> Job) -> Int {
-  var numbers = List<Int>()
-  for seed in 0..200 {
-    var job = simplified(job_for(u64(seed)))
-    for passage in fit_part(edit job.part, job.marks, job.key_change, job.pans, job.player) {
-      numbers.extend([Int(passage.trouble), Int(passage.first), Int(passage.last)])
-    }
-
-    for each in job.part {
-      stroke = each.stroke else panic("a fitted note has a stroke")
-      numbers.extend([Int(each.pitch), Int(stroke.hand), stroke.pan, stroke.spot])
-    }
-  }
-
-  var digest = 0
-  for number in numbers { digest = (1009 * digest + number) % 999_999_999_989 }
-  digest
-}
-
-fn job_without_rolls(seed: u64, longest_gap: Int, is_marked: Bool) -> Job {
-  var job = random_job(seed, 60, longest_gap)
-  job.player.release_time = 500
-  for edit each in job.part { each.rolled = is_marked and each.duration <= 500 }
-  job
-}
-
-test "simplified parts with no rolls keep their recorded answers" {
-  is_marked = each(false, true)  // Only notes that are too short to roll are marked.
-  expect [10, 150, 1500].map(
-    gap => digest_of_answers(seed => job_without_rolls(seed, gap, is_marked))
-  ) == [749_274_279_458, 448_626_510_482, 958_287_691_354]
-}
-
-test "simplified parts with rolls keep their recorded answers" {
-  digests = [10, 150, 1500].map(gap => {
-    digest_of_answers(seed => with_rolls(random_job(seed, 60, gap), seed))
-  })
-
-  expect digests == [223_725_526_184, 298_352_414_596, 968_054_127_814]
-}
