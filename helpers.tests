@@ -3,7 +3,7 @@
 import ./score { Millis, Note, Pan, Pitch, Player, Spot, Unfit }
 import ./steelpan { fit_part }
 
-pub fn note(start: Millis, pitch: Pitch) -> Note { Note { start, duration: 100, pitch } }
+pub fn note(start: Millis, pitch: Pitch) -> Note { Note { start, duration: 125, pitch } }
 
 pub fn roll(start: Millis, pitch: Pitch, duration: Millis) -> Note {
   Note { start, duration, pitch, rolled: true }

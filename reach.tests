@@ -84,6 +84,19 @@ test "a hand makes way only for a note that starts after it has left its spot" {
   expect outcome(chord + [left(note(500, 65))]) == "LRL, crossed_hands 0-0"
 }
 
+test "a hand makes way after a roll that both hands shared" {
+  opening = [left(roll(0, 65, 1250)), right(note(1490, 60))]
+  expect outcome(opening + [left(note(1723, 65))])
+    == "LRL, fast_reach 0-1723, crossed_hands 1490-1723"
+  expect outcome(opening + [left(note(1724, 65))]) == "LRL, crossed_hands 1490-1724"
+}
+
+test "a hand comes back into a chord" {
+  opening = [left(note(0, 65)), right(note(317, 60))]
+  expect outcome(opening + [left(note(623, 64)), note(623, 65)]) == "LRLR, fast_reach 0-623"
+  expect outcome(opening + [left(note(624, 64)), note(624, 65)]) == "LRLR, fast_reach 317-624"
+}
+
 test "only the other hand's latest note before the strike counts" {
   opening = [left(note(0, 65)), right(note(317, 60))]
   back = left(note(700, 65))

@@ -1,8 +1,9 @@
 import ./helpers {
-  Offset, SmallNote, SmallSpot, can_follow_pins, needs_hand_at, note, pan_of, pitches_of, release,
-  roll, row, small_pan, small_part, tune,
+  Offset, SmallNote, SmallSpot, can_follow_pins, four_spots, needs_hand_at, note, pan_of,
+  pitches_of, release, roll, row, small_pan, small_part, tune,
 }
 import ./jobs { Job, random_job, with_pins, with_rolls }
+import ./score { Stroke }
 
 fn fitted(part: [Note], key_change: i8, pans: [Pan], phrase_starts: [u32] = []) -> List<Int> {
   var notes = copy part
@@ -187,6 +188,23 @@ test "a part stays unchanged if its last note can't be played" {
   var notes = tune([60, 62, 66])
   expect fit_part(edit notes, [], 1, [row(60, 65)]) fails :not_on_pans(2)
   expect notes == tune([60, 62, 66])
+}
+
+test "an empty part is fitted with no pans" {
+  var notes = List<Note>()
+  expect fit_part(edit notes, [], 0, []).is_empty()
+}
+
+test "a note is refused if there are no pans, or they have no spots" {
+  var notes = tune([60])
+  expect fit_part(edit notes, [], 0, List.filled(each(0, 1), pan_of([]))) fails :not_on_pans(0)
+  expect notes == tune([60])
+}
+
+test "a pan with no spots still counts in a stroke" {
+  var notes = tune([60])
+  expect fit_part(edit notes, [], 0, [pan_of([]), four_spots]).is_empty()
+  expect notes[0].pitch == 60 and notes[0].stroke == Stroke { hand: :left, pan: 1, spot: 0 }
 }
 
 test "a part stays unchanged if it needs three hands" {

@@ -22,7 +22,11 @@ fn fit(written: &[Note], marks: &[u32], key_change: i8, pans: &[Pan]) -> (Vec<No
 
 /// Returns single notes that are `gap` milliseconds apart.
 fn tune(pitches: &[u8], gap: u32) -> Vec<Note> {
-    (0..).zip(pitches).map(|(i, &pitch)| Note::with_defaults(i * gap, gap, pitch)).collect()
+    (0..).zip(pitches).map(|(i, &pitch)| note(i * gap, pitch)).collect()
+}
+
+fn note(start: u32, pitch: u8) -> Note {
+    Note::with_defaults(start, 125, pitch)
 }
 
 fn roll(start: u32, duration: u32, pitch: u8) -> Note {
@@ -212,6 +216,52 @@ fn a_phrase_that_fits_moves_whole_across_its_pause() {
 }
 
 #[test]
+fn a_held_roll_doesnt_fill_a_later_pause() {
+    let with_run_at = |start: u32| {
+        let mut part = vec![roll(0, 5000, 62), note(500, 71)];
+        part.extend((0..).zip(&TWO_RUNS[5..]).map(|(i, &pitch)| note(start + 250 * i, pitch)));
+        let (fitted, passages) = fit(&part, &[], 2, &tenor());
+        (pitches_of(&fitted), passages)
+    };
+    let (pitches, passages) = with_run_at(1501);
+    assert_eq!(pitches, [64, 73, 63, 65, 70, 74, 78]);
+    assert_eq!(
+        passages,
+        [
+            passage(Trouble::OneHandedRoll, 0, 2501),
+            passage(Trouble::CrossedVoices, 0, 1501),
+            passage(Trouble::ChangedShape, 500, 1501),
+        ]
+    );
+
+    let (pitches, passages) = with_run_at(1500);
+    assert_eq!(pitches, [64, 61, 63, 65, 70, 74, 78]);
+    assert_eq!(
+        passages,
+        [
+            passage(Trouble::ChangedShape, 0, 500),
+            passage(Trouble::OneHandedRoll, 0, 2500),
+            passage(Trouble::CrossedVoices, 0, 1500),
+        ]
+    );
+}
+
+#[test]
+fn a_chord_between_two_pauses_stays_whole() {
+    let part = [note(0, 60), note(2000, 72), note(2000, 88), note(4000, 60)];
+    let (fitted, passages) = fit(&part, &[], 2, &tenor());
+    assert_eq!(pitches_of(&fitted), [62, 62, 78, 62]);
+    assert_eq!(passages, [passage(Trouble::ChangedShape, 0, 4000)]);
+}
+
+#[test]
+fn a_wider_break_that_still_rises_beats_a_narrower_one_that_turns() {
+    let (fitted, passages) = fit(&tune(&[60, 79, 80, 89], 500), &[], 0, &tenor());
+    assert_eq!(pitches_of(&fitted), [60, 67, 68, 77]);
+    assert_eq!(passages, [passage(Trouble::ChangedShape, 0, 500)]);
+}
+
+#[test]
 fn a_tune_stays_above_a_held_roll() {
     let part = [vec![roll(0, 5000, 79)], notes(&[(4, 81), (16, 84), (20, 88)])].concat();
     let (pitches, passages) = up_a_tone(&part, 2000);
@@ -235,6 +285,36 @@ fn nineteen_notes_move_to_stay_under_a_tune_but_twenty_dont() {
     let troubles = [Trouble::OneHandedRoll, Trouble::CrossedVoices];
     assert_eq!(pitches, [78; 21]);
     assert_eq!(passages, troubles.map(|trouble| passage(trouble, 9500, 11_000)));
+}
+
+#[test]
+fn a_leap_and_a_crossed_voice_add_up() {
+    let after_repeats = |count: u32| {
+        let mut part = tune(&vec![84; count as usize - 1], 500);
+        let last = 500 * (count - 1);
+        part.extend([roll(last, 5000, 84), note(last + 1500, 88)]);
+        up_a_tone(&part, last + 1500)
+    };
+    let (pitches, passages) = after_repeats(39);
+    assert_eq!(pitches, [vec![74; 39], vec![78]].concat());
+    assert_eq!(passages, [passage(Trouble::OneHandedRoll, 19_000, 20_500)]);
+
+    let (pitches, passages) = after_repeats(40);
+    let troubles = [Trouble::LeapAtJoin, Trouble::OneHandedRoll, Trouble::CrossedVoices];
+    assert_eq!(pitches, [vec![86; 40], vec![78]].concat());
+    assert_eq!(passages, troubles.map(|trouble| passage(trouble, 19_500, 21_000)));
+}
+
+#[test]
+fn a_note_that_was_written_on_a_rolls_pitch_cant_cross_it() {
+    let with_third_note = |pitch: u8| {
+        up_a_tone(&[note(0, 60), roll(500, 5000, 72), note(2000, pitch), note(2500, 88)], 2000)
+    };
+    let mut expected = vec![leap(500, 2000), passage(Trouble::OneHandedRoll, 500, 2500)];
+    assert_eq!(with_third_note(72), (vec![62, 74, 62, 78], expected.clone()));
+
+    expected.push(passage(Trouble::CrossedVoices, 500, 2000));
+    assert_eq!(with_third_note(73), (vec![62, 74, 63, 78], expected));
 }
 
 #[test]
