@@ -41,40 +41,44 @@ pub spec fn Performance.is_awkward(self, trouble: Trouble, a: Int, b: Int) -> Bo
     return false
   }
 
-  if trouble == :changed_shape {
-    return @notes[a].pitch - @written[a].pitch != @notes[b].pitch - @written[b].pitch
+  match trouble {
+    :changed_shape => @notes[a].pitch - @written[a].pitch != @notes[b].pitch - @written[b].pitch
       and is_interval(a, b, @written, @phrase_starts)
-  }
-
-  if trouble == :leap_at_join {
-    return width(@notes[a], @notes[b]) > width(@written[a], @written[b])
+    :fast_reach => @strikes_late(a, b) or @joins_in_late(a, b)
+    :crossed_hands => @spots_of_hands(a, b) is some((left, right))
+      and @is_late_to_move(a, b, crossed_by(left, right, @player))
+    :wide_stretch => @spots_of_hands(a, b) is some((left, right))
+      and @is_late_to_move(a, b, stretched_by(left, right, @player))
+    :leap_at_join => width(@notes[a], @notes[b]) > width(@written[a], @written[b])
       and is_across_join(a, b, @written, @phrase_starts, @player)
-  }
-
-  start = Int(@notes[b].start)
-  release = release_of(@notes[a], @player)
-  if trouble == :one_handed_roll {
-    return @notes[a].start < start < release and not is_roll(@notes[b], @player)
-  }
-
-  if trouble == :crossed_voices {
-    return @notes[a].start < start < release
+    :one_handed_roll =>
+      starts_during(@notes[b], @notes[a], @player) and not is_roll(@notes[b], @player)
+    :crossed_voices => starts_during(@notes[b], @notes[a], @player)
       and ((@written[b].pitch > @written[a].pitch and not @notes[b].pitch > @notes[a].pitch)
         or (@written[b].pitch < @written[a].pitch and not @notes[b].pitch < @notes[a].pitch))
   }
+}
 
-  if trouble == :fast_reach { return @strikes_late(a, b) or @joins_in_late(a, b) }
+// Says whether `note` starts later than `roll`, and while that's held.
+spec fn starts_during(note: Note, roll: Note, player: Player) -> Bool {
+  roll.start < note.start < release_of(roll, player)
+}
 
-  from = spot_of(@notes[a], @pans) else return false
-  to = spot_of(@notes[b], @pans) else return false
-  hand = @notes[b].stroke?.hand else return false
-  excess = if hand == :right {
-    excess_of(trouble, from, to, @player)
-  } else {
-    excess_of(trouble, to, from, @player)
-  }
+// Returns the spots of the left hand and the right as one strikes `b`, if the other is on `a` then.
+spec fn Performance.spots_of_hands(self, a: Int, b: Int) -> (Spot, Spot)? {
+  note = try @notes.get(b)
+  hand = try note.stroke?.hand
+  from = try spot_of(try @notes.get(a), @pans)
+  to = try spot_of(note, @pans)
+  if not @is_on(a, opposite(hand), note.start) { return none }
+  if hand == :right { (from, to) } else { (to, from) }
+}
 
-  @is_on(a, opposite(hand), start) and is_too_far(excess, max(0, start - release), @player)
+// Says whether a hand that leaves `a` at its release can't go so far by the start of `b`.
+spec fn Performance.is_late_to_move(self, a: Int, b: Int, distance: Int) -> Bool {
+  last = @notes.get(a) else return false
+  next = @notes.get(b) else return false
+  is_too_far(distance, max(0, next.start - release_of(last, @player)), @player)
 }
 
 // Says whether the hand that strikes `b` comes from `a`, and can't be there by the start.
@@ -106,9 +110,9 @@ pub spec fn Performance.way_made(self, a: Int, other: Int, next: Note) -> Int {
   }
 
   if hand == :left {
-    -max(0, excess_of(:crossed_hands, from, past, @player))
+    -max(0, crossed_by(from, past, @player))
   } else {
-    max(0, excess_of(:crossed_hands, past, from, @player))
+    max(0, crossed_by(past, from, @player))
   }
 }
 
@@ -226,9 +230,13 @@ pub spec fn spot_of(note: Note, pans: [Pan]) -> Spot? {
   pan.spots.get(stroke.spot)
 }
 
-// Returns how much further the hands are crossed, or else apart, than the player likes.
-pub spec fn excess_of(trouble: Trouble, left: Spot, right: Spot, player: Player) -> Int {
-  if trouble == :crossed_hands { return Int(left.x) - Int(right.x) - player.max_crossing }
+// Returns how many millimeters further the hands are crossed than the player likes.
+pub spec fn crossed_by(left: Spot, right: Spot, player: Player) -> Int {
+  Int(left.x) - Int(right.x) - player.max_crossing
+}
+
+// Returns how many millimeters further apart the hands are than the player likes.
+pub spec fn stretched_by(left: Spot, right: Spot, player: Player) -> Int {
   millimeters(left, right) - player.max_span
 }
 

@@ -3,7 +3,8 @@
 part proofs/awkward, proofs/steelpan
 
 import ./awkward {
-  Performance, excess_of, is_listed, is_too_far, millimeters, millimeters_from, spot_of,
+  Performance, crossed_by, is_listed, is_too_far, millimeters, millimeters_from, spot_of,
+  stretched_by,
 }
 import ./chords { Chord, chords_of }
 import ./grips {

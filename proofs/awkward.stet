@@ -81,9 +81,9 @@ proof fn stance_is_measured(
   spec hands = Hands { left, right }
   spec time = max(0, max(Int(left.time) - right.release(), Int(right.time) - left.release()))
   claim (hands.crossing(player) > 0)
-    == is_too_far(excess_of(:crossed_hands, left_spot, right_spot, player), time, player)
+    == is_too_far(crossed_by(left_spot, right_spot, player), time, player)
   claim (hands.stretch(player) > 0)
-    == is_too_far(excess_of(:wide_stretch, left_spot, right_spot, player), time, player)
+    == is_too_far(stretched_by(left_spot, right_spot, player), time, player)
 }
 
 proof fn hand_rests_on_its_latest(fit: Fit, i: Int, hand: Hand, count: Int, time: Int) {
