@@ -150,7 +150,7 @@ Shapes, leaps and crossed voices are judged against the pitches that you pass to
 - **That the fit is the best one:** which pause a phrase that's too wide breaks in, where a run that's too wide breaks, whether a move, a leap or a crossed voice is worth what it counts, and which octave, hands and spots are chosen. For many players, parts of up to five notes are compared with every legal fit. Longer ones, of up to 80 chords or with up to five spots for each pitch, are compared with a search that has no limit. Both are done with and without rolls and pauses, and with up to 50 notes during one roll. Pins are tried in the short parts, and in ones of 33 chords. They all agree.
 - **That answers don't change by accident,** even between fits that tie. Digests are kept of the answers for 1,860 parts, with and without rolls, pins, pauses, ways back and crossed voices.
 - **Which refusal comes first,** if a part has more than one kind of fault.
-- **How awkward places are grouped into passages:** that they come in order of time, begin and end on notes, and are joined just when they share a note. They're compared with a plain model, on parts of up to 80 chords.
+- **How awkward places are grouped into passages:** that they come in order of time, begin and end on notes, and are merged just when they share a note. They're compared with a plain model, on parts of up to 80 chords.
 - **That running out of memory leaves the notes unchanged,** when the caller has set a limit with `stet::Limits`. It's proved only that the notes are written last, and that writing them needs no memory. If the machine itself runs out, the process may end.
 - **The crossing to Rust,** the caller and the samples above. A number that's out of its type's range is rejected there, with the notes unchanged: a pitch over 127, a hand speed of 0, or an index over 2^56 in a note's old stroke.
 

@@ -73,14 +73,18 @@ pub fn Cost.plus_playing(self, grip: Grip, hands: Hands, has_leap: Bool, player:
     no_reach
   }
 
-  late = low.lateness() + high.lateness() + joining.lateness()
+  hand_strain = low.lateness()
+    + high.lateness()
+    + joining.lateness()
+    + stance.crossing(player)
+    + stance.stretch(player)
+
   moved = grip.sum(strike => strike.octaves.abs())
-  leaping = if has_leap { leap_strain } else { 0 }
-  crossing_roll = if hands.crosses_roll(grip.low) { crossed_voice_strain } else { 0 }
-  moving = octave_strain * moved + leaping + crossing_roll
+  leap = if has_leap { leap_strain } else { 0 }
+  crossed_voice = if hands.crosses_roll(grip) { crossed_voice_strain } else { 0 }
   Cost {
     shape: @shape,
-    strain: @strain + late + stance.crossing(player) + stance.stretch(player) + moving,
+    strain: @strain + hand_strain + octave_strain * moved + leap + crossed_voice,
     octaves: @octaves + moved,
     haste: @haste + low.haste() + high.haste() + joining.haste(),
     across: @across + grip.sum(reach_across),

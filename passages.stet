@@ -30,38 +30,28 @@ pub spec fn is_found_at(
     return false
   }
 
-  if place.trouble == :leap_at_join {
-    return at > 0
-      and place.first == chosen[at - 1].low.start
-      and steps[at - 1].phrase != steps[at].phrase
-      and is_leap(chosen[at - 1], chosen[at])
-  }
-
-  if place.trouble != :changed_shape {
-    return is_bad_reach(place, hands_after(chosen, at), chosen[at], player)
-  }
-
-  (place.first == place.last and harm_within(chosen[at]) > 0)
-    or (at > 0
-      and place.first == chosen[at - 1].low.start
-      and steps[at - 1].phrase == steps[at].phrase
-      and harm_between(chosen[at - 1], chosen[at]) > 0)
-}
-
-spec fn is_bad_reach(place: Passage, hands: Hands, grip: Grip, player: Player) -> Bool {
+  (grip, hands) = (chosen[at], hands_after(chosen, at))
   stance = hands.striking(grip)
-  spans_hands = stance.left is some(left)
+  is_from_last_chord = at > 0 and place.first == chosen[at - 1].low.start
+  is_from_other_hand = stance.left is some(left)
     and stance.right is some(right)
     and place.first == min(left.time, right.time)
-  place.last == grip.low.start and match place.trouble {
-    :changed_shape | :leap_at_join => false
+  is_from_roll = hands.held_roll(grip)?.time == place.first
+  match place.trouble {
+    :changed_shape => (place.first == place.last and harm_within(grip) > 0)
+      or (is_from_last_chord
+        and steps[at - 1].phrase == steps[at].phrase
+        and harm_between(chosen[at - 1], grip) > 0)
     :fast_reach => is_late_from(place.first, hands, grip.low, player)
       or is_late_from(place.first, hands, grip.high, player)
       or joins_late_from(place.first, stance, grip, player)
-    :crossed_hands => spans_hands and stance.crossing(player) > 0
-    :wide_stretch => spans_hands and stance.stretch(player) > 0
-    :one_handed_roll => spans_hands and hands.rolls_through(grip.low)
-    :crossed_voices => spans_hands and hands.crosses_roll(grip.low)
+    :crossed_hands => is_from_other_hand and stance.crossing(player) > 0
+    :wide_stretch => is_from_other_hand and stance.stretch(player) > 0
+    :leap_at_join => is_from_last_chord
+      and steps[at - 1].phrase != steps[at].phrase
+      and is_leap(chosen[at - 1], grip)
+    :one_handed_roll => is_from_roll and grip.low.is_plain()
+    :crossed_voices => is_from_roll and hands.crosses_roll(grip)
   }
 }
 
@@ -126,33 +116,55 @@ pub fn awkward_passages(steps: [Step], chosen: [Grip], player: Player) -> List<P
       any done in 0..at { is_found_at(done, place, steps, chosen, player) }
     }
 
-    now = grip.low.start
-    if harm_within(grip) > 0 {
-      found.push(Passage { trouble: :changed_shape, first: now, last: now })
-    }
-
-    if at > 0
-        and steps[at - 1].phrase == steps[at].phrase
-        and harm_between(chosen[at - 1], grip) > 0 {
-      found.push(Passage { trouble: :changed_shape, first: chosen[at - 1].low.start, last: now })
-    }
-
-    if at > 0 and steps[at - 1].phrase != steps[at].phrase and is_leap(chosen[at - 1], grip) {
-      found.push(Passage { trouble: :leap_at_join, first: chosen[at - 1].low.start, last: now })
-    }
-
-    add_reaches(edit found, hands, grip, player)
+    add_places_at(edit found, at, steps, chosen, hands, player)
     hands = hands.after(grip)
   }
 
-  joined(found)
+  merged(found)
 }
 
-fn add_reaches(edit found: List<Passage>, hands: Hands, grip: Grip, player: Player) {
+// Adds the awkward places that end at step `at`, which is played from `hands`.
+fn add_places_at(
+  edit found: List<Passage>,
+  at: Size,
+  steps: [Step],
+  chosen: [Grip],
+  hands: Hands,
+  player: Player,
+) {
+  proved require at < chosen.size and chosen.size == steps.size and hands == hands_after(chosen, at)
   claim every place: Passage {
-    found.has(place) == ((old found).has(place) or is_bad_reach(place, hands, grip, player))
+    found.has(place) == ((old found).has(place) or is_found_at(at, place, steps, chosen, player))
   }
 
+  grip = chosen[at]
+  add_interval_troubles(edit found, at, steps, chosen)
+  add_fast_reaches(edit found, hands, grip, player)
+  add_stance_troubles(edit found, hands, grip, player)
+  add_roll_troubles(edit found, hands, grip)
+}
+
+fn add_interval_troubles(edit found: List<Passage>, at: Size, steps: [Step], chosen: [Grip]) {
+  grip = chosen[at]
+  last = grip.low.start
+  if harm_within(grip) > 0 {
+    found.push(Passage { trouble: :changed_shape, first: last, last })
+  }
+
+  if at == 0 { return }
+
+  before = chosen[at - 1]
+  first = before.low.start
+  if steps[at - 1].phrase == steps[at].phrase {
+    if harm_between(before, grip) > 0 {
+      found.push(Passage { trouble: :changed_shape, first, last })
+    }
+  } else if is_leap(before, grip) {
+    found.push(Passage { trouble: :leap_at_join, first, last })
+  }
+}
+
+fn add_fast_reaches(edit found: List<Passage>, hands: Hands, grip: Grip, player: Player) {
   last = grip.low.start
   for strike in [grip.low, grip.high] {
     if hands.last(strike.hand) is some(from) and hands.reach_for(strike, player).lateness() > 0 {
@@ -160,29 +172,39 @@ fn add_reaches(edit found: List<Passage>, hands: Hands, grip: Grip, player: Play
     }
   }
 
+  roll = grip.shared_roll() else return
   stance = hands.striking(grip)
-  if grip.shared_roll() is some(roll)
-      and stance.last(roll.hand.other()) is some(from)
+  if stance.last(roll.hand.other()) is some(from)
       and stance.reach_to_join(roll, player).lateness() > 0 {
     found.push(Passage { trouble: :fast_reach, first: from.time, last })
   }
+}
 
+// The *stance* is where the two hands are as the grip starts.
+fn add_stance_troubles(edit found: List<Passage>, hands: Hands, grip: Grip, player: Player) {
+  stance = hands.striking(grip)
   left = stance.left else return
   right = stance.right else return
-  first = min(left.time, right.time)
+  (first, last) = (min(left.time, right.time), grip.low.start)
   if stance.crossing(player) > 0 { found.push(Passage { trouble: :crossed_hands, first, last }) }
   if stance.stretch(player) > 0 { found.push(Passage { trouble: :wide_stretch, first, last }) }
-  if hands.rolls_through(grip.low) {
+}
+
+// A held roll leaves only one hand for the grip, so `grip.low` is its only note.
+fn add_roll_troubles(edit found: List<Passage>, hands: Hands, grip: Grip) {
+  roll = hands.held_roll(grip) else return
+  (first, last) = (roll.time, grip.low.start)
+  if grip.low.is_plain() {
     found.push(Passage { trouble: :one_handed_roll, first, last })
   }
 
-  if hands.crosses_roll(grip.low) {
+  if hands.crosses_roll(grip) {
     found.push(Passage { trouble: :crossed_voices, first, last })
   }
 }
 
-// Joins the passages that have the same trouble and share a note.
-fn joined(found: [Passage]) -> List<Passage> {
+// Merges the places that have the same trouble and share a note.
+fn merged(found: [Passage]) -> List<Passage> {
   claim every place in found { is_listed(place, result) }
   claim every passage in result { is_made_of(passage, found) }
 
@@ -199,7 +221,7 @@ fn joined(found: [Passage]) -> List<Passage> {
 
       invariant every passage in passages { is_made_of(passage, found) }
 
-      join(edit passages, next)
+      merge_into(edit passages, next)
     }
   }
 
@@ -207,7 +229,7 @@ fn joined(found: [Passage]) -> List<Passage> {
 }
 
 // Adds `next` to the last passage, or else begins a new one.
-fn join(edit passages: List<Passage>, next: Passage) {
+fn merge_into(edit passages: List<Passage>, next: Passage) {
   proved require if passages.last() is some(open) {
     open.trouble != next.trouble or open.first <= next.first
   }

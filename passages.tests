@@ -129,7 +129,7 @@ test "hands that cross to avoid two late reaches are listed" {
   expect passages_in(part, pan, player: Player { max_crossing: 399 }) == passages_in(part, pan)
 }
 
-test "passages are joined only if they have the same trouble and share a note" {
+test "passages are merged only if they have the same trouble and share a note" {
   found = [
     passage(:fast_reach, 20, 30),
     passage(:wide_stretch, 10, 25),
@@ -138,6 +138,6 @@ test "passages are joined only if they have the same trouble and share a note" {
     passage(:fast_reach, 51, 60),
   ]
 
-  expect joined(found)
+  expect merged(found)
     == [passage(:fast_reach, 0, 50), passage(:wide_stretch, 10, 25), passage(:fast_reach, 51, 60)]
 }

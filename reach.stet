@@ -27,17 +27,15 @@ pub fn Hands.can_play(self, grip: Grip) -> Bool {
   max(@free_from(grip.low.hand), @free_from(grip.high.hand)) <= grip.low.start
 }
 
-// Says whether this strike is of a plain note, while the other hand holds a roll.
-pub fn Hands.rolls_through(self, strike: Strike) -> Bool {
-  strike.is_plain() and strike.start < @free_from(strike.hand.other())
+// Returns the earlier roll that's still held as the grip starts. That leaves only one hand for the
+// grip, so `grip.low` is then its only note.
+pub fn Hands.held_roll(self, grip: Grip) -> Touch? {
+  if_later(@last(grip.low.hand.other()), grip.low.start)
 }
 
-// Says whether the strike crosses the voice of a roll that the other hand is holding.
-pub fn Hands.crosses_roll(self, strike: Strike) -> Bool {
-  @last(strike.hand.other()) is some(roll)
-    and strike.start < roll.release()
-    and roll.voice is some(held)
-    and voice_of(strike).crosses(held)
+// Says whether the grip's one note crosses the voice of a held roll.
+pub fn Hands.crosses_roll(self, grip: Grip) -> Bool {
+  @held_roll(grip)?.voice is some(held) and voice_of(grip.low).crosses(held)
 }
 
 // Returns where the hands are as the grip starts, before any hand joins in.

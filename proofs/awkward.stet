@@ -214,7 +214,7 @@ proof fn held_roll_is_judged(fit: Fit, a: Size, at: Int) {
   spec strike = fit.chosen[at].low
   claim fit.chosen[at].high == strike
   claim fit.is_touch_of(a, hands_after(fit.chosen, at).last(strike.hand.other()))
-  claim hands_after(fit.chosen, at).crosses_roll(strike)
+  claim hands_after(fit.chosen, at).crosses_roll(fit.chosen[at])
     == fit.played().is_awkward(:crossed_voices, a, strike.note)
 
   rolls_are_not_interrupted(fit)
