@@ -147,33 +147,6 @@ pub spec fn has_pitch(pans: [Pan], pitch: Int) -> Bool {
   }
 }
 
-// Says whether the phrase that `time` is in would all be on the pans, if it moved by `semitones`.
-pub spec fn phrase_fits(
-  notes: [Note],
-  phrase_starts: [Millis],
-  time: Int,
-  semitones: Int,
-  pans: [Pan],
-) -> Bool {
-  every note in notes {
-    if in_one_phrase(time, note.start, phrase_starts) { has_pitch(pans, note.pitch + semitones) }
-  }
-}
-
-// Says whether two of the notes are in one phrase, which fits whole in some octave.
-pub spec fn can_move_together(
-  a: Note,
-  b: Note,
-  notes: [Note],
-  phrase_starts: [Millis],
-  key_change: Int,
-  pans: [Pan],
-) -> Bool {
-  in_one_phrase(a.start, b.start, phrase_starts) and any octaves: Int {
-    phrase_fits(notes, phrase_starts, a.start, key_change + 12 * octaves, pans)
-  }
-}
-
 // Says whether `time` is over 1,000 ms after the latest release in the chord before it.
 pub spec fn ends_a_pause(time: Int, notes: [Note], player: Player) -> Bool {
   every last in notes {
@@ -183,37 +156,46 @@ pub spec fn ends_a_pause(time: Int, notes: [Note], player: Player) -> Bool {
   }
 }
 
-// Says whether two times are in one *run*, which is a piece of a phrase that has no pause.
-pub spec fn in_one_run(
+// What has to move whole if it can: a phrase, or a *run*, which is a piece of a phrase that has no
+// pause.
+pub type Section = phrase | run
+
+pub spec fn in_one_section(
+  section: Section,
   a: Int,
   b: Int,
   notes: [Note],
   phrase_starts: [Millis],
   player: Player,
 ) -> Bool {
-  in_one_phrase(a, b, phrase_starts) and every note in notes {
-    if ends_a_pause(note.start, notes, player) { (note.start <= a) == (note.start <= b) }
+  in_one_phrase(a, b, phrase_starts) and match section {
+    :phrase => true
+    :run => every note in notes {
+      if ends_a_pause(note.start, notes, player) { (note.start <= a) == (note.start <= b) }
+    }
   }
 }
 
-// Says whether the run that `time` is in would all be on the pans, if it moved by `semitones`.
-pub spec fn run_fits(
+// Says whether the section that `time` is in would all be on the pans, if it moved by `semitones`.
+pub spec fn section_fits(
+  section: Section,
+  time: Int,
   notes: [Note],
   phrase_starts: [Millis],
-  time: Int,
   semitones: Int,
   pans: [Pan],
   player: Player,
 ) -> Bool {
   every note in notes {
-    if in_one_run(time, note.start, notes, phrase_starts, player) {
+    if in_one_section(section, time, note.start, notes, phrase_starts, player) {
       has_pitch(pans, note.pitch + semitones)
     }
   }
 }
 
-// Says whether two of the notes are in one run, which fits whole in some octave.
-pub spec fn can_run_together(
+// Says whether two of the notes are in one section, which fits whole in some octave.
+pub spec fn can_move_together(
+  section: Section,
   a: Note,
   b: Note,
   notes: [Note],
@@ -222,7 +204,7 @@ pub spec fn can_run_together(
   pans: [Pan],
   player: Player,
 ) -> Bool {
-  in_one_run(a.start, b.start, notes, phrase_starts, player) and any octaves: Int {
-    run_fits(notes, phrase_starts, a.start, key_change + 12 * octaves, pans, player)
+  in_one_section(section, a.start, b.start, notes, phrase_starts, player) and any octaves: Int {
+    section_fits(section, a.start, notes, phrase_starts, key_change + 12 * octaves, pans, player)
   }
 }

@@ -15,6 +15,7 @@ import ./chords { most_chords }
 import ./cost { Cost, most_per_chord }
 import ./grips { Grip, Octaves, Strike, has_either_hand }
 import ./reach { Hands }
+import ./rules { Section }
 import ./score { Hand, Millis, Player }
 import ./shape { Harm, harm_between, harm_within, is_leap, is_pause }
 
@@ -59,9 +60,6 @@ pub spec fn is_searchable(steps: [Step]) -> Bool {
     }
 }
 
-// What has to move whole if it can: a phrase, or a run between its pauses.
-pub type Span = phrase | run
-
 // Says whether there's a pause before step `at`.
 pub spec fn follows_pause(steps: [Step], at: Int) -> Bool {
   before = steps.get(at - 1)?.grips.first() else return false
@@ -69,19 +67,20 @@ pub spec fn follows_pause(steps: [Step], at: Int) -> Bool {
   is_pause(before, after)
 }
 
-// Says whether two steps are in one span.
-pub spec fn are_together(span: Span, steps: [Step], a: Int, b: Int) -> Bool {
+// Says whether two steps are in one section.
+pub spec fn are_together(section: Section, steps: [Step], a: Int, b: Int) -> Bool {
   0 <= a < steps.size
     and 0 <= b < steps.size
     and steps[a].phrase == steps[b].phrase
-    and (span == :phrase
+    and (section == :phrase
       or every at in 0..steps.size { not follows_pause(steps, at) or (at <= a) == (at <= b) })
 }
 
-// Says whether all of the span that step `at` is in can be played if it moves by so many octaves.
-pub spec fn fits_whole(span: Span, steps: [Step], at: Int, octaves: Int) -> Bool {
+// Says whether all of the section that step `at` is in can be played if it moves by so many
+// octaves.
+pub spec fn fits_whole(section: Section, steps: [Step], at: Int, octaves: Int) -> Bool {
   every other, step in steps {
-    not are_together(span, steps, at, other)
+    not are_together(section, steps, at, other)
       or any grip in step.grips { grip.low.octaves == octaves and grip.high.octaves == octaves }
   }
 }
@@ -90,11 +89,11 @@ pub spec fn move_alike(a: Grip, b: Grip) -> Bool {
   a.low.octaves == a.high.octaves and a.voicing() == b.voicing()
 }
 
-pub spec fn keeps_whole(span: Span, chosen: [Grip], steps: [Step]) -> Bool {
+pub spec fn keeps_whole(section: Section, chosen: [Grip], steps: [Step]) -> Bool {
   chosen.size == steps.size and every octaves: Octaves {
     every last in 0..steps.size {
       every first in 0..last + 1 {
-        if are_together(span, steps, first, last) and fits_whole(span, steps, last, octaves) {
+        if are_together(section, steps, first, last) and fits_whole(section, steps, last, octaves) {
           move_alike(chosen[first], chosen[last])
         }
       }
@@ -155,7 +154,7 @@ pub fn choose(steps: [Step], player: Player, full_rest: Int) -> List<Grip> {
 
   best = paths.find_min_by(path => path.cost) else panic("every chord has a grip")
   route = follow_back(trail, best)
-  prove is_best_route(route, rows)  // The lemmas on whole phrases start from this.
+  prove is_best_route(route, rows)  // The lemmas on sections start from this.
 
   var chosen = List<Grip>()
   chosen.reserve(steps.size)
@@ -168,8 +167,8 @@ pub fn choose(steps: [Step], player: Player, full_rest: Int) -> List<Grip> {
     chosen.push(steps[at].grips[trail[at][path].grip])
   }
 
-  proof spans_are_whole(:phrase, steps, rows, route, chosen)
-  proof spans_are_whole(:run, steps, rows, route, chosen)
+  proof sections_are_whole(:phrase, steps, rows, route, chosen)
+  proof sections_are_whole(:run, steps, rows, route, chosen)
   proof rolls_are_held(steps, rows, route, chosen)
   chosen
 }

@@ -16,16 +16,15 @@ import ./pins { are_forced_by_pins, forced_hands }
 import ./reach { Hands, Touch, full_rest }
 import ./rolls { holds_of }
 import ./rules {
-  can_move_together, can_run_together, clash, follows_pin, has_both_hands, in_one_phrase,
-  interrupts, is_first_to_clash, is_first_without_a_hand, is_missing, is_played_on, is_third,
-  is_transposed, keeps_timing, lacks_a_hand, phrase_fits, release_of, run_fits, in_one_run,
-  ends_a_pause,
+  Section, can_move_together, clash, ends_a_pause, follows_pin, has_both_hands, in_one_phrase,
+  in_one_section, interrupts, is_first_to_clash, is_first_without_a_hand, is_missing, is_played_on,
+  is_third, is_transposed, keeps_timing, lacks_a_hand, release_of, section_fits,
 }
 import ./score { Hand, Millis, Note, Pan, Passage, Player, Spot, Trouble, Unfit }
 import ./search {
-  Span, Step, are_together, follows_pause, choose, fits_whole, free_times, has_hands_for,
-  interrupts_no_roll, is_playable, is_searchable, may_hold_until, needs_no_choice, keeps_whole,
-  move_alike,
+  Step, are_together, choose, fits_whole, follows_pause, free_times, has_hands_for,
+  interrupts_no_roll, is_playable, is_searchable, keeps_whole, may_hold_until, move_alike,
+  needs_no_choice,
 }
 import ./shape { Voice }
 
@@ -79,23 +78,15 @@ export fn fit_part(
     every note in notes { follows_pin(note, note.stroke?.hand) }
   }
 
-  // A phrase that fits whole in some octave moves whole.
+  // A phrase that fits whole in some octave moves whole. So does a run between pauses, even if its
+  // phrase has to break.
   claim if succeeds {
-    every i in 0..notes.size {
-      every j in 0..notes.size {
-        if can_move_together(written[i], written[j], written, phrase_starts, key_change, pans) {
-          notes[i].pitch - written[i].pitch == notes[j].pitch - written[j].pitch
-        }
-      }
-    }
-  }
-
-  // So does a run between pauses, even if its phrase has to break.
-  claim if succeeds {
-    every i, a in written {
-      every j, b in written {
-        if can_run_together(a, b, written, phrase_starts, key_change, pans, player) {
-          notes[i].pitch - a.pitch == notes[j].pitch - b.pitch
+    every section: Section {
+      every i, a in written {
+        every j, b in written {
+          if can_move_together(section, a, b, written, phrase_starts, key_change, pans, player) {
+            notes[i].pitch - a.pitch == notes[j].pitch - b.pitch
+          }
         }
       }
     }
@@ -154,8 +145,8 @@ export fn fit_part(
   proof notes_are_legal(fit)
   proof rolls_are_not_interrupted(fit)
   proof pins_are_followed(fit)
-  proof phrases_move_whole(fit)
-  proof runs_move_whole(fit)
+  proof sections_move_whole(:phrase, fit)
+  proof sections_move_whole(:run, fit)
   proof awkward_places_are_listed(fit, passages)
   proof found_places_are_awkward(fit)
   passages

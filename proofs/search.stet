@@ -19,31 +19,40 @@ spec fn Path.ends_in(self, voicing: (Int, Int), steps: [Step], at: Int) -> Bool 
     and steps[at].grips[@link.grip].voicing() == voicing
 }
 
-spec fn starts(span: Span, steps: [Step], at: Int) -> Bool {
+spec fn starts(section: Section, steps: [Step], at: Int) -> Bool {
   not (0 < at < steps.size and steps[at - 1].phrase == steps[at].phrase)
-    or (span == :run and follows_pause(steps, at))
+    or (section == :run and follows_pause(steps, at))
 }
 
-// Returns the harm that's inside spans. Whichever they are, less harm never has more inside them.
-spec fn inside(span: Span, harm: Harm) -> Harm {
-  if span == :run { Harm { in_runs: harm.in_runs } } else { harm }
+// Returns the harm that's inside sections. Whichever they are, less harm never has more inside
+// them.
+spec fn inside(section: Section, harm: Harm) -> Harm {
+  if section == :run { Harm { in_runs: harm.in_runs } } else { harm }
 }
 
 // Says whether the path can go on to play step `at` in this voicing, with no interval changed
-// inside a span.
-spec fn Path.flows_into(self, span: Span, voicing: (Int, Int), steps: [Step], at: Int) -> Bool {
-  voicing.0 == voicing.1 and (starts(span, steps, at) or @ends_in(voicing, steps, at - 1))
+// inside a section.
+spec fn Path.flows_into(
+  self,
+  section: Section,
+  voicing: (Int, Int),
+  steps: [Step],
+  at: Int,
+) -> Bool {
+  voicing.0 == voicing.1 and (starts(section, steps, at) or @ends_in(voicing, steps, at - 1))
 }
 
 // Says whether this could be the harm of playing step `at` in this voicing, after `path`.
 spec fn is_harm_of(harm: Harm, voicing: (Int, Int), path: Path, steps: [Step], at: Int) -> Bool {
-  every span: Span {
-    (inside(span, harm) == Harm {}) == path.flows_into(span, voicing, steps, at)
+  every section: Section {
+    (inside(section, harm) == Harm {}) == path.flows_into(section, voicing, steps, at)
   }
 }
 
-spec fn Path.harms_no_more_than(self, span: Span, paths: [Path]) -> Bool {
-  every other in paths { inside(span, @cost.shape) <= inside(span, other.cost.shape) }
+spec fn Path.harms_no_more_than(self, section: Section, paths: [Path]) -> Bool {
+  every other in paths {
+    inside(section, @cost.shape) <= inside(section, other.cost.shape)
+  }
 }
 
 // Says whether `parent` is a right choice among `paths` to play step `at` in this voicing, with so
@@ -56,13 +65,14 @@ spec fn is_rightly_chosen(
   steps: [Step],
   at: Int,
 ) -> Bool {
-  every span: Span {
-    (before, after) = (inside(span, parent.cost.shape), inside(span, harm))
+  every section: Section {
+    (before, after) = (inside(section, parent.cost.shape), inside(section, harm))
     before <= after
-      and (before < after or parent.flows_into(span, voicing, steps, at))
-      and (not starts(span, steps, at) or parent.harms_no_more_than(span, paths))
+      and (before < after or parent.flows_into(section, voicing, steps, at))
+      and (not starts(section, steps, at) or parent.harms_no_more_than(section, paths))
       and every other in paths {
-        not other.flows_into(span, voicing, steps, at) or after <= inside(span, other.cost.shape)
+        not other.flows_into(section, voicing, steps, at)
+          or after <= inside(section, other.cost.shape)
       }
   }
 }
@@ -125,27 +135,27 @@ spec fn is_played_by(chosen: [Grip], route: [Size], rows: [List<Path>], steps: [
   }
 }
 
-// Going forward through a span that fits, the path that stays in its octave takes no new harm.
+// Going forward through a section that fits, the path that stays in its octave takes no new harm.
 proof fn whole_path_is_kept(
-  span: Span,
+  section: Section,
   steps: [Step],
   rows: [List<Path>],
   octaves: Octaves,
   at: Int,
 ) {
-  require is_search_of(rows, steps), 0 <= at < steps.size, fits_whole(span, steps, at, octaves)
+  require is_search_of(rows, steps), 0 <= at < steps.size, fits_whole(section, steps, at, octaves)
   claim any path in rows[at + 1] {
-    path.ends_in((octaves, octaves), steps, at) and path.harms_no_more_than(span, rows[at])
+    path.ends_in((octaves, octaves), steps, at) and path.harms_no_more_than(section, rows[at])
   }
 
   decreases at
 
-  if not starts(span, steps, at) { whole_path_is_kept(span, steps, rows, octaves, at - 1) }
+  if not starts(section, steps, at) { whole_path_is_kept(section, steps, rows, octaves, at - 1) }
 }
 
-// Going back from the span's end, the chosen path is never worse than that one.
+// Going back from the section's end, the chosen path is never worse than that one.
 proof fn route_takes_no_harm(
-  span: Span,
+  section: Section,
   steps: [Step],
   rows: [List<Path>],
   route: [Size],
@@ -153,22 +163,22 @@ proof fn route_takes_no_harm(
   at: Int,
 ) {
   require is_search_of(rows, steps), is_best_route(route, rows)
-  require 0 <= at < steps.size, fits_whole(span, steps, at, octaves)
-  claim rows[at + 1][route[at]].harms_no_more_than(span, rows[at])
+  require 0 <= at < steps.size, fits_whole(section, steps, at, octaves)
+  claim rows[at + 1][route[at]].harms_no_more_than(section, rows[at])
   decreases steps.size - at
 
-  if not starts(span, steps, at + 1) {
-    route_takes_no_harm(span, steps, rows, route, octaves, at + 1)
+  if not starts(section, steps, at + 1) {
+    route_takes_no_harm(section, steps, rows, route, octaves, at + 1)
   }
 
-  // At a span's end this holds because what follows can go on from any path, and takes the best.
-  prove rows[at + 1][route[at]].harms_no_more_than(span, rows[at + 1])
-  whole_path_is_kept(span, steps, rows, octaves, at)
+  // At a section's end this holds because what follows can go on from any path, and takes the best.
+  prove rows[at + 1][route[at]].harms_no_more_than(section, rows[at + 1])
+  whole_path_is_kept(section, steps, rows, octaves, at)
 }
 
-// So it plays all of the span, from step `first` to step `last`, in one octave.
+// So it plays all of the section, from step `first` to step `last`, in one octave.
 proof fn route_is_whole(
-  span: Span,
+  section: Section,
   steps: [Step],
   rows: [List<Path>],
   route: [Size],
@@ -179,37 +189,37 @@ proof fn route_is_whole(
 ) {
   require is_searchable(steps), is_search_of(rows, steps)
   require is_played_by(chosen, route, rows, steps)
-  require 0 <= first <= last < steps.size, are_together(span, steps, first, last)
-  require fits_whole(span, steps, last, octaves)
+  require 0 <= first <= last < steps.size, are_together(section, steps, first, last)
+  require fits_whole(section, steps, last, octaves)
   claim move_alike(chosen[first], chosen[last])
   decreases last
 
-  route_takes_no_harm(span, steps, rows, route, octaves, last)
+  route_takes_no_harm(section, steps, rows, route, octaves, last)
   prove is_next_row(rows[last + 1], rows[last], steps, last)
   if first < last {
-    route_is_whole(span, steps, rows, route, chosen, octaves, first, last - 1)
+    route_is_whole(section, steps, rows, route, chosen, octaves, first, last - 1)
   }
 }
 
-proof fn spans_are_whole(
-  span: Span,
+proof fn sections_are_whole(
+  section: Section,
   steps: [Step],
   rows: [List<Path>],
   route: [Size],
   chosen: [Grip],
 ) {
   require is_searchable(steps), is_search_of(rows, steps), is_played_by(chosen, route, rows, steps)
-  claim keeps_whole(span, chosen, steps)
+  claim keeps_whole(section, chosen, steps)
 
   prove every octaves: Octaves {
     every last in 0..steps.size {
       every first in 0..last + 1 {
-        if are_together(span, steps, first, last) and fits_whole(span, steps, last, octaves) {
+        if are_together(section, steps, first, last) and fits_whole(section, steps, last, octaves) {
           move_alike(chosen[first], chosen[last])
         }
       }
     }
   } by {
-    route_is_whole(span, steps, rows, route, chosen, octaves, first, last)
+    route_is_whole(section, steps, rows, route, chosen, octaves, first, last)
   }
 }

@@ -186,60 +186,17 @@ proof fn pins_are_followed(fit: Fit) {
   claim every i, note in fit.notes { follows_pin(fit.written[i], note.stroke?.hand) }
 }
 
-proof fn phrases_move_whole(fit: Fit) {
-  require fit.is_sound(), keeps_whole(:phrase, fit.chosen, fit.steps)
-  require fit.has_its_steps()
-
-  claim every i, a in fit.written {
-    every j, b in fit.written {
-      if can_move_together(a, b, fit.written, fit.marks, fit.key_change, fit.pans) {
-        fit.notes[i].pitch - a.pitch == fit.notes[j].pitch - b.pitch
-      }
-    }
-  } by {
-    note_is_played(fit, i)
-    note_is_played(fit, j)
-    first = min(fit.step_of(fit.notes[i]), fit.step_of(fit.notes[j]))
-    last = max(fit.step_of(fit.notes[i]), fit.step_of(fit.notes[j]))
-    prove every octaves: Int {
-      if phrase_fits(fit.written, fit.marks, a.start, fit.key_change + 12 * octaves, fit.pans) {
-        move_alike(fit.chosen[first], fit.chosen[last])
-      }
-    } by {
-      steps_fit_whole(fit, fit.step_of(fit.notes[i]), octaves)
-    }
-  }
-}
-
-proof fn steps_fit_whole(fit: Fit, at: Int, octaves: Octaves) {
-  require fit.is_sound(), 0 <= at < fit.steps.size
-  require fit.has_its_steps()
-
-  require phrase_fits(
-    fit.written,
-    fit.marks,
-    fit.steps[at].start,
-    fit.key_change + 12 * octaves,
-    fit.pans,
-  )
-  claim fits_whole(:phrase, fit.steps, at, octaves)
-
-  prove every step in fit.steps {
-    if step.phrase == fit.steps[at].phrase {
-      chord_fits(step.start, fit.written, fit.key_change + 12 * octaves, fit.places)
-    }
-  }
-}
-
 proof fn pause_is_judged(fit: Fit, at: Int) {
   require fit.is_sound(), fit.has_its_steps(), 0 < at < fit.steps.size
   claim follows_pause(fit.steps, at) == ends_a_pause(fit.steps[at].start, fit.written, fit.player)
 }
 
-proof fn run_is_judged(fit: Fit, a: Int, b: Int) {
+proof fn section_is_judged(section: Section, fit: Fit, a: Int, b: Int) {
   require fit.is_sound(), fit.has_its_steps(), 0 <= a < fit.steps.size, 0 <= b < fit.steps.size
-  claim are_together(:run, fit.steps, a, b)
-    == in_one_run(fit.steps[a].start, fit.steps[b].start, fit.written, fit.marks, fit.player)
+
+  spec (from, to) = (fit.steps[a].start, fit.steps[b].start)
+  claim are_together(section, fit.steps, a, b)
+    == in_one_section(section, from, to, fit.written, fit.marks, fit.player)
 
   prove every at in 1..fit.steps.size {
     follows_pause(fit.steps, at) == ends_a_pause(fit.steps[at].start, fit.written, fit.player)
@@ -248,11 +205,32 @@ proof fn run_is_judged(fit: Fit, a: Int, b: Int) {
   }
 }
 
-proof fn runs_move_whole(fit: Fit) {
-  require fit.is_sound(), fit.has_its_steps(), keeps_whole(:run, fit.chosen, fit.steps)
+// Says whether the section that `time` is in would all be on the pans, if it moved by `octaves`.
+spec fn Fit.has_room_for(self, section: Section, time: Int, octaves: Int) -> Bool {
+  section_fits(section, time, @written, @marks, @key_change + 12 * octaves, @pans, @player)
+}
+
+proof fn steps_fit_whole(section: Section, fit: Fit, at: Int, octaves: Octaves) {
+  require fit.is_sound(), fit.has_its_steps(), 0 <= at < fit.steps.size
+  require fit.has_room_for(section, fit.steps[at].start, octaves)
+  claim fits_whole(section, fit.steps, at, octaves)
+
+  prove every other, step in fit.steps {
+    if are_together(section, fit.steps, at, other) {
+      chord_fits(step.start, fit.written, fit.key_change + 12 * octaves, fit.places)
+    }
+  } by {
+    section_is_judged(section, fit, at, other)
+  }
+}
+
+proof fn sections_move_whole(section: Section, fit: Fit) {
+  require fit.is_sound(), fit.has_its_steps(), keeps_whole(section, fit.chosen, fit.steps)
   claim every i, a in fit.written {
     every j, b in fit.written {
-      if can_run_together(a, b, fit.written, fit.marks, fit.key_change, fit.pans, fit.player) {
+      if can_move_together(
+        section, a, b, fit.written, fit.marks, fit.key_change, fit.pans, fit.player,
+      ) {
         fit.notes[i].pitch - a.pitch == fit.notes[j].pitch - b.pitch
       }
     }
@@ -260,32 +238,13 @@ proof fn runs_move_whole(fit: Fit) {
     note_is_played(fit, i)
     note_is_played(fit, j)
     (from, to) = (fit.step_of(fit.notes[i]), fit.step_of(fit.notes[j]))
-    run_is_judged(fit, from, to)
+    section_is_judged(section, fit, from, to)
     prove every octaves: Int {
-      semitones = fit.key_change + 12 * octaves
-      if run_fits(fit.written, fit.marks, a.start, semitones, fit.pans, fit.player) {
+      if fit.has_room_for(section, a.start, octaves) {
         move_alike(fit.chosen[min(from, to)], fit.chosen[max(from, to)])
       }
     } by {
-      run_fits_whole(fit, from, octaves)
+      steps_fit_whole(section, fit, from, octaves)
     }
-  }
-}
-
-proof fn run_fits_whole(fit: Fit, at: Int, octaves: Octaves) {
-  require fit.is_sound(), fit.has_its_steps(), 0 <= at < fit.steps.size
-
-  spec semitones = fit.key_change + 12 * octaves
-
-  require run_fits(fit.written, fit.marks, fit.steps[at].start, semitones, fit.pans, fit.player)
-
-  claim fits_whole(:run, fit.steps, at, octaves)
-
-  prove every other, step in fit.steps {
-    if are_together(:run, fit.steps, at, other) {
-      chord_fits(step.start, fit.written, semitones, fit.places)
-    }
-  } by {
-    run_is_judged(fit, at, other)
   }
 }
