@@ -39,7 +39,7 @@ pub fn Grip.is_single(self) -> Bool { @low.note == @high.note }
 
 pub fn Grip.voicing(self) -> (Int, Int) { (@low.octaves, @high.octaves) }
 
-pub fn Grip.release(self) -> Int { max(@low.release(), @high.release()) }
+pub spec fn Grip.release(self) -> Int { max(@low.release(), @high.release()) }
 
 // Returns the grip's roll, if the other hand joins in.
 pub fn Grip.shared_roll(self) -> Strike? {

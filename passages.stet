@@ -5,7 +5,7 @@ import ./grips { Grip, Strike }
 import ./reach { Hands }
 import ./score { Millis, Passage, Player, Trouble }
 import ./search { Step }
-import ./shape { harm_between, harm_within, is_leap }
+import ./shape { Harm, harm_across, harm_within, is_leap }
 
 // Returns where the hands are after the first `count` grips.
 pub spec fn hands_after(chosen: [Grip], count: Int) -> Hands {
@@ -39,17 +39,13 @@ pub spec fn is_found_at(
   is_from_roll = hands.held_roll(grip)?.time == place.first
   match place.trouble {
     :changed_shape => (place.first == place.last and harm_within(grip) > 0)
-      or (is_from_last_chord
-        and steps[at - 1].phrase == steps[at].phrase
-        and harm_between(chosen[at - 1], grip) > 0)
+      or (is_from_last_chord and harm_across(steps[at].gap, chosen[at - 1], grip) != Harm {})
     :fast_reach => is_late_from(place.first, hands, grip.low, player)
       or is_late_from(place.first, hands, grip.high, player)
       or joins_late_from(place.first, stance, grip, player)
     :crossed_hands => is_from_other_hand and stance.crossing(player) > 0
     :wide_stretch => is_from_other_hand and stance.stretch(player) > 0
-    :leap_at_join => is_from_last_chord
-      and steps[at - 1].phrase != steps[at].phrase
-      and is_leap(chosen[at - 1], grip)
+    :leap_at_join => is_from_last_chord and is_leap(steps[at].gap, chosen[at - 1], grip)
     :one_handed_roll => is_from_roll and grip.low.is_plain()
     :crossed_voices => is_from_roll and hands.crosses_roll(grip)
   }
@@ -153,15 +149,13 @@ fn add_interval_troubles(edit found: List<Passage>, at: Size, steps: [Step], cho
 
   if at == 0 { return }
 
-  before = chosen[at - 1]
+  (gap, before) = (steps[at].gap, chosen[at - 1])
   first = before.low.start
-  if steps[at - 1].phrase == steps[at].phrase {
-    if harm_between(before, grip) > 0 {
-      found.push(Passage { trouble: :changed_shape, first, last })
-    }
-  } else if is_leap(before, grip) {
-    found.push(Passage { trouble: :leap_at_join, first, last })
+  if harm_across(gap, before, grip) != Harm {} {
+    found.push(Passage { trouble: :changed_shape, first, last })
   }
+
+  if is_leap(gap, before, grip) { found.push(Passage { trouble: :leap_at_join, first, last }) }
 }
 
 fn add_fast_reaches(edit found: List<Passage>, hands: Hands, grip: Grip, player: Player) {

@@ -13,11 +13,12 @@ part proofs/hands, proofs/search
 
 import ./chords { most_chords }
 import ./cost { Cost, most_per_chord }
+import ./gaps { Gap }
 import ./grips { Grip, Octaves, Strike, has_either_hand }
 import ./reach { Hands }
 import ./rules { Section }
 import ./score { Hand, Millis, Player }
-import ./shape { Harm, harm_between, harm_within, is_leap, is_pause }
+import ./shape { Harm, harm_across, harm_within, is_leap }
 
 // In a flurry of notes, a waiting hand could have last struck any of them, so keeping every path
 // would take quadratic time. A path is only sure to be kept if neither hand has waited for more
@@ -35,8 +36,8 @@ const most_work = 200_000
 // doesn't depend on the hands, so this never costs a phrase its shape.
 const shortlist_size = 32
 
-// One chord of the part: when it starts, which phrase it's in, and the ways to play it.
-pub data Step { start: Millis, phrase: Size, grips: List<Grip> }
+// One chord of the part: when it starts, what lies before it, and the ways to play it.
+pub data Step { start: Millis, gap: Gap, grips: List<Grip> }
 
 // The end of a path: its last grip, and which of the previous step's paths led there.
 data Link { grip: Size, parent: Size }
@@ -44,36 +45,28 @@ data Link { grip: Size, parent: Size }
 // A way to play the part up to some step.
 data Path { link: Link, hands: Hands, cost: Cost }
 
-// Says whether every step can be played, its grips are timed alike, and each phrase's steps are
-// together.
+// Says whether every step has a grip, and there are few enough that no cost overflows.
 pub spec fn is_searchable(steps: [Step]) -> Bool {
-  steps.size <= most_chords
-    and every step in steps {
-      step.grips.size > 0
-        and every grip in step.grips { not grip.is_single() or grip.low == grip.high }
-        and every grip in step.grips {
-          grip.low.start == step.start and grip.release() == step.grips[0].release()
-        }
-    }
-    and every at in 0..steps.size {
-      every before in 0..at { steps[before].phrase <= steps[at].phrase }
-    }
+  steps.size <= most_chords and every step in steps {
+    step.grips.size > 0
+      and every grip in step.grips { not grip.is_single() or grip.low == grip.high }
+  }
 }
 
-// Says whether there's a pause before step `at`.
-pub spec fn follows_pause(steps: [Step], at: Int) -> Bool {
-  before = steps.get(at - 1)?.grips.first() else return false
-  after = steps.get(at)?.grips.first() else return false
-  is_pause(before, after)
+// Says whether a new section begins at step `at`, or there's no such step.
+pub spec fn starts(section: Section, steps: [Step], at: Int) -> Bool {
+  not 0 < at < steps.size or match steps[at].gap {
+    :in_run => false
+    :pause => section == :run
+    :join | :silence => true
+  }
 }
 
 // Says whether two steps are in one section.
 pub spec fn are_together(section: Section, steps: [Step], a: Int, b: Int) -> Bool {
   0 <= a < steps.size
     and 0 <= b < steps.size
-    and steps[a].phrase == steps[b].phrase
-    and (section == :phrase
-      or every at in 0..steps.size { not follows_pause(steps, at) or (at <= a) == (at <= b) })
+    and every at in 0..steps.size { not starts(section, steps, at) or (at <= a) == (at <= b) }
 }
 
 // Says whether all of the section that step `at` is in can be played if it moves by so many
@@ -292,12 +285,9 @@ fn harm_of(grip: Grip, path: Path, steps: [Step], at: Size) -> Harm {
   claim 0 <= result.in_runs <= most_per_chord and 0 <= result.across_pauses <= most_per_chord
   claim is_harm_of(result, grip.voicing(), path, steps, at)
 
-  within = harm_within(grip)
-  if at == 0 or steps[at - 1].phrase != steps[at].phrase { return Harm { in_runs: within } }
-  before = steps[at - 1].grips[path.link.grip]
-  between = harm_between(before, grip)
-  if is_pause(before, grip) { return Harm { in_runs: within, across_pauses: between } }
-  Harm { in_runs: within + between }
+  within = Harm { in_runs: harm_within(grip) }
+  if at == 0 { return within }
+  within.plus(harm_across(steps[at].gap, steps[at - 1].grips[path.link.grip], grip))
 }
 
 // Says whether playing `grip` at step `at`, after `path`, makes a leap at a join.
@@ -305,9 +295,7 @@ fn leaps_to(grip: Grip, path: Path, steps: [Step], at: Size) -> Bool {
   proved require at < steps.size and path.is_through(steps, at)
   claim never panics
 
-  at > 0
-    and steps[at - 1].phrase != steps[at].phrase
-    and is_leap(steps[at - 1].grips[path.link.grip], grip)
+  at > 0 and is_leap(steps[at].gap, steps[at - 1].grips[path.link.grip], grip)
 }
 
 // `kept` has the cheapest path to each way of leaving the hands.

@@ -61,7 +61,7 @@ test "what's kept is the cheapest path to each of the cheapest hands" (seed: u64
 fn step_at(start: Millis) -> Step {
   place = Place { pan: 0, index: 0, spot: Spot { pitch: 60, x: 0, y: 0 } }
   strikes = Hand.all.map(hand => Strike { note: 0, start, octaves: 0, hand, place })
-  Step { start, phrase: 0, grips: strikes.map(strike => Grip { low: strike, high: strike }) }
+  Step { start, gap: :in_run, grips: strikes.map(strike => Grip { low: strike, high: strike }) }
 }
 
 test "a long flurry keeps each wait of up to 32 chords, and only 32 longer ones" {

@@ -1,16 +1,13 @@
 // Measures how much moving notes by different octaves harms a phrase's shape, and finds the leaps
 // that it makes between phrases, and the voices that it crosses.
 
+import ./gaps { Gap }
 import ./grips { Grip, Strike }
 import ./score { Pitch, octave }
 
 // Both of these are in semitones, since they're added to the size of an interval.
 const change_cost = 12
 const turn_cost = 12
-
-// Two neighboring chords have a pause between them if the later one starts over this many
-// milliseconds after the earlier one's release. Phrases with no pause between them have a join.
-const longest_join = 1000
 
 // The harm to the shapes of phrases. A *run* is a piece of a phrase that has no pause, and no
 // saving across pauses makes up for any harm in one.
@@ -22,15 +19,20 @@ pub fn Harm.plus(self, other: Harm) -> Harm {
   Harm { in_runs: @in_runs + other.in_runs, across_pauses: @across_pauses + other.across_pauses }
 }
 
-pub fn is_pause(before: Grip, after: Grip) -> Bool {
-  Int(after.low.start) - before.release() > longest_join
-}
-
 // Returns the harm to the interval between a chord's own two notes.
 pub fn harm_within(grip: Grip) -> Int { harm(grip.low, grip.high) }
 
-// Returns the harm to the top line and the bottom line, from one chord of a phrase to the next.
-pub fn harm_between(before: Grip, after: Grip) -> Int {
+// Returns the harm from one chord to the next. No shape reaches from one phrase into another.
+pub fn harm_across(gap: Gap, before: Grip, after: Grip) -> Harm {
+  match gap {
+    :in_run => Harm { in_runs: harm_to_lines(before, after) }
+    :pause => Harm { across_pauses: harm_to_lines(before, after) }
+    :join | :silence => Harm {}
+  }
+}
+
+// Returns the harm to the top line and the bottom line, which are one between two single notes.
+fn harm_to_lines(before: Grip, after: Grip) -> Int {
   top = harm(before.high, after.high)
   if before.is_single() and after.is_single() { return top }
   top + harm(before.low, after.low)
@@ -45,10 +47,9 @@ fn harm(from: Strike, to: Strike) -> Int {
   change_cost + played.abs() + if played.sign() == written.sign() { 0 } else { turn_cost }
 }
 
-// Says whether the last chord of one phrase and the first of the next are a join that has a leap.
-pub fn is_leap(before: Grip, after: Grip) -> Bool {
-  not is_pause(before, after)
-    and (is_widened(before.high, after.high) or is_widened(before.low, after.low))
+// Says whether two neighboring chords are a join that has a leap.
+pub fn is_leap(gap: Gap, before: Grip, after: Grip) -> Bool {
+  gap == :join and (is_widened(before.high, after.high) or is_widened(before.low, after.low))
 }
 
 fn is_widened(from: Strike, to: Strike) -> Bool {

@@ -6,7 +6,8 @@ import ./awkward {
   Performance, crossed_by, is_listed, is_too_far, millimeters, millimeters_from, spot_of,
   stretched_by,
 }
-import ./chords { Chord, chords_of }
+import ./chords { Chord, are_chords_of, chords_of }
+import ./gaps { Gap, gap_between }
 import ./grips {
   Grip, Octaves, Place, Strike, are_places_on, chord_fits, grips_for, has_each_octave,
   has_either_hand, has_no_place, keeps_to, places_on,
@@ -14,7 +15,7 @@ import ./grips {
 import ./passages { awkward_passages, hands_after, is_found_at, is_late_from, joins_late_from }
 import ./pins { are_forced_by_pins, forced_hands }
 import ./reach { Hands, Touch, full_rest }
-import ./rolls { holds_of }
+import ./rolls { Hold, holds_of }
 import ./rules {
   Section, can_move_together, clash, ends_a_pause, follows_pin, has_both_hands, in_one_phrase,
   in_one_section, interrupts, is_first_to_clash, is_first_without_a_hand, is_missing, is_played_on,
@@ -22,9 +23,8 @@ import ./rules {
 }
 import ./score { Hand, Millis, Note, Pan, Passage, Player, Spot, Trouble, Unfit }
 import ./search {
-  Step, are_together, choose, fits_whole, follows_pause, free_times, has_hands_for,
-  interrupts_no_roll, is_playable, is_searchable, keeps_whole, may_hold_until, move_alike,
-  needs_no_choice,
+  Step, are_together, choose, fits_whole, starts, free_times, has_hands_for, interrupts_no_roll,
+  is_playable, is_searchable, keeps_whole, may_hold_until, move_alike, needs_no_choice,
 }
 import ./shape { Voice }
 
@@ -168,7 +168,7 @@ fn steps_of(
     every at in 0..result.size { is_playable(result, at) }
   }
 
-  claim if succeeds { follows_score(result, notes, phrase_starts) }
+  claim if succeeds { follows_score(result, notes, phrase_starts, player) }
   claim if succeeds {
     every step in result { is_step_of(step, notes, key_change, places, player) }
   }
@@ -178,7 +178,7 @@ fn steps_of(
   forced = forced_hands(chords, notes, player)
   marks = phrase_starts.sorted()
   var steps = List<Step>()
-  for chord in chords {
+  for at, chord in chords {
     // Each step so far has the grips that the search needs.
     invariant every step in steps {
       step.grips.size > 0
@@ -186,25 +186,15 @@ fn steps_of(
         and is_step_of(step, notes, key_change, places, player)
     }
 
-    // Its phrase is the number of marks that have been reached.
-    invariant every step in steps { is_phrase_at(step.phrase, step.start, marks) }
+    invariant steps.size == at and every done in 0..at { steps[done].start == chords[done].start }
+    invariant has_right_gaps(steps, notes, phrase_starts, player)
 
-    phrase = marks.partition_point(mark => mark <= chord.start)
+    proof gap_is_judged(chords, at, holds, notes, phrase_starts, marks, player)
     steps.push(Step {
       start: chord.start,
-      phrase,
+      gap: if at == 0 { :silence } else { gap_between(chords[at - 1], chord, holds, marks) },
       grips: grips_for(chord, notes, holds, forced, key_change, places),
     })
-  }
-
-  prove every b in 0..steps.size {
-    every a in 0..b {
-      steps[a].phrase <= steps[b].phrase
-        and (steps[a].phrase == steps[b].phrase)
-          == in_one_phrase(steps[a].start, steps[b].start, phrase_starts)
-    }
-  } by {
-    phrases_follow_marks(steps[a], steps[b], phrase_starts, marks)
   }
 
   prove every at in 0..steps.size { is_playable(steps, at) } by {

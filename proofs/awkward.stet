@@ -333,6 +333,15 @@ proof fn found_shape_is_awkward(fit: Fit, at: Int, place: Passage) {
     is_found_at(at, place, fit.steps, fit.chosen, fit.player),
     place.trouble == :changed_shape
   claim fit.is_awkward_place(place)
+
+  grip = fit.chosen[at]
+  if place.first == place.last {
+    prove fit.played().is_awkward(:changed_shape, grip.low.note, grip.high.note)
+  } else {
+    before = fit.chosen[at - 1]
+    prove fit.played().is_awkward(:changed_shape, before.low.note, grip.low.note)
+      or fit.played().is_awkward(:changed_shape, before.high.note, grip.high.note)
+  }
 }
 
 proof fn found_leap_is_awkward(fit: Fit, at: Int, place: Passage) {

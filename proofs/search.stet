@@ -19,11 +19,6 @@ spec fn Path.ends_in(self, voicing: (Int, Int), steps: [Step], at: Int) -> Bool 
     and steps[at].grips[@link.grip].voicing() == voicing
 }
 
-spec fn starts(section: Section, steps: [Step], at: Int) -> Bool {
-  not (0 < at < steps.size and steps[at - 1].phrase == steps[at].phrase)
-    or (section == :run and follows_pause(steps, at))
-}
-
 // Returns the harm that's inside sections. Whichever they are, less harm never has more inside
 // them.
 spec fn inside(section: Section, harm: Harm) -> Harm {

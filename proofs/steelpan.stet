@@ -23,32 +23,52 @@ spec fn has_holds_of(grip: Grip, notes: [Note], player: Player) -> Bool {
     and grip.high.hold.is_of(grip.high.note, notes, player)
 }
 
-// Says whether there's one step for each chord, in order of time, and in the caller's phrases.
-spec fn follows_score(steps: [Step], notes: [Note], marks: [Millis]) -> Bool {
+// Says whether there's one step for each chord, in order of time, and with the right gap before it.
+spec fn follows_score(steps: [Step], notes: [Note], marks: [Millis], player: Player) -> Bool {
   every note in notes {
     any step in steps { step.start == note.start }
   }
     and every b in 0..steps.size {
-      every a in 0..b {
-        steps[a].start < steps[b].start
-          and (steps[a].phrase == steps[b].phrase)
-            == in_one_phrase(steps[a].start, steps[b].start, marks)
-      }
+      every a in 0..b { steps[a].start < steps[b].start }
     }
+    and has_right_gaps(steps, notes, marks, player)
 }
 
-// Says whether the marks before index `phrase` are just those that have been reached by `time`.
-spec fn is_phrase_at(phrase: Int, time: Int, sorted_marks: [Millis]) -> Bool {
-  0 <= phrase <= sorted_marks.size
-    and every i in 0..sorted_marks.size { (i < phrase) == (sorted_marks[i] <= time) }
+spec fn has_right_gaps(steps: [Step], notes: [Note], marks: [Millis], player: Player) -> Bool {
+  every at in 1..steps.size {
+    is_gap(steps[at].gap, steps[at - 1].start, steps[at].start, notes, marks, player)
+  }
 }
 
-proof fn phrases_follow_marks(a: Step, b: Step, marks: [Millis], sorted_marks: [Millis]) {
-  require is_permutation(marks, sorted_marks), a.start < b.start
-  require is_phrase_at(a.phrase, a.start, sorted_marks),
-    is_phrase_at(b.phrase, b.start, sorted_marks)
-  claim a.phrase <= b.phrase
-  claim (a.phrase == b.phrase) == in_one_phrase(a.start, b.start, marks)
+// Says whether this is the gap between the neighboring chords at two times, in rules.stet's terms.
+spec fn is_gap(
+  gap: Gap,
+  from: Int,
+  to: Int,
+  notes: [Note],
+  marks: [Millis],
+  player: Player,
+) -> Bool {
+  (gap is :in_run | :pause) == in_one_phrase(from, to, marks)
+    and (gap is :pause | :silence) == ends_a_pause(to, notes, player)
+}
+
+proof fn gap_is_judged(
+  chords: [Chord],
+  at: Size,
+  holds: [Hold],
+  notes: [Note],
+  marks: [Millis],
+  sorted_marks: [Millis],
+  player: Player,
+) {
+  require are_chords_of(chords, notes), at < chords.size
+  require holds.size == notes.size, every i, hold in holds { hold.is_of(i, notes, player) }
+  require is_permutation(marks, sorted_marks), sorted_marks.is_sorted()
+  claim if at > 0 {
+    gap = gap_between(chords[at - 1], chords[at], holds, sorted_marks)
+    is_gap(gap, chords[at - 1].start, chords[at].start, notes, marks, player)
+  }
 }
 
 // Says whether the steps are in order, and each of their grips is timed as its chord is.
@@ -132,7 +152,7 @@ spec data Fit {
 // Says whether the notes are what comes of playing `chosen[at]` at each `steps[at]`.
 spec fn Fit.is_sound(self) -> Bool {
   are_places_on(@places, @pans)
-    and follows_score(@steps, @written, @marks)
+    and follows_score(@steps, @written, @marks, @player)
     and @notes.size == @written.size
     and every i in 0..@notes.size { keeps_timing(@written[i], @notes[i]) }
     and @chosen.size == @steps.size
@@ -186,23 +206,24 @@ proof fn pins_are_followed(fit: Fit) {
   claim every i, note in fit.notes { follows_pin(fit.written[i], note.stroke?.hand) }
 }
 
-proof fn pause_is_judged(fit: Fit, at: Int) {
-  require fit.is_sound(), fit.has_its_steps(), 0 < at < fit.steps.size
-  claim follows_pause(fit.steps, at) == ends_a_pause(fit.steps[at].start, fit.written, fit.player)
+// Two steps are in one phrase just if each gap between them is within a phrase.
+proof fn phrase_is_judged(fit: Fit, first: Int, last: Int) {
+  require fit.is_sound(), 0 <= first <= last < fit.steps.size
+  claim are_together(:phrase, fit.steps, first, last)
+    == in_one_phrase(fit.steps[first].start, fit.steps[last].start, fit.marks)
+  decreases last
+
+  if first < last { phrase_is_judged(fit, first, last - 1) }
 }
 
 proof fn section_is_judged(section: Section, fit: Fit, a: Int, b: Int) {
-  require fit.is_sound(), fit.has_its_steps(), 0 <= a < fit.steps.size, 0 <= b < fit.steps.size
+  require fit.is_sound(), 0 <= a < fit.steps.size, 0 <= b < fit.steps.size
 
   spec (from, to) = (fit.steps[a].start, fit.steps[b].start)
   claim are_together(section, fit.steps, a, b)
     == in_one_section(section, from, to, fit.written, fit.marks, fit.player)
 
-  prove every at in 1..fit.steps.size {
-    follows_pause(fit.steps, at) == ends_a_pause(fit.steps[at].start, fit.written, fit.player)
-  } by {
-    pause_is_judged(fit, at)
-  }
+  phrase_is_judged(fit, min(a, b), max(a, b))
 }
 
 // Says whether the section that `time` is in would all be on the pans, if it moved by `octaves`.
