@@ -7,10 +7,9 @@
 part proofs/pins
 
 import ./chords { Chord, are_chords_of }
-import ./rolls { hold_length, last_start }
+import ./rolls { are_held_at, last_start }
 import ./rules {
   can_follow_pins, follows_pin, is_first_to_clash, is_sticking, lacks_a_hand, needs_hand_at,
-  release_of,
 }
 import ./score { Hand, Note, Player, Unfit }
 
@@ -36,15 +35,17 @@ pub spec fn are_forced_by_pins(forced: [Hand?], notes: [Note], player: Player) -
 
 // Returns the hand that each note must have, or none where either will do. It refuses the first
 // pin in the list that can't be followed together with those before it.
-pub fn forced_hands(chords: [Chord], notes: [Note], player: Player) -> List<Hand?> fails Unfit {
+pub fn forced_hands(chords: [Chord], held_at: [Size?], notes: [Note], player: Player) -> List<Hand?>
+    fails Unfit {
   proved require is_for_two_hands(chords, notes, player)
+    and are_held_at(held_at, chords, notes, player)
   claim if fails {
     fails :pins_clash(note) and is_first_to_clash(notes, note, player)
   }
 
   claim if succeeds { are_forced_by_pins(result, notes, player) }
 
-  ties = ties_of(chords, notes, player)
+  ties = ties_of(chords, held_at, notes, player)
   var leading = List<Hand?>.filled(notes.size, none)
   for i, note in notes {
     // A leader has a hand just when an earlier pin in its chain gave it one.
@@ -61,38 +62,20 @@ pub fn forced_hands(chords: [Chord], notes: [Note], player: Player) -> List<Hand
 }
 
 // Returns each note's tie, in a part that never needs a third hand.
-fn ties_of(chords: [Chord], notes: [Note], player: Player) -> List<Tie> {
+fn ties_of(chords: [Chord], held_at: [Size?], notes: [Note], player: Player) -> List<Tie> {
   proved require is_for_two_hands(chords, notes, player)
+    and are_held_at(held_at, chords, notes, player)
   claim separates_overlaps(result, u32.max_value(), notes, player)
   claim are_unavoidable(result, notes, player)
 
   var ties = List.filled_by(notes.size, note => Tie { leader: note })
-
-  // These are the note that's released last of those so far, and its release.
-  var held: Size = 0, both_free = 0
   for at, chord in chords {
     invariant separates_overlaps(ties, last_start(chords, at), notes, player)
-    invariant every note in notes {
-      note.start > last_start(chords, at) or release_of(note, player) <= both_free
-    }
-
-    invariant both_free == 0
-      or (held < notes.size
-        and notes[held].start <= last_start(chords, at)
-        and release_of(notes[held], player) == both_free)
 
     if not chord.is_single() {
       ties[chord.high] = ties[chord.low].opposite()
-    } else if chord.start < both_free {
-      ties[chord.low] = ties[held].opposite()
-    }
-
-    low = hold_length(notes[chord.low], player)
-    high = hold_length(notes[chord.high], player)
-    release = Int(chord.start) + max(low, high)
-    if release > both_free {
-      held = if low < high { chord.high } else { chord.low }
-      both_free = release
+    } else if held_at[at] is some(roll) {
+      ties[chord.low] = ties[roll].opposite()
     }
   }
 

@@ -21,7 +21,28 @@ pub spec fn Hold.is_of(self, note: Int, notes: [Note], player: Player) -> Bool {
     and @has_both_hands == has_both_hands(notes, note, player)
 }
 
-pub fn hold_length(note: Note, player: Player) -> Millis {
+// What a part's rolls ask of the hands.
+pub data Rolls {
+  // Each note's hold.
+  holds: List<Hold>,
+
+  // For each chord, the earlier roll that's still held as it starts, as an index into the part.
+  held_at: List<Size?>,
+}
+
+// Says whether `held` is the one earlier note that's still held at `time`, or none if none is.
+pub spec fn is_only_held(held: Size?, time: Int, notes: [Note], player: Player) -> Bool {
+  (if held is some(roll) { roll < notes.size }) and every i, note in notes {
+    (held == i) == (note.start < time < release_of(note, player))
+  }
+}
+
+pub spec fn are_held_at(held_at: [Size?], chords: [Chord], notes: [Note], player: Player) -> Bool {
+  held_at.size == chords.size
+    and every at, held in held_at { is_only_held(held, chords[at].start, notes, player) }
+}
+
+fn hold_length(note: Note, player: Player) -> Millis {
   if note.rolled and note.duration > player.release_time {
     note.duration - player.release_time
   } else {
@@ -29,25 +50,34 @@ pub fn hold_length(note: Note, player: Player) -> Millis {
   }
 }
 
-// Returns each note's hold, or refuses the first chord that the rolls leave too few hands for.
-pub fn holds_of(chords: [Chord], notes: [Note], player: Player) -> List<Hold> fails Unfit {
+// Follows the rolls through the part, or refuses the first chord that they leave too few hands for.
+pub fn rolls_of(chords: [Chord], notes: [Note], player: Player) -> Rolls fails Unfit {
   proved require are_chords_of(chords, notes)
   claim if fails {
     fails :no_free_hand(note) and is_first_without_a_hand(notes, note, player)
   }
 
   claim if succeeds {
-    result.size == notes.size and every i, hold in result {
+    result.holds.size == notes.size and every i, hold in result.holds {
       hold.is_of(i, notes, player) and not lacks_a_hand(notes, i, player)
     }
   }
 
-  var holds = notes.map(note => Hold { length: hold_length(note, player) })
+  claim if succeeds { are_held_at(result.held_at, chords, notes, player) }
 
-  // These are the times from which one hand is free, and both are.
-  var one_free = 0, both_free = 0
+  var holds = notes.map(note => Hold { length: hold_length(note, player) })
+  var held_at = List<Size?>()
+
+  // These are the times from which one hand is free, and both are, and the note that's released
+  // last.
+  var one_free = 0, both_free = 0, longest: Size = 0
   for at, chord in chords {
     invariant are_free_times(one_free, both_free, last_start(chords, at), notes, player)
+    invariant are_held_at(held_at, chords[..at], notes, player)
+    invariant both_free == 0
+      or (longest < notes.size
+        and notes[longest].start <= last_start(chords, at)
+        and release_of(notes[longest], player) == both_free)
 
     invariant every i, note in notes {
       if note.start <= last_start(chords, at) {
@@ -64,6 +94,11 @@ pub fn holds_of(chords: [Chord], notes: [Note], player: Player) -> List<Hold> fa
     start = Int(chord.start)
     low = holds[chord.low].length
     high = holds[chord.high].length
+    held_at.push(if start < both_free { longest } else { none })
+    if start + max(low, high) > both_free {
+      longest = if low < high { chord.high } else { chord.low }
+    }
+
     other_hand = if chord.is_single() { both_free } else { start + high }
     one_free = min(start + low, other_hand)
     both_free = max(start + low, other_hand)
@@ -74,5 +109,5 @@ pub fn holds_of(chords: [Chord], notes: [Note], player: Player) -> List<Hold> fa
     holds[chord.high].has_both_hands = high > 0 and is_undisturbed
   }
 
-  holds
+  Rolls { holds, held_at }
 }

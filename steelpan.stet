@@ -15,7 +15,7 @@ import ./grips {
 import ./passages { awkward_passages, hands_after, is_found_at, is_late_from, joins_late_from }
 import ./pins { are_forced_by_pins, forced_hands }
 import ./reach { Hands, Touch, full_rest }
-import ./rolls { Hold, holds_of }
+import ./rolls { Hold, Rolls, rolls_of }
 import ./rules {
   Section, can_move_together, clash, ends_a_pause, follows_pin, has_both_hands, in_one_phrase,
   in_one_section, interrupts, is_first_to_clash, is_first_without_a_hand, is_missing, is_played_on,
@@ -174,8 +174,8 @@ fn steps_of(
   }
 
   chords = chords_of(notes)
-  holds = holds_of(chords, notes, player)
-  forced = forced_hands(chords, notes, player)
+  Rolls { holds, held_at } = rolls_of(chords, notes, player)
+  forced = forced_hands(chords, held_at, notes, player)
   marks = phrase_starts.sorted()
   var steps = List<Step>()
   for at, chord in chords {

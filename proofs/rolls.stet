@@ -1,4 +1,4 @@
-// Why two times are all that holds_of has to remember of the rolls that it has passed.
+// Why two times are all that rolls_of needs, to tell how many hands the earlier rolls keep busy.
 
 part of rolls
 
