@@ -4,10 +4,13 @@ import ./grips { Grip, Place, Strike }
 import ./score { Hand, Millis, Player }
 import ./shape { Voice, voice_of }
 
-// Where and when a hand struck, and if that's a roll, how long it stays and which voice it holds.
-pub data Touch { time: Millis, hold: Millis = 0, voice: Voice? = none, x: i16, y: i16 }
+// A roll that a hand plays: the milliseconds from its start to its release, and its voice.
+pub data Roll { length: Millis, voice: Voice }
 
-pub fn Touch.release(self) -> Int { Int(@time) + @hold }
+// Where and when a hand struck, and its roll unless the note was plain.
+pub data Touch { time: Millis, roll: Roll? = none, x: i16, y: i16 }
+
+pub fn Touch.release(self) -> Int { Int(@time) + (@roll?.length else 0) }
 
 // The last note that each hand struck or joined in. It's none if the hand is free to be anywhere.
 pub data Hands { left: Touch? = none, right: Touch? = none }
@@ -35,7 +38,7 @@ pub fn Hands.held_roll(self, grip: Grip) -> Touch? {
 
 // Says whether the grip's one note crosses the voice of a held roll.
 pub fn Hands.crosses_roll(self, grip: Grip) -> Bool {
-  @held_roll(grip)?.voice is some(held) and voice_of(grip.low).crosses(held)
+  @held_roll(grip)?.roll is some(held) and voice_of(grip.low).crosses(held.voice)
 }
 
 // Returns where the hands are as the grip starts, before any hand joins in.
@@ -162,8 +165,11 @@ fn extent(values: [Int]) -> Int {
 fn touch_of(strike: Strike) -> Touch {
   Touch {
     time: strike.start,
-    hold: strike.hold.length,
-    voice: if strike.is_plain() { none } else { voice_of(strike) },
+    roll: if strike.is_plain() {
+      none
+    } else {
+      Roll { length: strike.hold.length, voice: voice_of(strike) }
+    },
     x: strike.place.spot.x,
     y: strike.place.spot.y,
   }

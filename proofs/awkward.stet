@@ -31,13 +31,13 @@ spec fn Fit.is_touch_of(self, i: Int, touch: Touch?) -> Bool {
     and is_at(spot, last)
     and last.time == note.start
     and last.release() == release_of(note, @player)
-    and (last.hold == 0 or @is_voice_of(i, last.voice))
+    and if last.roll is some(roll) { @is_voice_of(i, roll.voice) }
 }
 
-spec fn Fit.is_voice_of(self, i: Int, voice: Voice?) -> Bool {
+spec fn Fit.is_voice_of(self, i: Int, voice: Voice) -> Bool {
   written = @written.get(i) else return false
   note = @notes.get(i) else return false
-  voice is some(held) and held.played == note.pitch and held.written == written.pitch + @key_change
+  voice.played == note.pitch and voice.written == written.pitch + @key_change
 }
 
 spec fn is_at(spot: Spot, touch: Touch) -> Bool { touch.x == spot.x and touch.y == spot.y }
