@@ -41,7 +41,7 @@ pub spec fn is_found_at(
     :changed_shape => (place.first == place.last and harm_within(grip) > 0)
       or (is_from_last_chord and harm_across(steps[at].gap, chosen[at - 1], grip) != Harm {})
     :fast_reach => is_late_from(place.first, hands, grip.low, player)
-      or is_late_from(place.first, hands, grip.high, player)
+      or (not grip.is_single() and is_late_from(place.first, hands, grip.high, player))
       or joins_late_from(place.first, stance, grip, player)
     :crossed_hands => is_from_other_hand and stance.crossing(player) > 0
     :wide_stretch => is_from_other_hand and stance.stretch(player) > 0
@@ -164,6 +164,8 @@ fn add_fast_reaches(edit found: List<Passage>, hands: Hands, grip: Grip, player:
     if hands.last(strike.hand) is some(from) and hands.reach_for(strike, player).lateness() > 0 {
       found.push(Passage { trouble: :fast_reach, first: from.time, last })
     }
+
+    if grip.is_single() { break }
   }
 
   roll = grip.shared_roll() else return

@@ -67,6 +67,7 @@ pub fn rolls_of(chords: [Chord], notes: [Note], player: Player) -> Rolls fails U
 
   var holds = notes.map(note => Hold { length: hold_length(note, player) })
   var held_at = List<Size?>()
+  held_at.reserve(chords.size)
 
   // These are the times from which one hand is free, and both are, and the note that's released
   // last.

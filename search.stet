@@ -45,11 +45,12 @@ data Link { grip: Size, parent: Size }
 // A way to play the part up to some step.
 data Path { link: Link, hands: Hands, cost: Cost }
 
-// Says whether every step has a grip, and there are few enough that no cost overflows.
+// Says whether every step has grips that start at its time, and no cost of so many can overflow.
 pub spec fn is_searchable(steps: [Step]) -> Bool {
   steps.size <= most_chords and every step in steps {
-    step.grips.size > 0
-      and every grip in step.grips { not grip.is_single() or grip.low == grip.high }
+    step.grips.size > 0 and every grip in step.grips {
+      grip.low.start == step.start and (not grip.is_single() or grip.low == grip.high)
+    }
   }
 }
 
@@ -184,7 +185,7 @@ fn advance(paths: [Path], steps: [Step], at: Size, player: Player, full_rest: In
       _rest.has(grip.voicing()) or any path in next { path.ends_in(grip.voicing(), steps, at) }
     }
 
-    next.extend(best_paths(voicing, paths, steps, at, player, full_rest))
+    next.append(best_paths(voicing, paths, steps, at, player, full_rest))
     prove next[next.size - 1].ends_in(steps[at].grips[voicing[0]].voicing(), steps, at)
   }
 
@@ -231,6 +232,7 @@ fn best_paths(
     if shapes[parent] > shape { continue }
     prove is_rightly_chosen(shape, path, grips[voicing[0]].voicing(), paths, steps, at)
     has_leap = leaps_to(grips[voicing[0]], path, steps, at)
+    before = path.hands.forgetting(steps[at].start - full_rest)
     for tried, index in voicing {
       invariant every each in shortlist {
         each.extends(paths, steps, at) and voicing.has(each.link.grip)
@@ -248,7 +250,7 @@ fn best_paths(
       grip = grips[index]
       if not path.hands.can_play(grip) { continue }
       cost = Cost { ..path.cost, shape }.plus_playing(grip, path.hands, has_leap, player)
-      hands = path.hands.forgetting(grip.low.start - full_rest).after(grip)
+      hands = before.after(grip)
       next = Path { link: Link { grip: index, parent }, hands, cost }
       if hands.is_waiting_from_before(earliest) or sure.size >= room {
         offer_to_shortlist(edit shortlist, next)

@@ -23,7 +23,7 @@ pub fn Harm.plus(self, other: Harm) -> Harm {
 pub fn harm_within(grip: Grip) -> Int { harm(grip.low, grip.high) }
 
 // Returns the harm from one chord to the next. No shape reaches from one phrase into another.
-pub fn harm_across(gap: Gap, before: Grip, after: Grip) -> Harm {
+pub inline fn harm_across(gap: Gap, before: Grip, after: Grip) -> Harm {
   match gap {
     :in_run => Harm { in_runs: harm_to_lines(before, after) }
     :pause => Harm { across_pauses: harm_to_lines(before, after) }

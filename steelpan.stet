@@ -178,6 +178,7 @@ fn steps_of(
   forced = forced_hands(chords, held_at, notes, player)
   marks = phrase_starts.sorted()
   var steps = List<Step>()
+  steps.reserve(chords.size)
   for at, chord in chords {
     // Each step so far has the grips that the search needs.
     invariant every step in steps {
