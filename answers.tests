@@ -5,7 +5,6 @@
 
 import ./jobs { Job, job_with_many_spots, random_job, with_pins, with_rolls }
 import ./model { has_pause, has_way_back, library_fit }
-import ./steelpan { fit_part }
 
 // Returns a digest for each of three tempos: flurries, fast parts, and slow ones with pauses.
 // `job_for` is given each seed below `count`, and the longest gap between chords.
@@ -20,12 +19,13 @@ fn digest_of(jobs: [Job]) -> Int {
 }
 
 fn answer_to(job: Job) -> List<Int> {
-  var notes = copy job.part, numbers = List<Int>()
-  for passage in fit_part(edit notes, job.marks, job.key_change, job.pans, job.player) {
+  fitted = job.fitted()
+  var numbers = List<Int>()
+  for passage in fitted.passages {
     numbers.extend([Int(passage.trouble), Int(passage.first), Int(passage.last)])
   }
 
-  for each in notes {
+  for each in fitted.notes {
     stroke = each.stroke else panic("a fitted note has a stroke")
     numbers.extend([Int(each.pitch), Int(stroke.hand), stroke.pan, stroke.spot])
   }

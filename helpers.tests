@@ -1,6 +1,6 @@
 // Short ways to write parts and pans in tests, and to see how they're fitted.
 
-import ./score { Millis, Note, Pan, Pitch, Player, Spot, Unfit }
+import ./score { Millis, Note, Pan, Passage, Pitch, Player, Spot, Trouble, Unfit }
 import ./steelpan { fit_part }
 
 pub fn note(start: Millis, pitch: Pitch) -> Note { Note { start, duration: 125, pitch } }
@@ -63,23 +63,46 @@ pub fn pan_of(spots: [(Int, Int)]) -> Pan {
 
 pub const four_spots = pan_of([(60, -600), (62, -300), (64, 300), (65, 600)])
 
-// Returns why a part is refused, if it is, and expects it to be unchanged then.
-pub fn refusal(part: [Note], player: Player = Player {}) -> Unfit? {
+// A copy of a part as fit_part left it, and the passages that it listed.
+pub data Fitted { notes: List<Note>, passages: List<Passage> }
+
+pub fn fit(
+  part: [Note],
+  key_change: i8 = 0,
+  pans: [Pan] = [four_spots],
+  marks: [Millis] = [],
+  player: Player = Player {},
+) -> Fitted {
   var notes = copy part
-  _ = fit_part(edit notes, [], 0, [four_spots], player) catch why {
-    expect notes == part
-    return why
+  passages = fit_part(edit notes, marks, key_change, pans, player) catch why {
+    expect notes == part  // Any test that meets a refusal checks this.
+    fail why
   }
 
-  none
+  Fitted { notes, passages }
 }
 
-// Returns the hands that play a part and its passages, as in "LR, fast_reach 0-125".
-pub fn outcome(part: [Note], player: Player = Player {}, pan: Pan = four_spots) -> Text {
-  var notes = copy part
-  passages = fit_part(edit notes, [], 0, [pan], player)
-  hands = notes.map(each => if each.stroke?.hand == :left { "L" } else { "R" }).join("")
-  hands + passages.map(each => ", {each.trouble.name} {each.first}-{each.last}").join("")
+pub fn Fitted.pitches(self) -> List<Int> { pitches_of(@notes) }
+
+// Returns the hands that play the part, as in "LRL".
+pub fn Fitted.sticking(self) -> Text {
+  @notes.map(each => if each.stroke?.hand == :left { "L" } else { "R" }).join("")
+}
+
+// Returns the sticking and the passages, as in "LR, fast_reach 0-125".
+pub fn Fitted.outcome(self) -> Text {
+  @sticking() + @passages.map(each => ", {each.trouble.name} {each.first}-{each.last}").join("")
+}
+
+// Returns the first and last times of each passage that has this trouble.
+pub fn Fitted.times_of(self, trouble: Trouble) -> List<(Millis, Millis)> {
+  @passages.filter(each => each.trouble == trouble).map(each => (each.first, each.last))
+}
+
+// Returns why a part is refused, if it is.
+pub fn refusal(part: [Note], player: Player = Player {}) -> Unfit? {
+  _ = fit(part, player: player) catch why { return why }
+  none
 }
 
 // Generated values of these types are close together, so that chords and repeats are common.

@@ -2,7 +2,7 @@
 
 import random { Rng }
 
-import ./helpers { needs_hand_at }
+import ./helpers { Fitted, fit, needs_hand_at }
 import ./score { Hand, Millis, Note, Pan, Player, Spot }
 
 // The arguments of one call.
@@ -13,6 +13,8 @@ pub data Job {
   pans: List<Pan>,
   player: Player,
 }
+
+pub fn Job.fitted(self) -> Fitted { fit(@part, @key_change, @pans, @marks, @player) }
 
 // Returns a job that can be fitted. Its chords are from 1 to `longest_gap` milliseconds apart.
 pub fn random_job(seed: u64, chords: Size, longest_gap: Int) -> Job {

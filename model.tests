@@ -2,11 +2,11 @@
 // calls none of the library's code.
 
 import ./helpers {
-  Degree, Offset, Register, SmallNote, SmallSpot, Tick, note, release, roll, small_pan, small_part,
+  Degree, Fitted, Offset, Register, SmallNote, SmallSpot, Tick, note, release, roll, small_pan,
+  small_part,
 }
 import ./jobs { Job, job_with_many_spots, random_job, with_pins, with_rolls }
 import ./score { Hand, Millis, Note, Pan, Passage, Player, Spot, Stroke, Trouble }
-import ./steelpan { fit_part }
 
 // A note as it was written, in the new key, and as it's played. A plain note's release is its
 // start.
@@ -284,8 +284,7 @@ fn best_rating(job: Job) -> List<Int>? {
 }
 
 pub fn library_fit(job: Job) -> (List<Played>, List<Passage>) {
-  var notes = copy job.part
-  passages = fit_part(edit notes, job.marks, job.key_change, job.pans, job.player)
+  Fitted { notes, passages } = job.fitted()
   played = List.filled_by(notes.size, i => {
     Stroke { hand, pan, spot } = notes[i].stroke else panic("a fitted note has a stroke")
     play(job.part[i], hand, job.pans[pan].spots[spot], job)

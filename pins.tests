@@ -1,68 +1,66 @@
-import ./helpers { four_spots, left, note, outcome, pan_of, pitches_of, refusal, right, roll }
+import ./helpers { fit, left, note, pan_of, refusal, right, roll }
 import ./score { Stroke }
-import ./steelpan { fit_part }
 
 test "a pin is followed and stays on its note, and the stroke that it leaves is no pin" {
-  var notes = [right(note(0, 60)), note(1000, 65)]
-  expect outcome(notes) == "RR"
+  fitted = fit([right(note(0, 60)), note(1000, 65)])
+  expect fitted.outcome() == "RR"
 
-  _ = fit_part(edit notes, [], 0, [four_spots])
+  var notes = copy fitted.notes
   expect notes[0].pinned_hand == :right and notes[1].pinned_hand is none
 
   notes[0].pinned_hand = none
-  expect outcome(notes) == "LR"
+  expect fit(notes).outcome() == "LR"
 }
 
 test "the hands around a pin are chosen to suit it" {
   var part = [note(0, 62), note(125, 62), note(250, 64), note(375, 64)]
-  expect outcome(part) == "LLRR"
+  expect fit(part).outcome() == "LLRR"
   part[1].pinned_hand = :right
-  expect outcome(part) == "RRLL"
+  expect fit(part).outcome() == "RRLL"
 }
 
 test "a reach that pins make too fast is listed" {
-  expect outcome([left(note(0, 62)), left(note(289, 64))]) == "LL, fast_reach 0-289"
-  expect outcome([left(note(0, 62)), left(note(290, 64))]) == "LL"
+  expect fit([left(note(0, 62)), left(note(289, 64))]).outcome() == "LL, fast_reach 0-289"
+  expect fit([left(note(0, 62)), left(note(290, 64))]).outcome() == "LL"
 }
 
 test "a pin in a chord gives the other note the other hand, even if they cross" {
-  expect outcome([note(0, 62), left(note(0, 64))]) == "RL, crossed_hands 0-0"
-  expect outcome([right(note(0, 62)), note(0, 64)]) == "RL, crossed_hands 0-0"
+  expect fit([note(0, 62), left(note(0, 64))]).outcome() == "RL, crossed_hands 0-0"
+  expect fit([right(note(0, 62)), note(0, 64)]).outcome() == "RL, crossed_hands 0-0"
 }
 
 test "pinned notes move an octave to avoid a reach" {
   pan = pan_of([(60, -600), (62, 600), (72, -100), (74, 100)])
-  var free = [note(0, 60), note(250, 62)], pinned = free.map(right)
-  expect outcome(free, pan: pan) == "LR" and outcome(pinned, pan: pan) == "RR"
-
-  _ = fit_part(edit free, [], 0, [pan])
-  _ = fit_part(edit pinned, [], 0, [pan])
-  expect pitches_of(free) == [60, 62] and pitches_of(pinned) == [72, 74]
+  part = [note(0, 60), note(250, 62)]
+  (free, pinned) = (fit(part, 0, [pan]), fit(part.map(right), 0, [pan]))
+  expect free.outcome() == "LR" and free.pitches() == [60, 62]
+  expect pinned.outcome() == "RR" and pinned.pitches() == [72, 74]
 }
 
 test "a roll's pin names the hand that starts it, and the other joins in" {
-  expect outcome([right(roll(0, 62, 1000)), note(1000, 64)]) == "RR, fast_reach 0-1000"
+  expect fit([right(roll(0, 62, 1000)), note(1000, 64)]).outcome() == "RR, fast_reach 0-1000"
 }
 
 test "a pinned note gets the spot that suits its hand" {
   (hand, pan) = each((Hand.left, 0), (Hand.right, 1))
-  var notes = [Note { ..note(0, 58), pinned_hand: hand }]
-  expect fit_part(edit notes, [], 2, [pan_of([(60, -300)]), pan_of([(60, 300)])]).is_empty()
-  expect notes[0].pitch == 60 and notes[0].stroke == Stroke { hand, pan, spot: 0 }
+  part = [Note { ..note(0, 58), pinned_hand: hand }]
+  fitted = fit(part, 2, [pan_of([(60, -300)]), pan_of([(60, 300)])])
+  expect fitted.passages.is_empty() and fitted.pitches() == [60]
+  expect fitted.notes[0].stroke == Stroke { hand, pan, spot: 0 }
 }
 
 test "a pin under a roll gives the roll the other hand, however long ago it began" {
   var part = [roll(0, 60, 30_000)] + List.filled_by(200, i => note(u32(100 + 100 * i), 65))
-  expect outcome(part).starts_with("L" + "R".repeat(200))
+  expect fit(part).outcome().starts_with("L" + "R".repeat(200))
   part[200].pinned_hand = :left
-  expect outcome(part).starts_with("R" + "L".repeat(200))
+  expect fit(part).outcome().starts_with("R" + "L".repeat(200))
 }
 
 test "a pin decides the hands of all the rolls that overlap their way to it" {
   var part = List.filled_by(100, i => roll(u32(1000 * i), u8(62 + 2 * (i % 2)), 1251))
-  expect outcome(part) == "LR".repeat(50)
+  expect fit(part).outcome() == "LR".repeat(50)
   part[each(0, 50, 98)].pinned_hand = :right
-  expect outcome(part) == "RL".repeat(50) + ", crossed_hands 0-99000"
+  expect fit(part).outcome() == "RL".repeat(50) + ", crossed_hands 0-99000"
 }
 
 test "a chord whose notes are pinned to one hand is refused" {

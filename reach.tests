@@ -1,4 +1,4 @@
-import ./helpers { Offset, four_spots, left, note, outcome, pan_of, right, roll }
+import ./helpers { Offset, fit, four_spots, left, note, pan_of, right, roll }
 import ./score { Pan, Spot }
 
 const player = Player { hand_speed: 2000, strike_time: 100, max_span: 1000, max_crossing: 200 }
@@ -60,57 +60,57 @@ test "a hand that makes way needs time to come back, even if the crossing is lis
 }
 
 fn there_and_back(gap: Millis) -> Text {
-  outcome([left(note(0, 65)), right(note(gap, 60)), left(note(2 * gap, 65))])
+  fit([left(note(0, 65)), right(note(gap, 60)), left(note(2 * gap, 65))]).outcome()
 }
 
 test "a hand makes way straight sideways, and goes on from there" {
   // The right hand goes 950 mm aside and 500 mm on, which needs 574 ms.
   pan = Pan { spots: four_spots.spots + [Spot { pitch: 67, x: 50, y: 800 }] }
   opening = [right(note(0, 60)), left(note(317, 65))]
-  expect outcome(opening + [right(note(573, 67))], pan: pan) == "RLR, fast_reach 0-573"
-  expect outcome(opening + [right(note(574, 67))], pan: pan) == "RLR"
+  expect fit(opening + [right(note(573, 67))], 0, [pan]).outcome() == "RLR, fast_reach 0-573"
+  expect fit(opening + [right(note(574, 67))], 0, [pan]).outcome() == "RLR"
 }
 
 test "a hand makes way only for a note that starts after it has left its spot" {
   // The roll is released at 1000, and the other hand's first note keeps it from joining in.
   opening = [left(roll(0, 65, 1250)), right(note(1, 65))]
   back = left(note(1500, 65))
-  expect outcome(opening + [right(note(1000, 60)), back])
+  expect fit(opening + [right(note(1000, 60)), back]).outcome()
     == "LRRL, crossed_hands 0-1000, one_handed_roll 0-1"
-  expect outcome(opening + [right(note(1001, 60)), back])
+  expect fit(opening + [right(note(1001, 60)), back]).outcome()
     == "LRRL, fast_reach 0-1500, crossed_hands 0-1001, one_handed_roll 0-1"
 
   chord = [left(note(0, 65)), right(note(0, 60))]
-  expect outcome(chord + [left(note(500, 65))]) == "LRL, crossed_hands 0-0"
+  expect fit(chord + [left(note(500, 65))]).outcome() == "LRL, crossed_hands 0-0"
 }
 
 test "a hand makes way after a roll that both hands shared" {
   opening = [left(roll(0, 65, 1250)), right(note(1490, 60))]
-  expect outcome(opening + [left(note(1723, 65))])
+  expect fit(opening + [left(note(1723, 65))]).outcome()
     == "LRL, fast_reach 0-1723, crossed_hands 1490-1723"
-  expect outcome(opening + [left(note(1724, 65))]) == "LRL, crossed_hands 1490-1724"
+  expect fit(opening + [left(note(1724, 65))]).outcome() == "LRL, crossed_hands 1490-1724"
 }
 
 test "a hand comes back into a chord" {
   opening = [left(note(0, 65)), right(note(317, 60))]
-  expect outcome(opening + [left(note(623, 64)), note(623, 65)]) == "LRLR, fast_reach 0-623"
-  expect outcome(opening + [left(note(624, 64)), note(624, 65)]) == "LRLR, fast_reach 317-624"
+  expect fit(opening + [left(note(623, 64)), note(623, 65)]).outcome() == "LRLR, fast_reach 0-623"
+  expect fit(opening + [left(note(624, 64)), note(624, 65)]).outcome() == "LRLR, fast_reach 317-624"
 }
 
 test "only the other hand's latest note before the strike counts" {
   opening = [left(note(0, 65)), right(note(317, 60))]
   back = left(note(700, 65))
-  expect outcome(opening + [right(note(699, 65)), back]) == "LRRL, fast_reach 317-699"
-  expect outcome(opening + [right(note(700, 65)), back]) == "LRRL, fast_reach 0-700"
+  expect fit(opening + [right(note(699, 65)), back]).outcome() == "LRRL, fast_reach 317-699"
+  expect fit(opening + [right(note(700, 65)), back]).outcome() == "LRRL, fast_reach 0-700"
 }
 
 test "a hand that follows a stretch or joins in a roll needs no way back" {
   stretched = [left(note(0, 60)), right(note(317, 65)), left(note(634, 60))]
-  expect outcome(stretched, Player { max_span: 250 }) == "LRL"
+  expect fit(stretched, player: Player { max_span: 250 }).outcome() == "LRL"
 
   // The left hand has 400 ms to join in, from 300 mm away.
   joined = [left(note(0, 65)), right(note(317, 60)), right(roll(318, 64, 332))]
-  expect outcome(joined) == "LRR, fast_reach 317-318"
+  expect fit(joined).outcome() == "LRR, fast_reach 317-318"
 }
 
 // Says whether the default player's hand could strike at `from`, be clear of the other hand at
@@ -141,7 +141,7 @@ test "hands that take turns on a row have nothing listed just when they could re
         part[i].pinned_hand = if i == 1 { hand.other() } else { hand }
       }
 
-      is_clear = outcome(part, pan: pan) is "LRL" | "RLR"
+      is_clear = fit(part, 0, [pan]).outcome() is "LRL" | "RLR"
       expect is_clear == can_play(hand, from, past, to, before, after)
     }
   }

@@ -1,114 +1,101 @@
 import ./helpers {
-  Offset, SmallNote, SmallSpot, can_follow_pins, four_spots, needs_hand_at, note, pan_of,
-  pitches_of, release, roll, row, small_pan, small_part, tune,
+  Fitted, Offset, SmallNote, SmallSpot, can_follow_pins, fit, four_spots, needs_hand_at, note,
+  pan_of, pitches_of, release, roll, row, small_pan, small_part, tune,
 }
 import ./jobs { Job, random_job, with_pins, with_rolls }
 import ./score { Stroke }
 
-fn fitted(part: [Note], key_change: i8, pans: [Pan], phrase_starts: [u32] = []) -> List<Int> {
-  var notes = copy part
-  _ = fit_part(edit notes, phrase_starts, key_change, pans)
-  pitches_of(notes)
-}
-
-expect fitted([], 5, []).is_empty()
+expect fit([], 5, []).pitches().is_empty()
 
 test "a part that fits only changes key" {
-  expect fitted(tune([62, 66, 69]), 3, [row(60, 88)]) == [65, 69, 72]
-  expect fitted(tune([62, 66, 69]), -2, [row(60, 88)]) == [60, 64, 67]
+  expect fit(tune([62, 66, 69]), 3, [row(60, 88)]).pitches() == [65, 69, 72]
+  expect fit(tune([62, 66, 69]), -2, [row(60, 88)]).pitches() == [60, 64, 67]
 }
 
 test "a note that falls off the pans moves by as few octaves as it can" {
-  expect fitted(tune([60]), -1, [row(60, 88)]) == [71]
-  expect fitted(tune([88]), 1, [row(60, 88)]) == [77]
+  expect fit(tune([60]), -1, [row(60, 88)]).pitches() == [71]
+  expect fit(tune([88]), 1, [row(60, 88)]).pitches() == [77]
 }
 
 test "a key change may go past the ends of MIDI's range" {
-  expect fitted(tune([127]), 127, [row(0, 127)]) == [122]
-  expect fitted(tune([0]), -128, [row(0, 127)]) == [4]
+  expect fit(tune([127]), 127, [row(0, 127)]).pitches() == [122]
+  expect fit(tune([0]), -128, [row(0, 127)]).pitches() == [4]
 }
 
 test "a phrase moves whole when one of its notes falls off" {
-  expect fitted(tune([79, 84, 88, 84]), 2, [row(60, 88)]) == [69, 74, 78, 74]
+  expect fit(tune([79, 84, 88, 84]), 2, [row(60, 88)]).pitches() == [69, 74, 78, 74]
 }
 
 test "only the phrase that falls off moves" {
   part = tune([79, 84, 88, 84, 79, 76], 1001)
-  expect fitted(part, 2, [row(60, 88)], [0, 3000]) == [69, 74, 78, 86, 81, 78]
+  expect fit(part, 2, [row(60, 88)], [0, 3000]).pitches() == [69, 74, 78, 86, 81, 78]
 }
 
 test "the phrases on either side move with it, if their joins would leap" {
   part = tune([79, 84, 88, 84, 79, 76], 1000)
-  expect fitted(part, 2, [row(60, 88)], [0, 3000]) == [69, 74, 78, 74, 69, 66]
-  expect fitted(part, 2, [row(60, 88)], [99_000, 2500, 1, 2500]) == [69, 74, 78, 74, 69, 66]
+  expect fit(part, 2, [row(60, 88)], [0, 3000]).pitches() == [69, 74, 78, 74, 69, 66]
+  expect fit(part, 2, [row(60, 88)], [99_000, 2500, 1, 2500]).pitches() == [69, 74, 78, 74, 69, 66]
 }
 
 test "phrase marks may be unsorted, repeated, between notes or past the end" {
   part = tune([79, 84, 88, 84, 79, 76], 1001)
-  expect fitted(part, 2, [row(60, 88)], [99_000, 2500, 1, 2500]) == [81, 74, 78, 86, 81, 78]
+  expect fit(part, 2, [row(60, 88)], [99_000, 2500, 1, 2500]).pitches() == [81, 74, 78, 86, 81, 78]
 }
 
 test "a move carries on through as many joins as it has to" {
   part = tune([79, 81, 83, 84, 86, 88], 250)
-  expect fitted(part, 2, [row(60, 88)], [500, 1000]) == [69, 71, 73, 74, 76, 78]
+  expect fit(part, 2, [row(60, 88)], [500, 1000]).pitches() == [69, 71, 73, 74, 76, 78]
 }
 
 test "a phrase isn't broken to avoid a leap, even at both of its joins" {
   // The outer phrases fit only where they are. The middle one's ends would fit there too.
   part = tune([60, 87, 88, 89, 88, 87, 60], 250)
-  expect fitted(part, 0, [row(60, 88)], [500, 1250]) == [60, 87, 76, 77, 76, 87, 60]
+  expect fit(part, 0, [row(60, 88)], [500, 1250]).pitches() == [60, 87, 76, 77, 76, 87, 60]
 }
 
 test "a phrase that's too wide breaks at its leap, and still rises there" {
-  expect fitted(tune([60, 62, 64, 79, 81, 83]), 0, [row(60, 80)]) == [60, 62, 64, 67, 69, 71]
+  expect fit(tune([60, 62, 64, 79, 81, 83]), 0, [row(60, 80)]).pitches() == [60, 62, 64, 67, 69, 71]
 }
 
 test "a phrase that's too wide breaks in a pause, counted from the last chord's latest release" {
   (low, high) = each((1250, 500), (500, 1250))
   opening = [note(0, 60), roll(125, 62, u32(low)), roll(125, 64, u32(high))]
-  expect fitted(opening + [note(2126, 72), note(2250, 83)], 0, [row(60, 80)])
+  expect fit(opening + [note(2126, 72), note(2250, 83)], 0, [row(60, 80)]).pitches()
     == [60, 62, 64, 60, 71]
-  expect fitted(opening + [note(2125, 72), note(2250, 83)], 0, [row(60, 80)])
+  expect fit(opening + [note(2125, 72), note(2250, 83)], 0, [row(60, 80)]).pitches()
     == [60, 62, 64, 72, 71]
 }
 
 test "both notes of a chord move together" {
-  expect fitted([note(0, 84), note(0, 88)], 2, [row(60, 88)]) == [74, 78]
-}
-
-// Returns the hands that play a part, as in "LRL".
-fn sticking(part: [Note], pans: [Pan]) -> Text {
-  var notes = copy part
-  _ = fit_part(edit notes, [], 0, pans)
-  notes.map(each => if each.stroke?.hand == :left { "L" } else { "R" }).join("")
+  expect fit([note(0, 84), note(0, 88)], 2, [row(60, 88)]).pitches() == [74, 78]
 }
 
 test "slow notes go to the hand on their side" {
-  expect sticking(tune([60, 60, 62, 62, 60]), [pan_of([(60, -300), (62, 300)])]) == "LLRRL"
+  expect fit(tune([60, 60, 62, 62, 60]), 0, [pan_of([(60, -300), (62, 300)])]).sticking() == "LLRRL"
 }
 
 test "a fast run alternates hands" {
   pans = [pan_of([(60, -50), (62, -40), (64, -30), (65, 20)])]
-  expect sticking(tune([60, 62, 64, 65], 80), pans) == "LRLR"
+  expect fit(tune([60, 62, 64, 65], 80), 0, pans).sticking() == "LRLR"
 }
 
 test "a run that's too fast still alternates, since a double stroke would be later yet" {
-  expect sticking(tune([60, 60, 60, 60], 40), [pan_of([(60, 0)])]) is "LRLR" | "RLRL"
+  expect fit(tune([60, 60, 60, 60], 40), 0, [pan_of([(60, 0)])]).sticking() is "LRLR" | "RLRL"
 }
 
 test "a hand strikes twice where alternating would throw it across the pans" {
   pans = [pan_of([(60, -600), (62, -550), (64, 550), (65, 600)])]
-  expect sticking(tune([60, 62, 64, 65, 60, 62], 125), pans) == "LLRRLL"
+  expect fit(tune([60, 62, 64, 65, 60, 62], 125), 0, pans).sticking() == "LLRRLL"
 }
 
 test "a chord's hands go by where its notes are, and not by their pitch" {
-  expect sticking([note(0, 60), note(0, 64)], [pan_of([(60, 300), (64, -300)])]) == "RL"
+  expect fit([note(0, 60), note(0, 64)], 0, [pan_of([(60, 300), (64, -300)])]).sticking() == "RL"
 }
 
 test "a phrase moves an octave to avoid a reach, but only if the reach is too fast" {
   pans = [pan_of([(60, -700), (62, 0), (64, 700), (72, -50), (74, 0), (76, 50)])]
-  expect fitted(tune([60, 62, 64, 60, 62, 64], 110), 0, pans) == [72, 74, 76, 72, 74, 76]
-  expect fitted(tune([60, 62, 64, 60, 62, 64], 500), 0, pans) == [60, 62, 64, 60, 62, 64]
+  expect fit(tune([60, 62, 64, 60, 62, 64], 110), 0, pans).pitches() == [72, 74, 76, 72, 74, 76]
+  expect fit(tune([60, 62, 64, 60, 62, 64], 500), 0, pans).pitches() == [60, 62, 64, 60, 62, 64]
 }
 
 test "a chord moves an octave only if that saves more than 10 ms for each note" {
@@ -116,27 +103,24 @@ test "a chord moves an octave only if that saves more than 10 ms for each note" 
   others = [(60, -830), (72, -100), (74, 100)]
 
   // The stretch and the move both count 20, and then the fit that moves less wins.
-  var notes = copy chord
-  expect fit_part(edit notes, [], 0, [pan_of(others + [(62, 830)])])
-    == [Passage { trouble: :wide_stretch, first: 0, last: 0 }]
-  expect pitches_of(notes) == [60, 62]
+  tied = fit(chord, 0, [pan_of(others + [(62, 830)])])
+  expect tied.pitches() == [60, 62] and tied.outcome() == "LR, wide_stretch 0-0"
 
-  notes = copy chord
-  expect fit_part(edit notes, [], 0, [pan_of(others + [(62, 831)])]).is_empty()
-  expect pitches_of(notes) == [72, 74]
+  wider = fit(chord, 0, [pan_of(others + [(62, 831)])])
+  expect wider.pitches() == [72, 74] and wider.passages.is_empty()
 }
 
 test "a move of two octaves has to save twice as much, up or down" {
   chord = [note(0, 60), note(0, 62)]
   far = each(36, 84)
   others = [(60, -860), (far, -100), (far + 2, 100)]
-  expect fitted(chord, 0, [pan_of(others + [(62, 860)])]) == [60, 62]
-  expect fitted(chord, 0, [pan_of(others + [(62, 861)])]) == [far, far + 2]
+  expect fit(chord, 0, [pan_of(others + [(62, 860)])]).pitches() == [60, 62]
+  expect fit(chord, 0, [pan_of(others + [(62, 861)])]).pitches() == [far, far + 2]
 }
 
 test "a phrase isn't broken to avoid a reach" {
   pans = [pan_of([(60, -700), (62, 0), (64, 700), (76, 50)])]
-  expect fitted(tune([60, 62, 64, 60, 62, 64], 110), 0, pans) == [60, 62, 64, 60, 62, 64]
+  expect fit(tune([60, 62, 64, 60, 62, 64], 110), 0, pans).pitches() == [60, 62, 64, 60, 62, 64]
 }
 
 test "of two spots for one pitch, a fast passage uses the near one" {
@@ -147,9 +131,7 @@ test "of two spots for one pitch, a fast passage uses the near one" {
 
 test "a pitch that has three spots doesn't draw both hands away from the next note" {
   pans = [pan_of([(62, -550), (61, 500), (61, 600), (61, 750)])]
-  var notes = tune([61, 61, 61, 62], 125)
-  expect fit_part(edit notes, [], 0, pans).is_empty()
-  expect sticking(tune([61, 61, 61, 62], 125), pans) == "RRRL"
+  expect fit(tune([61, 61, 61, 62], 125), 0, pans).outcome() == "RRRL"
 }
 
 test "the nearest of a hundred spots is found, wherever it comes in the list" {
@@ -162,13 +144,13 @@ test "the nearest of a hundred spots is found, wherever it comes in the list" {
 
 test "chords are fitted to pans that have each pitch many times over" {
   part = [note(0, 60), note(0, 64), note(30, 62), note(30, 65), note(60, 60), note(60, 67)]
-  expect fitted(part, 0, List.filled(10, row(36, 95))) == [60, 64, 62, 65, 60, 67]
+  expect fit(part, 0, List.filled(10, row(36, 95))).pitches() == [60, 64, 62, 65, 60, 67]
 }
 
 test "chords are fitted promptly to a pan that has each pitch in a hundred places" {
   pan = pan_of(List.filled_by(200, i => (60 + 4 * (i % 2), 5 * i - 500)))
   part = List.filled_by(8, i => note(u32(125 * (i / 2)), u8(60 + 4 * (i % 2))))
-  expect fitted(part, 0, [pan]) == pitches_of(part)
+  expect fit(part, 0, [pan]).pitches() == pitches_of(part)
 }
 
 test "a stroke names the pan and the spot" {
@@ -190,10 +172,7 @@ test "a part stays unchanged if its last note can't be played" {
   expect notes == tune([60, 62, 66])
 }
 
-test "an empty part is fitted with no pans" {
-  var notes = List<Note>()
-  expect fit_part(edit notes, [], 0, []).is_empty()
-}
+test "an empty part is fitted with no pans" { expect fit([], 0, []).passages.is_empty() }
 
 test "a note is refused if there are no pans, or they have no spots" {
   var notes = tune([60])
@@ -223,9 +202,8 @@ fn expect_rules(part: [Note], marks: [Millis], key_change: i8, pans: [Pan], play
     is_on_pans and part.count(other => needs_hand_at(each.start, other, player)) <= 2
   }) and can_follow_pins(part, player)
 
-  var notes = copy part
-  _ = fit_part(edit notes, marks, key_change, pans, player) catch _ {
-    expect not can_be_fitted and notes == part
+  Fitted { notes, .. } = fit(part, key_change, pans, marks, player) catch _ {
+    expect not can_be_fitted
     return
   }
 
