@@ -1,8 +1,12 @@
-// Makes whole calls of fit_part at random: long parts in any key, on several pans, for any player.
+// Makes whole calls of fit_part: long random parts in any key, on several pans, for any player, and
+// small ones from generated values.
 
 import random { Rng }
 
-import ./helpers { Fitted, fit, needs_hand_at }
+import ./helpers {
+  Degree, Fitted, Offset, Register, SmallNote, SmallSpot, Tick, fit, needs_hand_at, small_pan,
+  small_part,
+}
 import ./score { Hand, Millis, Note, Pan, Player, Spot }
 
 // The arguments of one call.
@@ -140,4 +144,57 @@ fn random_pans(edit rng: Rng) -> List<Pan> {
   }
 
   pans
+}
+
+// Where a small job's pan has one of its spots.
+pub data Position { register: Register, x: Offset, y: Offset }
+
+fn pan_with_every_degree(positions: [Position]) -> Pan {
+  small_pan(List.filled_by(positions.size, i => {
+    SmallSpot {
+      degree: i % 3,
+      register: positions[i].register,
+      x: positions[i].x,
+      y: positions[i].y,
+    }
+  }))
+}
+
+fn part_for_two_hands(notes: [SmallNote]) -> List<Note> {
+  var part = List<Note>()
+  for note in small_part(notes) {
+    if part.count(other => other.start == note.start) < 2 { part.push(note) }
+  }
+
+  part
+}
+
+// Returns a job that can be fitted, from values that a test is given.
+pub fn small_job(
+  notes: [SmallNote],
+  ticks: [Tick],
+  by: Degree,
+  positions: [Position],
+  player: Player,
+) -> Job {
+  Job {
+    part: part_for_two_hands(notes),
+    marks: ticks.map(tick => u32(70 * tick)),
+    key_change: i8(4 * by),
+    pans: [pan_with_every_degree(positions)],
+    player,
+  }
+}
+
+// A generated Player tends to find everything awkward, or nothing. These limits are all in the
+// range where they decide a fit.
+pub data Knack { speed: Offset, strike: Offset, span: Offset, crossing: Offset }
+
+pub fn Knack.player(self) -> Player {
+  Player {
+    hand_speed: u16(2500 + 450 * @speed),
+    strike_time: u16(100 + 25 * @strike),
+    max_span: u16(700 + 150 * @span),
+    max_crossing: u16(160 + 40 * @crossing),
+  }
 }

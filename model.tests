@@ -1,12 +1,11 @@
 // Compares fit_part with a slow, plain model, which judges a finished part note by note. The model
 // calls none of the library's code.
 
-import ./helpers {
-  Degree, Fitted, Offset, Register, SmallNote, SmallSpot, Tick, note, release, roll, small_pan,
-  small_part,
+import ./helpers { Degree, Fitted, SmallNote, Tick, note, release, roll }
+import ./jobs {
+  Job, Knack, Position, job_with_many_spots, random_job, small_job, with_pins, with_rolls,
 }
-import ./jobs { Job, job_with_many_spots, random_job, with_pins, with_rolls }
-import ./score { Hand, Millis, Note, Pan, Passage, Player, Spot, Stroke, Trouble }
+import ./score { Hand, Millis, Note, Passage, Player, Spot, Stroke, Trouble }
 
 // A note as it was written, in the new key, and as it's played. A plain note's release is its
 // start.
@@ -331,59 +330,7 @@ fn expect_whole_phrases(job: Job) {
   }
 }
 
-// These make inputs that can always be fitted. Refusals are tested in steelpan.tests.
-data Position { register: Register, x: Offset, y: Offset }
-
-fn pan_with_every_degree(positions: [Position]) -> Pan {
-  small_pan(List.filled_by(positions.size, i => {
-    SmallSpot {
-      degree: i % 3,
-      register: positions[i].register,
-      x: positions[i].x,
-      y: positions[i].y,
-    }
-  }))
-}
-
-fn part_for_two_hands(notes: [SmallNote]) -> List<Note> {
-  var part = List<Note>()
-  for note in small_part(notes) {
-    if part.count(other => other.start == note.start) < 2 { part.push(note) }
-  }
-
-  part
-}
-
-fn small_job(
-  notes: [SmallNote],
-  ticks: [Tick],
-  by: Degree,
-  positions: [Position],
-  player: Player,
-) -> Job {
-  Job {
-    part: part_for_two_hands(notes),
-    marks: ticks.map(tick => u32(70 * tick)),
-    key_change: i8(4 * by),
-    pans: [pan_with_every_degree(positions)],
-    player,
-  }
-}
-
 const short_armed = Player { max_span: 900 }
-
-// A generated Player tends to find everything awkward, or nothing. These limits are all in the
-// range where they decide a fit.
-data Knack { speed: Offset, strike: Offset, span: Offset, crossing: Offset }
-
-fn Knack.player(self) -> Player {
-  Player {
-    hand_speed: u16(2500 + 450 * @speed),
-    strike_time: u16(100 + 25 * @strike),
-    max_span: u16(700 + 150 * @span),
-    max_crossing: u16(160 + 40 * @crossing),
-  }
-}
 
 test "no legal fit of a short part is better" (
   notes: [SmallNote; 5],
