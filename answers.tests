@@ -4,7 +4,7 @@
 // Record new digests only when a rule changes, or the makers in jobs.tests do.
 
 import ./jobs { Job, job_with_many_spots, random_job, with_pins, with_rolls }
-import ./model { has_pause, has_way_back, library_fit }
+import ./model { as_played, has_pause, has_way_back }
 
 // Returns a digest for each of three tempos: flurries, fast parts, and slow ones with pauses.
 // `job_for` is given each seed below `count`, and the longest gap between chords.
@@ -69,11 +69,12 @@ test "parts on pans with many spots for each pitch keep their recorded answers" 
 test "many recorded parts have a pin, a pause, a way back and a crossed voice all together" {
   jobs = List.filled_by(200, seed => pinned_job(u64(seed), 1500))
   rich = jobs.count(job => {
-    (played, passages) = library_fit(job)
+    fitted = job.fitted()
+    played = as_played(fitted.notes, job)
     job.part.any(note => note.pinned_hand is not none)
       and has_pause(played, job.marks)
       and has_way_back(played, job.player)
-      and passages.any(passage => passage.trouble == :crossed_voices)
+      and not fitted.times_of(:crossed_voices).is_empty()
   })
 
   expect rich >= 50

@@ -1,11 +1,9 @@
-// Compares fit_part with a slow, plain model, which judges a finished part note by note. The model
-// calls none of the library's code.
+// A slow, plain model, which judges a finished part note by note, and finds how good the best fit
+// is. It calls none of the library's code. comparisons.tests holds the library to it.
 
-import ./helpers { Degree, Fitted, SmallNote, Tick, note, release, roll }
-import ./jobs {
-  Job, Knack, Position, job_with_many_spots, random_job, small_job, with_pins, with_rolls,
-}
-import ./score { Hand, Millis, Note, Passage, Player, Spot, Stroke, Trouble }
+import ./helpers { release }
+import ./jobs { Job }
+import ./score { Hand, Millis, Note, Player, Spot, Stroke, Trouble }
 
 // A note as it was written, in the new key, and as it's played. A plain note's release is its
 // start.
@@ -23,9 +21,9 @@ pub data Played {
 data Reach { from: Played, to: Played, length: Int, time: Int }
 
 // Something that's awkward between two times, and how much.
-data Fault { trouble: Trouble, first: Int, last: Int, amount: Int }
+pub data Fault { trouble: Trouble, first: Int, last: Int, amount: Int }
 
-fn Played.shift(self) -> Int { Int(@spot.pitch) - @written }
+pub fn Played.shift(self) -> Int { Int(@spot.pitch) - @written }
 
 // Returns the milliseconds that a hand takes to go so far, rounded up.
 fn travel(millimeters: Int, player: Player) -> Int {
@@ -124,7 +122,7 @@ fn join_fault(before: [Played], after: [Played]) -> Fault {
   Fault { trouble: :leap_at_join, first, last, amount }
 }
 
-fn faults_in(part: [Played], marks: [Millis], player: Player) -> List<Fault> {
+pub fn faults_in(part: [Played], marks: [Millis], player: Player) -> List<Fault> {
   var faults = List<Fault>()
   for reach in reaches_in(part, player) {
     amount = needed(reach.length, player) - reach.time
@@ -191,7 +189,7 @@ pub fn has_way_back(part: [Played], player: Player) -> Bool {
 }
 
 // Returns what a fit should keep low, from the most important to the least.
-fn rating(part: [Played], marks: [Millis], player: Player) -> List<Int> {
+pub fn rating(part: [Played], marks: [Millis], player: Player) -> List<Int> {
   faults = faults_in(part, marks, player).filter(fault => fault.trouble != :one_handed_roll)
   changes = faults.filter(fault => fault.trouble == :changed_shape)
   shape = changes.sum(fault => fault.amount)
@@ -225,6 +223,14 @@ fn play(note: Note, hand: Hand, spot: Spot, job: Job) -> Played {
   }
 }
 
+// Returns the job's part as it's played by `fitted`, which are its notes after fitting.
+pub fn as_played(fitted: [Note], job: Job) -> List<Played> {
+  List.filled_by(fitted.size, i => {
+    Stroke { hand, pan, spot } = fitted[i].stroke else panic("a fitted note has a stroke")
+    play(job.part[i], hand, job.pans[pan].spots[spot], job)
+  })
+}
+
 // Says whether one hand would have to play both notes at once.
 fn collide(a: Played, b: Played) -> Bool {
   a.hand == b.hand
@@ -232,7 +238,7 @@ fn collide(a: Played, b: Played) -> Bool {
 }
 
 // Returns every legal way to play `notes`, which are some or all of the job's.
-fn every_fit(notes: [Note], job: Job) -> List<List<Played>> {
+pub fn every_fit(notes: [Note], job: Job) -> List<List<Played>> {
   spots = job.pans.flat_map(pan => pan.spots)
   var fits: List<List<Played>> = [[]]
   for note in notes {
@@ -256,7 +262,7 @@ fn every_fit(notes: [Note], job: Job) -> List<List<Played>> {
 
 // Returns the best rating of a part that's too long to try every fit of. Only each hand's last
 // note bears on what follows, so this keeps the best rating for each such ending, with no limit.
-fn best_rating(job: Job) -> List<Int>? {
+pub fn best_rating(job: Job) -> List<Int>? {
   var best = Map<List<Played>, List<Int>>()
   best[List<Played>()] = rating([], job.marks, job.player)
   for _, chord in job.part.sorted_by(note => note.start).group_by(note => note.start) {
@@ -280,262 +286,4 @@ fn best_rating(job: Job) -> List<Int>? {
   }
 
   best.values().min()
-}
-
-pub fn library_fit(job: Job) -> (List<Played>, List<Passage>) {
-  Fitted { notes, passages } = job.fitted()
-  played = List.filled_by(notes.size, i => {
-    Stroke { hand, pan, spot } = notes[i].stroke else panic("a fitted note has a stroke")
-    play(job.part[i], hand, job.pans[pan].spots[spot], job)
-  })
-
-  (played, passages)
-}
-
-// Expects a time to be in one passage if it has a fault with that trouble, and otherwise in none.
-fn expect_exact_passages(job: Job) {
-  (played, passages) = library_fit(job)
-  faults = faults_in(played, job.marks, job.player)
-  starts = Set.of(job.part.map(note => note.start))
-  expect passages.map(each => each.first).is_sorted()
-  for each in passages {
-    expect each.first <= each.last and starts.has(each.first) and starts.has(each.last)
-  }
-
-  for trouble in Trouble.all {
-    for start in starts {
-      // This tries the chord, and then the gap after it.
-      for end in [Int(start), Int(start) + 1] {
-        is_faulty =
-          faults.any(each => each.trouble == trouble and each.first <= start and end <= each.last)
-        listed = passages.count(
-          each => each.trouble == trouble and each.first <= start and end <= each.last
-        )
-        expect listed == Int(is_faulty)
-      }
-    }
-  }
-}
-
-fn expect_whole_phrases(job: Job) {
-  (played, _) = library_fit(job)
-  pitches = job.pans.flat_map(pan => pan.spots).map(spot => Int(spot.pitch))
-  for _, phrase in played.group_by(each => job.marks.count(mark => mark <= each.start)) {
-    fits_whole = pitches.any(first => {
-      shift = first - phrase[0].written
-      shift % 12 == 0 and phrase.all(each => pitches.has(each.written + shift))
-    })
-
-    expect phrase.all(each => each.shift() == phrase[0].shift()) == fits_whole
-  }
-}
-
-const short_armed = Player { max_span: 900 }
-
-test "no legal fit of a short part is better" (
-  notes: [SmallNote; 5],
-  mark: Tick,
-  by: Degree,
-  positions: [Position; 6],
-  knack: Knack,
-  anyone: Player,
-) {
-  player = each(short_armed, knack.player(), anyone)
-  job = small_job(notes, [mark], by, positions, player)
-  (played, _) = library_fit(job)
-  best = every_fit(job.part, job).map(fit => rating(fit, job.marks, player)).min()
-  expect rating(played, job.marks, player) == best
-  expect best_rating(job) == best
-}
-
-// Chords that are two ticks apart are 1,000 or 1,002 ms apart here, unless the first is rolled.
-test "no legal fit of a short part with pauses is better" (
-  notes: [SmallNote; 5],
-  mark: Tick,
-  positions: [Position; 6],
-  knack: Knack,
-  seed: u64,
-) {
-  tick = u32(each(500, 501))
-  var plain = small_job(notes, [mark], 0, positions, knack.player())
-  for edit note in plain.part { note.start = note.start / 70 * tick }
-  plain.marks = [u32(mark) * tick]
-  job = each(plain, with_rolls(plain, seed))
-  (played, _) = library_fit(job)
-  best = every_fit(job.part, job).map(fit => rating(fit, job.marks, job.player)).min()
-  expect rating(played, job.marks, job.player) == best
-  expect best_rating(job) == best
-  expect_exact_passages(job)
-  expect_whole_phrases(job)
-}
-
-test "no legal fit is better on pans that have several spots for each pitch" (seed: u64) {
-  job = job_with_many_spots(seed, 10, each(80, 300), 5)
-  (played, _) = library_fit(job)
-  expect rating(played, job.marks, job.player) == best_rating(job)
-}
-
-// No hand can wait for more than 32 chords here, so the search mustn't give up any path.
-test "no legal fit of a flurry of 33 chords is better" (seed: u64) {
-  job = job_with_many_spots(seed, 33, 20, 2)
-  (played, _) = library_fit(job)
-  expect rating(played, job.marks, job.player) == best_rating(job)
-}
-
-// In these, the search gives up some paths where a hand waits longer. That could cost it the best
-// fit of some other flurry, as README.md says, so the seeds are fixed.
-test "no legal fit of these long flurries is better" {
-  job = random_job(u64(each(0..100)), 80, each(10, 40, 80, 300))
-  (played, _) = library_fit(job)
-  expect rating(played, job.marks, job.player) == best_rating(job)
-}
-
-test "no legal fit is better for a player whose hands take many seconds to cross the pans" {
-  var job = random_job(u64(each(0..20)), 40, 3000)
-  job.player.hand_speed = 100
-  (played, _) = library_fit(job)
-  expect rating(played, job.marks, job.player) == best_rating(job)
-}
-
-test "a part in very short phrases gets the best fit, and has just its leaps listed" (seed: u64) {
-  var job = random_job(seed, 20, each(150, 1500))
-  job.marks = job.part.first_items(each(8, 40)).map(note => note.start)
-  (played, _) = library_fit(job)
-  expect rating(played, job.marks, job.player) == best_rating(job)
-  expect_exact_passages(job)
-  expect_whole_phrases(job)
-}
-
-test "no legal fit of a short part with rolls is better" (
-  notes: [SmallNote; 5],
-  mark: Tick,
-  positions: [Position; 6],
-  knack: Knack,
-  seed: u64,
-) {
-  job = with_rolls(small_job(notes, [mark], 0, positions, knack.player()), seed)
-  (played, _) = library_fit(job)
-  best = every_fit(job.part, job).map(fit => rating(fit, job.marks, job.player)).min()
-  expect rating(played, job.marks, job.player) == best
-  expect best_rating(job) == best
-  expect_exact_passages(job)
-}
-
-test "a long part with rolls gets the best fit, and has just its faults listed" (seed: u64) {
-  job = with_rolls(random_job(seed, 33, each(20, 300, 2000)), seed)
-  (played, _) = library_fit(job)
-  expect rating(played, job.marks, job.player) == best_rating(job)
-  expect_exact_passages(job)
-  expect_whole_phrases(job)
-}
-
-// Where a hand is then says nothing of which note it's holding, or in which octave.
-test "a part with rolls gets the best fit on pans whose spots are all in one place" (seed: u64) {
-  var job = with_rolls(random_job(seed, 12, 300), seed)
-  for edit pan in job.pans {
-    for edit spot in pan.spots { spot = Spot { ..spot, x: 0, y: 0 } }
-  }
-
-  (played, _) = library_fit(job)
-  expect rating(played, job.marks, job.player) == best_rating(job)
-  expect_exact_passages(job)
-}
-
-test "no legal fit is better, however many notes are played during one roll" {
-  seed = u64(each(0..20))
-  var job = job_with_many_spots(seed, 0, 1, 4)
-  job.player = Player {}
-  tune = List.filled_by(50, i => note(u32(100 + 100 * i), u8(60 + (i * i + Int(seed)) % 12)))
-  job.part = [roll(0, 60, each(3600, 4500, 9000))] + tune
-  (played, _) = library_fit(job)
-  expect rating(played, job.marks, job.player) == best_rating(job)
-}
-
-test "no fit of a short part that follows its pins is better" (
-  notes: [SmallNote; 5],
-  mark: Tick,
-  positions: [Position; 6],
-  knack: Knack,
-  seed: u64,
-) {
-  plain = small_job(notes, [mark], 0, positions, knack.player())
-  job = with_pins(each(plain, with_rolls(plain, seed)), seed)
-  (played, _) = library_fit(job)
-  fits = every_fit(job.part, job)
-  expect fits.has(played)
-
-  best = fits.map(fit => rating(fit, job.marks, job.player)).min()
-  expect rating(played, job.marks, job.player) == best
-  expect best_rating(job) == best
-}
-
-test "a long part with pins gets the best fit, and has just its faults listed" (seed: u64) {
-  plain = random_job(seed, 33, each(20, 300))
-  job = with_pins(each(plain, with_rolls(plain, seed)), seed)
-  (played, _) = library_fit(job)
-  expect rating(played, job.marks, job.player) == best_rating(job)
-  expect_exact_passages(job)
-  expect_whole_phrases(job)
-}
-
-test "a part is refused at the first pin that leaves it no legal fit" (
-  notes: [SmallNote; 7],
-  pins: [Hand?; 7],
-  positions: [Position; 3],
-  seed: u64,
-) {
-  var job = with_rolls(small_job(notes, [], 0, positions, Player {}), seed)
-  for i in 0..job.part.size {
-    job.part[i].pinned_hand = pins[i]
-    if every_fit(job.part, job).is_empty() {
-      for later in i..job.part.size { job.part[later].pinned_hand = pins[later] }
-      expect library_fit(job) fails :pins_clash(named) and named == i
-      return
-    }
-  }
-
-  expect every_fit(job.part, job).has(library_fit(job).0)
-}
-
-test "the passages cover every fault, and nothing else" (
-  notes: List<SmallNote>,
-  ticks: [Tick; 2],
-  positions: [Position; 6],
-  knack: Knack,
-  anyone: Player,
-) {
-  player = each(short_armed, knack.player(), anyone)
-  expect_exact_passages(small_job(notes, ticks, 0, positions, player))
-}
-
-test "the passages of a long part cover every fault, and nothing else" (seed: u64) {
-  expect_exact_passages(random_job(seed, 80, each(3, 150, 600, 100_000)))
-}
-
-test "a phrase that fits whole in some octave moves whole" (
-  notes: List<SmallNote>,
-  mark: Tick,
-  by: Degree,
-  positions: [Position; 24],
-  knack: Knack,
-  anyone: Player,
-) {
-  player = each(short_armed, knack.player(), anyone)
-  expect_whole_phrases(small_job(notes, [mark], by, positions, player))
-}
-
-test "each phrase of a long part moves whole if it can" (seed: u64) {
-  expect_whole_phrases(random_job(seed, 80, each(3, 150, 600, 100_000)))
-}
-
-test "long parts have every kind of trouble, so that the tests above see them all" {
-  jobs = List.filled_by(10, seed => random_job(u64(seed), 80, 150))
-  plain = jobs.flat_map(job => library_fit(job).1)
-  rolled = List.filled_by(10, i => with_rolls(jobs[i], u64(i))).flat_map(job => library_fit(job).1)
-  for trouble in Trouble.all {
-    expect trouble is :one_handed_roll | :crossed_voices
-      or plain.count(each => each.trouble == trouble) >= 10
-    least = if trouble == :crossed_voices { 5 } else { 10 }  // Most of those can be avoided.
-    expect rolled.count(each => each.trouble == trouble) >= least
-  }
 }
