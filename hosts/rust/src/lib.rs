@@ -11,7 +11,7 @@ struct Readme;
 
 /// Returns a spot `radius` millimeters from `center`, and `turns` counterclockwise from the point
 /// that's nearest the player.
-fn spot(pitch: u8, center: (f64, f64), radius: f64, turns: f64) -> Spot {
+pub fn spot(pitch: u8, center: (f64, f64), radius: f64, turns: f64) -> Spot {
     let (sin, cos) = (TAU * turns).sin_cos();
     Spot { pitch, x: (center.0 + radius * sin) as i16, y: (center.1 - radius * cos) as i16 }
 }
@@ -43,20 +43,6 @@ pub fn six_bass() -> Vec<Pan> {
         let (sin, cos) = (TAU * (f64::from(index) - 2.5) / 7.0).sin_cos();
         let spots = (0..3).map(|place| {
             spot(34 + index + 6 * place, (750.0 * sin, 750.0 * cos), 160.0, f64::from(place) / 3.0)
-        });
-        Pan { spots: spots.collect() }
-    };
-    (0..6).map(drum).collect()
-}
-
-/// A made-up six-pan from A2 to F6, which has two spots for each pitch from C4 to F4. The band
-/// doesn't have one, and it's only used to time a larger instrument.
-pub fn six_pan() -> Vec<Pan> {
-    let drum = |index: u8| {
-        let (sin, cos) = (TAU * (f64::from(index) - 2.5) / 7.0).sin_cos();
-        let pitches = (45 + index..=89).step_by(6).chain([60 + index]);
-        let spots = (0..).zip(pitches).map(|(place, pitch)| {
-            spot(pitch, (750.0 * sin, 750.0 * cos), 200.0, f64::from(place) / 9.0)
         });
         Pan { spots: spots.collect() }
     };

@@ -1,49 +1,8 @@
-use editor::{calypso, double_seconds, notes, six_bass, six_pan, tenor, PHRASE_STARTS};
-use std::{collections::HashSet, time::Instant};
-use stet_steelpan::{fit_part, stet, Hand, Note, Pan, Passage, Player, Trouble, Unfit};
+mod helpers;
 
-/// Fits a copy of `written`, and checks what must hold of every fitted part.
-fn fit(written: &[Note], marks: &[u32], key_change: i8, pans: &[Pan]) -> (Vec<Note>, Vec<Passage>) {
-    let mut fitted = written.to_vec();
-    let passages =
-        fit_part(&mut fitted, marks, key_change, pans, &Player::with_defaults()).unwrap();
-    let mut strikes = HashSet::new();
-    for (old, new) in written.iter().zip(&fitted) {
-        let stroke = new.stroke.as_ref().unwrap();
-        assert_eq!((new.start, new.duration, new.rolled), (old.start, old.duration, old.rolled));
-        assert_eq!(new.pinned_hand, old.pinned_hand);
-        assert!(old.pinned_hand.is_none_or(|hand| hand == stroke.hand));
-        assert_eq!((i32::from(new.pitch) - i32::from(old.pitch) - i32::from(key_change)) % 12, 0);
-        assert_eq!(pans[stroke.pan].spots[stroke.spot].pitch, new.pitch);
-        assert!(strikes.insert((new.start, stroke.hand == Hand::Left)));
-    }
-    (fitted, passages)
-}
-
-/// Returns single notes that are `gap` milliseconds apart.
-fn tune(pitches: &[u8], gap: u32) -> Vec<Note> {
-    (0..).zip(pitches).map(|(i, &pitch)| note(i * gap, pitch)).collect()
-}
-
-fn note(start: u32, pitch: u8) -> Note {
-    Note::with_defaults(start, 125, pitch)
-}
-
-fn roll(start: u32, duration: u32, pitch: u8) -> Note {
-    Note { rolled: true, ..Note::with_defaults(start, duration, pitch) }
-}
-
-fn pinned(hand: Hand, note: &Note) -> Note {
-    Note { pinned_hand: Some(hand), ..note.clone() }
-}
-
-fn pitches_of(notes: &[Note]) -> Vec<u8> {
-    notes.iter().map(|note| note.pitch).collect()
-}
-
-fn hands_of(notes: &[Note]) -> Vec<Hand> {
-    notes.iter().map(|note| note.stroke.as_ref().unwrap().hand).collect()
-}
+use editor::{calypso, double_seconds, notes, six_bass, tenor, PHRASE_STARTS};
+use helpers::*;
+use stet_steelpan::{fit_part, stet, Hand, Note, Player, Trouble, Unfit};
 
 #[test]
 fn the_whole_band_fits_in_every_key() {
@@ -70,15 +29,15 @@ fn a_pinned_sticking_is_kept_through_one_key_after_another() {
 #[test]
 fn only_the_phrase_that_falls_off_the_tenor_moves() {
     let written = notes(&[(0, 84), (2, 88), (4, 86), (16, 79), (18, 76)]);
-    let (fitted, passages) = fit(&written, &PHRASE_STARTS, 2, &tenor());
-    assert_eq!(pitches_of(&fitted), [74, 78, 76, 81, 78]);
+    let (pitches, passages) = up_a_tone(&written, &PHRASE_STARTS);
+    assert_eq!(pitches, [74, 78, 76, 81, 78]);
     assert_eq!(passages, []);
 }
 
 #[test]
 fn a_bass_line_that_must_break_is_listed() {
     let (_, passages) = fit(&notes(&[(0, 36), (8, 38), (16, 55)]), &[], 0, &six_bass());
-    assert_eq!(passages, [Passage { trouble: Trouble::ChangedShape, first: 1000, last: 2000 }]);
+    assert_eq!(passages, [passage(Trouble::ChangedShape, 1000, 2000)]);
 }
 
 #[test]
@@ -102,21 +61,11 @@ fn a_bass_sticking_leaves_time_to_come_back() {
     assert_eq!(passages, [passage(Trouble::FastReach, 0, 500)]);
 }
 
-/// Moves a part of two phrases up a tone, on the tenor.
-fn up_a_tone(written: &[Note], mark: u32) -> (Vec<u8>, Vec<Passage>) {
-    let (fitted, passages) = fit(written, &[mark], 2, &tenor());
-    (pitches_of(&fitted), passages)
-}
-
-fn leap(first: u32, last: u32) -> Passage {
-    Passage { trouble: Trouble::LeapAtJoin, first, last }
-}
-
 const SCALE: [u8; 8] = [76, 77, 79, 81, 83, 84, 86, 88];
 
 #[test]
 fn a_scale_keeps_rising_across_a_mark() {
-    let (pitches, passages) = up_a_tone(&tune(&SCALE, 250), 1000);
+    let (pitches, passages) = up_a_tone(&tune(&SCALE, 250), &[1000]);
     assert_eq!(pitches, [66, 67, 69, 71, 73, 74, 76, 78]);
     assert_eq!(passages, []);
 }
@@ -126,7 +75,7 @@ fn a_join_is_at_most_a_second_long() {
     let with_pause = |pause: u32| {
         let mut scale = tune(&SCALE, 250);
         scale[4..].iter_mut().for_each(|note| note.start += pause);
-        up_a_tone(&scale, 1000 + pause)
+        up_a_tone(&scale, &[1000 + pause])
     };
     assert_eq!(with_pause(750), (vec![66, 67, 69, 71, 73, 74, 76, 78], vec![]));
     assert_eq!(with_pause(751), (vec![78, 79, 81, 83, 73, 74, 76, 78], vec![]));
@@ -136,7 +85,7 @@ fn a_join_is_at_most_a_second_long() {
 fn a_roll_carries_a_join_across_a_long_note() {
     let after_roll = |duration: u32| {
         let part = [vec![roll(0, duration, 81)], notes(&[(16, 83), (18, 88)])].concat();
-        up_a_tone(&part, 2000)
+        up_a_tone(&part, &[2000])
     };
     assert_eq!(after_roll(1250), (vec![71, 73, 78], vec![]));
     assert_eq!(after_roll(1249), (vec![83, 73, 78], vec![]));
@@ -146,22 +95,25 @@ fn a_roll_carries_a_join_across_a_long_note() {
 fn nineteen_notes_move_to_avoid_a_leap_but_twenty_dont() {
     let after_repeats = |count: usize| {
         let pitches = [vec![81; count], vec![83, 88]].concat();
-        up_a_tone(&tune(&pitches, 250), 250 * count as u32)
+        up_a_tone(&tune(&pitches, 250), &[250 * count as u32])
     };
     assert_eq!(after_repeats(19), ([vec![71; 19], vec![73, 78]].concat(), vec![]));
-    assert_eq!(after_repeats(20), ([vec![83; 20], vec![73, 78]].concat(), vec![leap(4750, 5000)]));
+    assert_eq!(
+        after_repeats(20),
+        ([vec![83; 20], vec![73, 78]].concat(), vec![passage(Trouble::LeapAtJoin, 4750, 5000)])
+    );
 }
 
 #[test]
 fn a_leap_that_cant_be_avoided_is_listed() {
-    let (pitches, passages) = up_a_tone(&tune(&[60, 67, 74, 81, 83, 84, 86, 88], 250), 1000);
+    let (pitches, passages) = up_a_tone(&tune(&[60, 67, 74, 81, 83, 84, 86, 88], 250), &[1000]);
     assert_eq!(pitches, [62, 69, 76, 83, 73, 74, 76, 78]);
-    assert_eq!(passages, [leap(750, 1000)]);
+    assert_eq!(passages, [passage(Trouble::LeapAtJoin, 750, 1000)]);
 }
 
 #[test]
 fn a_join_that_turns_but_narrows_has_no_leap() {
-    let (pitches, passages) = up_a_tone(&tune(&[72, 77, 86, 88], 250), 500);
+    let (pitches, passages) = up_a_tone(&tune(&[72, 77, 86, 88], 250), &[500]);
     assert_eq!(pitches, [74, 79, 76, 78]);
     assert_eq!(passages, []);
 }
@@ -169,13 +121,9 @@ fn a_join_that_turns_but_narrows_has_no_leap() {
 #[test]
 fn a_leap_in_the_bottom_line_is_listed() {
     let chords = notes(&[(0, 68), (0, 72), (4, 72), (4, 88)]);
-    let (pitches, passages) = up_a_tone(&chords, 500);
+    let (pitches, passages) = up_a_tone(&chords, &[500]);
     assert_eq!(pitches, [70, 74, 62, 78]);
-    assert_eq!(passages, [leap(0, 500)]);
-}
-
-fn passage(trouble: Trouble, first: u32, last: u32) -> Passage {
-    Passage { trouble, first, last }
+    assert_eq!(passages, [passage(Trouble::LeapAtJoin, 0, 500)]);
 }
 
 /// Moved up a tone, these are too wide for the tenor.
@@ -186,8 +134,7 @@ fn a_phrase_breaks_in_its_pause_and_not_in_a_run() {
     let with_second_run_at = |start: u32| {
         let mut part = tune(&TWO_RUNS, 125);
         part[5..].iter_mut().for_each(|note| note.start += start - 625);
-        let (fitted, passages) = fit(&part, &[], 2, &tenor());
-        (pitches_of(&fitted), passages)
+        up_a_tone(&part, &[])
     };
     for start in [30_000, 1501] {
         let (pitches, passages) = with_second_run_at(start);
@@ -202,16 +149,16 @@ fn a_phrase_breaks_in_its_pause_and_not_in_a_run() {
 
 #[test]
 fn a_phrase_breaks_in_the_pause_where_that_does_least_harm() {
-    let (fitted, passages) = fit(&tune(&TWO_RUNS, 2000), &[], 2, &tenor());
-    assert_eq!(pitches_of(&fitted), [62, 64, 69, 71, 73, 75, 77, 70, 74, 78]);
+    let (pitches, passages) = up_a_tone(&tune(&TWO_RUNS, 2000), &[]);
+    assert_eq!(pitches, [62, 64, 69, 71, 73, 75, 77, 70, 74, 78]);
     assert_eq!(passages, [passage(Trouble::ChangedShape, 12_000, 14_000)]);
 }
 
 #[test]
 fn a_phrase_that_fits_moves_whole_across_its_pause() {
     let written = notes(&[(0, 72), (1, 74), (240, 84), (241, 88)]);
-    let (fitted, passages) = fit(&written, &[], 2, &tenor());
-    assert_eq!(pitches_of(&fitted), [62, 64, 74, 78]);
+    let (pitches, passages) = up_a_tone(&written, &[]);
+    assert_eq!(pitches, [62, 64, 74, 78]);
     assert_eq!(passages, []);
 }
 
@@ -220,8 +167,7 @@ fn a_held_roll_doesnt_fill_a_later_pause() {
     let with_run_at = |start: u32| {
         let mut part = vec![roll(0, 5000, 62), note(500, 71)];
         part.extend((0..).zip(&TWO_RUNS[5..]).map(|(i, &pitch)| note(start + 250 * i, pitch)));
-        let (fitted, passages) = fit(&part, &[], 2, &tenor());
-        (pitches_of(&fitted), passages)
+        up_a_tone(&part, &[])
     };
     let (pitches, passages) = with_run_at(1501);
     assert_eq!(pitches, [64, 73, 63, 65, 70, 74, 78]);
@@ -249,8 +195,8 @@ fn a_held_roll_doesnt_fill_a_later_pause() {
 #[test]
 fn a_chord_between_two_pauses_stays_whole() {
     let part = [note(0, 60), note(2000, 72), note(2000, 88), note(4000, 60)];
-    let (fitted, passages) = fit(&part, &[], 2, &tenor());
-    assert_eq!(pitches_of(&fitted), [62, 62, 78, 62]);
+    let (pitches, passages) = up_a_tone(&part, &[]);
+    assert_eq!(pitches, [62, 62, 78, 62]);
     assert_eq!(passages, [passage(Trouble::ChangedShape, 0, 4000)]);
 }
 
@@ -264,7 +210,7 @@ fn a_wider_break_that_still_rises_beats_a_narrower_one_that_turns() {
 #[test]
 fn a_tune_stays_above_a_held_roll() {
     let part = [vec![roll(0, 5000, 79)], notes(&[(4, 81), (16, 84), (20, 88)])].concat();
-    let (pitches, passages) = up_a_tone(&part, 2000);
+    let (pitches, passages) = up_a_tone(&part, &[2000]);
     assert_eq!(pitches, [69, 71, 74, 78]);
     assert_eq!(passages, [passage(Trouble::OneHandedRoll, 0, 2500)]);
 }
@@ -274,8 +220,8 @@ fn nineteen_notes_move_to_stay_under_a_tune_but_twenty_dont() {
     let after_repeats = |count: u32| {
         let mut part = tune(&vec![76; count as usize - 1], 500);
         let last = 500 * (count - 1);
-        part.extend([roll(last, 5000, 76), Note::with_defaults(last + 1500, 125, 88)]);
-        up_a_tone(&part, last + 1500)
+        part.extend([roll(last, 5000, 76), note(last + 1500, 88)]);
+        up_a_tone(&part, &[last + 1500])
     };
     let (pitches, passages) = after_repeats(19);
     assert_eq!(pitches, [vec![66; 19], vec![78]].concat());
@@ -293,7 +239,7 @@ fn a_leap_and_a_crossed_voice_add_up() {
         let mut part = tune(&vec![84; count as usize - 1], 500);
         let last = 500 * (count - 1);
         part.extend([roll(last, 5000, 84), note(last + 1500, 88)]);
-        up_a_tone(&part, last + 1500)
+        up_a_tone(&part, &[last + 1500])
     };
     let (pitches, passages) = after_repeats(39);
     assert_eq!(pitches, [vec![74; 39], vec![78]].concat());
@@ -308,9 +254,10 @@ fn a_leap_and_a_crossed_voice_add_up() {
 #[test]
 fn a_note_that_was_written_on_a_rolls_pitch_cant_cross_it() {
     let with_third_note = |pitch: u8| {
-        up_a_tone(&[note(0, 60), roll(500, 5000, 72), note(2000, pitch), note(2500, 88)], 2000)
+        up_a_tone(&[note(0, 60), roll(500, 5000, 72), note(2000, pitch), note(2500, 88)], &[2000])
     };
-    let mut expected = vec![leap(500, 2000), passage(Trouble::OneHandedRoll, 500, 2500)];
+    let mut expected =
+        vec![passage(Trouble::LeapAtJoin, 500, 2000), passage(Trouble::OneHandedRoll, 500, 2500)];
     assert_eq!(with_third_note(72), (vec![62, 74, 62, 78], expected.clone()));
 
     expected.push(passage(Trouble::CrossedVoices, 500, 2000));
@@ -320,7 +267,7 @@ fn a_note_that_was_written_on_a_rolls_pitch_cant_cross_it() {
 #[test]
 fn a_roll_crosses_another_only_while_that_is_held() {
     for (duration, trouble) in [(1751, Trouble::CrossedVoices), (1750, Trouble::FastReach)] {
-        let part = [Note::with_defaults(0, 125, 86), roll(500, duration, 62), roll(2000, 1000, 53)];
+        let part = [note(0, 86), roll(500, duration, 62), roll(2000, 1000, 53)];
         let (fitted, passages) = fit(&part, &[2000], 0, &tenor());
         assert_eq!(pitches_of(&fitted), [86, 62, 65]);
         assert_eq!(passages, [passage(trouble, 500, 2000)]);
@@ -370,42 +317,25 @@ fn a_number_out_of_range_is_rejected_and_changes_nothing() {
     }
 }
 
-fn scattered_pitch(index: u32) -> u8 {
-    60 + ((index.wrapping_mul(2_654_435_761) >> 16) % 14) as u8
-}
-
-/// A ten-minute Panorama piece has about 5,000 notes in a part, so these are far longer. To see the
-/// times, pass `--release -- --nocapture`.
-#[test]
-fn long_parts_are_fitted() {
-    let shapes = [("runs", 110, 1), ("chords", 110, 2), ("flurries", 1, 1)];
-    for (name, pans) in [("tenor", tenor()), ("seconds", double_seconds()), ("bass", six_bass())] {
-        for (shape, gap, at_once) in shapes {
-            let written: Vec<Note> = (0..100_000u32)
-                .map(|i| Note::with_defaults(i / at_once * gap, gap, scattered_pitch(i)))
-                .collect();
-            let marks: Vec<u32> = written.iter().step_by(32).map(|note| note.start).collect();
-            let started = Instant::now();
-            fit(&written, &marks, 5, &pans);
-            println!("100,000 notes of {shape} on {name}: {:.2?}", started.elapsed());
-        }
-    }
-}
-
 /// README.md's table of times comes from this. Pass `--release panorama -- --nocapture`.
 #[test]
 fn a_panorama_part_is_fitted_on_each_instrument_even_for_a_slow_hand() {
     let written = tune(&(0..5000).map(scattered_pitch).collect::<Vec<u8>>(), 110);
-    let marks: Vec<u32> = written.iter().step_by(32).map(|note| note.start).collect();
-    let instruments = [tenor(), double_seconds(), six_bass(), six_pan()];
-    for (name, pans) in ["tenor", "seconds", "bass", "six-pan"].into_iter().zip(instruments) {
-        for hand_speed in [3000, 1000] {
-            let (mut part, player) =
-                (written.clone(), Player { hand_speed, ..Player::with_defaults() });
-            let started = Instant::now();
-            fit_part(&mut part, &marks, 5, &pans, &player).unwrap();
-            println!("5,000 notes on {name} at {hand_speed} mm/s: {:.2?}", started.elapsed());
-        }
+    let instruments = [band(), vec![("six-pan", six_pan())]].concat();
+    for hand_speed in [3000, 1000] {
+        let player = Player { hand_speed, ..Player::with_defaults() };
+        fit_and_time(&format!("runs at {hand_speed} mm/s"), &written, &instruments, &player);
+    }
+}
+
+/// A ten-minute Panorama piece has about 5,000 notes in a part, so these are far longer.
+#[test]
+fn long_parts_are_fitted() {
+    for (shape, gap, at_once) in [("runs", 110, 1), ("chords", 110, 2), ("flurries", 1, 1)] {
+        let written: Vec<Note> = (0..100_000u32)
+            .map(|i| Note::with_defaults(i / at_once * gap, gap, scattered_pitch(i)))
+            .collect();
+        fit_and_time(shape, &written, &band(), &Player::with_defaults());
     }
 }
 
@@ -418,28 +348,14 @@ fn long_parts_with_rolls_are_fitted() {
         ("two-handed rolls", 110, 3, 350),
         ("flurries with rolls", 1, 50, 260),
     ];
-    for (name, pans) in [("tenor", tenor()), ("seconds", double_seconds()), ("bass", six_bass())] {
-        for (shape, gap, every, duration) in shapes {
-            let written: Vec<Note> = (0..20_000)
-                .map(|i| Note {
-                    rolled: i % every == 0,
-                    ..Note::with_defaults(i * gap, duration, scattered_pitch(i))
-                })
-                .collect();
-            let marks: Vec<u32> = written.iter().step_by(32).map(|note| note.start).collect();
-            let started = Instant::now();
-            let (fitted, _) = fit(&written, &marks, 5, &pans);
-            println!("20,000 notes of {shape} on {name}: {:.2?}", started.elapsed());
-
-            let mut free_from = [0, 0];
-            for note in fitted {
-                let hand = usize::from(note.stroke.unwrap().hand == Hand::Right);
-                assert!(free_from[hand] <= u64::from(note.start));
-                if note.rolled {
-                    free_from[hand] = u64::from(note.start) + u64::from(note.duration) - 250;
-                }
-            }
-        }
+    for (shape, gap, every, duration) in shapes {
+        let written: Vec<Note> = (0..20_000)
+            .map(|i| Note {
+                rolled: i % every == 0,
+                ..Note::with_defaults(i * gap, duration, scattered_pitch(i))
+            })
+            .collect();
+        fit_and_time(shape, &written, &band(), &Player::with_defaults());
     }
 }
 
@@ -453,19 +369,14 @@ fn long_parts_with_pins_are_fitted() {
         ("flurries with some pins", 1, 0, 50),
         ("overlapping rolls with one pin", 110, 450, 20_000),
     ];
-    for (name, pans) in [("tenor", tenor()), ("seconds", double_seconds()), ("bass", six_bass())] {
-        for (shape, gap, duration, every) in shapes {
-            let written: Vec<Note> = (1..=20_000)
-                .map(|i| Note {
-                    pinned_hand: (i % every == 0).then_some(Hand::Left),
-                    ..roll(i * gap, duration, scattered_pitch(i))
-                })
-                .collect();
-            let marks: Vec<u32> = written.iter().step_by(32).map(|note| note.start).collect();
-            let started = Instant::now();
-            fit(&written, &marks, 5, &pans);
-            println!("20,000 notes of {shape} on {name}: {:.2?}", started.elapsed());
-        }
+    for (shape, gap, duration, every) in shapes {
+        let written: Vec<Note> = (1..=20_000)
+            .map(|i| Note {
+                pinned_hand: (i % every == 0).then_some(Hand::Left),
+                ..roll(i * gap, duration, scattered_pitch(i))
+            })
+            .collect();
+        fit_and_time(shape, &written, &band(), &Player::with_defaults());
     }
 }
 
