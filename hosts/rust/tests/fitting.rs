@@ -1,27 +1,18 @@
+//! Calls the library as a Rust editor would, on the sample band's instruments.
+
 mod helpers;
 
 use editor::{calypso, double_seconds, notes, six_bass, tenor, PHRASE_STARTS};
 use helpers::*;
 use stet_steelpan::{fit_part, stet, Hand, Note, Player, Trouble, Unfit};
 
+// ---- Phrases that fit whole ----
+
 #[test]
 fn the_whole_band_fits_in_every_key() {
     for key_change in i8::MIN..=i8::MAX {
         for part in calypso() {
             fit(&part.notes, &PHRASE_STARTS, key_change, &part.pans);
-        }
-    }
-}
-
-#[test]
-fn a_pinned_sticking_is_kept_through_one_key_after_another() {
-    for part in calypso() {
-        let (learned, _) = fit(&part.notes, &PHRASE_STARTS, 0, &part.pans);
-        let mut moved: Vec<Note> =
-            hands_of(&learned).into_iter().zip(&learned).map(|(hand, n)| pinned(hand, n)).collect();
-        for _ in 0..12 {
-            (moved, _) = fit(&moved, &PHRASE_STARTS, 1, &part.pans);
-            assert_eq!(hands_of(&moved), hands_of(&learned));
         }
     }
 }
@@ -35,31 +26,95 @@ fn only_the_phrase_that_falls_off_the_tenor_moves() {
 }
 
 #[test]
+fn a_phrase_that_fits_moves_whole_across_its_pause() {
+    let written = notes(&[(0, 72), (1, 74), (240, 84), (241, 88)]);
+    let (pitches, passages) = up_a_tone(&written, &[]);
+    assert_eq!(pitches, [62, 64, 74, 78]);
+    assert_eq!(passages, []);
+}
+
+// ---- Phrases that have to break ----
+
+#[test]
 fn a_bass_line_that_must_break_is_listed() {
     let (_, passages) = fit(&notes(&[(0, 36), (8, 38), (16, 55)]), &[], 0, &six_bass());
     assert_eq!(passages, [passage(Trouble::ChangedShape, 1000, 2000)]);
 }
 
 #[test]
-fn a_bass_line_doesnt_move_to_save_a_millisecond() {
-    let line = [35, 37, 35, 34, 36, 39, 37, 34];
-    let (fitted, passages) = fit(&tune(&line, 125), &[], 0, &six_bass());
-    assert_eq!(pitches_of(&fitted), line);
-    assert!(passages.iter().any(|passage| passage.trouble == Trouble::FastReach));
+fn a_wider_break_that_still_rises_beats_a_narrower_one_that_turns() {
+    let (fitted, passages) = fit(&tune(&[60, 79, 80, 89], 500), &[], 0, &tenor());
+    assert_eq!(pitches_of(&fitted), [60, 67, 68, 77]);
+    assert_eq!(passages, [passage(Trouble::ChangedShape, 0, 500)]);
+}
+
+/// Moved up a tone, these are too wide for the tenor.
+const TWO_RUNS: [u8; 10] = [60, 62, 67, 69, 71, 73, 75, 80, 84, 88];
+
+#[test]
+fn a_phrase_breaks_in_its_pause_and_not_in_a_run() {
+    let with_second_run_at = |start: u32| {
+        let mut part = tune(&TWO_RUNS, 125);
+        part[5..].iter_mut().for_each(|note| note.start += start - 625);
+        up_a_tone(&part, &[])
+    };
+    for start in [30_000, 1501] {
+        let (pitches, passages) = with_second_run_at(start);
+        assert_eq!(pitches, [62, 64, 69, 71, 73, 63, 65, 70, 74, 78]);
+        assert_eq!(passages, [passage(Trouble::ChangedShape, 500, start)]);
+    }
+
+    let (pitches, passages) = with_second_run_at(1500);
+    assert_eq!(pitches, [62, 64, 69, 71, 73, 75, 77, 70, 74, 78]);
+    assert_eq!(passages, [passage(Trouble::ChangedShape, 1625, 1750)]);
 }
 
 #[test]
-fn a_bass_sticking_leaves_time_to_come_back() {
-    let line = tune(&[36, 35, 34], 250);
-    let (fitted, passages) = fit(&line, &[], 0, &six_bass());
-    assert_eq!(hands_of(&fitted), [Hand::Right, Hand::Left, Hand::Right]);
-    assert_eq!((pitches_of(&fitted), passages), (vec![36, 35, 34], vec![]));
-
-    let hands = [Hand::Left, Hand::Right, Hand::Left];
-    let line: Vec<Note> = hands.into_iter().zip(&line).map(|(hand, n)| pinned(hand, n)).collect();
-    let (_, passages) = fit(&line, &[], 0, &six_bass());
-    assert_eq!(passages, [passage(Trouble::FastReach, 0, 500)]);
+fn a_phrase_breaks_in_the_pause_where_that_does_least_harm() {
+    let (pitches, passages) = up_a_tone(&tune(&TWO_RUNS, 2000), &[]);
+    assert_eq!(pitches, [62, 64, 69, 71, 73, 75, 77, 70, 74, 78]);
+    assert_eq!(passages, [passage(Trouble::ChangedShape, 12_000, 14_000)]);
 }
+
+#[test]
+fn a_chord_between_two_pauses_stays_whole() {
+    let part = [note(0, 60), note(2000, 72), note(2000, 88), note(4000, 60)];
+    let (pitches, passages) = up_a_tone(&part, &[]);
+    assert_eq!(pitches, [62, 62, 78, 62]);
+    assert_eq!(passages, [passage(Trouble::ChangedShape, 0, 4000)]);
+}
+
+#[test]
+fn a_held_roll_doesnt_fill_a_later_pause() {
+    let with_run_at = |start: u32| {
+        let mut part = vec![roll(0, 5000, 62), note(500, 71)];
+        part.extend((0..).zip(&TWO_RUNS[5..]).map(|(i, &pitch)| note(start + 250 * i, pitch)));
+        up_a_tone(&part, &[])
+    };
+    let (pitches, passages) = with_run_at(1501);
+    assert_eq!(pitches, [64, 73, 63, 65, 70, 74, 78]);
+    assert_eq!(
+        passages,
+        [
+            passage(Trouble::OneHandedRoll, 0, 2501),
+            passage(Trouble::CrossedVoices, 0, 1501),
+            passage(Trouble::ChangedShape, 500, 1501),
+        ]
+    );
+
+    let (pitches, passages) = with_run_at(1500);
+    assert_eq!(pitches, [64, 61, 63, 65, 70, 74, 78]);
+    assert_eq!(
+        passages,
+        [
+            passage(Trouble::ChangedShape, 0, 500),
+            passage(Trouble::OneHandedRoll, 0, 2500),
+            passage(Trouble::CrossedVoices, 0, 1500),
+        ]
+    );
+}
+
+// ---- Joins between phrases ----
 
 const SCALE: [u8; 8] = [76, 77, 79, 81, 83, 84, 86, 88];
 
@@ -126,86 +181,43 @@ fn a_leap_in_the_bottom_line_is_listed() {
     assert_eq!(passages, [passage(Trouble::LeapAtJoin, 0, 500)]);
 }
 
-/// Moved up a tone, these are too wide for the tenor.
-const TWO_RUNS: [u8; 10] = [60, 62, 67, 69, 71, 73, 75, 80, 84, 88];
+// ---- Hands ----
 
 #[test]
-fn a_phrase_breaks_in_its_pause_and_not_in_a_run() {
-    let with_second_run_at = |start: u32| {
-        let mut part = tune(&TWO_RUNS, 125);
-        part[5..].iter_mut().for_each(|note| note.start += start - 625);
-        up_a_tone(&part, &[])
+fn the_callers_player_decides_what_is_awkward() {
+    let troubles = |player: Player| -> Vec<Trouble> {
+        let mut part = notes(&[(0, 60), (0, 66), (4, 63), (4, 69)]);
+        let passages = fit_part(&mut part, &[], 0, &tenor(), &player).unwrap();
+        passages.into_iter().map(|passage| passage.trouble).collect()
     };
-    for start in [30_000, 1501] {
-        let (pitches, passages) = with_second_run_at(start);
-        assert_eq!(pitches, [62, 64, 69, 71, 73, 63, 65, 70, 74, 78]);
-        assert_eq!(passages, [passage(Trouble::ChangedShape, 500, start)]);
-    }
-
-    let (pitches, passages) = with_second_run_at(1500);
-    assert_eq!(pitches, [62, 64, 69, 71, 73, 75, 77, 70, 74, 78]);
-    assert_eq!(passages, [passage(Trouble::ChangedShape, 1625, 1750)]);
+    let usual = Player::with_defaults;
+    assert_eq!(troubles(usual()), []);
+    assert_eq!(troubles(Player { hand_speed: 100, ..usual() }), [Trouble::FastReach]);
+    assert_eq!(troubles(Player { strike_time: 500, ..usual() }), [Trouble::FastReach]);
+    assert_eq!(troubles(Player { max_span: 100, ..usual() }), [Trouble::WideStretch; 2]);
 }
 
 #[test]
-fn a_phrase_breaks_in_the_pause_where_that_does_least_harm() {
-    let (pitches, passages) = up_a_tone(&tune(&TWO_RUNS, 2000), &[]);
-    assert_eq!(pitches, [62, 64, 69, 71, 73, 75, 77, 70, 74, 78]);
-    assert_eq!(passages, [passage(Trouble::ChangedShape, 12_000, 14_000)]);
+fn a_bass_line_doesnt_move_to_save_a_millisecond() {
+    let line = [35, 37, 35, 34, 36, 39, 37, 34];
+    let (fitted, passages) = fit(&tune(&line, 125), &[], 0, &six_bass());
+    assert_eq!(pitches_of(&fitted), line);
+    assert!(passages.iter().any(|passage| passage.trouble == Trouble::FastReach));
 }
 
 #[test]
-fn a_phrase_that_fits_moves_whole_across_its_pause() {
-    let written = notes(&[(0, 72), (1, 74), (240, 84), (241, 88)]);
-    let (pitches, passages) = up_a_tone(&written, &[]);
-    assert_eq!(pitches, [62, 64, 74, 78]);
-    assert_eq!(passages, []);
+fn a_bass_sticking_leaves_time_to_come_back() {
+    let line = tune(&[36, 35, 34], 250);
+    let (fitted, passages) = fit(&line, &[], 0, &six_bass());
+    assert_eq!(hands_of(&fitted), [Hand::Right, Hand::Left, Hand::Right]);
+    assert_eq!((pitches_of(&fitted), passages), (vec![36, 35, 34], vec![]));
+
+    let line = with_pins(&line, &[Hand::Left, Hand::Right, Hand::Left]);
+    let (_, passages) = fit(&line, &[], 0, &six_bass());
+    assert_eq!(passages, [passage(Trouble::FastReach, 0, 500)]);
 }
 
-#[test]
-fn a_held_roll_doesnt_fill_a_later_pause() {
-    let with_run_at = |start: u32| {
-        let mut part = vec![roll(0, 5000, 62), note(500, 71)];
-        part.extend((0..).zip(&TWO_RUNS[5..]).map(|(i, &pitch)| note(start + 250 * i, pitch)));
-        up_a_tone(&part, &[])
-    };
-    let (pitches, passages) = with_run_at(1501);
-    assert_eq!(pitches, [64, 73, 63, 65, 70, 74, 78]);
-    assert_eq!(
-        passages,
-        [
-            passage(Trouble::OneHandedRoll, 0, 2501),
-            passage(Trouble::CrossedVoices, 0, 1501),
-            passage(Trouble::ChangedShape, 500, 1501),
-        ]
-    );
-
-    let (pitches, passages) = with_run_at(1500);
-    assert_eq!(pitches, [64, 61, 63, 65, 70, 74, 78]);
-    assert_eq!(
-        passages,
-        [
-            passage(Trouble::ChangedShape, 0, 500),
-            passage(Trouble::OneHandedRoll, 0, 2500),
-            passage(Trouble::CrossedVoices, 0, 1500),
-        ]
-    );
-}
-
-#[test]
-fn a_chord_between_two_pauses_stays_whole() {
-    let part = [note(0, 60), note(2000, 72), note(2000, 88), note(4000, 60)];
-    let (pitches, passages) = up_a_tone(&part, &[]);
-    assert_eq!(pitches, [62, 62, 78, 62]);
-    assert_eq!(passages, [passage(Trouble::ChangedShape, 0, 4000)]);
-}
-
-#[test]
-fn a_wider_break_that_still_rises_beats_a_narrower_one_that_turns() {
-    let (fitted, passages) = fit(&tune(&[60, 79, 80, 89], 500), &[], 0, &tenor());
-    assert_eq!(pitches_of(&fitted), [60, 67, 68, 77]);
-    assert_eq!(passages, [passage(Trouble::ChangedShape, 0, 500)]);
-}
+// ---- Voices that cross a roll ----
 
 #[test]
 fn a_tune_stays_above_a_held_roll() {
@@ -274,19 +286,36 @@ fn a_roll_crosses_another_only_while_that_is_held() {
     }
 }
 
+// ---- Pins ----
+
 #[test]
-fn the_callers_player_decides_what_is_awkward() {
-    let troubles = |player: Player| -> Vec<Trouble> {
-        let mut part = notes(&[(0, 60), (0, 66), (4, 63), (4, 69)]);
-        let passages = fit_part(&mut part, &[], 0, &tenor(), &player).unwrap();
-        passages.into_iter().map(|passage| passage.trouble).collect()
-    };
-    let usual = Player::with_defaults;
-    assert_eq!(troubles(usual()), []);
-    assert_eq!(troubles(Player { hand_speed: 100, ..usual() }), [Trouble::FastReach]);
-    assert_eq!(troubles(Player { strike_time: 500, ..usual() }), [Trouble::FastReach]);
-    assert_eq!(troubles(Player { max_span: 100, ..usual() }), [Trouble::WideStretch; 2]);
+fn a_pinned_sticking_is_kept_in_every_key() {
+    for part in calypso() {
+        let learned = hands_of(&fit(&part.notes, &PHRASE_STARTS, 0, &part.pans).0);
+        let written = with_pins(&part.notes, &learned);
+        for key_change in 1..=12 {
+            let (fitted, _) = fit(&written, &PHRASE_STARTS, key_change, &part.pans);
+            assert_eq!(hands_of(&fitted), learned);
+        }
+    }
 }
+
+/// README.md tells users not to fit notes that are already fitted, since that hides the earlier
+/// damage. This does it on purpose: an editor that does so must still keep its pins and its hands.
+#[test]
+fn a_pinned_sticking_is_kept_even_if_fitted_notes_are_fitted_again() {
+    for part in calypso() {
+        let (fitted, _) = fit(&part.notes, &PHRASE_STARTS, 0, &part.pans);
+        let learned = hands_of(&fitted);
+        let mut moved = with_pins(&fitted, &learned);
+        for _ in 0..12 {
+            (moved, _) = fit(&moved, &PHRASE_STARTS, 1, &part.pans);
+            assert_eq!(hands_of(&moved), learned);
+        }
+    }
+}
+
+// ---- Calls that change nothing ----
 
 #[test]
 fn a_part_that_cant_be_fitted_stays_unchanged() {
@@ -295,7 +324,7 @@ fn a_part_that_cant_be_fitted_stays_unchanged() {
         (notes(&[(0, 60), (1, 62), (2, 65)]), Unfit::NotOnPans { note: 2 }),
         (notes(&[(0, 60), (1, 60), (1, 64), (1, 68)]), Unfit::TooManyAtOnce { note: 3 }),
         (vec![roll(0, 900, 60), roll(0, 900, 64), roll(9, 900, 68)], Unfit::NoFreeHand { note: 2 }),
-        (vec![pinned(Hand::Left, &roll(0, 900, 60)); 2], Unfit::PinsClash { note: 1 }),
+        (with_pins(&vec![roll(0, 900, 60); 2], &[Hand::Left; 2]), Unfit::PinsClash { note: 1 }),
     ];
     for (written, why) in cases {
         let mut part = written.clone();
@@ -316,6 +345,28 @@ fn a_number_out_of_range_is_rejected_and_changes_nothing() {
         assert_eq!(part, written);
     }
 }
+
+/// No proof covers running out of memory, so this stops the call at one point after another.
+#[test]
+fn running_out_of_memory_changes_nothing() {
+    let written: Vec<Note> =
+        (0..200).map(|i| Note::with_defaults(60 * i, 60, (40 + i * 7 % 30) as u8)).collect();
+    let (pans, player) = (six_bass(), Player::with_defaults());
+    let enough = (0..10_000_000).step_by(512).find(|&bytes| {
+        let mut part = written.clone();
+        let limits = stet::Limits::new().memory(bytes);
+        let result = limits.run(|| fit_part(&mut part, &[], 1, &pans, &player));
+        if let Err(stet::Error::Call(stopped)) = result {
+            assert_eq!((stopped.kind, &part), (stet::ErrorKind::TooLarge, &written));
+            return false;
+        }
+        assert_eq!((part, result.unwrap()), fit(&written, &[], 1, &pans));
+        true
+    });
+    assert!(enough.unwrap() > 50_000, "too few calls were stopped");
+}
+
+// ---- Long parts ----
 
 /// README.md's table of times comes from this. Pass `--release panorama -- --nocapture`.
 #[test]
@@ -378,24 +429,4 @@ fn long_parts_with_pins_are_fitted() {
             .collect();
         fit_and_time(shape, &written, &band(), &Player::with_defaults());
     }
-}
-
-/// No proof covers running out of memory, so this stops the call at one point after another.
-#[test]
-fn running_out_of_memory_changes_nothing() {
-    let written: Vec<Note> =
-        (0..200).map(|i| Note::with_defaults(60 * i, 60, (40 + i * 7 % 30) as u8)).collect();
-    let (pans, player) = (six_bass(), Player::with_defaults());
-    let enough = (0..10_000_000).step_by(512).find(|&bytes| {
-        let mut part = written.clone();
-        let limits = stet::Limits::new().memory(bytes);
-        let result = limits.run(|| fit_part(&mut part, &[], 1, &pans, &player));
-        if let Err(stet::Error::Call(stopped)) = result {
-            assert_eq!((stopped.kind, &part), (stet::ErrorKind::TooLarge, &written));
-            return false;
-        }
-        assert_eq!((part, result.unwrap()), fit(&written, &[], 1, &pans));
-        true
-    });
-    assert!(enough.unwrap() > 50_000, "too few calls were stopped");
 }

@@ -72,8 +72,13 @@ pub fn roll(start: u32, duration: u32, pitch: u8) -> Note {
     Note { rolled: true, ..Note::with_defaults(start, duration, pitch) }
 }
 
-pub fn pinned(hand: Hand, note: &Note) -> Note {
-    Note { pinned_hand: Some(hand), ..note.clone() }
+/// Pins each note to the hand that has its place in `hands`.
+pub fn with_pins(notes: &[Note], hands: &[Hand]) -> Vec<Note> {
+    notes
+        .iter()
+        .zip(hands)
+        .map(|(note, &hand)| Note { pinned_hand: Some(hand), ..note.clone() })
+        .collect()
 }
 
 pub fn pitches_of(notes: &[Note]) -> Vec<u8> {
