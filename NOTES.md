@@ -11,23 +11,15 @@
 8. Fitting never adds, removes or changes a pin.
 
 ## Other rules
-- Notes are struck at once only if their starts are equal. Notes a millisecond apart are a fast run, so pass written times and not humanized ones.
-- A phrase runs from one mark up to the next. Notes before the first mark are a phrase too, so a part with no marks is one phrase.
-- Notes and marks may come in any order, and marks may repeat or fall between notes.
-- A shape has changed if a chord's two notes move by different octaves, or if neighbors in a phrase's top line or its bottom line do. In a unison, the note that's later in the list is the top one.
+- In a unison, the note that's later in the list is the top one.
 - An interval whose two notes move by the same octaves takes no harm. Any other takes 12, plus its width in semitones as it's played, plus 12 more if it no longer goes the way that it was written: up, down or level.
 - The harm to shape is the sum of that over each chord's own interval, and over the top line and the bottom line between neighboring chords of a phrase. Between two single notes those lines are one, and count once.
 - A pause is counted from the chord just before it, so an earlier roll that's still held doesn't fill it. A changed chord is never harm across a pause, even with a pause on either side.
-- The top and bottom lines are those of the written part, at a join as within a phrase. So if a chord has to be inverted, its top line follows the note that was written higher.
 - Two notes of a chord may end up on one spot, with a hand each, as when an octave doubling doesn't fit.
-- Strokes that the notes already have are no pins, and are ignored and overwritten.
-- A hand needs the player's strike time, plus the time to travel in a straight line, whose length is rounded down to a millimeter. Before its first note, it can be anywhere.
+- A hand travels in a straight line, whose length is rounded down to a millimeter. Before its first note, it can be anywhere.
 - A hand makes way only for a note that starts strictly after it left its spot. So a crossing within one chord, or one that starts during a roll or just at its release, needs no way back.
 - The way back is timed over the hand's whole gap, so its strike time needn't all fall after the other hand's note.
 - A hand's reach after a roll is timed from the release, both for lateness and for keeping fast reaches short. If the roll had both hands, both leave its spot then.
-- A hand that joins in a roll has until the release to get there. That's counted and listed as any other reach is, but doesn't count against staying on its own side.
+- The reach of a hand that joins in a roll counts as any other does in choosing the fit, but doesn't count against staying on its own side.
 - In a chord of a roll and a plain note, the plain note's hand can still join in. If it's late, that `FastReach` begins and ends at the chord's start.
-- Crossing and stretching are judged as each chord starts, before any hand joins in. They count only if the hand that played first hasn't had time to make way or follow. It has had none while it holds a roll, and after that, the time since the release.
-- A passage runs from the earlier note's start to the later note's start, never from or to a release.
-- Awkward places with the same trouble are one passage if they share a note. Passages with different troubles may overlap, and those that start together come in the order of `Trouble`'s cases.
-- A refusal names one note. If a part has several faults, a third note at once comes first, wherever it is, then a note with no free hand, then pins that clash, and a missing pitch last.
+- Crossing and stretching are judged before any hand joins in. The hand that played first has had no time to move aside or follow while it holds a roll, and after that, the time since the release.
