@@ -101,6 +101,7 @@ pub fn awkward_passages(steps: [Step], chosen: [Grip], player: Player) -> List<P
 
   var found = List<Passage>(), hands = Hands {}
   for at, grip in chosen {
+    // These are the exact hands. Unlike the search, this forgets no note after a rest.
     invariant hands == hands_after(chosen, at)
     invariant every done in 0..at {
       every place: Passage {

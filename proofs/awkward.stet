@@ -155,7 +155,6 @@ proof fn reach_is_judged(fit: Fit, a: Size, at: Int, strike: Strike) {
 
   prove fit.played().strikes_late(a, strike.note)
     == fit.played().is_out_of_reach(a, aside, note, note.start)
-  prove release_of(fit.notes[a], fit.player) <= strike.start
   prove spot_of(fit.notes[strike.note], fit.pans) == strike.place.spot
   if spot_of(fit.notes[a], fit.pans) is some(from) and hands.last(strike.hand) is some(last) {
     lateness_is_measured(hands, last, from, strike, fit.player)
@@ -334,11 +333,9 @@ proof fn found_shape_is_awkward(fit: Fit, at: Int, place: Passage) {
     place.trouble == :changed_shape
   claim fit.is_awkward_place(place)
 
-  grip = fit.chosen[at]
-  if place.first == place.last {
-    prove fit.played().is_awkward(:changed_shape, grip.low.note, grip.high.note)
-  } else {
-    before = fit.chosen[at - 1]
+  // Between two chords, it's the top line or the bottom line that has changed.
+  if place.first != place.last {
+    (before, grip) = (fit.chosen[at - 1], fit.chosen[at])
     prove fit.played().is_awkward(:changed_shape, before.low.note, grip.low.note)
       or fit.played().is_awkward(:changed_shape, before.high.note, grip.high.note)
   }
@@ -391,7 +388,6 @@ proof fn found_roll_is_awkward(fit: Fit, at: Int, place: Passage) {
   a = fit.latest_of(strike.hand.other(), at)
   placed_hand_has_a_latest(fit, strike.hand.other(), at, strike.start - 1)
   hand_rests_on_its_latest(fit, a, strike.hand.other(), at, strike.start - 1)
-  held_roll_is_judged(fit, a, at)
 }
 
 proof fn found_places_are_awkward(fit: Fit) {
