@@ -81,6 +81,8 @@ pub fn Cost.plus_playing(self, grip: Grip, hands: Hands, has_leap: Bool, player:
 
   moved = grip.sum(strike => strike.octaves.abs())
   leap = if has_leap { leap_strain } else { 0 }
+
+  // A held roll leaves one hand for the grip, so it has at most one note that can cross.
   crossed_voice = if hands.crosses_roll(grip) { crossed_voice_strain } else { 0 }
   Cost {
     shape: @shape,

@@ -69,16 +69,16 @@ pub fn rolls_of(chords: [Chord], notes: [Note], player: Player) -> Rolls fails U
   var held_at = List<Size?>()
   held_at.reserve(chords.size)
 
-  // These are the times from which one hand is free, and both are, and the note that's released
-  // last.
-  var one_free = 0, both_free = 0, longest: Size = 0
+  // These are the times from which one hand is free, and both are.
+  var one_free = 0, both_free = 0
+  var released_last: Size = 0
   for at, chord in chords {
     invariant are_free_times(one_free, both_free, last_start(chords, at), notes, player)
     invariant are_held_at(held_at, chords[..at], notes, player)
     invariant both_free == 0
-      or (longest < notes.size
-        and notes[longest].start <= last_start(chords, at)
-        and release_of(notes[longest], player) == both_free)
+      or (released_last < notes.size
+        and notes[released_last].start <= last_start(chords, at)
+        and release_of(notes[released_last], player) == both_free)
 
     invariant every i, note in notes {
       if note.start <= last_start(chords, at) {
@@ -95,9 +95,9 @@ pub fn rolls_of(chords: [Chord], notes: [Note], player: Player) -> Rolls fails U
     start = Int(chord.start)
     low = holds[chord.low].length
     high = holds[chord.high].length
-    held_at.push(if start < both_free { longest } else { none })
+    held_at.push(if start < both_free { released_last } else { none })
     if start + max(low, high) > both_free {
-      longest = if low < high { chord.high } else { chord.low }
+      released_last = if low < high { chord.high } else { chord.low }
     }
 
     other_hand = if chord.is_single() { both_free } else { start + high }

@@ -23,8 +23,8 @@ import ./rules {
 }
 import ./score { Hand, Millis, Note, Pan, Passage, Player, Spot, Trouble, Unfit }
 import ./search {
-  Step, are_together, choose, fits_whole, starts, free_times, has_hands_for, interrupts_no_roll,
-  is_playable, is_searchable, keeps_whole, may_hold_until, move_alike, needs_no_choice,
+  Step, are_together, choose, fits_whole, free_times, has_hands_for, interrupts_no_roll,
+  is_playable, is_searchable, keeps_whole, may_hold_until, move_alike, needs_no_choice, starts,
 }
 import ./shape { Voice }
 

@@ -4,8 +4,8 @@
 use std::f64::consts::TAU;
 use stet_steelpan::{Note, Pan, Spot};
 
-/// Has `cargo test` run the examples in README.md. They mustn't use this crate, which a reader's own
-/// program doesn't have.
+/// Has `cargo test` run the examples in README.md. They mustn't use this crate, which a reader's
+/// own program doesn't have.
 #[cfg(doctest)]
 #[doc = include_str!("../../../README.md")]
 struct Readme;
